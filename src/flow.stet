@@ -1,0 +1,131 @@
+// Counts the households on each route through the study.
+
+// A box in the figure. `stage` is a position in the study's order, and there's no group before the
+// assignment.
+pub data Place { stage: Size, group: Text? }
+
+// `left` holds the rank of the reason that the household is counted under.
+pub type Ending = finished | left(Size)
+
+// One household's way through the study.
+pub data Journey { places: List<Place>, ending: Ending }
+
+pub type Point = start | box(Place) | end(Ending)
+pub data Route { from: Point, to: Point }
+
+pub type Flow { pub readonly counts: Map<Route, Int> }
+  // At every box, the households arriving equal those continuing, leaving or finishing there.
+  claim every place: Place { into(@counts, :box(place)) == out_of(@counts, :box(place)) }
+
+pub spec fn into(counts: Map<Route, Int>, point: Point) -> Int {
+  counts.entry_list().sum(entry => if entry.key.to == point { entry.value } else { 0 })
+}
+
+pub spec fn out_of(counts: Map<Route, Int>, point: Point) -> Int {
+  counts.entry_list().sum(entry => if entry.key.from == point { entry.value } else { 0 })
+}
+
+spec fn along(counts: Map<Route, Int>, route: Route) -> Int { counts.get(route) else 0 }
+
+spec fn point_after(journey: Journey, steps: Int) -> Point {
+  if steps <= 0 { return :start }
+  if steps <= journey.places.size { :box(journey.places[steps - 1]) } else { :end(journey.ending) }
+}
+
+// How many of a journey's first steps take this route.
+spec fn times_taken(journey: Journey, steps: Int, route: Route) -> Int {
+  range_list(0, steps).count(step => {
+    point_after(journey, step) == route.from and point_after(journey, step + 1) == route.to
+  })
+}
+
+spec fn travelers(journeys: [Journey], route: Route) -> Int {
+  journeys.sum(journey => times_taken(journey, journey.places.size + 1, route))
+}
+
+pub fn Flow.of(journeys: [Journey]) -> Flow {
+  claim every route: Route { along(result.counts, route) == travelers(journeys, route) }
+
+  // Each household starts once, ends once in its own way, and is counted just where it has been.
+  claim out_of(result.counts, :start) == journeys.size
+  claim every ending: Ending {
+    into(result.counts, :end(ending)) == journeys.count(journey => journey.ending == ending)
+  }
+
+  claim every place: Place {
+    into(result.counts, :box(place))
+      == journeys.sum(journey => journey.places.count(each => each == place))
+  }
+
+  var counts = Map<Route, Int>()
+  for done, journey in journeys {
+    invariant every route: Route { along(counts, route) == travelers(journeys[..done], route) }
+    invariant every place: Place { into(counts, :box(place)) == out_of(counts, :box(place)) }
+    invariant out_of(counts, :start) == done
+    invariant every ending: Ending {
+      into(counts, :end(ending)) == journeys[..done].count(each => each.ending == ending)
+    }
+
+    invariant every place: Place {
+      into(counts, :box(place))
+        == journeys[..done].sum(earlier => earlier.places.count(each => each == place))
+    }
+
+    add_journey(edit counts, journey)
+  }
+
+  Flow { counts }
+}
+
+fn add_journey(edit counts: Map<Route, Int>, journey: Journey) {
+  claim every route: Route {
+    along(counts, route)
+      == along(old counts, route) + times_taken(journey, journey.places.size + 1, route)
+  }
+
+  claim out_of(counts, :start) == out_of(old counts, :start) + 1
+  claim every ending: Ending {
+    into(counts, :end(ending)) == into(old counts, :end(ending)) + Int(journey.ending == ending)
+  }
+
+  claim every place: Place {
+    visits = journey.places.count(each => each == place)
+    into(counts, :box(place)) == into(old counts, :box(place)) + visits
+      and out_of(counts, :box(place)) == out_of(old counts, :box(place)) + visits
+  }
+
+  var from = Point.start
+  for done, next in journey.places {
+    invariant from == point_after(journey, done)
+    invariant every route: Route {
+      along(counts, route) == along(old counts, route) + times_taken(journey, done, route)
+    }
+
+    invariant out_of(counts, :start) + Int(from == :start) == out_of(old counts, :start) + 1
+    invariant every ending: Ending { into(counts, :end(ending)) == into(old counts, :end(ending)) }
+    invariant every place: Place {
+      visits = journey.places[..done].count(each => each == place)
+      into(counts, :box(place)) == into(old counts, :box(place)) + visits
+        and out_of(counts, :box(place)) + Int(from == :box(place))
+          == out_of(old counts, :box(place)) + visits
+    }
+
+    add_one(edit counts, Route { from, to: :box(next) })
+    from = :box(next)
+  }
+
+  add_one(edit counts, Route { from, to: :end(journey.ending) })
+}
+
+fn add_one(edit counts: Map<Route, Int>, route: Route) {
+  claim every other: Route {
+    along(counts, other) == along(old counts, other) + Int(other == route)
+  }
+
+  claim every point: Point {
+    into(counts, point) == into(old counts, point) + Int(route.to == point)
+      and out_of(counts, point) == out_of(old counts, point) + Int(route.from == point)
+  }
+
+  counts.get_or_insert(route, 0) += 1
+}
