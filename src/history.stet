@@ -1,0 +1,120 @@
+// Reads the team's records, and gathers them into a history for each household.
+import csv
+import time
+import unicode
+
+// The kinds of visit, in their usual order. A case's name is its word in the `event` column.
+pub table Kind | verb: Str     | title: Str {
+  approached   | "Approached"  | "Approach"
+  screened     | "Screened"    | "Screening"
+  assigned     | "Assigned"    | "Assignment"
+  interviewed  | "Interviewed" | "Round"
+}
+
+// Only a screening or a round has a name, and a screening's may be empty.
+pub data Stage { kind: Kind, name: Text = "" }
+
+pub const approach = Stage { kind: :approached }
+pub const assignment = Stage { kind: :assigned }
+
+pub fn Stage.title(self) -> Text {
+  if @name.is_empty() { return @kind.title }
+  if @name.bytes.all(byte => byte.is_digit()) { "{@kind.title} {@name}" } else { @name }
+}
+
+// Only an assignment has a group.
+pub data Visit { stage: Stage, group: Text?, date: time.Date, line: Int }
+pub data Departure { reason: Text, date: time.Date, line: Int }
+
+pub type Flaw = bad_date(Text) | unknown_event(Text) | no_group | no_round | no_reason
+pub data BadRow { flaw: Flaw, line: Int }
+
+pub fn Flaw.message(self) -> Text {
+  match self {
+    :bad_date(date) => "\"{date}\" isn't a date such as 2026-03-31"
+    :unknown_event(event) => "\"{event}\" isn't approached, screened, assigned, interviewed or left"
+    :no_group => "an assignment names no group"
+    :no_round => "an interview names no round"
+    :no_reason => "a departure gives no reason"
+  }
+}
+
+pub data History {
+  household: Text,
+  visits: List<Visit> = [],
+  departures: List<Departure> = [],
+  bad_rows: List<BadRow> = [],
+}
+
+// A mistake that can't be put down to one household, so that no count could be trusted.
+pub type FileError = missing_column(Text) | no_household(line: Int) | empty
+
+pub fn FileError.message(self) -> Text {
+  match self {
+    :missing_column(name) => "the first row has no \"{name}\" column"
+    :no_household(line) => "line {line} names no household"
+    :empty => "there are no households"
+  }
+}
+
+// Returns the histories in the order in which their households first appear.
+pub fn parse(text: Str) -> List<History> {
+  var reader = csv.named_reader(text, csv.guess_separator(text))
+  reader.rename_columns(name => name.trim().lower_ascii())
+  household_at = column(reader.names, "household")
+  date_at = column(reader.names, "date")
+  event_at = column(reader.names, "event")
+  detail_at = column(reader.names, "detail")
+
+  var histories = List<History>(), positions = Map<Text, Size>()
+  while reader.next() {
+    row = reader.row
+    if row.all(cell => cell.is_blank()) { continue }
+    household = unicode.trim(row[household_at])
+    if household.is_empty() { fail FileError.no_household(reader.line) }
+
+    position = positions.get_or_insert(household, histories.size)
+    if position == histories.size { histories.push(History { household }) }
+    edit history = histories[position]
+    history.add(
+      row[date_at].trim(),
+      row[event_at].trim(),
+      tidy(row[detail_at]),
+      reader.line,
+    ) catch flaw {
+      history.bad_rows.push(BadRow { flaw, line: reader.line })
+    }
+  }
+
+  if histories.is_empty() { fail FileError.empty }
+  histories
+}
+
+fn column(names: [Text], name: Str) -> Int {
+  names.find_where(each => each == name) else fail FileError.missing_column(name)
+}
+
+fn History.add(edit self, date_text: Str, event: Str, detail: Str, line: Int) {
+  date = time.Date.read(date_text) else fail Flaw.bad_date(date_text)
+  if event.equals_no_case_ascii("left") {
+    if detail.is_empty() { fail Flaw.no_reason }
+    @departures.push(Departure { reason: detail, date, line })
+    return
+  }
+
+  stage = parse_stage(event, detail)
+  if stage == assignment and detail.is_empty() { fail Flaw.no_group }
+  @visits.push(Visit { stage, group: if stage == assignment { detail } else { none }, date, line })
+}
+
+pub fn parse_stage(event: Str, detail: Str) -> Stage {
+  kind = Kind.from_name(event.lower_ascii()) else fail Flaw.unknown_event(event)
+  match kind {
+    :approached | :assigned => Stage { kind }
+    :interviewed if detail.is_empty() => fail Flaw.no_round
+    :screened | :interviewed => Stage { kind, name: detail }
+  }
+}
+
+// Gives one spelling to names that would look the same in the figure.
+pub fn tidy(name: Str) -> Text { unicode.nfc(unicode.words(name).join(" ")) }

@@ -1,0 +1,21 @@
+// Helpers that write histories briefly.
+import ./history { History }
+
+// Each item is one household's events, a day apart, as in "screened; assigned Control; left Moved".
+// An event that begins with + is on the same day as the one before. Households are H1, H2 and so
+// on.
+pub fn records(households: [Str]) -> Text {
+  var text = "household,date,event,detail\n"
+  for index, events in households {
+    var day = 0
+    for step in events.split(';') {
+      if not step.trim().starts_with("+") { day += 1 }
+      (event, detail) = step.trim().trim_prefix("+").cut(' ')
+      text.add("H{index + 1},2026-01-{day.zero_pad(2)},{event},{detail else ""}\n")
+    }
+  }
+
+  text
+}
+
+pub fn histories(households: [Str]) -> List<History> { history.parse(records(households)) }
