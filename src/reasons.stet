@@ -1,0 +1,62 @@
+// The team's ranking of the reasons for leaving. Rank 0 is the highest.
+import ./history { Departure, History }
+
+pub data RankedTwice { reason: Text }
+
+// Reads one reason from each line.
+pub fn parse(text: Str) -> List<Text> {
+  var ranking = List<Text>()
+  for line in text.trim_prefix("\u{feff}").lines() {
+    reason = history.tidy(line)
+    if reason.is_empty() { continue }
+    if ranking.has(reason) { fail RankedTwice { reason } }
+    ranking.push(reason)
+  }
+
+  ranking
+}
+
+// Returns the rank of the one reason that a household is counted under.
+pub fn highest(ranking: [Text], departures: [Departure]) -> Size? {
+  claim match result {
+    some(rank) => is_highest(rank, ranking, departures)
+    none => every departure in departures { not ranking.has(departure.reason) }
+  }
+
+  ranking.find_where(reason => departures.any(departure => departure.reason == reason))
+}
+
+// The household gave the reason of this rank, and none that's ranked above it.
+pub spec fn is_highest(rank: Int, ranking: [Text], departures: [Departure]) -> Bool {
+  0 <= rank < ranking.size
+    and (any departure in departures { departure.reason == ranking[rank] })
+    and every departure in departures { not ranking[..rank].has(departure.reason) }
+}
+
+// Lists the reasons that some household gave, and that the ranking leaves out.
+pub fn unranked(ranking: [Text], histories: [History]) -> List<Text> {
+  claim if result.is_empty() {
+    every each in histories { are_ranked(ranking, each.departures) }
+  }
+
+  var missing = Set<Text>()
+  for done, each in histories {
+    invariant if missing.is_empty() {
+      every earlier in histories[..done] { are_ranked(ranking, earlier.departures) }
+    }
+
+    spec before = missing.size
+    for at, departure in each.departures {
+      invariant missing.size >= before
+      invariant if missing.is_empty() { are_ranked(ranking, each.departures[..at]) }
+
+      if not ranking.has(departure.reason) { missing.add(departure.reason) }
+    }
+  }
+
+  missing.keys()
+}
+
+pub spec fn are_ranked(ranking: [Text], departures: [Departure]) -> Bool {
+  every departure in departures { ranking.has(departure.reason) }
+}
