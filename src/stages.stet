@@ -1,0 +1,138 @@
+// Puts the study's stages in order, from the histories or from the team's own list.
+import csv
+import graph
+import time
+import ./history { History, Stage }
+
+// Each stage's position, counted from the approach at 0.
+pub type Order = Map<Stage, Size>
+
+// The histories disagree about the order of these stages, and no majority settles it.
+pub data Unsettled { stages: List<Stage> }
+
+// One stage comes before another if more households have it on an earlier day than on a later one.
+// Where that says nothing, stages keep their usual order.
+pub fn discover(histories: [History]) -> Order {
+  usual = usual_order(histories)
+  votes = count_votes(histories, usual)
+  var edges = List<(Int, Int)>()
+  for (first, second), support in votes {
+    against = votes.get((second, first)) else 0
+    if support > against or (support == against and first < second) { edges.push((first, second)) }
+  }
+
+  // A guess between two rounds would decide whose history is called impossible.
+  edges.sort()
+  for (first, second) in edges {
+    is_tie = votes.get((first, second)) == votes.get((second, first))
+    if is_tie and usual.key_at(first).kind == usual.key_at(second).kind {
+      fail Unsettled { stages: [usual.key_at(first), usual.key_at(second)] }
+    }
+  }
+
+  precedes = graph.Graph.from_edges(usual.size, edges) else panic("votes are between known stages")
+  _ = precedes.reverse_toposort() catch cycle {
+    fail Unsettled { stages: cycle.nodes.map(node => copy usual.key_at(node)) }
+  }
+
+  order_of(lowest_first(precedes, usual.size).map(node => copy usual.key_at(node)))
+}
+
+fn order_of(stages: [Stage]) -> Order {
+  var order = Map<Stage, Size>()
+  order[history.approach] = 0
+  for stage in stages { _ = order.get_or_insert(stage, order.size) }
+  order
+}
+
+// Screening comes before assignment, and that before interviews. Then the median date decides.
+fn usual_order(histories: [History]) -> Order {
+  var dates = Map<Stage, List<time.Date>>()
+  for each in histories {
+    for visit in each.visits { dates.get_or_insert(visit.stage, []).push(visit.date) }
+  }
+
+  medians = dates.map((stage, days) => (copy stage, days.sorted()[days.size / 2]))
+  sorted = medians.sorted_by(((stage, median)) => (Int(stage.kind), median, stage.name[..]))
+  order_of(sorted.map(((stage, _)) => copy stage))
+}
+
+// For each pair of positions in `usual`, counts the households that have the first on an earlier
+// day.
+fn count_votes(histories: [History], usual: Order) -> Map<(Int, Int), Int> {
+  var votes = Map<(Int, Int), Int>()
+  for each in histories {
+    visits = each.visits.map(visit => (Int(usual[visit.stage]), visit.date))
+    for (first, first_date) in visits {
+      for (second, second_date) in visits {
+        if first_date < second_date { votes.increment((first, second)) }
+      }
+    }
+  }
+
+  votes
+}
+
+// Sorts a graph that has no cycle, always taking the lowest node whose predecessors are all taken.
+// The library's sort makes no promise about nodes that no path connects.
+fn lowest_first(precedes: graph.Graph, node_count: Size) -> List<Int> {
+  follows = precedes.reversed()
+  var waiting_for = List.filled_by(node_count, node => Int(follows.successors(node).size))
+  var ready = Heap<Int>(), sorted = List<Int>()
+  for node, count in waiting_for {
+    if count == 0 { ready.push(node, (a, b) => a < b) }
+  }
+
+  while ready.pop((a, b) => a < b) is some(node) {
+    sorted.push(node)
+    for next in precedes.successors(node) {
+      waiting_for[next] -= 1
+      if waiting_for[next] == 0 { ready.push(next, (a, b) => a < b) }
+    }
+  }
+
+  sorted
+}
+
+pub data BadList { line: Int, message: Text }
+
+// Reads one stage from each line, as an event and a detail, such as "interviewed,6 months".
+pub fn parse(text: Str) -> Order {
+  var reader = csv.reader(text, ','), stages = List<Stage>()
+  while reader.next() {
+    line = reader.line
+    cells = reader.row.map(cell => history.tidy(cell))
+    if cells.all(cell => cell.is_empty()) { continue }
+    if cells.size > 2 {
+      fail BadList { line, message: "expected only an event and a detail" }
+    }
+
+    stage = history.parse_stage(cells[0], cells.get(1) else "") catch flaw {
+      fail BadList { line, message: flaw.message() }
+    }
+
+    if stages.has(stage) {
+      fail BadList { line, message: "\"{stage.title()}\" is listed twice" }
+    }
+
+    if stage == history.approach and not stages.is_empty() {
+      fail BadList { line, message: "the approach can only come first" }
+    }
+
+    stages.push(stage)
+  }
+
+  order_of(stages)
+}
+
+// Lists the stages that some household reached, and that the order leaves out.
+pub fn unlisted(order: Order, histories: [History]) -> List<Stage> {
+  var missing = Set<Stage>()
+  for each in histories {
+    for visit in each.visits {
+      if not order.has(visit.stage) { missing.add(visit.stage) }
+    }
+  }
+
+  missing.keys()
+}
