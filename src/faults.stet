@@ -1,0 +1,176 @@
+// Says what makes a history impossible. Nothing here changes one.
+import ./history { BadRow, Departure, History, Visit, approach, assignment }
+import ./stages { Order }
+
+pub type Fault =
+  | unreadable(BadRow)
+  | repeated(Visit, first: Visit)
+  | after_leaving(Visit, Departure)
+  | too_early(Visit, should_follow: Visit)
+  | unscreened(Visit)
+  | unassigned(Visit)
+
+// The line of the file to look at first.
+pub fn Fault.line(self) -> Int {
+  match self {
+    :unreadable(row) => row.line
+    :repeated(visit, _) | :after_leaving(visit, _) | :too_early(visit, _) => visit.line
+    :unscreened(visit) | :unassigned(visit) => visit.line
+  }
+}
+
+pub fn Fault.message(self) -> Text {
+  match self {
+    :unreadable(row) => row.flaw.message()
+    :repeated(visit, first) => "{describe(visit)}, but also {describe(first)} (line {first.line})"
+    :after_leaving(visit, departure) =>
+      "{describe(visit)}, after leaving on {departure.date} (line {departure.line})"
+    :too_early(visit, other) =>
+      "{describe(visit)}, before being {describe(other)} (line {other.line})"
+    :unscreened(visit) => "{describe(visit)}, without having been screened"
+    :unassigned(visit) => "{describe(visit)}, but never assigned to a group"
+  }
+}
+
+fn describe(visit: Visit) -> Text {
+  var text = copy visit.stage.kind.name
+  if visit.group is some(group) { text.add(" to \"{group}\"") }
+  if not visit.stage.name.is_empty() { text.add(" at \"{visit.stage.name}\"") }
+  "{text} on {visit.date}"
+}
+
+// A history could have happened, in some order of the stages.
+pub spec fn is_consistent(record: History, study_screens: Bool) -> Bool {
+  record.bad_rows.size == 0
+    and has_no_repeat(record.visits)
+    and ends_on_leaving(record)
+    and begins_with_approach(record.visits)
+    and (not study_screens or is_screened_first(record.visits))
+}
+
+// Finds a fault that doesn't depend on the order of the stages.
+pub fn contradiction(record: History, study_screens: Bool) -> Fault? {
+  claim (result is none) == is_consistent(record, study_screens)
+
+  if record.bad_rows.first() is some(row) { return :unreadable(row) }
+  repeat(record.visits)
+    else visit_after_leaving(record)
+    else visit_before_approach(record.visits)
+    else if study_screens { visit_before_screening(record.visits) } else { none }
+}
+
+pub spec fn has_no_repeat(visits: [Visit]) -> Bool {
+  every at, visit in visits {
+    every first in visits[..at] { first.stage != visit.stage }
+  }
+}
+
+fn repeat(visits: [Visit]) -> Fault? {
+  claim (result is none) == has_no_repeat(visits)
+
+  for at, visit in visits {
+    if visits[..at].first_where(first => first.stage == visit.stage) is some(first) {
+      return :repeated(visit, first)
+    }
+  }
+
+  none
+}
+
+spec fn ends_on_leaving(record: History) -> Bool {
+  every visit in record.visits {
+    every departure in record.departures { visit.date <= departure.date }
+  }
+}
+
+fn visit_after_leaving(record: History) -> Fault? {
+  claim (result is none) == ends_on_leaving(record)
+
+  for visit in record.visits {
+    if record.departures.first_where(departure => departure.date < visit.date) is some(departure) {
+      return :after_leaving(visit, departure)
+    }
+  }
+
+  none
+}
+
+spec fn begins_with_approach(visits: [Visit]) -> Bool {
+  every first in visits {
+    if first.stage == approach {
+      every visit in visits { first.date <= visit.date }
+    }
+  }
+}
+
+fn visit_before_approach(visits: [Visit]) -> Fault? {
+  claim (result is none) == begins_with_approach(visits)
+
+  for first in visits {
+    if first.stage == approach
+        and visits.first_where(each => each.date < first.date) is some(visit) {
+      return :too_early(visit, first)
+    }
+  }
+
+  none
+}
+
+spec fn is_screened_first(visits: [Visit]) -> Bool {
+  every visit in visits {
+    if visit.stage.kind is :assigned | :interviewed {
+      any screening in visits {
+        screening.stage.kind == :screened and screening.date <= visit.date
+      }
+    }
+  }
+}
+
+fn visit_before_screening(visits: [Visit]) -> Fault? {
+  claim (result is none) == is_screened_first(visits)
+
+  for visit in visits {
+    if visit.stage.kind is :approached | :screened { continue }
+    if not visits.any(each => each.stage.kind == :screened and each.date <= visit.date) {
+      return :unscreened(visit)
+    }
+  }
+
+  none
+}
+
+pub spec fn precedes(order: Order, first: history.Stage, second: history.Stage) -> Bool {
+  order.has(first) and order.has(second) and order[first] < order[second]
+}
+
+// The dates never go backward through the stages, and nobody gets past the assignment without one.
+pub spec fn follows_order(visits: [Visit], order: Order) -> Bool {
+  every visit in visits { is_in_place(visit, visits, order) }
+}
+
+spec fn is_in_place(visit: Visit, visits: [Visit], order: Order) -> Bool {
+  (every other in visits {
+    if precedes(order, other.stage, visit.stage) { other.date <= visit.date }
+  })
+    and if precedes(order, assignment, visit.stage) {
+      any other in visits { other.stage == assignment }
+    }
+}
+
+// The order has to have each visit's stage.
+pub fn misplaced_visit(visits: [Visit], order: Order) -> Fault? {
+  claim (result is none) == follows_order(visits, order)
+
+  is_assigned = visits.any(visit => visit.stage == assignment)
+  for visit in visits {
+    position = order[visit.stage]
+    if not is_assigned and order.get(assignment) is some(split) and split < position {
+      return :unassigned(visit)
+    }
+
+    skipped = visits.first_where(other => other.date > visit.date and order[other.stage] < position)
+    if skipped is some(other) { return :too_early(visit, other) }
+  }
+
+  none
+}

@@ -1,0 +1,45 @@
+import ./samples
+
+// Judges one history in a study that screens, interviews at A, assigns, and interviews at B and C.
+fn verdict(events: Str) -> Text {
+  order = stages.parse("screened\ninterviewed,A\nassigned\ninterviewed,B\ninterviewed,C")
+  record = samples.histories([events])[0]
+  fault =
+    contradiction(record, true) else misplaced_visit(record.visits, order) else return "possible"
+  "{fault.line()}: {fault.message()}"
+}
+
+test "skipping rounds, leaving and stopping early are all possible" {
+  events = each(
+    "approached",
+    "left Refused",
+    "screened; interviewed A; left Moved; left Ill",
+    "screened; assigned X; interviewed C",
+    "left Ill; +interviewed B; +assigned X; +screened; +approached",
+  )
+  expect verdict(events) == "possible"
+}
+
+test "each fault names its rows" {
+  expect verdict("screened; left") == "3: a departure gives no reason"
+  expect verdict("screened; +screened")
+    == "3: screened on 2026-01-01, but also screened on 2026-01-01 (line 2)"
+  expect verdict("screened; assigned X; assigned Y")
+    == `4: assigned to "Y" on 2026-01-03, but also assigned to "X" on 2026-01-02 (line 3)`
+  expect verdict("screened; left Died; interviewed A; left Moved")
+    == `4: interviewed at "A" on 2026-01-03, after leaving on 2026-01-02 (line 3)`
+  expect verdict("left Died; approached")
+    == "3: approached on 2026-01-02, after leaving on 2026-01-01 (line 2)"
+  expect verdict("screened; approached")
+    == "2: screened on 2026-01-01, before being approached on 2026-01-02 (line 3)"
+  expect verdict("assigned X; screened")
+    == `2: assigned to "X" on 2026-01-01, without having been screened`
+  expect verdict("screened; interviewed B")
+    == `3: interviewed at "B" on 2026-01-02, but never assigned to a group`
+  expect verdict("screened; assigned X; interviewed C; interviewed B")
+    == `4: interviewed at "C" on 2026-01-03, before being interviewed at "B" on 2026-01-04 (line 5)`
+}
+
+test "a study needn't screen" {
+  expect contradiction(samples.histories(["interviewed A"])[0], false) is none
+}
