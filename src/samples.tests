@@ -1,5 +1,6 @@
 // Helpers that write histories briefly.
 import ./history { History }
+import ./study { Design, Study }
 
 // Each item is one household's events, a day apart, as in "screened; assigned Control; left Moved".
 // An event that begins with + is on the same day as the one before. Households are H1, H2 and so
@@ -19,3 +20,8 @@ pub fn records(households: [Str]) -> Text {
 }
 
 pub fn histories(households: [Str]) -> List<History> { history.parse(records(households)) }
+
+pub fn study_of(households: [Str]) -> Study {
+  all = histories(households)
+  Study.of(all, Design.of(all, ["Died", "Moved", "Refused"], none))
+}

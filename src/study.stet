@@ -1,0 +1,111 @@
+// Decides what became of each household: it's either counted in the flow or set aside.
+import ./faults { Fault }
+import ./flow { Ending, Flow, Journey, Place }
+import ./history { Departure, History, Stage, Visit }
+import ./reasons
+import ./stages { Order }
+
+// What every history is judged against.
+pub data Design { order: Order, screens: Bool, ranking: List<Text> }
+
+pub type Omission = unranked(List<Text>) | unlisted(List<Stage>)
+
+// A history that contradicts itself has no say in the order of the stages.
+pub fn Design.of(histories: [History], take ranking: List<Text>, take listed: Order?) -> Design {
+  claim if succeeds {
+    result.ranking == old ranking
+      and every record in histories { reasons.are_ranked(result.ranking, record.departures) }
+  }
+
+  unranked = reasons.unranked(ranking, histories)
+  if not unranked.is_empty() { fail Omission.unranked(unranked) }
+
+  screens = histories.any(record => record.visits.any(visit => visit.stage.kind == :screened))
+  consistent = histories.filter(record => faults.contradiction(record, screens) is none)
+  order = listed else stages.discover(consistent)
+  unlisted = stages.unlisted(order, consistent)
+  if not unlisted.is_empty() { fail Omission.unlisted(unlisted) }
+
+  Design { order, screens, ranking }
+}
+
+pub data Impossible { household: Text, fault: Fault }
+
+pub data Study {
+  stages: List<Stage>,
+  ranking: List<Text>,
+  flow: Flow,
+  impossible: List<Impossible>,
+}
+
+spec fn is_possible(record: History, design: Design) -> Bool {
+  faults.is_consistent(record, design.screens) and faults.follows_order(record.visits, design.order)
+}
+
+// The design has to come from these histories.
+pub fn Study.of(histories: [History], design: Design) -> Study {
+  // No household is lost or counted twice.
+  claim flow.out_of(result.flow.counts, :start) + result.impossible.size == histories.size
+  claim result.impossible.map(each => each.household)
+    == histories.filter(record => not is_possible(record, design)).map(record => record.household)
+
+  var journeys = List<Journey>(), impossible = List<Impossible>()
+  for done, record in histories {
+    invariant journeys.size + impossible.size == done
+    invariant impossible.map(each => each.household)
+      == histories[..done].filter(each => not is_possible(each, design)).map(each => each.household)
+
+    match first_fault(record, design) {
+      some(fault) => impossible.push(Impossible { household: record.household, fault })
+      none => journeys.push(Journey {
+        places: places_of(record.visits, design.order),
+        ending: ending_of(record.departures, design.ranking),
+      })
+    }
+  }
+
+  Study {
+    stages: design.order.keys(),
+    ranking: design.ranking,
+    flow: Flow.of(journeys),
+    impossible,
+  }
+}
+
+fn first_fault(record: History, design: Design) -> Fault? {
+  claim (result is none) == is_possible(record, design)
+
+  faults.contradiction(record, design.screens)
+    else faults.misplaced_visit(record.visits, design.order)
+}
+
+// Every household was approached, whether or not that has a row.
+fn places_of(visits: [Visit], order: Order) -> List<Place> {
+  // No visit is dropped, and none is made up.
+  claim every visit in visits {
+    any place in result { order.get(visit.stage) == place.stage }
+  }
+
+  claim every place in result {
+    place.stage == 0 or any visit in visits { order.get(visit.stage) == place.stage }
+  }
+
+  var places: List<Place> = [Place { stage: 0, group: none }], group: Text? = none
+  for visit in visits.sorted_by(visit => order[visit.stage]) {
+    if visit.stage == history.assignment { group = visit.group }
+    stage = order[visit.stage]
+    if stage > 0 { places.push(Place { stage, group }) }
+  }
+
+  places
+}
+
+fn ending_of(departures: [Departure], ranking: [Text]) -> Ending {
+  claim match result {
+    :finished => departures.size == 0
+    :left(rank) => reasons.is_highest(rank, ranking, departures)
+  }
+
+  if departures.is_empty() { return :finished }
+  :left(reasons.highest(ranking, departures) else panic("a design ranks every reason"))
+}

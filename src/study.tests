@@ -1,0 +1,56 @@
+import ./samples
+
+fn routes(households: [Str]) -> List<Text> {
+  found = samples.study_of(households)
+  found.flow.counts.map(
+    (route, count) => "{name(found, route.from)} > {name(found, route.to)}: {count}"
+  )
+}
+
+fn name(found: Study, point: flow.Point) -> Text {
+  match point {
+    :start => "start"
+    :box(place) => "{place.group else ""}/{found.stages[place.stage].title()}"
+    :end(:finished) => "finished"
+    :end(:left(rank)) => found.ranking[rank]
+  }
+}
+
+test "a household is in its group from its assignment on" {
+  expect routes(["interviewed A; assigned X; interviewed B; left Refused; left Moved"]) == [
+    "start > /Approach: 1",
+    "/Approach > /A: 1",
+    "/A > X/Assignment: 1",
+    "X/Assignment > X/B: 1",
+    "X/B > Moved: 1",
+  ]
+}
+
+test "a row for the approach changes nothing" {
+  expect routes(["approached; screened", "screened"])
+    == ["start > /Approach: 2", "/Approach > /Screening: 2", "/Screening > finished: 2"]
+}
+
+test "no part of an impossible history is counted" {
+  good = "screened; assigned X; interviewed A; interviewed B"
+  bad = each(
+    "screened; assigned Y; interviewed B; interviewed A",
+    "screened; assigned X; left Died; interviewed Extra",
+    "screened; interviewed A",
+    "assigned X",
+  )
+  expect routes([good, bad, good]) == routes([good, good])
+  expect samples.study_of([good, bad, good]).impossible.map(each => each.household) == ["H2"]
+}
+
+test "histories that contradict themselves can't outvote a sound one" {
+  bad = "interviewed B; interviewed A; interviewed A"
+  found = samples.study_of([bad, bad, "interviewed A; interviewed B"])
+  expect found.impossible.map(each => each.household) == ["H1", "H2"]
+}
+
+test "the team's lists have to be complete" {
+  histories = samples.histories(["screened; left Ill"])
+  expect Design.of(histories, ["Died"], none) fails Omission.unranked(["Ill"])
+  expect Design.of(histories, ["Ill"], stages.parse("assigned")) fails Omission.unlisted([_])
+}
