@@ -1,0 +1,59 @@
+import ./samples
+
+fn words(card: Card) -> Text {
+  card.lines
+    .map(line => if line.count is some(n) { "{line.text} {n}" } else { line.text })
+    .join(", ")
+}
+
+fn boxes(households: [Str]) -> List<Text> {
+  Diagram.of(samples.study_of(households)).nodes.map(node => {
+    beside = if node.side is some(side) { " -{side.count}-> {words(side.card)}" } else { "" }
+    "{node.row} {node.column} {words(node.card)}{beside}"
+  })
+}
+
+fn bypasses(households: [Str]) -> List<Text> {
+  Diagram { nodes, links, .. } = Diagram.of(samples.study_of(households))
+  links.filter(link => link.is_bypass).map(link => {
+    "{nodes[link.from].card.lines[0].text} -{link.count}-> {nodes[link.to].card.lines[0].text}"
+  })
+}
+
+test "matching rounds share a row, and departures are listed by rank" {
+  expect boxes([
+    "assigned Y; interviewed 2",
+    "assigned X; interviewed 1; interviewed 2",
+    "assigned X; interviewed 1",
+    "assigned X; left Refused",
+    "assigned X; left Refused; left Died",
+  ])
+    == [
+      "0 0 All households, Approached 5",
+      "1 1 X, Assigned 4 -2-> Left the study, Died 1, Refused 1",
+      "2 1 Round 1, Interviewed 2, No later record 1",
+      "3 1 Round 2, Interviewed 1, Finished here 1",
+      "1 2 Y, Assigned 1",
+      "3 2 Round 2, Interviewed 1, Finished here 1",
+    ]
+}
+
+test "only missing a round of one's own group is a bypass" {
+  full = "assigned X; interviewed 1; interviewed 2"
+  expect bypasses([full, "assigned X; interviewed 2", "assigned Y; interviewed 2"])
+    == ["X -1-> Round 2"]
+}
+
+test "a bypass can lead from the shared stages into a group" {
+  expect bypasses(["screened; interviewed 1; assigned X", "screened; assigned Y"])
+    == ["Screening -1-> Y"]
+}
+
+test "impossible histories are accounted for at the top" {
+  aside = "-1-> Set aside, Impossible history, listed separately 1"
+  expect boxes(["phoned"]) == ["0 0 All households, Approached 1 {aside}"]
+  expect boxes(["phoned", "approached"]) == [
+    "0 0 All households, Approached 2 {aside}",
+    "1 0 Usable histories, Households 1, Finished here 1",
+  ]
+}
