@@ -1,0 +1,111 @@
+// The shapes that a figure is made of. Lengths are in the same units as a font's size, and y runs
+// down the page.
+import ./diagram { Card, Line, Role }
+import ./typeset { Font }
+
+pub data Point { x: Int, y: Int }
+pub data Rect { x: Int, y: Int, width: Int, height: Int }
+
+pub fn Rect.right(self) -> Int { @x + @width }
+pub fn Rect.bottom(self) -> Int { @y + @height }
+
+fn Rect.union(self, other: Rect) -> Rect {
+  (x, y) = (min(@x, other.x), min(@y, other.y))
+  Rect { x, y, width: max(@right(), other.right()) - x, height: max(@bottom(), other.bottom()) - y }
+}
+
+// The part of a label that stays put if the reader's font has other widths.
+pub type Anchor = start | middle | end
+
+// One line of text.
+pub data Label { text: Text, font: Font, area: Rect, anchor: Anchor }
+
+// `at` is on the label's top edge.
+pub fn Label.new(text: Str, font: Font, at: Point, anchor: Anchor = :start) -> Label {
+  width = font.width(text)
+  x = match anchor {
+    :start => at.x
+    :middle => at.x - width / 2
+    :end => at.x - width
+  }
+
+  Label { text, font, area: Rect { x, y: at.y, width, height: font.line_height }, anchor }
+}
+
+pub fn paragraph(text: Str, font: Font, at: Point, width: Int) -> List<Label> {
+  lines = font.wrap(text, width)
+  List.filled_by(lines.size, n => Label(lines[n], font, Point {
+    ..at,
+    y: at.y + n * font.line_height,
+  }))
+}
+
+pub data Panel { role: Role, area: Rect, labels: List<Label> }
+
+const padding = 7
+const line_gap = 2
+const count_gap = 8
+
+pub fn Panel.new(card: Card, at: Point, width: Int) -> Panel {
+  var labels = List<Label>(), y = at.y + padding - line_gap
+  for index, line in card.lines {
+    text = paragraph(
+      line.text,
+      font_of_line(index),
+      Point { x: at.x + padding, y },
+      width - reserved(card, line),
+    )
+    labels.extend(text)
+    if line.count is some(count) {
+      labels.push(Label(count.with_commas(), :body, Point { x: at.x + width - padding, y }, :end))
+    }
+
+    y += text.sum(label => label.area.height) + line_gap
+  }
+
+  Panel {
+    role: card.role,
+    area: Rect { x: at.x, y: at.y, width, height: y + line_gap - at.y },
+    labels,
+  }
+}
+
+// The narrowest panel in which no word has to be split.
+pub fn unbroken_width(card: Card) -> Int {
+  var width = 0
+  for index, line in card.lines {
+    width = max(width, font_of_line(index).widest_word(line.text) + reserved(card, line))
+  }
+
+  width
+}
+
+fn font_of_line(index: Int) -> Font {
+  if index == 0 { :strong } else { :body }
+}
+
+// The width that a line's words can't use. A card's counts have a column to themselves.
+fn reserved(card: Card, line: Line) -> Int {
+  if line.count is none { return 2 * padding }
+  largest = card.lines.filter_map(each => each.count).max() else panic("this line has a count")
+  2 * padding + count_gap + Font.body.width(largest.with_commas())
+}
+
+// Each stretch between two points is level or upright, and the head is at the last point.
+pub data Arrow { points: List<Point>, count: Label, is_bypass: Bool = false } where points.size >= 2
+
+pub data Drawing { panels: List<Panel>, arrows: List<Arrow>, captions: List<Label> = [] }
+
+pub fn Drawing.bounds(self) -> Rect {
+  var bounds = @panels[0].area
+  for panel in @panels { bounds = bounds.union(panel.area) }
+  for label in @captions { bounds = bounds.union(label.area) }
+  for arrow in @arrows {
+    bounds = bounds.union(arrow.count.area)
+    for point in arrow.points {
+      bounds = bounds.union(Rect { x: point.x, y: point.y, width: 0, height: 0 })
+    }
+  }
+
+  bounds
+}
