@@ -1,4 +1,5 @@
 // Gives each box its position, and joins the boxes with arrows.
+import ./bypasses { Crossing, Lanes }
 import ./diagram { Diagram, Side, trunk }
 import ./drawing { Arrow, Drawing, Label, Panel, Point, Rect }
 import ./typeset { Font }
@@ -13,7 +14,10 @@ const drop = 30
 
 pub fn draw(plan: Diagram, style: Style) -> Drawing {
   column = Column.of(plan, style)
-  pitch = column.width + column_gap
+  lanes = Lanes.of(plan)
+  var gutter = 0
+  for group in 2..=plan.group_count { gutter = max(gutter, lanes.width(group)) }
+  pitch = column.width + column_gap + gutter
 
   var members = List.filled(plan.row_count, List<Int>())
   for index, node in plan.nodes { members[node.row].push(index) }
@@ -32,7 +36,11 @@ pub fn draw(plan: Diagram, style: Style) -> Drawing {
       Panel(node.card, Point { x, y }, style.box_width)
     })
 
-    height = panels.map(panel => panel.area.height).max() else panic("no row is empty")
+    var height = 0
+    for at, index in indexes {
+      height = max(height, max(panels[at].area.height, lanes.edge_height(index)))
+    }
+
     var next_y = y + height + drop
     for at, index in indexes {
       area = Rect { ..panels[at].area, height }
@@ -47,9 +55,9 @@ pub fn draw(plan: Diagram, style: Style) -> Drawing {
     }
 
     y = next_y
-    if row == last_shared and plan.group_count > 1 {
+    if row == last_shared and (plan.group_count > 1 or lanes.channels_height() > 0) {
       fork_y = y
-      y += drop
+      y += drop + lanes.channels_height()
     }
   }
 
@@ -58,6 +66,8 @@ pub fn draw(plan: Diagram, style: Style) -> Drawing {
     figure.arrows.push(column.descent(boxes[link.from], boxes[link.to], fork_y, link.count))
   }
 
+  crossing = Crossing { y: fork_y + drop - 5, entry_x: 0, entry_width: column.spine }
+  figure.arrows.append(lanes.arrows(boxes, crossing))
   figure
 }
 

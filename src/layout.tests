@@ -30,3 +30,38 @@ test "a study without groups is one column" {
   expect figure.panels.map(panel => panel.area.x) == [0, 0, 0]
   expect figure.arrows.map(arrow => arrow.count.text) == ["2", "1"]
 }
+
+// One household for each choice of rounds to attend, in each group.
+fn every_pattern(groups: [Str], shared_rounds: Int, rounds: Int) -> List<Text> {
+  var households = List<Text>()
+  for group in groups {
+    for pattern in 0..(1 << rounds) {
+      var events = "screened"
+      for round in 0..rounds {
+        if round == shared_rounds { events.add("; assigned {group}") }
+        if ((pattern >> round) & 1) == 1 { events.add("; interviewed {round}") }
+      }
+
+      households.push(if pattern % 3 == 0 { "{events}; left Moved" } else { events })
+    }
+  }
+
+  households
+}
+
+test "every way of missing rounds has a clear route" {
+  groups: List<Str> = ["A", "B", "C"]
+  households = every_pattern(groups[..each(1..=3)], each(0..=5), 5)
+  expect drawn(households.map(events => events[..])).arrows.any(arrow => arrow.is_bypass)
+}
+
+test "bypasses that don't overlap share a lane, inside a longer one" {
+  figure = drawn([
+    "interviewed 1; interviewed 2; interviewed 3; interviewed 4; interviewed 5",
+    "interviewed 1; interviewed 3; interviewed 5",
+    "interviewed 1; interviewed 5",
+  ])
+
+  lanes = figure.arrows.filter(arrow => arrow.is_bypass).map(arrow => arrow.points[1].x)
+  expect lanes.size == 3 and lanes[0] == lanes[1] and lanes[2] < lanes[0]
+}
