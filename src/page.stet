@@ -1,0 +1,90 @@
+// Fits a figure to a sheet of paper.
+import ./diagram { Diagram }
+import ./drawing { Drawing, Point }
+import ./layout { Style }
+import ./typeset { Font }
+
+// These lengths are in points.
+pub table Paper | short: Int | long: Int {
+  a4            | 595        | 842
+  letter        | 612        | 792
+}
+
+pub data Sheet { width: Int, height: Int }
+
+pub fn Paper.sheet(self, is_landscape: Bool) -> Sheet {
+  if is_landscape {
+    Sheet { width: @long, height: @short }
+  } else {
+    Sheet { width: @short, height: @long }
+  }
+}
+
+const margin = 28
+
+// A scale is in thousandths of a point for each unit of the drawing. This one gives 10-point text.
+const largest_scale = 834
+
+// `origin` is where the drawing's (0, 0) is on the sheet, in thousandths of a point.
+pub data Placement { scale: Int, origin: Point }
+
+// Centers the drawing across the top of the sheet, as large as it can be.
+fn place(bounds: drawing.Rect, sheet: Sheet) -> Placement {
+  require bounds.width > 0, bounds.height > 0, sheet.width > 2 * margin, sheet.height > 2 * margin
+  claim 0 <= result.origin.x + bounds.x * result.scale
+  claim 0 <= result.origin.y + bounds.y * result.scale
+  claim result.origin.x + (bounds.x + bounds.width) * result.scale <= sheet.width * 1000
+  claim result.origin.y + (bounds.y + bounds.height) * result.scale <= sheet.height * 1000
+
+  across = (sheet.width - 2 * margin) * 1000 / bounds.width
+  down = (sheet.height - 2 * margin) * 1000 / bounds.height
+  scale = min(largest_scale, min(across, down))
+  left = (sheet.width * 1000 - bounds.width * scale) / 2
+  Placement {
+    scale,
+    origin: Point { x: left - bounds.x * scale, y: margin * 1000 - bounds.y * scale },
+  }
+}
+
+pub data Page { sheet: Sheet, title: Text, figure: Drawing, placement: Placement }
+
+pub fn Page.text_points(self) -> F64 { F64(Font.body.size * @placement.scale) / 1000.0 }
+
+pub fn Page.of(plan: Diagram, title: Str, sheet: Sheet) -> Page {
+  var figure = layout.draw(plan, Style { box_width: 150, side_width: 180 })
+  add_captions(edit figure, title, key(plan))
+  Page { sheet, title, placement: place(figure.bounds(), sheet), figure }
+}
+
+// Explains the conventions that this figure uses.
+fn key(plan: Diagram) -> Text {
+  var text = "Numbers are households."
+  if plan.links.any(link => link.is_bypass) {
+    text.add(" A dashed route carries those that missed the boxes it passes, and returned later.")
+  }
+
+  if plan.nodes.any(node => node.side?.card.role == :departures) {
+    text.add(
+      " A household with several reasons for leaving is counted once, under the highest-ranked."
+    )
+  }
+
+  text
+}
+
+const narrowest_caption = 360
+const caption_gap = 16
+
+fn add_captions(edit figure: Drawing, title: Str, footnote: Str) {
+  bounds = figure.bounds()
+  width = max(bounds.width, narrowest_caption)
+  x = bounds.x - (width - bounds.width) / 2
+  if not title.is_empty() {
+    height = Font.title.wrap(title, width).size * Font.title.line_height
+    above = Point { x, y: bounds.y - caption_gap - height }
+    figure.captions.append(drawing.paragraph(title, :title, above, width))
+  }
+
+  below = Point { x, y: bounds.bottom() + caption_gap }
+  figure.captions.append(drawing.paragraph(footnote, :body, below, width))
+}

@@ -1,0 +1,30 @@
+import ./legible
+import ./samples
+
+fn page_of(households: [Str], title: Str = "") -> Page {
+  Page.of(Diagram.of(samples.study_of(households)), title, Paper.a4.sheet(false))
+}
+
+test "a small figure isn't blown up" {
+  expect page_of(["screened"]).text_points().to_fixed(1) == "10.0"
+}
+
+test "a large figure shrinks to the margins" {
+  bounds = drawing.Rect { x: -100, y: -40, width: 1078, height: 900 }
+  expect place(bounds, Paper.a4.sheet(false))
+    == Placement { scale: 500, origin: Point { x: 78_000, y: 48_000 } }
+  expect place(bounds, Paper.letter.sheet(true)).scale == 617
+}
+
+test "a long title wraps above the boxes" {
+  figure = page_of(["screened; left Moved"], "A very long title ".repeat(6)).figure
+  expect figure.captions.count(label => label.font == :title) == 3
+  legible.expect_nothing_hidden(figure)
+}
+
+test "the key explains just what's drawn" {
+  expect key(Diagram.of(samples.study_of(["screened"]))) == "Numbers are households."
+  busy =
+    key(Diagram.of(samples.study_of(["interviewed 1; interviewed 2", "interviewed 2; left Died"])))
+  expect busy.contains("dashed route") and busy.contains("counted once")
+}
