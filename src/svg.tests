@@ -1,0 +1,24 @@
+import ./samples
+
+fn rendered(households: [Str], title: Str = "") -> Text {
+  render(
+    Page.of(diagram.Diagram.of(samples.study_of(households)), title, page.Paper.a4.sheet(false))
+  )
+}
+
+test "the picture is the size of the paper" {
+  expect rendered(["screened"]).contains(`width="595pt" height="842pt" viewBox="0 0 595 842"`)
+}
+
+test "names can't break the markup" {
+  picture = rendered(["assigned <b>&\u{1}"], "</title><script>")
+  expect picture.contains("&lt;b&gt;&amp;\u{fffd}</text>")
+  expect not picture.contains("<script>")
+}
+
+test "a bypass has round corners, and its head points at its box" {
+  corners = [(0, 0), (-20, 0), (-20, 50), (0, 50)].map(((x, y)) => Point { x, y })
+  arrow = Arrow { points: corners, count: Label("3", :body, corners[1]), is_bypass: true }
+  expect line_path(arrow) == "M0,0 L-15,0 Q-20,0 -20,5 L-20,45 Q-20,50 -15,50 L-6,50"
+  expect head_path(corners) == "M0,50 L-7,53 L-7,47 Z"
+}
