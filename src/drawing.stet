@@ -40,48 +40,29 @@ pub fn paragraph(text: Str, font: Font, at: Point, width: Int) -> List<Label> {
   }))
 }
 
-pub data Panel { role: Role, area: Rect, labels: List<Label> }
+pub data Panel { role: Role, area: Rect, labels: List<Label>, splits_a_word: Bool }
 
 const padding = 7
-const line_gap = 2
+const line_gap = 3
 const count_gap = 8
 
 pub fn Panel.new(card: Card, at: Point, width: Int) -> Panel {
-  var labels = List<Label>(), y = at.y + padding - line_gap
+  var labels = List<Label>(), y = at.y + 2 * line_gap, splits_a_word = false
   for index, line in card.lines {
-    text = paragraph(
-      line.text,
-      font_of_line(index),
-      Point { x: at.x + padding, y },
-      width - reserved(card, line),
-    )
+    font: Font = if index == 0 { :strong } else { :body }
+    room = width - reserved(card, line)
+    if font.widest_word(line.text) > room { splits_a_word = true }
+    text = paragraph(line.text, font, Point { x: at.x + padding, y }, room)
     labels.extend(text)
     if line.count is some(count) {
       labels.push(Label(count.with_commas(), :body, Point { x: at.x + width - padding, y }, :end))
     }
 
-    y += text.sum(label => label.area.height) + line_gap
+    y += text.size * font.line_height + line_gap
   }
 
-  Panel {
-    role: card.role,
-    area: Rect { x: at.x, y: at.y, width, height: y + line_gap - at.y },
-    labels,
-  }
-}
-
-// The narrowest panel in which no word has to be split.
-pub fn unbroken_width(card: Card) -> Int {
-  var width = 0
-  for index, line in card.lines {
-    width = max(width, font_of_line(index).widest_word(line.text) + reserved(card, line))
-  }
-
-  width
-}
-
-fn font_of_line(index: Int) -> Font {
-  if index == 0 { :strong } else { :body }
+  area = Rect { x: at.x, y: at.y, width, height: y + line_gap - at.y }
+  Panel { role: card.role, area, labels, splits_a_word }
 }
 
 // The width that a line's words can't use. A card's counts have a column to themselves.

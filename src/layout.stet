@@ -4,7 +4,11 @@ import ./diagram { Diagram, Side, trunk }
 import ./drawing { Arrow, Drawing, Label, Panel, Point, Rect }
 import ./typeset { Font }
 
-pub data Style { box_width: Int, side_width: Int }
+// A group's side boxes are next to its boxes, or else tucked under them, which is narrower and
+// taller.
+pub type Sides = beside(width: Int) | tucked
+
+pub data Style { box_width: Int, sides: Sides }
 
 const column_gap = 18
 const clearance = 10
@@ -12,49 +16,36 @@ const clearance = 10
 // The height that an arrow needs for its count and its head.
 const drop = 30
 
-pub fn draw(plan: Diagram, style: Style) -> Drawing {
-  column = Column.of(plan, style)
-  lanes = Lanes.of(plan)
-  var gutter = 0
-  for group in 2..=plan.group_count { gutter = max(gutter, lanes.width(group)) }
-  pitch = column.width + column_gap + gutter
-
+pub fn draw(plan: Diagram, lanes: Lanes, style: Style) -> Drawing {
+  columns = arrange_columns(plan, style, lanes)
   var members = List.filled(plan.row_count, List<Int>())
   for index, node in plan.nodes { members[node.row].push(index) }
 
   var figure = Drawing { panels: [], arrows: [] }, boxes = Map<Int, Rect>(), y = 0, fork_y = 0
   last_shared = plan.nodes.count(node => node.column == trunk) - 1
   for row, indexes in members {
-    panels = indexes.map(index => {
+    var panels = List<Panel>(), height = 0
+    for index in indexes {
       node = plan.nodes[index]
-      x = if node.column == trunk {
-        max(plan.group_count - 1, 0) * pitch / 2
-      } else {
-        (node.column - 1) * pitch
-      }
-
-      Panel(node.card, Point { x, y }, style.box_width)
-    })
-
-    var height = 0
-    for at, index in indexes {
-      height = max(height, max(panels[at].area.height, lanes.edge_height(index)))
+      panel = Panel(node.card, Point { x: columns[node.column].x, y }, style.box_width)
+      height = max(height, max(panel.area.height, lanes.edge_height(index)))
+      panels.push(panel)
     }
 
-    var next_y = y + height + drop
+    y += height + drop
     for at, index in indexes {
+      node = plan.nodes[index]
       area = Rect { ..panels[at].area, height }
       boxes[index] = area
       figure.panels.push(Panel { ..panels[at], area })
-      if plan.nodes[index].side is some(side) {
-        (panel, arrow) = column.side_box(side, area)
-        next_y = max(next_y, panel.area.bottom() + clearance)
+      if node.side is some(side) {
+        (panel, arrow) = columns[node.column].side_box(side, area)
+        y = max(y, panel.area.bottom() + clearance)
         figure.panels.push(panel)
         figure.arrows.push(arrow)
       }
     }
 
-    y = next_y
     if row == last_shared and (plan.group_count > 1 or lanes.channels_height() > 0) {
       fork_y = y
       y += drop + lanes.channels_height()
@@ -63,42 +54,101 @@ pub fn draw(plan: Diagram, style: Style) -> Drawing {
 
   for link in plan.links {
     if link.is_bypass { continue }
-    figure.arrows.push(column.descent(boxes[link.from], boxes[link.to], fork_y, link.count))
+    from = Point {
+      x: columns[plan.nodes[link.from].column].spine_x(),
+      y: boxes[link.from].bottom(),
+    }
+
+    to = Point { x: columns[plan.nodes[link.to].column].spine_x(), y: boxes[link.to].y }
+    figure.arrows.push(descent(from, to, fork_y, link.count))
   }
 
-  crossing = Crossing { y: fork_y + drop - 5, entry_x: 0, entry_width: column.spine }
-  figure.arrows.append(lanes.arrows(boxes, crossing))
+  // A bypass enters a group on the half of its box that the spine's count isn't over.
+  half = style.box_width / 2
+  entry_x = if style.sides is :tucked { half } else { 0 }
+  figure.arrows.append(lanes.arrows(boxes, Crossing {
+    y: fork_y + drop - 5,
+    entry_x,
+    entry_width: half,
+  }))
+
   figure
 }
 
-// Distances from the left edge of a column's boxes. The spine is the line of arrows down it.
-data Column { spine: Int, side_x: Int, side_width: Int, width: Int }
+// `x` is the left edge of the column's boxes, and the offsets are from there. The spine is the line
+// of arrows down the column.
+data Column {
+  x: Int = 0,
+  spine_offset: Int,
+  side_offset: Int,
+  side_width: Int,
+  is_tucked: Bool = false,
+}
 
-fn Column.of(plan: Diagram, style: Style) -> Column {
+fn Column.spine_x(self) -> Int { @x + @spine_offset }
+
+// Above two or more groups there's room to spare for a side box.
+const trunk_side_width = 220
+
+// Returns the trunk, midway between the groups, and then the groups from left to right.
+fn arrange_columns(plan: Diagram, style: Style, lanes: Lanes) -> List<Column> {
   most_leaving = plan.nodes.filter_map(node => node.side?.count).max() else 0
-  side_x = style.box_width + Font.body.width(most_leaving.with_commas()) + 16
+  roomy = Column {
+    spine_offset: style.box_width / 2,
+    side_offset: style.box_width + Font.body.width(most_leaving.with_commas()) + 16,
+    side_width: trunk_side_width,
+  }
+
+  group = match style.sides {
+    :beside(width) => Column { ..roomy, side_width: width }
+    :tucked => Column {
+      spine_offset: 14,
+      side_offset: 28,
+      side_width: style.box_width - 14,
+      is_tucked: true,
+    }
+  }
+
   has_sides = plan.nodes.any(node => node.column != trunk and node.side is not none)
-  width = if has_sides { side_x + style.side_width } else { style.box_width }
-  Column { spine: style.box_width / 2, side_x, side_width: style.side_width, width }
+  width = if has_sides { group.side_offset + group.side_width } else { style.box_width }
+  var gutter = 0
+  for column in 2..=plan.group_count { gutter = max(gutter, lanes.width(column)) }
+  pitch = width + column_gap + gutter
+
+  middle = (plan.group_count - 1) * pitch / 2 + group.spine_offset
+  shared = if plan.group_count > 1 {
+    Column { ..roomy, x: middle - roomy.spine_offset }
+  } else {
+    group
+  }
+
+  var columns: List<Column> = [shared]
+  for index in 0..plan.group_count { columns.push(Column { ..group, x: index * pitch }) }
+  columns
 }
 
 fn Column.side_box(self, side: Side, source: Rect) -> (Panel, Arrow) {
-  panel = Panel(side.card, Point { x: source.x + @side_x, y: source.y }, @side_width)
-  from = Point { x: source.right(), y: source.y + 24 }
-  to = Point { ..from, x: panel.area.x }
+  x = source.x + @side_offset
+  if @is_tucked {
+    from = Point { x: x + @side_width / 2, y: source.bottom() }
+    to = Point { ..from, y: from.y + drop - 4 }
+    arrow = Arrow { points: [from, to], count: count_below(from, side.count) }
+    return (Panel(side.card, Point { x, y: to.y }, @side_width), arrow)
+  }
+
+  y = source.y + 24
   count = Label(
     side.count.with_commas(),
     :body,
-    Point { x: (from.x + to.x) / 2, y: from.y - 18 },
+    Point { x: (source.right() + x) / 2, y: y - 18 },
     :middle,
   )
-  (panel, Arrow { points: [from, to], count })
+  arrow = Arrow { points: [Point { x: source.right(), y }, Point { x, y }], count }
+  (Panel(side.card, Point { x, y: source.y }, @side_width), arrow)
 }
 
 // An arrow to the next box down. One that leads into a group runs along the fork first.
-fn Column.descent(self, source: Rect, target: Rect, fork_y: Int, count: Int) -> Arrow {
-  from = Point { x: source.x + @spine, y: source.bottom() }
-  to = Point { x: target.x + @spine, y: target.y }
+fn descent(from: Point, to: Point, fork_y: Int, count: Int) -> Arrow {
   if not (from.y < fork_y < to.y) {
     return Arrow { points: [from, to], count: count_below(from, count) }
   }

@@ -2,8 +2,10 @@ import ./legible
 import ./samples
 
 fn drawn(households: [Str]) -> Drawing {
-  style = Style { box_width: 110, side_width: 90 }
-  figure = draw(Diagram.of(samples.study_of(households)), style)
+  style =
+    each(Style { box_width: 110, sides: :beside(90) }, Style { box_width: 140, sides: :tucked })
+  plan = Diagram.of(samples.study_of(households))
+  figure = draw(plan, Lanes.of(plan), style)
   legible.expect_balanced(figure)
   legible.expect_nothing_hidden(figure)
   figure

@@ -45,9 +45,6 @@ fn main() -> u8 {
   0
 }
 
-// Journals commonly ask for text of at least this size.
-const smallest_readable_points = 6.0
-
 fn run(options: Options) {
   // No figure comes out without its list of impossible histories.
   claim before write_figure(_, _) { list_impossible returned _ }
@@ -165,7 +162,7 @@ fn list_impossible(impossible: [Impossible], file: cli.File?) {
 
 fn write_figure(finished: Page, file: cli.File?) {
   write(svg.render(finished), file?.path())
-  if finished.text_points() < smallest_readable_points {
+  if not finished.is_readable() {
     tell("to fit the page, the text is only {finished.text_points().to_fixed(1)} points")
   }
 }

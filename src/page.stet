@@ -1,4 +1,5 @@
 // Fits a figure to a sheet of paper.
+import ./bypasses { Lanes }
 import ./diagram { Diagram }
 import ./drawing { Drawing, Point }
 import ./layout { Style }
@@ -50,11 +51,44 @@ pub data Page { sheet: Sheet, title: Text, figure: Drawing, placement: Placement
 
 pub fn Page.text_points(self) -> F64 { F64(Font.body.size * @placement.scale) / 1000.0 }
 
+// These are in order of preference.
+const styles: List<Style> = [
+  Style { box_width: 190, sides: :beside(240) },
+  Style { box_width: 160, sides: :beside(200) },
+  Style { box_width: 140, sides: :beside(200) },
+  Style { box_width: 135, sides: :beside(170) },
+  Style { box_width: 130, sides: :beside(145) },
+  Style { box_width: 120, sides: :beside(125) },
+  Style { box_width: 110, sides: :beside(110) },
+  Style { box_width: 210, sides: :tucked },
+  Style { box_width: 180, sides: :tucked },
+  Style { box_width: 160, sides: :tucked },
+  Style { box_width: 140, sides: :tucked },
+]
+
+// Journals commonly ask for text of at least 6 points. Beyond 8.5, it isn't worth a narrower style.
+const readable_scale = 500
+const comfortable_scale = 709
+
 pub fn Page.of(plan: Diagram, title: Str, sheet: Sheet) -> Page {
-  var figure = layout.draw(plan, Style { box_width: 150, side_width: 180 })
-  add_captions(edit figure, title, key(plan))
-  Page { sheet, title, placement: place(figure.bounds(), sheet), figure }
+  lanes = Lanes.of(plan)
+  pages = styles.map(style => {
+    var figure = layout.draw(plan, lanes, style)
+    add_captions(edit figure, title, key(plan))
+    Page { sheet, title, placement: place(figure.bounds(), sheet), figure }
+  })
+
+  pages.min_by(each => each.drawbacks()) else panic("there are styles")
 }
+
+// The worst comes first: unreadable text, then split words, and then small text.
+fn Page.drawbacks(self) -> (Int, Int, Int) {
+  scale = @placement.scale
+  splits = @figure.panels.count(panel => panel.splits_a_word)
+  (max(readable_scale - scale, 0), splits, max(comfortable_scale - scale, 0))
+}
+
+pub fn Page.is_readable(self) -> Bool { @placement.scale >= readable_scale }
 
 // Explains the conventions that this figure uses.
 fn key(plan: Diagram) -> Text {

@@ -18,7 +18,7 @@ test "a large figure shrinks to the margins" {
 
 test "a long title wraps above the boxes" {
   figure = page_of(["screened; left Moved"], "A very long title ".repeat(6)).figure
-  expect figure.captions.count(label => label.font == :title) == 3
+  expect figure.captions.count(label => label.font == :title) == 2
   legible.expect_nothing_hidden(figure)
 }
 
@@ -27,4 +27,18 @@ test "the key explains just what's drawn" {
   busy =
     key(Diagram.of(samples.study_of(["interviewed 1; interviewed 2", "interviewed 2; left Died"])))
   expect busy.contains("dashed route") and busy.contains("counted once")
+}
+
+fn leavers(groups: [Str]) -> Page {
+  households = groups.map(group => "assigned {group}; left Moved")
+  page_of(households.map(events => events[..]))
+}
+
+test "many groups get a narrower style, so that the text stays readable" {
+  expect leavers(["A", "B", "C", "D", "E"]).text_points() > 7.0
+}
+
+test "no word is split while the text is still readable" {
+  figure = leavers(["A", "B", "C", "D", "Gesundheitsberatungen"]).figure
+  expect figure.panels.any(panel => panel.labels[0].text == "Gesundheitsberatungen")
 }
