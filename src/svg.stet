@@ -21,12 +21,15 @@ pub fn render(finished: Page) -> Text {
   page.Sheet { width, height } = finished.sheet
   page.Placement { scale, origin } = finished.placement
   name = if finished.title.is_empty() { "Participant flow" } else { finished.title[..] }
+
+  // Bypasses go underneath, so that a direct route is never broken where they cross it.
+  arrows = finished.figure.arrows.sorted_by(arrow => not arrow.is_bypass)
   document: Html = """
     <svg xmlns="http://www.w3.org/2000/svg" width="{width}pt" height="{height}pt" viewBox="0 0 {width} {height}">
     <title>{name}</title>
     <rect width="{width}" height="{height}" fill="white"/>
     <g transform="translate({thousandths(origin.x)} {thousandths(origin.y)}) scale({thousandths(scale)})" font-family="Arial, Helvetica, 'Liberation Sans', sans-serif">
-    {finished.figure.arrows.map(route)}{finished.figure.panels.map(box)}{finished.figure.captions.map(label => words(label, ink))}</g>
+    {arrows.map(route)}{finished.figure.panels.map(box)}{finished.figure.captions.map(label => words(label, ink))}</g>
     </svg>
 
     """

@@ -22,3 +22,9 @@ test "a bypass has round corners, and its head points at its box" {
   expect line_path(arrow) == "M0,0 L-15,0 Q-20,0 -20,5 L-20,45 Q-20,50 -15,50 L-6,50"
   expect head_path(corners) == "M0,50 L-7,53 L-7,47 Z"
 }
+
+test "direct routes are drawn over bypasses" {
+  picture = rendered(["interviewed 1; interviewed 2", "interviewed 2"])
+  (underneath, _) = picture.cut_text(`class="route"`)
+  expect underneath.contains(`class="bypass"`)
+}
