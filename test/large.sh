@@ -1,0 +1,20 @@
+#!/bin/sh
+# A national survey: 240,000 households in three groups, with every pattern of four rounds.
+set -eu
+
+awk 'BEGIN {
+  print "household,date,event,detail"
+  for (id = 0; id < 240000; id++) {
+    print id ",2026-01-01,screened,"
+    print id ",2026-01-02,assigned,Group " (id % 3)
+    for (round = 1; round <= 4; round++)
+      if (int(id / 2 ^ (round - 1)) % 2) print id ",2026-0" (round + 1) "-01,interviewed," round
+    if (id % 16 == 0) print id ",2026-09-01,left,Moved"
+  }
+}' > in
+echo Moved > reasons
+
+"$PROGRAM" in -r reasons > figure.svg
+test "$(grep -c '>240,000<' figure.svg)" = 3  # Two boxes and the route between them.
+test "$(grep -c '>80,000<' figure.svg)" = 6   # Each group's box and the route into it.
+test "$(grep -c 'class="bypass"' figure.svg)" = 18
