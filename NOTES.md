@@ -14,3 +14,19 @@
 5. A household that misses a round and returns takes a bypass, and isn't counted in that round.
 6. The same round is at the same height in every group.
 7. The figure fits the page, every route has its count, and nothing hides a label or a count.
+
+## Other rules
+- Events on the same day can have happened in any order, so they never make a history impossible, and say nothing about the order of the stages. The order of the rows never changes the figure.
+- Where the dates don't order two stages, screening comes before assignment, that comes before interviews, and stages of one kind go by their median date. So a baseline that's always on the day of the assignment goes after it, unless `--stages` says otherwise.
+- If equally many households have two stages each way round, that same order of kinds decides. If they're of one kind, or the majorities form a circle, the command stops and asks for `--stages`.
+- A history that's impossible whatever the order has no say in the order.
+- A study screens if any household in the file has a screening. One of several screenings can be missed, like a round.
+- A repeated visit is a fault even if the two rows are identical. A repeated reason isn't.
+- Only a history's first fault is listed. Households are listed in the order of the file.
+- A row with no household, broken CSV or a file with no households stops the command.
+- Households, groups, rounds and reasons are matched with their case, and events and column names without it. Spaces around a cell never count. Cells may be separated by commas, semicolons, tabs or bars.
+- `--stages` has to list every stage that an otherwise possible history has.
+- A group has no box for a round that none of its households attended, so passing that round isn't a bypass. A stage that no counted household reached has no row.
+- Groups go from left to right in the order of their names' character codes. A round that's named by a bare number is shown as "Round 2".
+- Text is at most 10 points. A large figure shrinks to one page, with a warning if its text falls below 6 points. Widths are Arial's, and are estimated for letters beyond the Latin alphabet.
+- An output is never saved over an input that the command line names.
