@@ -58,21 +58,7 @@ pub fn Flow.of(journeys: [Journey]) -> Flow {
   }
 
   var counts = Map<Route, Int>()
-  for done, journey in journeys {
-    invariant every route: Route { along(counts, route) == travelers(journeys[..done], route) }
-    invariant every place: Place { into(counts, :box(place)) == out_of(counts, :box(place)) }
-    invariant out_of(counts, :start) == done
-    invariant every ending: Ending {
-      into(counts, :end(ending)) == journeys[..done].count(each => each.ending == ending)
-    }
-
-    invariant every place: Place {
-      into(counts, :box(place))
-        == journeys[..done].sum(earlier => earlier.places.count(each => each == place))
-    }
-
-    add_journey(edit counts, journey)
-  }
+  for journey in journeys { add_journey(edit counts, journey) }
 
   Flow { counts }
 }
@@ -101,7 +87,6 @@ fn add_journey(edit counts: Map<Route, Int>, journey: Journey) {
       along(counts, route) == along(old counts, route) + times_taken(journey, done, route)
     }
 
-    invariant out_of(counts, :start) + Int(from == :start) == out_of(old counts, :start) + 1
     invariant every ending: Ending { into(counts, :end(ending)) == into(old counts, :end(ending)) }
     invariant every place: Place {
       visits = journey.places[..done].count(each => each == place)

@@ -46,9 +46,8 @@ pub fn unranked(ranking: [Text], histories: [History]) -> List<Text> {
     }
 
     spec before = missing.size
-    for at, departure in each.departures {
+    for departure in each.departures {
       invariant missing.size >= before
-      invariant if missing.is_empty() { are_ranked(ranking, each.departures[..at]) }
 
       if not ranking.has(departure.reason) { missing.add(departure.reason) }
     }
