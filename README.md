@@ -67,4 +67,4 @@ Proved, about the counts behind the figure:
 
 It's also proved that the figure is only written after the step that lists impossible histories has succeeded, and that the rectangle measured around the figure is placed within the page.
 
-Only tested: reading the files, discovering the order, the sequence and group of a journey's boxes, the wording of the list, and everything between the counts and the SVG. One test invents households, and reads their figure back from its shapes and printed numbers. It checks that these match and balance, that rounds are level, and that nothing overlaps.
+Only tested: reading the files, discovering the order, the sequence and group of a journey's boxes, passing each household's journey and reason on to the count, the wording of the list, and everything between the counts and the SVG. One test invents households, and reads their figure back from its shapes and printed numbers. It checks that these match and balance, that rounds are level, and that nothing overlaps.
