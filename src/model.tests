@@ -6,6 +6,7 @@ import ./drawing { Drawing, Panel, Point }
 import ./history
 import ./legible
 import ./page { Page, Paper }
+import ./published
 import ./study { Design, Study }
 import ./svg
 
@@ -145,8 +146,10 @@ test "the figure shows what became of every household" (
   expect found.impossible.map(each => each.household) == List.filled_by(mishaps.size, id => "X{id}")
 
   sheet = Paper.a4.sheet(is_landscape)
-  finished = Page.of(Diagram.of(found), "A title", sheet)
-  figure = finished.figure
+  source = svg.render(Page.of(Diagram.of(found), "A title", sheet))
+  picture = published.read_svg(source)
+  picture.expect_on_sheet()
+  figure = picture.figure
   expect shown_numbers(figure) == expected_numbers(households, mishaps.size)
   legible.expect_balanced(figure)
   legible.expect_nothing_hidden(figure)
@@ -158,5 +161,5 @@ test "the figure shows what became of every household" (
 
   var rng = random.new(seed)
   rng.shuffle(edit rows)
-  expect svg.render(Page.of(Diagram.of(study_from(rows)), "A title", sheet)) == svg.render(finished)
+  expect svg.render(Page.of(Diagram.of(study_from(rows)), "A title", sheet)) == source
 }

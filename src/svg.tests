@@ -1,3 +1,4 @@
+import ./published
 import ./samples
 
 fn rendered(households: [Str], title: Str = "") -> Text {
@@ -27,4 +28,24 @@ test "direct routes are drawn over bypasses" {
   picture = rendered(["interviewed 1; interviewed 2", "interviewed 2"])
   (underneath, _) = picture.cut_text(`class="route"`)
   expect underneath.contains(`class="bypass"`)
+}
+
+test "the SVG has just the boxes, words and arrows that were drawn" {
+  found = samples.study_of([
+    "screened; interviewed 1; assigned R&D <1>; interviewed 2; interviewed 3",
+    "screened; assigned R&D <1>; interviewed 3; left Moved",
+    "screened; assigned Usual care",
+    "phoned",
+  ])
+
+  finished = Page.of(diagram.Diagram.of(found), "Flow", page.Paper.letter.sheet(true))
+  picture = published.read_svg(render(finished))
+  expect (picture.width, picture.height) == (792.0, 612.0)
+  expect picture.figure.panels == finished.figure.panels
+  expect picture.figure.captions == finished.figure.captions
+  expect routes_of(picture.figure) == routes_of(finished.figure)
+}
+
+fn routes_of(figure: drawing.Drawing) -> Map<List<Point>, (Text, Bool)> {
+  Map.of(figure.arrows, arrow => (arrow.points, (arrow.count.text, arrow.is_bypass)))
 }
