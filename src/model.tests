@@ -2,11 +2,11 @@
 // what really became of them.
 import random
 import ./diagram { Diagram }
-import ./drawing { Drawing, Panel, Point }
 import ./history
 import ./legible
 import ./page { Page, Paper }
 import ./published
+import ./reading { Fate, Stop }
 import ./study { Design, Study }
 import ./svg
 
@@ -47,80 +47,30 @@ fn impossible_rows(mishap: Mishap) -> List<Text> {
   }
 }
 
-// Every number that the figure should show, by what it counts.
-fn expected_numbers(households: [Household], impossible: Int) -> Map<Text, Int> {
-  var numbers = Map<Text, Int>()
-  if impossible > 0 {
-    numbers["All households"] = impossible
-    numbers["All households > side"] = impossible
+fn fate_of(household: Household) -> Fate {
+  first_round = Stop { step: 2, heading: "Round 0", verb: "Interviewed" }
+  var stops = List<Stop>()
+  if household.reach is not :doorstep {
+    stops.push(Stop { step: 1, heading: "Screening", verb: "Screened" })
   }
 
-  for household in households {
-    var boxes: List<Text> = ["All households"]
-    if impossible > 0 { boxes.push("Usable histories") }
-    if household.reach is not :doorstep { boxes.push("Screening") }
-    if household.reach is :screening(true) { boxes.push("Round 0") }
-    if household.reach is :group(group, attends) {
-      if attends[0] { boxes.push("Round 0") }
-      boxes.push(group.name)
-      for round in 1..5 {
-        if attends[round] { boxes.push("{group.name} Round {round}") }
-      }
-    }
-
-    for at, box in boxes {
-      numbers.increment(box)
-      if at > 0 { numbers.increment("{boxes[at - 1]} > {box}") }
-    }
-
-    if household.reasons.min_by(reason => Int(reason)) is some(reason) {
-      numbers.increment("{boxes[boxes.size - 1]} > side")
-      numbers.increment("{boxes[boxes.size - 1]}: {reason.name}")
-    }
-  }
-
-  numbers
-}
-
-fn heading(panel: Panel) -> Text {
-  panel.labels.filter(label => label.font == :strong).map(label => label.text).join(" ")
-}
-
-// A reader tells a box's group from the assignment straight above it.
-fn name_of(figure: Drawing, panel: Panel) -> Text {
-  if panel.role != :stage { return "side" }
-  for other in figure.panels {
-    is_above = other.area.x == panel.area.x and other.area.y < panel.area.y
-    if is_above and other.labels.any(label => label.text == "Assigned") {
-      return "{heading(other)} {heading(panel)}"
-    }
-  }
-
-  heading(panel)
-}
-
-fn panel_at(figure: Drawing, point: Point) -> Panel {
-  figure.panels.first_where(panel => legible.holds(panel.area, point)) else panic("a loose arrow")
-}
-
-fn shown_numbers(figure: Drawing) -> Map<Text, Int> {
-  var numbers = Map<Text, Int>()
-  for panel in figure.panels {
-    if panel.role == :stage { numbers[name_of(figure, panel)] = legible.counts(panel)[0] }
-  }
-
-  for arrow in figure.arrows {
-    source = name_of(figure, panel_at(figure, arrow.points[0]))
-    target = panel_at(figure, legible.head(arrow))
-    numbers["{source} > {name_of(figure, target)}"] = legible.number(arrow.count)
-    for at, label in target.labels {
-      if target.role == :departures and label.anchor == :end {
-        numbers["{source}: {target.labels[at - 1].text}"] = legible.number(label)
+  if household.reach is :screening(true) { stops.push(first_round) }
+  if household.reach is :group(group, attends) {
+    if attends[0] { stops.push(first_round) }
+    stops.push(Stop { step: 3, group: group.name, heading: group.name, verb: "Assigned" })
+    for round in 1..5 {
+      if attends[round] {
+        stops.push(Stop {
+          step: 3 + round,
+          group: group.name,
+          heading: "Round {round}",
+          verb: "Interviewed",
+        })
       }
     }
   }
 
-  numbers
+  Fate { stops, reason: household.reasons.min_by(reason => Int(reason))?.name }
 }
 
 fn study_from(rows: [Text]) -> Study {
@@ -150,12 +100,12 @@ test "the figure shows what became of every household" (
   picture = published.read_svg(source)
   picture.expect_on_sheet()
   figure = picture.figure
-  expect shown_numbers(figure) == expected_numbers(households, mishaps.size)
+  expect reading.shown(figure) == reading.expected(households.map(fate_of), mishaps.size)
   legible.expect_balanced(figure)
   legible.expect_nothing_hidden(figure)
 
   boxes = figure.panels.filter(panel => panel.role == :stage)
-  for _, same_round in boxes.group_by(panel => heading(panel)) {
+  for _, same_round in boxes.group_by(panel => reading.heading(panel)) {
     expect same_round.all(panel => panel.area.y == same_round[0].area.y)
   }
 
