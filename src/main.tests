@@ -1,6 +1,11 @@
 // These tests run the real main on a simulated machine.
+import random
 import tasks
 import server/scenarios { CommandResult, read_file, run_command, start_command, write_file }
+import ./legible
+import ./model { Household, Mishap, Plan, Survey }
+import ./published
+import ./reading
 import ./samples
 
 // The machine starts with the histories in `in`, and a ranking in `reasons`.
@@ -118,4 +123,65 @@ test "a reader that goes away ends the tool with 141" with scenarios {
     process.close_output()
     expect process.wait_for_exit(1m) == 141
   })
+}
+
+test "the figure and the list show what became of every household" (
+  plan: Plan,
+  households: List<Household>,
+  spoiled: List<(Household, Mishap, u8)>,
+  paper: Paper,
+  is_landscape: Bool,
+  seed: u32,
+) with scenarios {
+  var rng = random.new(seed), survey = model.invent(plan, households, spoiled, edit rng)
+  var command = "in -r reasons --impossible list --title 'A title' --paper {paper.name}"
+  if is_landscape { command.add(" --landscape") }
+  if plan.is_listed { command.add(" --stages order") }
+
+  scenarios.run(main, autostart: false, () => {
+    write_file("reasons", survey.ranking)
+    write_file("order", survey.order)
+    write_file("in", survey.records())
+    drawn = run_command(command)
+    expect drawn.exit_code == 0
+    picture = published.read_svg(drawn.stdout)
+    expect_figure(picture, survey)
+    expect drawn.stderr.contains("the text is only") == (12.0 * picture.scale < 6.0)
+
+    rng.shuffle(edit survey.rows)
+    write_file("in", survey.records())
+    expect run_command(command) == drawn
+    expect_list(read_file("list") else panic("the list is always saved"), survey)
+  })
+}
+
+fn expect_figure(picture: published.Picture, survey: Survey) {
+  figure = picture.figure
+  expect reading.shown(figure) == reading.expected(survey.fates, survey.mishaps.size)
+  legible.expect_balanced(figure)
+  legible.expect_nothing_hidden(figure)
+  picture.expect_on_sheet()
+
+  boxes = figure.panels.filter(panel => panel.role == :stage)
+  for _, same_round in boxes.group_by(panel => reading.heading(panel)) {
+    expect same_round.all(panel => panel.area.y == same_round[0].area.y)
+  }
+
+  groups = boxes.filter(panel => panel.labels.any(label => label.text == "Assigned"))
+  expect groups.sorted_by(panel => panel.area.x).map(reading.heading).is_sorted()
+}
+
+// The first row of the records is on line 2.
+fn expect_list(list: Str, survey: Survey) {
+  var reader = csv.named_reader(list, ','), listed = List<Text>()
+  while reader.next() {
+    (household, problem) = (reader.row[0], reader.row[2])
+    row = survey.rows[(reader.row[1].to_int() else panic("not a line number")) - 2]
+    expect row.household == household and row.to_blame
+    expect problem.contains(survey.mishaps[household].clue)
+    listed.push(household)
+  }
+
+  in_file = Set.of(survey.rows.map(row => row.household)).keys()
+  expect listed == in_file.filter(household => survey.mishaps.has(household))
 }

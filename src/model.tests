@@ -1,115 +1,244 @@
-// Invents households, writes down their records, and compares what a reader sees in the figure with
-// what really became of them.
+// Invents studies and households, and writes down both their records and what really became of
+// them. main.tests compares that with what the command makes of the records.
 import random
-import ./diagram { Diagram }
-import ./history
-import ./legible
-import ./page { Page, Paper }
-import ./published
+import time
 import ./reading { Fate, Stop }
-import ./study { Design, Study }
-import ./svg
 
-type Group = north | south | west
+table Step   | event: Str    | detail: Str                             | heading: Str {
+  screening  | "screened"    | ""                                      | "Screening"
+  home_visit | "screened"    | "Home visit"                            | "Home visit"
+  recheck    | "screened"    | "2"                                     | "Screening 2"
+  assignment | "assigned"    | ""                                      | ""
+  baseline   | "interviewed" | "Baseline"                              | "Baseline"
+  second     | "interviewed" | "2"                                     | "Round 2"
+  tenth      | "interviewed" | "10"                                    | "Round 10"
+  half_year  | "interviewed" | "6 months"                              | "6 months"
+  closing    | "interviewed" | "Last talk with the head of the family" | "Last talk with the head of the family"
+}
+
+table Group | title: Str {
+  usual     | "Usual care"
+  pilot     | "R&D <pilot>"
+  visits    | "Home visits by a nurse every other week"
+}
 
 // These are in the order of their rank.
-type Reason = died | moved | refused
-
-type Mishap = assigned_twice | interviewed_after_leaving | unscreened | unassigned | garbled
-
-// Round 0 comes before the assignment, and the others after it.
-type Reach = doorstep | screening(attends_first: Bool) | group(Group, attends: [Bool; 5])
-
-data Household { reach: Reach, reasons: List<Reason> }
-
-fn rows_of(household: Household) -> List<Text> {
-  var rows: List<Text> = ["2026-01-01,approached,"]
-  if household.reach is not :doorstep { rows.push("2026-01-02,screened,") }
-  if household.reach is :screening(true) { rows.push("2026-02-01,interviewed,0") }
-  if household.reach is :group(group, attends) {
-    rows.push("2026-02-15,assigned,{group.name}")
-    for round, came in attends {
-      if came { rows.push("2026-0{round + 2}-01,interviewed,{round}") }
-    }
-  }
-
-  rows + household.reasons.map(reason => "2026-12-01,left,{reason.name}")
+table Reason | words: Str {
+  withdrew   | "Withdrew"
+  died       | "Died"
+  moved      | "Moved out of the study area with no new address"
 }
 
-fn impossible_rows(mishap: Mishap) -> List<Text> {
-  screened = "2026-01-02,screened,"
+table Wait | days: Int {
+  same_day | 0
+  next_day | 1
+  months   | 100
+}
+
+type Screenings = Int where 0 <= it <= 3
+type Rounds = Int where 0 <= it <= 5
+
+// `is_listed` says whether the team gives the order by --stages.
+pub data Plan { screenings: Screenings, has_groups: Bool, rounds: Rounds, is_listed: Bool }
+
+// A study that screens begins with a screening. Its other stages can come in any order.
+fn Plan.steps(self, edit rng: random.Rng) -> List<Step> {
+  var steps = copy Step.all[..@screenings]
+  if @has_groups { steps.push(:assignment) }
+  steps.extend(Step.all[4..4 + @rounds])
+  rng.shuffle(edit steps[min(@screenings, 1)..])
+  steps
+}
+
+// Households start on different days, so one's last round can be before another's first.
+pub data Household {
+  first_day: u8 = 0,
+  has_approach_row: Bool = true,
+  group: Group = :usual,
+  attends: [Bool; 9] = [true; 9],
+  waits: [Wait; 9] = [:next_day; 9],
+  steps_left_out: Rounds = 0,
+  reasons: List<(Reason, Wait)> = [],
+}
+
+// `at` is a position in the study's steps.
+data Visit { at: Int, step: Step, day: Int }
+
+// A household can miss any step but the assignment, and is screened before anything else.
+fn Household.visits(self, steps: [Step]) -> List<Visit> {
+  var wanted = List<Int>()
+  for at in 0..max(steps.size - @steps_left_out, 0) {
+    if @attends[at] { wanted.push(at) }
+  }
+
+  if steps.find(:assignment) is some(split) and wanted.any(at => at > split) {
+    wanted.push_unique(split)
+    wanted.sort()
+  }
+
+  if wanted.first() is some(first)
+      and steps[first].event != "screened"
+      and steps[0].event == "screened" {
+    wanted.insert(0, 0)
+  }
+
+  var visits = List<Visit>(), day = Int(@first_day)
+  for at in wanted {
+    day += @waits[at].days
+    visits.push(Visit { at, step: steps[at], day })
+  }
+
+  visits
+}
+
+fn Household.fate(self, steps: [Step]) -> Fate {
+  split = steps.find(:assignment) else steps.size
+  stops = @visits(steps).map(visit => Stop {
+    step: visit.at + 1,
+    group: if visit.at >= split { @group.title } else { none },
+    heading: if visit.at == split { @group.title } else { visit.step.heading },
+    verb: match visit.step.event {
+      "screened" => "Screened"
+      "assigned" => "Assigned"
+      else => "Interviewed"
+    },
+  })
+
+  Fate { stops, reason: @reasons.map(((reason, _)) => reason).min_by(reason => Int(reason))?.words }
+}
+
+// A row is `to_blame` if the list of impossible histories may point at it.
+pub data Row { household: Text = "", cells: Text, to_blame: Bool = false }
+
+fn row_on(day: Int, event: Str, detail: Str = "", to_blame: Bool = false) -> Row {
+  date = time.Date.of(2023, 12, 20)?.plus_days(day) else panic("that's a date")
+  Row { cells: "{date},{event},{detail}", to_blame }
+}
+
+fn Household.row(self, visit: Visit, to_blame: Bool = false) -> Row {
+  detail = if visit.step == :assignment { @group.title } else { visit.step.detail }
+  row_on(visit.day, visit.step.event, detail, to_blame)
+}
+
+fn Household.rows(self, steps: [Step]) -> List<Row> {
+  visits = @visits(steps)
+  last_day = visits.last()?.day else Int(@first_day)
+  var rows = visits.map(visit => @row(visit))
+  for (reason, wait) in @reasons {
+    rows.push(row_on(last_day + wait.days, "left", reason.words))
+  }
+
+  if @has_approach_row or rows.is_empty() { rows.push(row_on(@first_day, "approached")) }
+  rows
+}
+
+// Each clue is a part of how the list of impossible histories words that fault.
+pub table Mishap  | clue: Str {
+  wrong_order     | ", before being"
+  unassigned      | "but never assigned"
+  unscreened      | "without having been screened"
+  repeated        | "but also"
+  after_leaving   | "after leaving"
+  before_approach | "before being approached"
+  bad_date        | "isn't a date"
+  unknown_event   | "isn't approached, screened"
+  missing_detail  | "names no"
+}
+
+// Spoils the household's history in one way, or returns none if it's too short for that. `choice`
+// picks the visit.
+fn Household.spoiled(self, steps: [Step], mishap: Mishap, choice: u8) -> List<Row>? {
+  var visits = @visits(steps)
+  if visits.is_empty() { return none }
+  at = Int(choice) % visits.size
+  chosen = copy visits[at]
   match mishap {
-    :assigned_twice => [screened, "2026-02-15,assigned,north", "2026-02-16,assigned,east"]
-    :interviewed_after_leaving => [screened, "2026-01-03,left,died", "2026-02-01,interviewed,0"]
-    :unscreened => ["2026-02-15,assigned,south"]
-    :unassigned => [screened, "2026-04-01,interviewed,2"]
-    :garbled => [screened, "2026-02-31,interviewed,0"]
-  }
-}
-
-fn fate_of(household: Household) -> Fate {
-  first_round = Stop { step: 2, heading: "Round 0", verb: "Interviewed" }
-  var stops = List<Stop>()
-  if household.reach is not :doorstep {
-    stops.push(Stop { step: 1, heading: "Screening", verb: "Screened" })
-  }
-
-  if household.reach is :screening(true) { stops.push(first_round) }
-  if household.reach is :group(group, attends) {
-    if attends[0] { stops.push(first_round) }
-    stops.push(Stop { step: 3, group: group.name, heading: group.name, verb: "Assigned" })
-    for round in 1..5 {
-      if attends[round] {
-        stops.push(Stop {
-          step: 3 + round,
-          group: group.name,
-          heading: "Round {round}",
-          verb: "Interviewed",
-        })
-      }
+    :wrong_order => {
+      // Moving a visit before the first screening would be another fault.
+      first = if steps[0].event == "screened" { 2 } else { 1 }
+      if visits.size <= first { return none }
+      early = first + at % (visits.size - first)
+      for edit visit in visits[early - 1..] { visit.day += 1 }
+      visits[early].day = visits[early - 1].day - 1
+      visits.map(visit => @row(visit, visit.at == visits[early].at))
     }
+    :unassigned => {
+      split = try steps.find(:assignment)
+      visits.retain(visit => visit.at != split)
+      if not visits.any(visit => visit.at > split) { return none }
+      visits.map(visit => @row(visit, visit.at > split))
+    }
+    :unscreened => {
+      visits.retain(visit => visit.step.event != "screened")
+      if visits.is_empty() { return none }
+      visits.map(visit => @row(visit, true))
+    }
+    :repeated => {
+      again =
+        Household { group: :pilot }.row(Visit { ..chosen, day: chosen.day + @waits[0].days }, true)
+      visits.map(visit => @row(visit, visit.at == chosen.at)) + [again]
+    }
+    :after_leaving => visits.map(visit => @row(visit, visit.day >= chosen.day))
+      + [row_on(chosen.day - 1, "left", "Died")]
+    :before_approach => visits.map(visit => @row(visit, visit.day <= chosen.day))
+      + [row_on(chosen.day + 1, "approached")]
+    :bad_date => @rows(steps) + [Row { cells: "2026-02-29,left,Died", to_blame: true }]
+    :unknown_event => @rows(steps) + [row_on(chosen.day, "phoned", "", true)]
+    :missing_detail => @rows(steps) + [row_on(chosen.day, "interviewed", "", true)]
   }
-
-  Fate { stops, reason: household.reasons.min_by(reason => Int(reason))?.name }
 }
 
-fn study_from(rows: [Text]) -> Study {
-  histories = history.parse("household,date,event,detail\n{rows.join("\n")}")
-  Study.of(histories, Design.of(histories, ["died", "moved", "refused"], none))
+// `order` and `ranking` are the texts of those files.
+pub data Survey {
+  rows: List<Row> = [],
+  order: Text,
+  ranking: Text,
+  fates: List<Fate> = [],
+  mishaps: Map<Text, Mishap> = Map(),
 }
 
-test "the figure shows what became of every household" (
-  others: List<Household>,
-  mishaps: List<Mishap>,
-  is_landscape: Bool,
-  seed: u32,
-) {
-  // One household attends everything, so that the histories do tell the order of the stages.
-  households = others + [Household { reach: :group(:south, [true; 5]), reasons: [] }]
-  var rows = List<Text>()
-  for id, household in households { rows.append(rows_of(household).map(row => "H{id},{row}")) }
-  for id, mishap in mishaps {
-    rows.append(impossible_rows(mishap).map(row => "X{id},{row}"))
+pub fn invent(
+  plan: Plan,
+  households: [Household],
+  spoiled: [(Household, Mishap, u8)],
+  edit rng: random.Rng,
+) -> Survey {
+  steps = plan.steps(edit rng)
+  var survey = Survey {
+    order: steps.map(step => "{step.event},{step.detail}").join("\n"),
+    ranking: Reason.all.map(reason => reason.words).join("\n"),
   }
 
-  found = study_from(rows)
-  expect found.impossible.map(each => each.household) == List.filled_by(mishaps.size, id => "X{id}")
-
-  sheet = Paper.a4.sheet(is_landscape)
-  source = svg.render(Page.of(Diagram.of(found), "A title", sheet))
-  picture = published.read_svg(source)
-  picture.expect_on_sheet()
-  figure = picture.figure
-  expect reading.shown(figure) == reading.expected(households.map(fate_of), mishaps.size)
-  legible.expect_balanced(figure)
-  legible.expect_nothing_hidden(figure)
-
-  boxes = figure.panels.filter(panel => panel.role == :stage)
-  for _, same_round in boxes.group_by(panel => reading.heading(panel)) {
-    expect same_round.all(panel => panel.area.y == same_round[0].area.y)
+  // For the dates to tell the order, those who attend everything have to outvote those who are out
+  // of order.
+  doubters = spoiled.count(((_, mishap, _)) => mishap == :wrong_order)
+  sound = households + List.filled(if plan.is_listed { 0 } else { doubters + 1 }, Household {})
+  for id, household in sound {
+    survey.add("H{id}", household.rows(steps))
+    survey.fates.push(household.fate(steps))
   }
 
-  var rng = random.new(seed)
-  rng.shuffle(edit rows)
-  expect svg.render(Page.of(Diagram.of(study_from(rows)), "A title", sheet)) == source
+  screens = survey.fates.any(fate => fate.stops.any(stop => stop.verb == "Screened"))
+  for id, (household, mishap, choice) in spoiled {
+    if mishap == :unscreened and not screens { continue }
+    rows = household.spoiled(steps, mishap, choice) else continue
+    survey.add("X{id}", rows)
+    survey.mishaps["X{id}"] = mishap
+  }
+
+  // A file with no households is refused.
+  if survey.rows.is_empty() {
+    survey.add("H", [row_on(0, "approached")])
+    survey.fates.push(Fate { stops: [], reason: none })
+  }
+
+  survey
+}
+
+fn Survey.add(edit self, household: Str, rows: [Row]) {
+  for row in rows { @rows.push(Row { ..row, household }) }
+}
+
+pub fn Survey.records(self) -> Text {
+  "household,date,event,detail\n" + @rows.map(row => "{row.household},{row.cells}\n").join("")
 }
