@@ -56,3 +56,74 @@ test "a mistake in the list is refused" {
   second = each("screened", "approached", "interviewed", "6 months", "interviewed,a,b")
   expect parse("screened\n{second}") fails BadList { line: 2, .. }
 }
+
+// These are in the order of their kinds, and then of their names.
+const five_stages: List<Stage> = [
+  Stage { kind: :screened },
+  Stage { kind: :assigned },
+  Stage { kind: :interviewed, name: "A" },
+  Stage { kind: :interviewed, name: "B" },
+  Stage { kind: :interviewed, name: "C" },
+]
+
+// With so few days, ties and circles are common.
+type Day = Int where 1 <= it <= 4
+
+// The day on which a household was at each of the five stages.
+type Diary = [Day?; 5]
+
+fn history_of(diary: Diary) -> History {
+  var visits = List<history.Visit>()
+  for at, stage in five_stages {
+    day = diary[at] else continue
+    date = time.Date.of(2026, 1, day) else panic("that's a date")
+    visits.push(history.Visit { stage, group: none, date, line: 0 })
+  }
+
+  History { household: "", visits }
+}
+
+// Those that begin with the earlier items come first.
+fn every_order(items: [Int]) -> List<List<Int>> {
+  if items.is_empty() { return [List<Int>()] }
+  items.flat_map(first => {
+    every_order(items.filter(item => item != first)).map(rest => List.filled(1, first) + rest)
+  })
+}
+
+// Tries every order, from the most usual, and takes the first that no majority objects to.
+fn plain_discovery(diaries: [Diary]) -> List<Stage>? {
+  seen = List.filled_by(5, at => Int(at)).filter(at => diaries.any(diary => diary[at] is not none))
+  var has_to_precede = Set<(Int, Int)>()
+  for a in seen {
+    for b in seen {
+      both = diaries.filter(diary => diary[a] is not none and diary[b] is not none)
+      earlier = both.count(diary => (diary[a] else 0) < (diary[b] else 0))
+      later = both.count(diary => (diary[a] else 0) > (diary[b] else 0))
+      is_tie = earlier == later and earlier > 0
+      if is_tie and five_stages[a].kind == five_stages[b].kind { return none }
+      if earlier > later or (is_tie and a < b) { has_to_precede.add((a, b)) }
+    }
+  }
+
+  usual = seen.sorted_by(at => {
+    days = diaries.filter_map(diary => diary[at]).sorted()
+    (Int(five_stages[at].kind), days[days.size / 2])
+  })
+
+  chosen = try every_order(usual).first_where(order => {
+    has_to_precede.all(((a, b)) => (order.find(a) else 0) < (order.find(b) else 0))
+  })
+
+  List.filled(1, history.approach) + chosen.map(at => five_stages[at])
+}
+
+type Diaries = List<Diary> where it.size <= 6
+
+test "the order is the most usual one that every majority agrees with" (diaries: Diaries) {
+  histories = diaries.map(history_of)
+  match plain_discovery(diaries) {
+    some(stages) => expect discover(histories).keys() == stages
+    none => expect discover(histories) fails Unsettled { .. }
+  }
+}
