@@ -60,7 +60,7 @@ pub fn FileError.message(self) -> Text {
 // Returns the histories in the order in which their households first appear.
 pub fn parse(text: Str) -> List<History> {
   var reader = csv.named_reader(text, csv.guess_separator(text))
-  reader.rename_columns(name => name.trim().lower_ascii())
+  reader.rename_columns(name => unicode.trim(name).lower_ascii())
   household_at = column(reader.names, "household")
   date_at = column(reader.names, "date")
   event_at = column(reader.names, "event")
@@ -77,8 +77,8 @@ pub fn parse(text: Str) -> List<History> {
     if position == histories.size { histories.push(History { household }) }
     edit history = histories[position]
     history.add(
-      row[date_at].trim(),
-      row[event_at].trim(),
+      unicode.trim(row[date_at]),
+      unicode.trim(row[event_at]),
       tidy(row[detail_at]),
       reader.line,
     ) catch flaw {

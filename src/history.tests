@@ -47,3 +47,11 @@ expect Stage { kind: :interviewed, name: "2" }.title() == "Round 2"
 expect Stage { kind: :interviewed, name: "2 years" }.title() == "2 years"
 expect Stage { kind: :screened }.title() == "Screening"
 expect tidy(" De\u{301}ce\u{300}s\u{a0} 2") == "Décès 2"
+
+test "spaces around a cell never count, whatever their kind" {
+  space = each(" ", "\u{a0}", "\u{3000}")
+  text = "{header}A,2026-01-01,assigned,X\n"
+  padded = text.lines().map(line => space + line.replace(",", "{space},{space}") + space)
+  expect parse(padded.join("\n")) == parse(text)
+  expect parse("{header}A,2026-01-01{space},{space}screened,\n")[0].bad_rows == []
+}
