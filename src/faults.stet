@@ -140,7 +140,9 @@ fn visit_before_screening(visits: [Visit]) -> Fault? {
 }
 
 pub spec fn precedes(order: Order, first: history.Stage, second: history.Stage) -> Bool {
-  order.has(first) and order.has(second) and order[first] < order[second]
+  order.positions.has(first)
+    and order.positions.has(second)
+    and order.positions[first] < order.positions[second]
 }
 
 // The dates never go backward through the stages, and nobody gets past the assignment without one.
@@ -162,13 +164,18 @@ pub fn misplaced_visit(visits: [Visit], order: Order) -> Fault? {
   claim (result is none) == follows_order(visits, order)
 
   is_assigned = visits.any(visit => visit.stage == assignment)
-  for visit in visits {
-    position = order[visit.stage]
-    if not is_assigned and order.get(assignment) is some(split) and split < position {
+  for done, visit in visits {
+    // The prover can find this itself, but slowly.
+    invariant every earlier in visits[..done] { is_in_place(earlier, visits, order) }
+
+    position = order.positions[visit.stage]
+    if not is_assigned and order.positions.get(assignment) is some(split) and split < position {
       return :unassigned(visit)
     }
 
-    skipped = visits.first_where(other => other.date > visit.date and order[other.stage] < position)
+    skipped = visits.first_where(
+      other => other.date > visit.date and order.positions[other.stage] < position
+    )
     if skipped is some(other) { return :too_early(visit, other) }
   }
 

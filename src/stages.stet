@@ -5,7 +5,17 @@ import time
 import ./history { History, Stage }
 
 // Each stage's position, counted from the approach at 0.
-pub type Order = Map<Stage, Size>
+pub type Order { pub readonly positions: Map<Stage, Size> }
+  claim @positions.get(history.approach) == 0
+
+  // No two stages share a position, and none is skipped.
+  claim every at, entry in @positions.entry_list() { entry.value == at }
+
+pub fn Order.stages(self) -> List<Stage> {
+  claim every stage, position in @positions { result.get(position) == stage }
+
+  @positions.keys()
+}
 
 // The histories disagree about the order of these stages, and no majority settles it.
 pub data Unsettled { stages: List<Stage> }
@@ -13,7 +23,7 @@ pub data Unsettled { stages: List<Stage> }
 // One stage comes before another if more households have it on an earlier day than on a later one.
 // Where that says nothing, stages keep their usual order.
 pub fn discover(histories: [History]) -> Order {
-  usual = usual_order(histories)
+  usual = usual_order(histories).positions
   votes = count_votes(histories, usual)
   var edges = List<(Int, Int)>()
   for (first, second), support in votes {
@@ -39,10 +49,10 @@ pub fn discover(histories: [History]) -> Order {
 }
 
 fn order_of(stages: [Stage]) -> Order {
-  var order = Map<Stage, Size>()
-  order[history.approach] = 0
-  for stage in stages { _ = order.get_or_insert(stage, order.size) }
-  order
+  var positions = Map<Stage, Size>()
+  positions[history.approach] = 0
+  for stage in stages { _ = positions.get_or_insert(stage, positions.size) }
+  Order { positions }
 }
 
 // Screening comes before assignment, and that before interviews. Then the median date decides.
@@ -59,7 +69,7 @@ fn usual_order(histories: [History]) -> Order {
 
 // For each pair of positions in `usual`, counts the households that have the first on an earlier
 // day.
-fn count_votes(histories: [History], usual: Order) -> Map<(Int, Int), Int> {
+fn count_votes(histories: [History], usual: Map<Stage, Size>) -> Map<(Int, Int), Int> {
   var votes = Map<(Int, Int), Int>()
   for each in histories {
     visits = each.visits.map(visit => (Int(usual[visit.stage]), visit.date))
@@ -130,7 +140,7 @@ pub fn unlisted(order: Order, histories: [History]) -> List<Stage> {
   var missing = Set<Stage>()
   for each in histories {
     for visit in each.visits {
-      if not order.has(visit.stage) { missing.add(visit.stage) }
+      if not order.positions.has(visit.stage) { missing.add(visit.stage) }
     }
   }
 

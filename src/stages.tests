@@ -7,7 +7,7 @@ fn discovered(households: [Str]) -> Text {
     return "unsettled: {titles(e.stages)}"
   }
 
-  titles(order.keys())
+  titles(order.stages())
 }
 
 test "the order is pieced together from households that each saw a part of it" {
@@ -48,7 +48,7 @@ test "a tie between rounds, or a circle, isn't guessed at" {
 
 test "the team can list the stages" {
   order = parse("screened\ninterviewed, Baseline\n\nassigned,\ninterviewed,2\n")
-  expect titles(order.keys()) == "Approach Screening Baseline Assignment Round 2"
+  expect titles(order.stages()) == "Approach Screening Baseline Assignment Round 2"
   expect titles(unlisted(order, samples.histories(["approached; interviewed 3"]))) == "Round 3"
 }
 
@@ -123,7 +123,7 @@ type Diaries = List<Diary> where it.size <= 6
 test "the order is the most usual one that every majority agrees with" (diaries: Diaries) {
   histories = diaries.map(history_of)
   match plain_discovery(diaries) {
-    some(stages) => expect discover(histories).keys() == stages
+    some(stages) => expect discover(histories).stages() == stages
     none => expect discover(histories) fails Unsettled { .. }
   }
 }

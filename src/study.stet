@@ -17,6 +17,13 @@ pub fn Design.of(histories: [History], take ranking: List<Text>, take listed: Or
       and every record in histories { reasons.are_ranked(result.ranking, record.departures) }
   }
 
+  claim if succeeds and old listed is some(order) { identical(result.order, order) }
+  claim if succeeds {
+    result.screens == any record in histories {
+      any visit in record.visits { visit.stage.kind == :screened }
+    }
+  }
+
   unranked = reasons.unranked(ranking, histories)
   if not unranked.is_empty() { fail Omission.unranked(unranked) }
 
@@ -65,7 +72,7 @@ pub fn Study.of(histories: [History], design: Design) -> Study {
   }
 
   Study {
-    stages: design.order.keys(),
+    stages: design.order.stages(),
     ranking: design.ranking,
     flow: Flow.of(journeys),
     impossible,
@@ -83,17 +90,17 @@ fn first_fault(record: History, design: Design) -> Fault? {
 fn places_of(visits: [Visit], order: Order) -> List<Place> {
   // No visit is dropped, and none is made up.
   claim every visit in visits {
-    any place in result { order.get(visit.stage) == place.stage }
+    any place in result { order.positions.get(visit.stage) == place.stage }
   }
 
   claim every place in result {
-    place.stage == 0 or any visit in visits { order.get(visit.stage) == place.stage }
+    place.stage == 0 or any visit in visits { order.positions.get(visit.stage) == place.stage }
   }
 
   var places: List<Place> = [Place { stage: 0, group: none }], group: Text? = none
-  for visit in visits.sorted_by(visit => order[visit.stage]) {
+  for visit in visits.sorted_by(visit => order.positions[visit.stage]) {
     if visit.stage == history.assignment { group = visit.group }
-    stage = order[visit.stage]
+    stage = order.positions[visit.stage]
     if stage > 0 { places.push(Place { stage, group }) }
   }
 
