@@ -159,9 +159,14 @@ spec fn is_in_place(visit: Visit, visits: [Visit], order: Order) -> Bool {
     }
 }
 
+pub spec fn are_listed(visits: [Visit], order: Order) -> Bool {
+  every visit in visits { order.positions.has(visit.stage) }
+}
+
 // The order has to have each visit's stage.
 pub fn misplaced_visit(visits: [Visit], order: Order) -> Fault? {
   claim (result is none) == follows_order(visits, order)
+  claim if result is none { are_listed(visits, order) }
 
   is_assigned = visits.any(visit => visit.stage == assignment)
   for done, visit in visits {

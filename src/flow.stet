@@ -4,6 +4,9 @@
 // assignment.
 pub data Place { stage: Size, group: Text? }
 
+// The box of the approach, where every household starts.
+pub const doorstep = Place { stage: 0, group: none }
+
 // `left` holds the rank of the reason that the household is counted under.
 pub type Ending = finished | left(Size)
 

@@ -81,26 +81,82 @@ pub fn Study.of(histories: [History], design: Design) -> Study {
 
 fn first_fault(record: History, design: Design) -> Fault? {
   claim (result is none) == is_possible(record, design)
+  claim if result is none { faults.are_listed(record.visits, design.order) }
 
   faults.contradiction(record, design.screens)
     else faults.misplaced_visit(record.visits, design.order)
 }
 
 // Every household was approached, whether or not that has a row.
+spec fn has_reached(visits: [Visit], order: Order, stage: Int) -> Bool {
+  stage == 0 or any visit in visits { order.positions.get(visit.stage) is some(at) and at == stage }
+}
+
+// A household is in its group from its assignment on, and in none before that.
+spec fn group_at(visits: [Visit], order: Order, stage: Int) -> Text? {
+  assigned = visits.first_where(visit => visit.stage == history.assignment) else return none
+  split = order.positions.get(history.assignment) else return none
+  if split <= stage { assigned.group } else { none }
+}
+
+spec fn was_at(visits: [Visit], order: Order, place: Place) -> Bool {
+  has_reached(visits, order, place.stage) and place.group == group_at(visits, order, place.stage)
+}
+
 fn places_of(visits: [Visit], order: Order) -> List<Place> {
+  proved require faults.has_no_repeat(visits), faults.are_listed(visits, order)
+
   // No visit is dropped, and none is made up.
   claim every visit in visits {
     any place in result { order.positions.get(visit.stage) == place.stage }
   }
 
-  claim every place in result {
-    place.stage == 0 or any visit in visits { order.positions.get(visit.stage) == place.stage }
+  claim every place in result { was_at(visits, order, place) }
+
+  // The boxes are in the study's order, so none is repeated.
+  claim result.first() == flow.doorstep
+  claim every at, place in result {
+    every earlier in result[..at] { earlier.stage < place.stage }
   }
 
-  var places: List<Place> = [Place { stage: 0, group: none }], group: Text? = none
-  for visit in visits.sorted_by(visit => order.positions[visit.stage]) {
+  sorted = visits.sorted_by(visit => order.positions[visit.stage])
+  prove every visit in sorted { order.positions.has(visit.stage) }
+  prove sorted.all_distinct(visit => visit.stage) by {
+    permutation_distinct(sorted, visits, visit => visit.stage)
+  }
+
+  prove every j in 0..sorted.size {
+    every i in 0..j {
+      order.positions[sorted[i].stage] < order.positions[sorted[j].stage]
+    }
+  }
+
+  var places: List<Place> = [flow.doorstep], group: Text? = none
+  for done, visit in sorted {
+    invariant places.first() == flow.doorstep
+    invariant every place in places { was_at(visits, order, place) }
+    invariant every at, place in places {
+      every earlier in places[..at] { earlier.stage < place.stage }
+    }
+
+    invariant every place in places {
+      place.stage == 0 or (done > 0 and place.stage <= order.positions[sorted[done - 1].stage])
+    }
+
+    invariant group
+      == if done == 0 {
+        none
+      } else {
+        group_at(visits, order, order.positions[sorted[done - 1].stage])
+      }
+
+    invariant every each in sorted[..done] {
+      any place in places { order.positions.get(each.stage) == place.stage }
+    }
+
     if visit.stage == history.assignment { group = visit.group }
     stage = order.positions[visit.stage]
+    prove group == group_at(visits, order, stage)
     if stage > 0 { places.push(Place { stage, group }) }
   }
 
