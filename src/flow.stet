@@ -28,21 +28,21 @@ pub spec fn out_of(counts: Map<Route, Int>, point: Point) -> Int {
   counts.entry_list().sum(entry => if entry.key.from == point { entry.value } else { 0 })
 }
 
-spec fn along(counts: Map<Route, Int>, route: Route) -> Int { counts.get(route) else 0 }
+pub spec fn along(counts: Map<Route, Int>, route: Route) -> Int { counts.get(route) else 0 }
 
-spec fn point_after(journey: Journey, steps: Int) -> Point {
+pub spec fn point_after(journey: Journey, steps: Int) -> Point {
   if steps <= 0 { return :start }
   if steps <= journey.places.size { :box(journey.places[steps - 1]) } else { :end(journey.ending) }
 }
 
 // How many of a journey's first steps take this route.
-spec fn times_taken(journey: Journey, steps: Int, route: Route) -> Int {
+pub spec fn times_taken(journey: Journey, steps: Int, route: Route) -> Int {
   range_list(0, steps).count(step => {
     point_after(journey, step) == route.from and point_after(journey, step + 1) == route.to
   })
 }
 
-spec fn travelers(journeys: [Journey], route: Route) -> Int {
+pub spec fn travelers(journeys: [Journey], route: Route) -> Int {
   journeys.sum(journey => times_taken(journey, journey.places.size + 1, route))
 }
 

@@ -1,6 +1,8 @@
 // Decides what became of each household: it's either counted in the flow or set aside.
+part proofs/study
+
 import ./faults { Fault }
-import ./flow { Ending, Flow, Journey, Place }
+import ./flow { Ending, Flow, Journey, Place, Route }
 import ./history { Departure, History, Stage, Visit }
 import ./reasons
 import ./stages { Order }
@@ -56,18 +58,42 @@ pub fn Study.of(histories: [History], design: Design) -> Study {
   claim result.impossible.map(each => each.household)
     == histories.filter(record => not is_possible(record, design)).map(record => record.household)
 
+  // Each route and each box counts just the possible households whose own histories lead there.
+  claim every route: Route {
+    flow.along(result.flow.counts, route)
+      == histories.count(record => is_possible(record, design) and takes(record, design, route))
+  }
+
+  claim every place: Place {
+    flow.into(result.flow.counts, :box(place)) == histories.count(record => {
+      is_possible(record, design) and was_at(record.visits, design.order, place)
+    })
+  }
+
+  // The positions and ranks in those counts name the stages and reasons that they were taken from.
+  claim every stage, position in design.order.positions { result.stages.get(position) == stage }
+  claim result.ranking == design.ranking
+
   var journeys = List<Journey>(), impossible = List<Impossible>()
   for done, record in histories {
     invariant journeys.size + impossible.size == done
     invariant impossible.map(each => each.household)
       == histories[..done].filter(each => not is_possible(each, design)).map(each => each.household)
+    invariant every route: Route {
+      flow.travelers(journeys, route)
+        == histories[..done].count(each => is_possible(each, design) and takes(each, design, route))
+    }
+
+    invariant every place: Place {
+      journeys.sum(journey => journey.places.count(each => each == place))
+        == histories[..done].count(each => {
+          is_possible(each, design) and was_at(each.visits, design.order, place)
+        })
+    }
 
     match first_fault(record, design) {
       some(fault) => impossible.push(Impossible { household: record.household, fault })
-      none => journeys.push(Journey {
-        places: places_of(record.visits, design.order),
-        ending: ending_of(record.departures, design.ranking),
-      })
+      none => journeys.push(journey_of(record, design))
     }
   }
 
@@ -103,6 +129,61 @@ spec fn was_at(visits: [Visit], order: Order, place: Place) -> Bool {
   has_reached(visits, order, place.stage) and place.group == group_at(visits, order, place.stage)
 }
 
+// It either gave no reason for leaving, or is counted under the highest-ranked one that it gave.
+spec fn ends_with(departures: [Departure], ranking: [Text], ending: Ending) -> Bool {
+  match ending {
+    :finished => departures.size == 0
+    :left(rank) => reasons.is_highest(rank, ranking, departures)
+  }
+}
+
+// A household goes from each box to the next that it visited, and ends at its last.
+spec fn takes(record: History, design: Design, route: Route) -> Bool {
+  (visits, order) = (record.visits, design.order)
+  match (route.from, route.to) {
+    (:start, :box(to)) => to == flow.doorstep
+    (:box(from), :box(to)) => was_at(visits, order, from)
+      and was_at(visits, order, to)
+      and from.stage < to.stage
+      and every visit in visits {
+        not (order.positions.get(visit.stage) is some(at) and from.stage < at < to.stage)
+      }
+    (:box(from), :end(ending)) => was_at(visits, order, from)
+      and ends_with(record.departures, design.ranking, ending)
+      and every visit in visits {
+        not (order.positions.get(visit.stage) is some(at) and from.stage < at)
+      }
+    else => false
+  }
+}
+
+fn journey_of(record: History, design: Design) -> Journey {
+  proved require faults.has_no_repeat(record.visits), faults.are_listed(record.visits, design.order)
+  claim every route: Route {
+    flow.times_taken(result, result.places.size + 1, route) == Int(takes(record, design, route))
+  } by {
+    takes_its_routes(result, record, design, route)
+  }
+
+  claim every place: Place {
+    result.places.count(each => each == place) == Int(was_at(record.visits, design.order, place))
+  } by {
+    has_each_box(result.places, record.visits, design.order, place)
+    counts_a_box_once(result.places, place)
+  }
+
+  Journey {
+    places: places_of(record.visits, design.order),
+    ending: ending_of(record.departures, design.ranking),
+  }
+}
+
+spec fn is_in_order(places: [Place]) -> Bool {
+  every at, place in places {
+    every earlier in places[..at] { earlier.stage < place.stage }
+  }
+}
+
 fn places_of(visits: [Visit], order: Order) -> List<Place> {
   proved require faults.has_no_repeat(visits), faults.are_listed(visits, order)
 
@@ -115,9 +196,7 @@ fn places_of(visits: [Visit], order: Order) -> List<Place> {
 
   // The boxes are in the study's order, so none is repeated.
   claim result.first() == flow.doorstep
-  claim every at, place in result {
-    every earlier in result[..at] { earlier.stage < place.stage }
-  }
+  claim is_in_order(result)
 
   sorted = visits.sorted_by(visit => order.positions[visit.stage])
   prove every visit in sorted { order.positions.has(visit.stage) }
@@ -135,9 +214,7 @@ fn places_of(visits: [Visit], order: Order) -> List<Place> {
   for done, visit in sorted {
     invariant places.first() == flow.doorstep
     invariant every place in places { was_at(visits, order, place) }
-    invariant every at, place in places {
-      every earlier in places[..at] { earlier.stage < place.stage }
-    }
+    invariant is_in_order(places)
 
     invariant every place in places {
       place.stage == 0 or (done > 0 and place.stage <= order.positions[sorted[done - 1].stage])
@@ -164,10 +241,7 @@ fn places_of(visits: [Visit], order: Order) -> List<Place> {
 }
 
 fn ending_of(departures: [Departure], ranking: [Text]) -> Ending {
-  claim match result {
-    :finished => departures.size == 0
-    :left(rank) => reasons.is_highest(rank, ranking, departures)
-  }
+  claim ends_with(departures, ranking, result)
 
   if departures.is_empty() { return :finished }
   :left(reasons.highest(ranking, departures) else panic("a design ranks every reason"))
