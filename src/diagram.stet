@@ -1,5 +1,5 @@
 // Turns the counts into the figure's boxes, words and links, on a grid of rows and columns.
-import ./flow { Place }
+import ./flow { Place, Point, Route }
 import ./study { Study }
 
 pub data Line { text: Text, count: Int? = none }
@@ -12,7 +12,10 @@ pub data Card { role: Role, lines: List<Line> }
 pub const trunk = 0
 
 pub data Side { card: Card, count: Int }
-pub data Node { row: Int, column: Int, card: Card, side: Side? }
+
+// `point` is the part of the flow that a node stands for. The top box is the start, if there are
+// impossible histories to set aside there.
+pub data Node { point: Point, row: Int, column: Int, card: Card, side: Side? }
 
 // `from` and `to` are positions in the list of nodes.
 pub data Link { from: Int, to: Int, count: Int, is_bypass: Bool }
@@ -29,22 +32,18 @@ pub fn Diagram.of(found: Study) -> Diagram {
   rows = Set.of(places.map(place => place.stage)).keys().sorted()
   groups = Set.of(places.filter_map(place => place.group)).keys()
 
-  var nodes = List<Node>(), links = List<Link>()
+  var nodes = List<Node>()
   if not found.impossible.is_empty() {
-    possible = if places.first() is some(first) { tallies[first].arrived } else { 0 }
+    possible = tallies.get(flow.doorstep)?.arrived else 0
     nodes.push(set_aside_node(possible, found.impossible.size))
-    if possible > 0 {
-      links.push(Link { from: 0, to: 1, count: possible, is_bypass: false })
-    }
   }
 
   first_row = nodes.size
-  var node_at = Map<Place, Int>()
   for at, place in places {
     is_last =
       at == places.size - 1 or (place.group is not none and places[at + 1].group != place.group)
-    node_at[place] = nodes.size
     nodes.push(Node {
+      point: :box(place),
       row: first_row + rows.partition_point(stage => stage < place.stage),
       column: if place.group is some(name) {
         1 + groups.partition_point(each => each < name)
@@ -56,17 +55,23 @@ pub fn Diagram.of(found: Study) -> Diagram {
     })
   }
 
+  links = links_between(nodes, found.flow.counts)
+  Diagram { nodes, links, row_count: first_row + rows.size, group_count: groups.size }
+}
+
+fn links_between(nodes: [Node], counts: Map<Route, Int>) -> List<Link> {
+  var node_at = Map<Point, Int>(), links = List<Link>()
+  for at, node in nodes { node_at[node.point] = at }
+
   last_shared = nodes.count(node => node.column == trunk) - 1
-  for route, count in found.flow.counts {
-    if (route.from, route.to) is (:box(source), :box(target)) {
-      (from, to) = (node_at[source], node_at[target])
-      above = if nodes[to - 1].column == nodes[to].column { to - 1 } else { last_shared }
-      links.push(Link { from, to, count, is_bypass: from != above })
-    }
+  for route, count in counts {
+    (some(from), some(to)) = (node_at.get(route.from), node_at.get(route.to)) else continue
+    above = if nodes[to - 1].column == nodes[to].column { to - 1 } else { last_shared }
+    links.push(Link { from, to, count, is_bypass: from != above })
   }
 
   links.sort_by(link => (link.from, link.to))
-  Diagram { nodes, links, row_count: first_row + rows.size, group_count: groups.size }
+  links
 }
 
 fn tally_boxes(found: Study) -> Map<Place, Tally> {
@@ -94,6 +99,7 @@ fn set_aside_node(possible: Int, impossible: Int) -> Node {
     Line { text: "Impossible history, listed separately", count: impossible },
   ]
   Node {
+    point: :start,
     row: 0,
     column: trunk,
     card: Card { role: :stage, lines },

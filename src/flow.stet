@@ -19,6 +19,11 @@ pub data Route { from: Point, to: Point }
 pub type Flow { pub readonly counts: Map<Route, Int> }
   // At every box, the households arriving equal those continuing, leaving or finishing there.
   claim every place: Place { into(@counts, :box(place)) == out_of(@counts, :box(place)) }
+  claim are_positive(@counts)
+
+pub spec fn are_positive(counts: Map<Route, Int>) -> Bool {
+  every _, count in counts { count > 0 }
+}
 
 pub spec fn into(counts: Map<Route, Int>, point: Point) -> Int {
   counts.entry_list().sum(entry => if entry.key.to == point { entry.value } else { 0 })
@@ -67,6 +72,7 @@ pub fn Flow.of(journeys: [Journey]) -> Flow {
 }
 
 fn add_journey(edit counts: Map<Route, Int>, journey: Journey) {
+  claim if are_positive(old counts) { are_positive(counts) }
   claim every route: Route {
     along(counts, route)
       == along(old counts, route) + times_taken(journey, journey.places.size + 1, route)
@@ -106,6 +112,7 @@ fn add_journey(edit counts: Map<Route, Int>, journey: Journey) {
 }
 
 fn add_one(edit counts: Map<Route, Int>, route: Route) {
+  claim if are_positive(old counts) { are_positive(counts) }
   claim every other: Route {
     along(counts, other) == along(old counts, other) + Int(other == route)
   }

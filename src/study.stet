@@ -40,11 +40,23 @@ pub fn Design.of(histories: [History], take ranking: List<Text>, take listed: Or
 
 pub data Impossible { household: Text, fault: Fault }
 
-pub data Study {
-  stages: List<Stage>,
-  ranking: List<Text>,
-  flow: Flow,
-  impossible: List<Impossible>,
+pub type Study {
+  pub readonly stages: List<Stage>,
+  pub readonly ranking: List<Text>,
+  pub readonly flow: Flow,
+  pub readonly impossible: List<Impossible>,
+}
+  claim every route, _ in @flow.counts { leads_onward(route) }
+
+// Households enter only at the approach, never go back, and stay in their group.
+pub spec fn leads_onward(route: Route) -> Bool {
+  match (route.from, route.to) {
+    (:start, :box(to)) => to == flow.doorstep
+    (:box(from), :box(to)) =>
+      from.stage < to.stage and (from.group is none or from.group == to.group)
+    (:box(_), :end(_)) => true
+    else => false
+  }
 }
 
 spec fn is_possible(record: History, design: Design) -> Bool {
@@ -97,12 +109,13 @@ pub fn Study.of(histories: [History], design: Design) -> Study {
     }
   }
 
-  Study {
-    stages: design.order.stages(),
-    ranking: design.ranking,
-    flow: Flow.of(journeys),
-    impossible,
+  counted = Flow.of(journeys)
+  prove every route, _ in counted.counts { leads_onward(route) } by {
+    prove flow.along(counted.counts, route) > 0
+    prove any record in histories { takes(record, design, route) }
   }
+
+  Study { stages: design.order.stages(), ranking: design.ranking, flow: counted, impossible }
 }
 
 fn first_fault(record: History, design: Design) -> Fault? {
