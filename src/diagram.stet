@@ -1,4 +1,6 @@
 // Turns the counts into the figure's boxes, words and links, on a grid of rows and columns.
+part proofs/diagram
+
 import ./flow { Place, Point, Route }
 import ./study { Study }
 
@@ -21,14 +23,52 @@ pub data Node { point: Point, row: Int, column: Int, card: Card, side: Side? }
 pub data Link { from: Int, to: Int, count: Int, is_bypass: Bool }
 
 // The nodes are sorted by column, and then by row.
-pub data Diagram { nodes: List<Node>, links: List<Link>, row_count: Size, group_count: Size }
+pub type Diagram {
+  pub readonly nodes: List<Node>,
+  pub readonly links: List<Link>,
+  pub readonly row_count: Size,
+  pub readonly group_count: Size,
+}
+  // At every box, the printed households arriving equal those continuing, leaving or finishing.
+  claim every at, node in @nodes {
+    arriving(@links, at) == (if at == 0 { 0 } else { households(node) })
+      and households(node) == continuing(@links, at) + stopping(node)
+      and side_adds_up(node)
+  }
+
+spec fn arriving(links: [Link], at: Int) -> Int {
+  links.sum(link => if link.to == at { link.count } else { 0 })
+}
+
+spec fn continuing(links: [Link], at: Int) -> Int {
+  links.sum(link => if link.from == at { link.count } else { 0 })
+}
+
+spec fn printed(lines: [Line]) -> Int { lines.sum(line => line.count else 0) }
+
+// A box's first number, under its heading.
+spec fn households(node: Node) -> Int { node.card.lines.get(1)?.count else 0 }
+
+// Those that a box's other lines say finished there, and those that go to its side box.
+spec fn stopping(node: Node) -> Int {
+  printed(node.card.lines) - households(node) + (node.side?.count else 0)
+}
+
+spec fn side_adds_up(node: Node) -> Bool {
+  if node.side is some(side) { side.count == printed(side.card.lines) } else { true }
+}
 
 // What became of the households at one box. `left` is by the reason's rank.
 data Tally { arrived: Int = 0, finished: Int = 0, left: Map<Size, Int> = Map() }
 
 pub fn Diagram.of(found: Study) -> Diagram {
+  // The top box has every household.
+  claim flow.out_of(found.flow.counts, :start) + found.impossible.size
+    == if result.nodes.first() is some(top) { households(top) } else { 0 }
+
   tallies = tally_boxes(found)
-  places = tallies.keys().sorted_by(place => (place.group else "", place.stage))
+  proof all_start_at_the_doorstep(found)
+  places = in_drawing_order(tallies)
   rows = Set.of(places.map(place => place.stage)).keys().sorted()
   groups = Set.of(places.filter_map(place => place.group)).keys()
 
@@ -40,6 +80,15 @@ pub fn Diagram.of(found: Study) -> Diagram {
 
   first_row = nodes.size
   for at, place in places {
+    invariant nodes.size == first_row + at
+    invariant if first_row > 0 { nodes[0].point == :start }
+    invariant every index in 0..at { nodes[first_row + index].point == :box(places[index]) }
+    invariant every index in first_row..nodes.size {
+      nodes[index].point == :box(places[index - first_row])
+    }
+
+    invariant every node in nodes { stands_for(node, found) }
+
     is_last =
       at == places.size - 1 or (place.group is not none and places[at + 1].group != place.group)
     nodes.push(Node {
@@ -56,15 +105,52 @@ pub fn Diagram.of(found: Study) -> Diagram {
   }
 
   links = links_between(nodes, found.flow.counts)
+  prove nodes.all_distinct(node => node.point)
+  prove every place in places { has_node(nodes, :box(place)) }
+  prove covers(nodes, found)
+  prove every at, node in nodes {
+    arriving(links, at) == (if at == 0 { 0 } else { households(node) })
+      and households(node) == continuing(links, at) + stopping(node)
+  } by {
+    node_balances(nodes, found, at)
+  }
+
   Diagram { nodes, links, row_count: first_row + rows.size, group_count: groups.size }
 }
 
+fn in_drawing_order(tallies: Map<Place, Tally>) -> List<Place> {
+  proved require every place, _ in tallies { place.stage > 0 or place == flow.doorstep }
+  claim result.all_distinct(place => place)
+  claim every place: Place { result.has(place) == tallies.has(place) }
+  claim if tallies.has(flow.doorstep) { result.first() == flow.doorstep }
+
+  tallies.keys().sorted_by(place => (place.group else "", place.stage))
+}
+
 fn links_between(nodes: [Node], counts: Map<Route, Int>) -> List<Link> {
+  proved require nodes.all_distinct(node => node.point)
+  claim every at, node in nodes {
+    arriving(result, at) == drawn_into(counts.entry_list(), nodes, node.point)
+      and continuing(result, at) == drawn_out_of(counts.entry_list(), nodes, node.point)
+  }
+
   var node_at = Map<Point, Int>(), links = List<Link>()
-  for at, node in nodes { node_at[node.point] = at }
+  for at, node in nodes {
+    invariant every index in 0..at { node_at.get(nodes[index].point) == index }
+    invariant every point, index in node_at { 0 <= index < at and nodes[index].point == point }
+
+    node_at[node.point] = at
+  }
 
   last_shared = nodes.count(node => node.column == trunk) - 1
-  for route, count in counts {
+  entries = counts.entry_list()
+  for done, entry in entries {
+    invariant every at, node in nodes {
+      arriving(links, at) == drawn_into(entries[..done], nodes, node.point)
+        and continuing(links, at) == drawn_out_of(entries[..done], nodes, node.point)
+    }
+
+    (route, count) = (entry.key, entry.value)
     (some(from), some(to)) = (node_at.get(route.from), node_at.get(route.to)) else continue
     above = if nodes[to - 1].column == nodes[to].column { to - 1 } else { last_shared }
     links.push(Link { from, to, count, is_bypass: from != above })
@@ -75,16 +161,41 @@ fn links_between(nodes: [Node], counts: Map<Route, Int>) -> List<Link> {
 }
 
 fn tally_boxes(found: Study) -> Map<Place, Tally> {
+  claim result.is_empty() or result.has(flow.doorstep)
+  claim every place: Place {
+    arrived_in(result, place) == flow.into(found.flow.counts, :box(place))
+      and ended_in(result, place) == ended_at(found.flow.counts.entry_list(), place)
+  }
+
+  claim every place, tally in result {
+    tally.finished >= 0 and (place.stage > 0 or place == flow.doorstep)
+  }
+
   var tallies = Map<Place, Tally>()
-  for route, count in found.flow.counts {
+  proof all_start_at_the_doorstep(found)
+  entries = found.flow.counts.entry_list()
+  for done, entry in entries {
+    invariant done > 0 or tallies.is_empty()
+    invariant every place: Place {
+      arrived_in(tallies, place) == arrived_at(entries[..done], place)
+        and ended_in(tallies, place) == ended_at(entries[..done], place)
+    }
+
+    invariant every place, tally in tallies {
+      tally.finished >= 0 and (place.stage > 0 or place == flow.doorstep)
+    }
+
+    (route, count) = (entry.key, entry.value)
     match (route.from, route.to) {
       (_, :box(place)) => tallies.get_or_insert(place, Tally {}).arrived += count
-      (:box(place), :end(:finished)) => tallies.get_or_insert(place, Tally {}).finished = count
-      (:box(place), :end(:left(rank))) => tallies.get_or_insert(place, Tally {}).left[rank] = count
+      (:box(place), :end(:finished)) => tallies.get_or_insert(place, Tally {}).finished += count
+      (:box(place), :end(:left(rank))) =>
+        tallies.get_or_insert(place, Tally {}).left.get_or_insert(rank, 0) += count
       else => panic("every journey passes through a box")
     }
   }
 
+  prove arrived_in(tallies, flow.doorstep) == flow.into(found.flow.counts, :box(flow.doorstep))
   tallies
 }
 
@@ -108,6 +219,9 @@ fn set_aside_node(possible: Int, impossible: Int) -> Node {
 }
 
 fn stage_card(found: Study, place: Place, tally: Tally, is_last: Bool) -> Card {
+  claim result.lines.get(1)?.count == tally.arrived
+  claim printed(result.lines) == tally.arrived + max(tally.finished, 0)
+
   stage = found.stages[place.stage]
   (heading, verb): (Text, Str) = match stage.kind {
     :approached if found.impossible.is_empty() => ("All households", stage.kind.verb)
@@ -128,10 +242,16 @@ fn stage_card(found: Study, place: Place, tally: Tally, is_last: Bool) -> Card {
 }
 
 fn departures(ranking: [Text], tally: Tally) -> Side? {
+  claim (result?.count else 0) == tally.left.values().sum()
+  claim if result is some(side) { side.count == printed(side.card.lines) }
+
   if tally.left.is_empty() { return none }
   var lines: List<Line> = [Line { text: "Left the study" }]
-  for rank in tally.left.keys().sorted() {
-    lines.push(Line { text: ranking[rank], count: tally.left[rank] })
+  by_rank = tally.left.entry_list().sorted_by(entry => entry.key)
+  for done, entry in by_rank {
+    invariant printed(lines) == by_rank[..done].sum(each => each.value)
+
+    lines.push(Line { text: ranking[entry.key], count: entry.value })
   }
 
   Side { card: Card { role: :departures, lines }, count: tally.left.values().sum() }

@@ -47,6 +47,7 @@ pub type Study {
   pub readonly impossible: List<Impossible>,
 }
   claim every route, _ in @flow.counts { leads_onward(route) }
+  claim @flow.counts.is_empty() or flow.out_of(@flow.counts, :start) > 0
 
 // Households enter only at the approach, never go back, and stay in their group.
 pub spec fn leads_onward(route: Route) -> Bool {
@@ -54,7 +55,7 @@ pub spec fn leads_onward(route: Route) -> Bool {
     (:start, :box(to)) => to == flow.doorstep
     (:box(from), :box(to)) =>
       from.stage < to.stage and (from.group is none or from.group == to.group)
-    (:box(_), :end(_)) => true
+    (:box(from), :end(_)) => from.stage > 0 or from == flow.doorstep
     else => false
   }
 }
