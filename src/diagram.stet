@@ -1,7 +1,7 @@
 // Turns the counts into the figure's boxes, words and links, on a grid of rows and columns.
 part proofs/diagram
 
-import ./flow { Place, Point, Route }
+import ./flow { Ending, Place, Point, Route }
 import ./study { Study }
 
 pub data Line { text: Text, count: Int? = none }
@@ -61,10 +61,58 @@ spec fn side_adds_up(node: Node) -> Bool {
 // What became of the households at one box. `left` is by the reason's rank.
 data Tally { arrived: Int = 0, finished: Int = 0, left: Map<Size, Int> = Map() }
 
+spec fn ending_at(found: Study, place: Place, ending: Ending) -> Int {
+  flow.along(found.flow.counts, Route { from: :box(place), to: :end(ending) })
+}
+
+// A stage's box has the numbers that arrived and finished there, and beside it is each reason for
+// leaving from there, with its own number.
+spec fn shows_its_counts(node: Node, found: Study) -> Bool {
+  :box(place) = node.point else return node.side?.count == found.impossible.size
+  households(node) == flow.into(found.flow.counts, :box(place))
+    and printed(node.card.lines) - households(node) == ending_at(found, place, :finished)
+    and every rank: Size {
+      count = ending_at(found, place, :left(rank))
+      if count > 0 { gives_reason(node.side, found.ranking, rank, count) }
+    }
+}
+
+spec fn gives_reason(side: Side?, ranking: [Text], rank: Int, count: Int) -> Bool {
+  side is some(shown) and any line in shown.card.lines {
+    ranking.get(rank) == line.text and line.count is some(number) and number == count
+  }
+}
+
+spec fn carries_its_count(link: Link, nodes: [Node], counts: Map<Route, Int>) -> Bool {
+  nodes.get(link.from) is some(from)
+    and nodes.get(link.to) is some(to)
+    and counts.get(Route { from: from.point, to: to.point }) == link.count
+}
+
 pub fn Diagram.of(found: Study) -> Diagram {
   // The top box has every household.
   claim flow.out_of(found.flow.counts, :start) + found.impossible.size
     == if result.nodes.first() is some(top) { households(top) } else { 0 }
+
+  // Each box that a household reached is there once, and each number is the flow's own.
+  claim result.nodes.all_distinct(node => node.point)
+  claim every place: Place {
+    if flow.into(found.flow.counts, :box(place)) > 0 {
+      result.nodes.any(node => node.point == :box(place))
+    }
+  }
+
+  claim every node in result.nodes { shows_its_counts(node, found) }
+  claim every link in result.links { carries_its_count(link, result.nodes, found.flow.counts) }
+
+  // A stage has one row, whatever the group.
+  claim every a in result.nodes {
+    every b in result.nodes {
+      if a.point is :box(one) and b.point is :box(other) and one.stage == other.stage {
+        a.row == b.row
+      }
+    }
+  }
 
   tallies = tally_boxes(found)
   proof all_start_at_the_doorstep(found)
@@ -88,6 +136,12 @@ pub fn Diagram.of(found: Study) -> Diagram {
     }
 
     invariant every node in nodes { stands_for(node, found) }
+    invariant every node in nodes { shows_its_counts(node, found) }
+    invariant every node in nodes {
+      if node.point is :box(its) {
+        node.row == first_row + rows.partition_point(stage => stage < its.stage)
+      }
+    }
 
     is_last =
       at == places.size - 1 or (place.group is not none and places[at + 1].group != place.group)
@@ -129,6 +183,7 @@ fn in_drawing_order(tallies: Map<Place, Tally>) -> List<Place> {
 
 fn links_between(nodes: [Node], counts: Map<Route, Int>) -> List<Link> {
   proved require nodes.all_distinct(node => node.point)
+  claim every link in result { carries_its_count(link, nodes, counts) }
   claim every at, node in nodes {
     arriving(result, at) == drawn_into(counts.entry_list(), nodes, node.point)
       and continuing(result, at) == drawn_out_of(counts.entry_list(), nodes, node.point)
@@ -145,6 +200,7 @@ fn links_between(nodes: [Node], counts: Map<Route, Int>) -> List<Link> {
   last_shared = nodes.count(node => node.column == trunk) - 1
   entries = counts.entry_list()
   for done, entry in entries {
+    invariant every link in links { carries_its_count(link, nodes, counts) }
     invariant every at, node in nodes {
       arriving(links, at) == drawn_into(entries[..done], nodes, node.point)
         and continuing(links, at) == drawn_out_of(entries[..done], nodes, node.point)
@@ -163,6 +219,12 @@ fn links_between(nodes: [Node], counts: Map<Route, Int>) -> List<Link> {
 fn tally_boxes(found: Study) -> Map<Place, Tally> {
   claim result.is_empty() or result.has(flow.doorstep)
   claim every place: Place {
+    every ending: Ending {
+      tallied_in(result, place, ending) == ending_at(found, place, ending)
+    }
+  }
+
+  claim every place: Place {
     arrived_in(result, place) == flow.into(found.flow.counts, :box(place))
       and ended_in(result, place) == ended_at(found.flow.counts.entry_list(), place)
   }
@@ -176,6 +238,13 @@ fn tally_boxes(found: Study) -> Map<Place, Tally> {
   entries = found.flow.counts.entry_list()
   for done, entry in entries {
     invariant done > 0 or tallies.is_empty()
+    invariant every place: Place {
+      every ending: Ending {
+        tallied_in(tallies, place, ending)
+          == on_route(entries[..done], Route { from: :box(place), to: :end(ending) })
+      }
+    }
+
     invariant every place: Place {
       arrived_in(tallies, place) == arrived_at(entries[..done], place)
         and ended_in(tallies, place) == ended_at(entries[..done], place)
@@ -193,6 +262,12 @@ fn tally_boxes(found: Study) -> Map<Place, Tally> {
         tallies.get_or_insert(place, Tally {}).left.get_or_insert(rank, 0) += count
       else => panic("every journey passes through a box")
     }
+  }
+
+  prove every route: Route {
+    on_route(entries, route) == flow.along(found.flow.counts, route)
+  } by {
+    adds_up_to_its_count(found.flow.counts, route)
   }
 
   prove arrived_in(tallies, flow.doorstep) == flow.into(found.flow.counts, :box(flow.doorstep))
@@ -244,12 +319,18 @@ fn stage_card(found: Study, place: Place, tally: Tally, is_last: Bool) -> Card {
 fn departures(ranking: [Text], tally: Tally) -> Side? {
   claim (result?.count else 0) == tally.left.values().sum()
   claim if result is some(side) { side.count == printed(side.card.lines) }
+  claim every rank, count in tally.left { gives_reason(result, ranking, rank, count) }
 
   if tally.left.is_empty() { return none }
   var lines: List<Line> = [Line { text: "Left the study" }]
   by_rank = tally.left.entry_list().sorted_by(entry => entry.key)
   for done, entry in by_rank {
     invariant printed(lines) == by_rank[..done].sum(each => each.value)
+    invariant lines.size == done + 1
+    invariant every at in 0..done {
+      ranking.get(by_rank[at].key) == lines[at + 1].text
+        and lines[at + 1].count == by_rank[at].value
+    }
 
     lines.push(Line { text: ranking[entry.key], count: entry.value })
   }

@@ -115,3 +115,34 @@ proof fn node_balances(nodes: [Node], found: Study, at: Int) {
       == drawn_out_of(entries, nodes, :box(place)) + ended_at(entries, place)
   }
 }
+
+spec fn on_route(entries: [MapEntry<Route, Int>], route: Route) -> Int {
+  entries.sum(entry => if entry.key == route { entry.value } else { 0 })
+}
+
+proof fn route_has_one_entry(counts: Map<Route, Int>, route: Route, done: Int) {
+  require 0 <= done <= counts.size
+
+  spec entries = counts.entry_list()
+  claim on_route(entries[..done], route)
+    == if any at in 0..done { entries[at].key == route } { flow.along(counts, route) } else { 0 }
+
+  if done > 0 { route_has_one_entry(counts, route, done - 1) }
+}
+
+proof fn adds_up_to_its_count(counts: Map<Route, Int>, route: Route) {
+  claim on_route(counts.entry_list(), route) == flow.along(counts, route)
+
+  route_has_one_entry(counts, route, counts.size)
+}
+
+spec fn tallied(tally: Tally, ending: Ending) -> Int {
+  match ending {
+    :finished => tally.finished
+    :left(rank) => tally.left.get(rank) else 0
+  }
+}
+
+spec fn tallied_in(tallies: Map<Place, Tally>, place: Place, ending: Ending) -> Int {
+  if tallies.get(place) is some(tally) { tallied(tally, ending) } else { 0 }
+}
