@@ -77,7 +77,29 @@ pub data Arrow { points: List<Point>, count: Label, is_bypass: Bool = false } wh
 
 pub data Drawing { panels: List<Panel>, arrows: List<Arrow>, captions: List<Label> = [] }
 
+pub spec fn Rect.covers(self, inner: Rect) -> Bool {
+  @x <= inner.x
+    and inner.x + inner.width <= @x + @width
+    and @y <= inner.y
+    and inner.y + inner.height <= @y + @height
+}
+
+// Every box, caption, count and corner of a route is in this area.
+pub spec fn Drawing.is_within(self, area: Rect) -> Bool {
+  (every panel in @panels { area.covers(panel.area) })
+    and (every label in @captions { area.covers(label.area) })
+    and every arrow in @arrows { arrow.is_within(area) }
+}
+
+spec fn Arrow.is_within(self, area: Rect) -> Bool {
+  area.covers(@count.area) and every point in @points {
+    area.covers(Rect { x: point.x, y: point.y, width: 0, height: 0 })
+  }
+}
+
 pub fn Drawing.bounds(self) -> Rect {
+  claim @is_within(result)
+
   var bounds = @panels[0].area
   for panel in @panels { bounds = bounds.union(panel.area) }
   for label in @captions { bounds = bounds.union(label.area) }

@@ -29,13 +29,19 @@ const largest_scale = 834
 // `origin` is where the drawing's (0, 0) is on the sheet, in thousandths of a point.
 pub data Placement { scale: Int, origin: Point }
 
+spec fn fits(area: drawing.Rect, placement: Placement, sheet: Sheet) -> Bool {
+  Placement { scale, origin } = placement
+  scale >= 0
+    and 0 <= origin.x + area.x * scale
+    and 0 <= origin.y + area.y * scale
+    and origin.x + (area.x + area.width) * scale <= sheet.width * 1000
+    and origin.y + (area.y + area.height) * scale <= sheet.height * 1000
+}
+
 // Centers the drawing across the top of the sheet, as large as it can be.
 fn place(bounds: drawing.Rect, sheet: Sheet) -> Placement {
   require bounds.width > 0, bounds.height > 0, sheet.width > 2 * margin, sheet.height > 2 * margin
-  claim 0 <= result.origin.x + bounds.x * result.scale
-  claim 0 <= result.origin.y + bounds.y * result.scale
-  claim result.origin.x + (bounds.x + bounds.width) * result.scale <= sheet.width * 1000
-  claim result.origin.y + (bounds.y + bounds.height) * result.scale <= sheet.height * 1000
+  claim fits(bounds, result, sheet)
 
   across = (sheet.width - 2 * margin) * 1000 / bounds.width
   down = (sheet.height - 2 * margin) * 1000 / bounds.height
@@ -71,6 +77,13 @@ const readable_scale = 500
 const comfortable_scale = 709
 
 pub fn Page.of(plan: Diagram, title: Str, sheet: Sheet) -> Page {
+  // The whole figure is on the sheet that was asked for.
+  claim any area: drawing.Rect {
+    result.figure.is_within(area) and fits(area, result.placement, sheet)
+  }
+
+  claim result.sheet == sheet
+
   lanes = Lanes.of(plan)
   pages = styles.map(style => {
     var figure = layout.draw(plan, lanes, style)
