@@ -2,6 +2,7 @@
 import cli
 import csv
 import io
+import system
 import ./diagram { Diagram }
 import ./history { History, Stage }
 import ./page { Page, Paper }
@@ -143,6 +144,9 @@ fn refuse_same_file(output: cli.File?, other: cli.File?) {
 // The file is written even if it has no rows, so that an earlier run's list can't pass for this
 // one's.
 fn list_impossible(impossible: [Impossible], file: cli.File?) {
+  claim if succeeds and file is not none { io.save_or_print returned _ }
+  claim if succeeds and file is none and not impossible.is_empty() { Stderr.write returned :done }
+
   summary = "{impossible.size.with_noun("impossible history", "impossible histories")} set aside"
   if file is some(named) {
     var writer = csv.Writer.for_people(',', line_ending: :lf)
@@ -156,7 +160,16 @@ fn list_impossible(impossible: [Impossible], file: cli.File?) {
   } else if not impossible.is_empty() {
     lines =
       impossible.map(each => "{each.household}, line {each.fault.line()}: {each.fault.message()}")
-    tell("{summary}:\n{lines.join("\n")}")
+    report("{summary}:", lines)
+  }
+}
+
+// Unlike `tell`, this fails if standard error doesn't take the text.
+fn report(heading: Str, lines: [Text]) {
+  var text = "surveyflow: {heading}\n"
+  for line in lines { text.add("{system.unquoted_line(line)}\n") }
+  if Stderr.write(text) is :failed(_) {
+    fail Stop { trouble: :lost_output, message: "the list of impossible histories was lost" }
   }
 }
 

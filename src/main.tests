@@ -56,6 +56,22 @@ test "impossible histories are reported, or saved" with scenarios {
   })
 }
 
+test "a list that standard error doesn't take stops the run" {
+  Stderr.write.answer_next(:failed(:full))
+  expect list_impossible(samples.study_of(["phoned"]).impossible, none) fails Stop {
+    trouble: :lost_output,
+    ..,
+  }
+}
+
+test "a household's name can't add a line to the list, or act on the terminal" with scenarios {
+  with_tool([], () => {
+    write_file("in", "household,date,event,detail\n\"A\n\u{1b}[8mB\",2026-01-01,assigned,\n")
+    expect run_command("in -o figure").stderr.lines()[1..]
+      == [`A\x0a\x1b[8mB, line 2: an assignment names no group`]
+  })
+}
+
 test "the team settles an order that the histories can't" with scenarios {
   with_tool(["interviewed A; interviewed B", "interviewed B; interviewed A"], () => {
     advice = "the histories disagree on the order of these stages, so list all the stages in a --stages file"

@@ -35,6 +35,12 @@ mkdir folder
 expect_exit 3 "$PROGRAM" in --impossible folder
 test ! -s out
 
+# Nor if it can't be reported.
+if [ -w /dev/full ]; then
+  expect_exit 3 sh -c '"$PROGRAM" in 2> /dev/full'
+  test ! -s out
+fi
+
 echo 'C,2026-01-05,left,Moved' >> in
 expect_exit 1 "$PROGRAM" in
 expect_text err Moved
