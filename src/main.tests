@@ -99,6 +99,29 @@ test "a mistake in a file stops the run" with scenarios {
   })
 }
 
+test "records that can't be counted give no figure and no list" with scenarios {
+  with_tool([], () => {
+    command = "in -o figure --impossible list"
+    expect run_command(command) == refusal(1, "in: there are no households")
+    write_file("in", samples.records(["screened"]) + ",2026-01-01,screened,\n")
+    expect run_command(command) == refusal(1, "in: line 3 names no household")
+    write_file("in", samples.records(["screened", "left \"Died"]))
+    expect run_command(command) == refusal(1, "in: a quote isn't closed, on line 3")
+    expect read_file("figure") is none and read_file("list") is none
+  })
+}
+
+test "each input is safe from each output" with scenarios {
+  (output, input) = (each("--out", "--impossible"), each("in", "reasons", "order"))
+  with_tool(["screened"], () => {
+    write_file("order", "screened\n")
+    before = read_file(input)
+    expect run_command("in -r reasons --stages order {output} ./{input}")
+      == refusal(2, "saving ./{input} would overwrite {input}")
+    expect read_file(input) == before
+  })
+}
+
 test "no output overwrites an input, or the other output" with scenarios {
   with_tool(["screened"], () => {
     expect run_command("in -o ./in") == refusal(2, "saving ./in would overwrite in")

@@ -30,6 +30,10 @@ expect_text err 'B, line 3:'
 expect_exit 2 "$PROGRAM" in -o in
 expect_text err 'would overwrite'
 
+ln -s in link
+expect_exit 2 "$PROGRAM" in --impossible link
+expect_text err 'would overwrite'
+
 # There's no figure if the list can't be saved.
 mkdir folder
 expect_exit 3 "$PROGRAM" in --impossible folder
