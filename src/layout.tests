@@ -1,10 +1,13 @@
 import ./legible
 import ./samples
+import ./study
 
-fn drawn(households: [Str]) -> Drawing {
+fn drawn(households: [Str]) -> Drawing { drawn_study(samples.study_of(households)) }
+
+fn drawn_study(found: study.Study) -> Drawing {
   style =
     each(Style { box_width: 110, sides: :beside(90) }, Style { box_width: 140, sides: :tucked })
-  plan = Diagram.of(samples.study_of(households))
+  plan = Diagram.of(found)
   figure = draw(plan, Lanes.of(plan), style)
   legible.expect_balanced(figure)
   legible.expect_nothing_hidden(figure)
@@ -55,6 +58,28 @@ test "every way of missing rounds has a clear route" {
   groups: List<Str> = ["A", "B", "C"]
   households = every_pattern(groups[..each(1..=3)], each(0..=5), 5)
   expect drawn(households.map(events => events[..])).arrows.any(arrow => arrow.is_bypass)
+}
+
+test "counts in the thousands have room" {
+  kinds = samples.histories([
+    "screened; interviewed 1; assigned A; interviewed 2; interviewed 3; interviewed 4",
+    "screened; assigned A; interviewed 4; left Moved to an address that we don't know",
+    "screened; assigned B; interviewed 2; interviewed 3",
+    "screened; assigned B; interviewed 3",
+    "interviewed 1",
+  ])
+
+  design = study.Design.of(kinds, ["Moved to an address that we don't know"], none)
+  figure = drawn_study(study.Study.of(kinds.flat_map(kind => List.filled(1000, kind)), design))
+  expect figure.arrows.all(arrow => arrow.count.text.ends_with(",000"))
+}
+
+test "a box grows to take the heads of many bypasses" {
+  households = List.filled_by(12, round => "interviewed {round}; interviewed Last")
+    + [List.filled_by(12, round => "interviewed {round}").join("; ")]
+  figure = drawn(households.map(events => events[..]))
+  last = figure.panels[figure.panels.size - 1].area
+  expect figure.arrows.count(arrow => legible.holds(last, legible.head(arrow))) == 12
 }
 
 test "bypasses that don't overlap share a lane, inside a longer one" {

@@ -60,6 +60,14 @@ pub fn expect_nothing_hidden(figure: Drawing) {
   solids = figure.panels.map(panel => panel.area) + figure.captions.map(label => label.area)
   expect_apart(solids + figure.arrows.map(arrow => arrow.count.area))
 
+  // A head is 6 wide.
+  expect_apart(figure.arrows.map(arrow => Rect {
+    x: head(arrow).x - 3,
+    y: head(arrow).y - 3,
+    width: 6,
+    height: 6,
+  }))
+
   lines = figure.arrows.map(arrow => stretches(arrow))
   for index, arrow in figure.arrows {
     for line in lines[index] {

@@ -201,6 +201,10 @@ fn expect_figure(picture: published.Picture, survey: Survey) {
   legible.expect_nothing_hidden(figure)
   picture.expect_on_sheet()
 
+  key = figure.captions.map(label => label.text).join(" ")
+  expect key.contains("dashed route") == figure.arrows.any(arrow => arrow.is_bypass)
+  expect key.contains("counted once") == survey.fates.any(fate => fate.reason is not none)
+
   boxes = figure.panels.filter(panel => panel.role == :stage)
   for _, same_round in boxes.group_by(panel => reading.heading(panel)) {
     expect same_round.all(panel => panel.area.y == same_round[0].area.y)
