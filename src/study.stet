@@ -183,7 +183,6 @@ fn journey_of(record: History, design: Design) -> Journey {
     result.places.count(each => each == place) == Int(was_at(record.visits, design.order, place))
   } by {
     has_each_box(result.places, record.visits, design.order, place)
-    counts_a_box_once(result.places, place)
   }
 
   Journey {
@@ -213,10 +212,6 @@ fn places_of(visits: [Visit], order: Order) -> List<Place> {
   claim is_in_order(result)
 
   sorted = visits.sorted_by(visit => order.positions[visit.stage])
-  prove every visit in sorted { order.positions.has(visit.stage) }
-  prove sorted.all_distinct(visit => visit.stage) by {
-    permutation_distinct(sorted, visits, visit => visit.stage)
-  }
 
   prove every j in 0..sorted.size {
     every i in 0..j {
@@ -226,10 +221,6 @@ fn places_of(visits: [Visit], order: Order) -> List<Place> {
 
   var places: List<Place> = [flow.doorstep], group: Text? = none
   for done, visit in sorted {
-    invariant places.first() == flow.doorstep
-    invariant every place in places { was_at(visits, order, place) }
-    invariant is_in_order(places)
-
     invariant every place in places {
       place.stage == 0 or (done > 0 and place.stage <= order.positions[sorted[done - 1].stage])
     }

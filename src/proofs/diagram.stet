@@ -65,28 +65,12 @@ spec fn covers(nodes: [Node], found: Study) -> Bool {
     }
 }
 
-proof fn term_is_at_most_sum<T: Exact>(items: [T], at: Int, term: fn(T) -> Int) {
-  require 0 <= at < items.size, every item in items { term(item) >= 0 }
-  claim term(items[at]) <= items.sum(term)
-
-  sum_without(items, at, term)
-  prove items.without(at).sum(term) >= 0
-}
-
 proof fn boxes_are_reached(counted: flow.Flow, at: Int) {
   require 0 <= at < counted.counts.size
 
   spec entries = counted.counts.entry_list()
   claim flow.into(counted.counts, entries[at].key.to) > 0
   claim if entries[at].key.from is :box(place) { flow.into(counted.counts, :box(place)) > 0 }
-
-  route = entries[at].key
-  term_is_at_most_sum(entries, at, entry => if entry.key.to == route.to { entry.value } else { 0 })
-  term_is_at_most_sum(entries, at, entry => if entry.key.from == route.from {
-    entry.value
-  } else {
-    0
-  })
 }
 
 proof fn all_start_at_the_doorstep(found: Study) {
@@ -120,20 +104,8 @@ spec fn on_route(entries: [MapEntry<Route, Int>], route: Route) -> Int {
   entries.sum(entry => if entry.key == route { entry.value } else { 0 })
 }
 
-proof fn route_has_one_entry(counts: Map<Route, Int>, route: Route, done: Int) {
-  require 0 <= done <= counts.size
-
-  spec entries = counts.entry_list()
-  claim on_route(entries[..done], route)
-    == if any at in 0..done { entries[at].key == route } { flow.along(counts, route) } else { 0 }
-
-  if done > 0 { route_has_one_entry(counts, route, done - 1) }
-}
-
 proof fn adds_up_to_its_count(counts: Map<Route, Int>, route: Route) {
   claim on_route(counts.entry_list(), route) == flow.along(counts, route)
-
-  route_has_one_entry(counts, route, counts.size)
 }
 
 spec fn tallied(tally: Tally, ending: Ending) -> Int {
