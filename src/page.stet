@@ -43,6 +43,11 @@ fn place(bounds: drawing.Rect, sheet: Sheet) -> Placement {
   require bounds.width > 0, bounds.height > 0, sheet.width > 2 * margin, sheet.height > 2 * margin
   claim fits(bounds, result, sheet)
 
+  // A scale of 0 would fit too, so it's also as large as the margins allow.
+  claim result.scale == largest_scale
+    or (result.scale + 1) * bounds.width > (sheet.width - 2 * margin) * 1000
+    or (result.scale + 1) * bounds.height > (sheet.height - 2 * margin) * 1000
+
   across = (sheet.width - 2 * margin) * 1000 / bounds.width
   down = (sheet.height - 2 * margin) * 1000 / bounds.height
   scale = min(largest_scale, min(across, down))
