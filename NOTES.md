@@ -24,9 +24,10 @@
 - A repeated visit is a fault even if the two rows are identical. A repeated reason isn't.
 - Only a history's first fault is listed. Households are listed in the order of the file.
 - A row with no household, broken CSV or a file with no households stops the command.
-- Households, groups, rounds and reasons are matched with their case, and events and column names without it. Spaces around a cell never count. Cells may be separated by commas, semicolons, tabs or bars.
+- Households, groups, rounds and reasons are matched with their case, and events and column names without it. Spaces around a cell never count, even no-break ones. Cells may be separated by commas, semicolons, tabs or bars.
 - `--stages` has to list every stage that an otherwise possible history has.
 - A group has no box for a round that none of its households attended, so passing that round isn't a bypass. A stage that no counted household reached has no row.
 - Groups go from left to right in the order of their names' character codes. A round that's named by a bare number is shown as "Round 2".
 - Text is at most 10 points. A large figure shrinks to one page, with a warning if its text falls below 6 points. Widths are Arial's, and are estimated for letters beyond the Latin alphabet.
+- If the list of impossible histories can't be saved or reported, there's no figure. On standard error, a line break or another control character in an entry is escaped.
 - An output is never saved over an input that the command line names.

@@ -13,7 +13,7 @@ Draws a survey's participant flow figure from its households' visit histories. I
 
 Without `--out` the figure is printed, and without `--impossible` the impossible histories go to standard error. The page is upright A4, unless you add `--paper letter` or `--landscape`.
 
-It exits with 0 once it has made the figure, even if some histories were set aside. It exits with 1 for a mistake in a file, 2 for a wrong option or a file that it can't read, and 3 if it can't save.
+It exits with 0 once it has made the figure, even if some histories were set aside. It exits with 1 for a mistake in a file, 2 for a wrong option or a file that it can't read, and 3 if it can't save the figure, or can't save or report the impossible histories.
 
 ## What you supply
 
@@ -58,13 +58,29 @@ The figure counts these in a box of their own, so its top box still has every ho
 
 ## What's proved, and what's tested
 
-Proved, about the counts behind the figure:
-- The households counted and those set aside add up to the histories that were read. Those set aside are exactly the ones with a fault from the list above, given the order of the stages.
-- A counted household's journey has each stage that it visited, and no other but the approach.
-- Each route's count is the number of times that those journeys take it.
-- At every box, the households arriving equal those continuing, leaving or finishing there.
-- A household that left is counted under one reason, the highest-ranked that it gave.
+**Proved, from the histories as they were read and a given order of the stages:**
+- The households counted and those set aside add up to all the histories. Those set aside are exactly the ones with a fault from the list above.
+- Each box counts just the households that were at that stage, once each, in their own group from their assignment on.
+- Each route counts just the households that went from the one box to the other with no visit in between. So a household that missed a round isn't counted in it.
+- A household leaves or finishes once, at the last box that it reached. If it gave several reasons, it's counted under the highest-ranked.
 
-It's also proved that the figure is only written after the step that lists impossible histories has succeeded, and that the rectangle measured around the figure is placed within the page.
+**Proved, of the boxes and routes that go to be laid out:**
+- Each box that a household reached is there once. The numbers in it, on its routes and beside its reasons for leaving are those counts.
+- The top box has every household, and "Set aside" has as many as there are impossible histories.
+- At every box, the number arriving equals those continuing, leaving or finishing there, and a side box's lines add up to the number on its arrow.
+- A stage has the same row in every group.
 
-Only tested: reading the files, discovering the order, the sequence and group of a journey's boxes, passing each household's journey and reason on to the count, the wording of the list, and everything between the counts and the SVG. One test invents households, and reads their figure back from its shapes and printed numbers. It checks that these match and balance, that rounds are level, and that nothing overlaps.
+**Also proved:**
+- As laid out and measured, every box, route, route's count and caption is on the sheet.
+- The figure is only written after the list of impossible histories has been saved or reported, with no error.
+
+The proofs cover the runs that finish. They don't rule out a crash, and indexes and sums that aren't proved safe are checked as it runs.
+
+**Only tested:**
+- Reading the files and the options, passing them on, and never saving over an input.
+- Discovering the order of the stages. That's compared with a search of every order.
+- What the list of impossible histories says: its entries, their lines and their wording.
+- The boxes' headings and other words, such as "Finished here" or "No later record", which column a box is in, and which routes are dashed.
+- The layout and the SVG: that they keep the proved numbers, that rounds are level, that text too small to read comes with a warning, and that nothing hides a label or a count.
+
+One test invents studies, with several screenings or none, staggered and same-day visits, nine kinds of impossible history, and an order that's discovered or given by `--stages`. It runs the command, reads the figure back from the SVG text, and compares that and the list with what became of each household. It measures text with the program's own table of widths, so no test would notice a mistake in that table.
