@@ -54,3 +54,8 @@ test "the team's lists have to be complete" {
   expect Design.of(histories, ["Died"], none) fails Omission.unranked(["Ill"])
   expect Design.of(histories, ["Ill"], stages.parse("assigned")) fails Omission.unlisted([_])
 }
+
+test "a screening in an impossible history doesn't make the study one that screens" {
+  found = samples.study_of(["interviewed A", "left Died; screened", "interviewed A"])
+  expect found.impossible.map(each => each.household) == ["H2"]
+}
