@@ -59,3 +59,32 @@ test "a screening in an impossible history doesn't make the study one that scree
   found = samples.study_of(["interviewed A", "left Died; screened", "interviewed A"])
   expect found.impossible.map(each => each.household) == ["H2"]
 }
+
+table Event  | words: Str {
+  approach   | "approached"
+  screening  | "screened"
+  recheck    | "screened 2"
+  assignment | "assigned X"
+  round_a    | "interviewed A"
+  round_b    | "interviewed B"
+  leaving    | "left Moved"
+}
+
+type Events = List<Event> where 1 <= it.size <= 4
+type Households = List<Events> where 1 <= it.size <= 5
+
+fn written(events: [Event]) -> Text { events.map(event => event.words).join("; ") }
+
+// This is none if the order isn't settled.
+fn counted(households: [Text]) -> List<Text>? {
+  routes(households.map(events => events[..])) catch stages.Unsettled(_) { return none }
+}
+
+test "a history that contradicts itself changes nothing for the others" (
+  others: Households,
+  events: Events,
+) {
+  contradiction = each("phoned", "left Died; approached", "assigned X; assigned Y")
+  households = others.map(each => written(each))
+  expect counted(households + ["{written(events)}; {contradiction}"]) == counted(households)
+}
