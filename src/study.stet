@@ -12,7 +12,7 @@ pub data Design { order: Order, screens: Bool, ranking: List<Text> }
 
 pub type Omission = unranked(List<Text>) | unlisted(List<Stage>)
 
-// A history that contradicts itself has no say in the order of the stages.
+// A history that contradicts itself has no say in the design.
 pub fn Design.of(histories: [History], take ranking: List<Text>, take listed: Order?) -> Design {
   claim if succeeds {
     result.ranking == old ranking
@@ -22,14 +22,19 @@ pub fn Design.of(histories: [History], take ranking: List<Text>, take listed: Or
   claim if succeeds and old listed is some(order) { identical(result.order, order) }
   claim if succeeds {
     result.screens == any record in histories {
-      any visit in record.visits { visit.stage.kind == :screened }
+      faults.is_consistent(record, false)
+        and any visit in record.visits { visit.stage.kind == :screened }
     }
   }
 
   unranked = reasons.unranked(ranking, histories)
   if not unranked.is_empty() { fail Omission.unranked(unranked) }
 
-  screens = histories.any(record => record.visits.any(visit => visit.stage.kind == :screened))
+  screens = histories.any(record => {
+    record.visits.any(visit => visit.stage.kind == :screened)
+      and faults.contradiction(record, false) is none
+  })
+
   consistent = histories.filter(record => faults.contradiction(record, screens) is none)
   order = listed else stages.discover(consistent)
   unlisted = stages.unlisted(order, consistent)
