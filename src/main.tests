@@ -228,3 +228,12 @@ fn expect_list(list: Str, survey: Survey) {
   in_file = Set.of(survey.rows.map(row => row.household)).keys()
   expect listed == in_file.filter(household => survey.mishaps.has(household))
 }
+
+test "the team's list says when households are screened" with scenarios {
+  sound = "assigned X; screened; interviewed 1"
+  with_tool([sound, "assigned X; left Moved", "assigned X; interviewed 1"], () => {
+    write_file("order", "assigned\nscreened\ninterviewed,1\n")
+    expect run_command("in -r reasons --stages order").stderr.lines()[1..]
+      == [`H3, line 8: interviewed at "1" on 2026-01-02, without having been screened`]
+  })
+}
