@@ -16,6 +16,8 @@ table Step   | event: Str    | detail: Str                             | heading
   closing    | "interviewed" | "Last talk with the head of the family" | "Last talk with the head of the family"
 }
 
+fn Step.screens(self) -> Bool { @event == "screened" }
+
 table Group | title: Str {
   usual     | "Usual care"
   pilot     | "R&D <pilot>"
@@ -41,12 +43,13 @@ type Rounds = Int where 0 <= it <= 5
 // `is_listed` says whether the team gives the order by --stages.
 pub data Plan { screenings: Screenings, has_groups: Bool, rounds: Rounds, is_listed: Bool }
 
-// A study that screens begins with a screening. Its other stages can come in any order.
+// The stages can come in any order, but only the team's list can put one before the screenings.
 fn Plan.steps(self, edit rng: random.Rng) -> List<Step> {
   var steps = copy Step.all[..@screenings]
   if @has_groups { steps.push(:assignment) }
   steps.extend(Step.all[4..4 + @rounds])
-  rng.shuffle(edit steps[min(@screenings, 1)..])
+  fixed = if @is_listed { 0 } else { min(@screenings, 1) }
+  rng.shuffle(edit steps[fixed..])
   steps
 }
 
@@ -64,7 +67,8 @@ pub data Household {
 // `at` is a position in the study's steps.
 data Visit { at: Int, step: Step, day: Int }
 
-// A household can miss any step but the assignment, and is screened before anything else.
+// A household can miss any step but the assignment, and is screened before it goes past the first
+// screening.
 fn Household.visits(self, steps: [Step]) -> List<Visit> {
   var wanted = List<Int>()
   for at in 0..max(steps.size - @steps_left_out, 0) {
@@ -76,10 +80,11 @@ fn Household.visits(self, steps: [Step]) -> List<Visit> {
     wanted.sort()
   }
 
-  if wanted.first() is some(first)
-      and steps[first].event != "screened"
-      and steps[0].event == "screened" {
-    wanted.insert(0, 0)
+  if steps.find_where(step => step.screens()) is some(gate)
+      and wanted.first_where(at => at >= gate) is some(next)
+      and not steps[next].screens() {
+    wanted.push(gate)
+    wanted.sort()
   }
 
   var visits = List<Visit>(), day = Int(@first_day)
@@ -155,9 +160,10 @@ fn Household.spoiled(self, steps: [Step], mishap: Mishap, choice: u8) -> List<Ro
   match mishap {
     :wrong_order => {
       // Moving a visit before the first screening would be another fault.
-      first = if steps[0].event == "screened" { 2 } else { 1 }
-      if visits.size <= first { return none }
-      early = first + at % (visits.size - first)
+      screened_at = visits.find_where(visit => visit.step.screens()) else visits.size
+      movable = List.filled_by(visits.size - 1, n => n + 1).filter(n => n != screened_at + 1)
+      if movable.is_empty() { return none }
+      early = movable[at % movable.size]
       for edit visit in visits[early - 1..] { visit.day += 1 }
       visits[early].day = visits[early - 1].day - 1
       visits.map(visit => @row(visit, visit.at == visits[early].at))
@@ -169,9 +175,10 @@ fn Household.spoiled(self, steps: [Step], mishap: Mishap, choice: u8) -> List<Ro
       visits.map(visit => @row(visit, visit.at > split))
     }
     :unscreened => {
-      visits.retain(visit => visit.step.event != "screened")
-      if visits.is_empty() { return none }
-      visits.map(visit => @row(visit, true))
+      gate = try steps.find_where(step => step.screens())
+      visits.retain(visit => not visit.step.screens())
+      if not visits.any(visit => visit.at > gate) { return none }
+      visits.map(visit => @row(visit, visit.at > gate))
     }
     :repeated => {
       again =
@@ -218,9 +225,7 @@ pub fn invent(
     survey.fates.push(household.fate(steps))
   }
 
-  screens = survey.fates.any(fate => fate.stops.any(stop => stop.verb == "Screened"))
   for id, (household, mishap, choice) in spoiled {
-    if mishap == :unscreened and not screens { continue }
     rows = household.spoiled(steps, mishap, choice) else continue
     survey.add("X{id}", rows)
     survey.mishaps["X{id}"] = mishap
