@@ -20,7 +20,7 @@
 - Where the dates don't order two stages, screening comes before assignment, that comes before interviews, and stages of one kind go by their median date. So a baseline that's always on the day of the assignment goes after it, unless `--stages` says otherwise.
 - If equally many households have two stages each way round, that same order of kinds decides. If they're of one kind, or the majorities form a circle, the command stops and asks for `--stages`.
 - A history that's impossible whatever the order has no say in the order.
-- A study screens if any history that doesn't contradict itself has a screening. One of several screenings can be missed, like a round.
+- With `--stages`, a household needs a screening for just the stages that are listed after the first one. Without it, a study screens before all else if any history that doesn't contradict itself has a screening. One of several screenings can be missed, like a round.
 - A repeated visit is a fault even if the two rows are identical. A repeated reason isn't.
 - Only a history's first fault is listed. Households are listed in the order of the file.
 - A row with no household, broken CSV or a file with no households stops the command.

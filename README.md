@@ -50,7 +50,7 @@ A household is set aside whole, and listed with its fault and line number, if it
 - has a row with a bad date, an unknown event or a missing detail
 - was at the same stage twice, which includes being assigned twice
 - has a visit after it left, or before it was approached
-- was assigned or interviewed before any screening, in a study that screens
+- was assigned or interviewed before any screening, in a study that screens (unless `--stages` puts that stage before the screenings)
 - got past the assignment without a group
 - went through the stages in the wrong order
 

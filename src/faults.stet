@@ -1,5 +1,5 @@
 // Says what makes a history impossible. Nothing here changes one.
-import ./history { BadRow, Departure, History, Visit, approach, assignment }
+import ./history { BadRow, Departure, History, Stage, Visit, approach, assignment }
 import ./stages { Order }
 
 pub type Fault =
@@ -39,24 +39,50 @@ fn describe(visit: Visit) -> Text {
   "{text} on {visit.date}"
 }
 
+// Whether a household has to be screened before it's assigned or interviewed.
+pub type Screening = not_needed | needed(except: List<Stage>)
+
+pub fn Screening.is_needed_for(self, stage: Stage) -> Bool {
+  stage.kind is :assigned | :interviewed and self is :needed(except) and not except.has(stage)
+}
+
+pub fn Screening.of(order: Order) -> Screening {
+  claim result.agrees_with(order)
+
+  listed = order.positions.keys()
+  first = listed.find_where(stage => stage.kind == :screened) else return :not_needed
+  :needed(listed[..first])
+}
+
+// An assignment or a round needs a screening just if the order has one before it.
+pub spec fn Screening.agrees_with(self, order: Order) -> Bool {
+  every stage, _ in order.positions {
+    if stage.kind is :assigned | :interviewed {
+      @is_needed_for(stage) == any earlier, _ in order.positions {
+        earlier.kind == :screened and precedes(order, earlier, stage)
+      }
+    }
+  }
+}
+
 // A history could have happened, in some order of the stages.
-pub spec fn is_consistent(record: History, study_screens: Bool) -> Bool {
+pub spec fn is_consistent(record: History, screening: Screening) -> Bool {
   record.bad_rows.size == 0
     and has_no_repeat(record.visits)
     and ends_on_leaving(record)
     and begins_with_approach(record.visits)
-    and (not study_screens or is_screened_first(record.visits))
+    and is_screened_first(record.visits, screening)
 }
 
 // Finds a fault that doesn't depend on the order of the stages.
-pub fn contradiction(record: History, study_screens: Bool) -> Fault? {
-  claim (result is none) == is_consistent(record, study_screens)
+pub fn contradiction(record: History, screening: Screening) -> Fault? {
+  claim (result is none) == is_consistent(record, screening)
 
   if record.bad_rows.first() is some(row) { return :unreadable(row) }
   repeat(record.visits)
     else visit_after_leaving(record)
     else visit_before_approach(record.visits)
-    else if study_screens { visit_before_screening(record.visits) } else { none }
+    else visit_before_screening(record.visits, screening)
 }
 
 pub spec fn has_no_repeat(visits: [Visit]) -> Bool {
@@ -116,21 +142,19 @@ fn visit_before_approach(visits: [Visit]) -> Fault? {
   none
 }
 
-spec fn is_screened_first(visits: [Visit]) -> Bool {
+spec fn is_screened_first(visits: [Visit], screening: Screening) -> Bool {
   every visit in visits {
-    if visit.stage.kind is :assigned | :interviewed {
-      any screening in visits {
-        screening.stage.kind == :screened and screening.date <= visit.date
-      }
+    if screening.is_needed_for(visit.stage) {
+      any other in visits { other.stage.kind == :screened and other.date <= visit.date }
     }
   }
 }
 
-fn visit_before_screening(visits: [Visit]) -> Fault? {
-  claim (result is none) == is_screened_first(visits)
+fn visit_before_screening(visits: [Visit], screening: Screening) -> Fault? {
+  claim (result is none) == is_screened_first(visits, screening)
 
   for visit in visits {
-    if visit.stage.kind is :approached | :screened { continue }
+    if not screening.is_needed_for(visit.stage) { continue }
     if not visits.any(each => each.stage.kind == :screened and each.date <= visit.date) {
       return :unscreened(visit)
     }
@@ -139,7 +163,7 @@ fn visit_before_screening(visits: [Visit]) -> Fault? {
   none
 }
 
-pub spec fn precedes(order: Order, first: history.Stage, second: history.Stage) -> Bool {
+pub spec fn precedes(order: Order, first: Stage, second: Stage) -> Bool {
   order.positions.has(first)
     and order.positions.has(second)
     and order.positions[first] < order.positions[second]

@@ -4,8 +4,9 @@ import ./samples
 fn verdict(events: Str) -> Text {
   order = stages.parse("screened\ninterviewed,A\nassigned\ninterviewed,B\ninterviewed,C")
   record = samples.histories([events])[0]
-  fault =
-    contradiction(record, true) else misplaced_visit(record.visits, order) else return "possible"
+  fault = contradiction(record, Screening.of(order))
+    else misplaced_visit(record.visits, order)
+    else return "possible"
   "{fault.line()}: {fault.message()}"
 }
 
@@ -41,5 +42,5 @@ test "each fault names its rows" {
 }
 
 test "a study needn't screen" {
-  expect contradiction(samples.histories(["interviewed A"])[0], false) is none
+  expect contradiction(samples.histories(["interviewed A"])[0], :not_needed) is none
 }

@@ -1,14 +1,14 @@
 // Decides what became of each household: it's either counted in the flow or set aside.
 part proofs/study
 
-import ./faults { Fault }
+import ./faults { Fault, Screening }
 import ./flow { Ending, Flow, Journey, Place, Route }
 import ./history { Departure, History, Stage, Visit }
 import ./reasons
 import ./stages { Order }
 
 // What every history is judged against.
-pub data Design { order: Order, screens: Bool, ranking: List<Text> }
+pub data Design { order: Order, screening: Screening, ranking: List<Text> }
 
 pub type Omission = unranked(List<Text>) | unlisted(List<Stage>)
 
@@ -19,28 +19,41 @@ pub fn Design.of(histories: [History], take ranking: List<Text>, take listed: Or
       and every record in histories { reasons.are_ranked(result.ranking, record.departures) }
   }
 
-  claim if succeeds and old listed is some(order) { identical(result.order, order) }
-  claim if succeeds {
-    result.screens == any record in histories {
-      faults.is_consistent(record, false)
-        and any visit in record.visits { visit.stage.kind == :screened }
+  claim if succeeds and old listed is some(order) {
+    identical(result.order, order) and result.screening.agrees_with(order)
+  }
+
+  claim if succeeds and old listed is none {
+    match result.screening {
+      :needed(except) => except.is_empty() and any record in histories { shows_screening(record) }
+      :not_needed => every record in histories { not shows_screening(record) }
     }
   }
 
   unranked = reasons.unranked(ranking, histories)
   if not unranked.is_empty() { fail Omission.unranked(unranked) }
 
-  screens = histories.any(record => {
-    record.visits.any(visit => visit.stage.kind == :screened)
-      and faults.contradiction(record, false) is none
-  })
+  screening: Screening = match listed {
+    some(given) => Screening.of(given)
+    none if histories.any(record => shows_screening(record)) => :needed(except: [])
+    none => :not_needed
+  }
 
-  consistent = histories.filter(record => faults.contradiction(record, screens) is none)
+  consistent = histories.filter(record => faults.contradiction(record, screening) is none)
   order = listed else stages.discover(consistent)
   unlisted = stages.unlisted(order, consistent)
   if not unlisted.is_empty() { fail Omission.unlisted(unlisted) }
 
-  Design { order, screens, ranking }
+  Design { order, screening, ranking }
+}
+
+fn shows_screening(record: History) -> Bool {
+  claim result
+    == (faults.is_consistent(record, :not_needed)
+      and any visit in record.visits { visit.stage.kind == :screened })
+
+  record.visits.any(visit => visit.stage.kind == :screened)
+    and faults.contradiction(record, :not_needed) is none
 }
 
 pub data Impossible { household: Text, fault: Fault }
@@ -66,7 +79,8 @@ pub spec fn leads_onward(route: Route) -> Bool {
 }
 
 spec fn is_possible(record: History, design: Design) -> Bool {
-  faults.is_consistent(record, design.screens) and faults.follows_order(record.visits, design.order)
+  faults.is_consistent(record, design.screening)
+    and faults.follows_order(record.visits, design.order)
 }
 
 // The design has to come from these histories.
@@ -128,7 +142,7 @@ fn first_fault(record: History, design: Design) -> Fault? {
   claim (result is none) == is_possible(record, design)
   claim if result is none { faults.are_listed(record.visits, design.order) }
 
-  faults.contradiction(record, design.screens)
+  faults.contradiction(record, design.screening)
     else faults.misplaced_visit(record.visits, design.order)
 }
 
