@@ -133,6 +133,15 @@ test "no output overwrites an input, or the other output" with scenarios {
   })
 }
 
+test "a refused run leaves the earlier figure as it was" with scenarios {
+  with_tool(["screened"], () => {
+    write_file("figure", "earlier")
+    expect run_command("in -o figure --impossible figure")
+      == refusal(2, "saving figure would overwrite figure")
+    expect read_file("figure") == "earlier"
+  })
+}
+
 test "a figure that's too small to read comes with a warning" with scenarios {
   households = List.filled_by(20, n => "assigned Group {n}")
   with_tool(households.map(events => events[..]), () => {

@@ -30,6 +30,9 @@ expect_text err 'B, line 3:'
 expect_exit 2 "$PROGRAM" in -o in
 expect_text err 'would overwrite'
 
+expect_exit 2 "$PROGRAM" - -o in < in
+expect_text err 'would overwrite standard input'
+
 ln -s in link
 expect_exit 2 "$PROGRAM" in --impossible link
 expect_text err 'would overwrite'
