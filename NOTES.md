@@ -30,4 +30,4 @@
 - Groups go from left to right in the order of their names' character codes. A round that's named by a bare number is shown as "Round 2".
 - Text is at most 10 points. A large figure shrinks to one page, with a warning if its text falls below 6 points. Widths are Arial's, and are estimated for letters beyond the Latin alphabet.
 - If the list of impossible histories can't be saved or reported, there's no figure. On standard error, a line break or another control character in an entry is escaped.
-- An output is never saved over an input that the command line names.
+- An output is never saved over an input or the other output, even one that's a redirected stream.

@@ -50,17 +50,13 @@ fn run(options: Options) {
   // No figure comes out without its list of impossible histories.
   claim before write_figure(_, _) { list_impossible returned _ }
 
+  refuse_overwrites(options)  // Once standard input has been read, its file can't be told.
   found = read_study(options)
   sheet = options.paper.sheet(options.landscape)
   finished = Page.of(Diagram.of(found), history.tidy(options.title), sheet)
 
-  for input in [options.histories.file(), options.reasons, options.stages] {
-    refuse_same_file(options.out, input)
-    refuse_same_file(options.impossible, input)
-  }
-
   list_impossible(found.impossible, options.impossible)
-  refuse_same_file(options.out, options.impossible)  // This can only tell once the list exists.
+  refuse_overwrites(options)  // A new list can only be recognized now that it exists.
   write_figure(finished, options.out)
 }
 
@@ -127,18 +123,42 @@ fn mistake_in(name: Str, mistake: Str) -> Stop {
   Stop { trouble: :bad_data, message: "{name}: {mistake}" }
 }
 
-fn refuse_same_file(output: cli.File?, other: cli.File?) {
-  (some(written), some(kept)) = (output, other) else return
-  is_same = io.is_same_file(written.path(), kept.path()) catch e {
-    fail Stop { trouble: :lost_output, message: "{e}" }
-  }
+// A file that the run reads or writes.
+data UsedFile { name: Text, stat: io.Stat? }
 
-  if is_same {
-    fail Stop {
-      trouble: :bad_request,
-      message: "saving {written.text()} would overwrite {kept.text()}",
+fn refuse_overwrites(options: Options) {
+  histories = named_file(options.histories.file(), :bad_request) else standard_input()
+  inputs = [options.reasons, options.stages].filter_map(file => named_file(file, :bad_request))
+  figure = named_file(options.out, :lost_output) else stream("standard output", "/dev/stdout")
+  list = named_file(options.impossible, :lost_output) else stream("standard error", "/dev/stderr")
+  if options.out is not none { figure.refuse_to_replace(inputs + [histories, list]) }
+  if options.impossible is not none { list.refuse_to_replace(inputs + [histories, figure]) }
+}
+
+// A pipe or a device isn't replaced by a save, so it can be shared.
+fn UsedFile.refuse_to_replace(self, others: [UsedFile]) {
+  for other in others {
+    (some(saved), some(kept)) = (@stat, other.stat) else continue
+    if saved.kind == :file and saved.is_same_file(kept) {
+      fail Stop { trouble: :bad_request, message: "saving {@name} would overwrite {other.name}" }
     }
   }
+}
+
+fn named_file(file: cli.File?, trouble: Trouble) -> UsedFile? {
+  given = try file
+  stat = io.stat(given.path()) catch e { fail Stop { trouble, message: "{e}" } }
+  UsedFile { name: given.text(), stat }
+}
+
+fn standard_input() -> UsedFile {
+  stat: io.Stat? = if system.Stdin.stat_file() is :ok(found) { found } else { none }
+  UsedFile { name: "standard input", stat }
+}
+
+// Not every system lets a program look up its own streams, and that's no reason to stop.
+fn stream(name: Str, path: Path) -> UsedFile {
+  UsedFile { name, stat: io.stat(path) catch _ { none } }
 }
 
 // The file is written even if it has no rows, so that an earlier run's list can't pass for this
