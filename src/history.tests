@@ -55,3 +55,8 @@ test "spaces around a cell never count, whatever their kind" {
   expect parse(padded.join("\n")) == parse(text)
   expect parse("{header}A,2026-01-01{space},{space}screened,\n")[0].bad_rows == []
 }
+
+test "a household isn't split by a difference that nobody can see" {
+  again = each("E\u{301} 1", "É\u{a0}1", "\u{feff}É 1", "É 1\u{200b}")
+  expect parse("{header}É 1,2026-01-01,screened,\n{again},2026-01-02,left,Died\n").size == 1
+}
