@@ -60,3 +60,52 @@ test "a household isn't split by a difference that nobody can see" {
   again = each("E\u{301} 1", "É\u{a0}1", "\u{feff}É 1", "É 1\u{200b}")
   expect parse("{header}É 1,2026-01-01,screened,\n{again},2026-01-02,left,Died\n").size == 1
 }
+
+// Ways to change a cell's text without changing how it looks.
+type Disguise = padded(Blank) | respaced(Blank) | accents_apart | hiding(Unseen, at: u8)
+
+table Blank | written: Str {
+  two       | "  "
+  no_break  | "\u{a0}"
+  wide      | "\u{3000}"
+}
+
+table Unseen      | written: Str {
+  soft_hyphen     | "\u{ad}"
+  zero_width      | "\u{200b}"
+  left_to_right   | "\u{200e}"
+  end_of_embedded | "\u{202c}"
+  word_joiner     | "\u{2060}"
+  byte_order      | "\u{feff}"
+}
+
+fn Disguise.applied_to(self, cell: Str) -> Text {
+  match self {
+    :padded(blank) => "{blank.written}{cell}{blank.written}"
+    :respaced(blank) => cell.replace(" ", blank.written)
+    :accents_apart => unicode.nfd(cell)
+    :hiding(unseen, at) => {
+      start = cell.first_bytes(Int(at) % (cell.size + 1))
+      "{start}{unseen.written}{cell.trim_prefix(start)}"
+    }
+  }
+}
+
+test "files that look the same are read the same" (disguises: List<(u8, Disguise)>) {
+  plain = header
+    + "É 1,2026-01-01,assigned,Café au lait\nÉ 1,2026-01-02,interviewed,Été 1\n"
+    + ",,,\nÉ 1,2026-01-03,left,Décès subit\nÉ 2,2026-01-03,left,\n"
+  var rows = csv.rows(plain, ',')
+  for (at, disguise) in disguises {
+    edit cell = rows[Int(at) / 4 % rows.size][Int(at) % 4]
+    cell = disguise.applied_to(cell)
+  }
+
+  expect parse(rows.map(row => row.join(",")).join("\n")) == parse(plain)
+}
+
+test "households that look different stay apart" {
+  names: List<Str> = ["É 1", "E 1", "é 1", "É1", "É 01", "É ¹", "می\u{200c}رود", "میرود"]
+  rows = names.map(name => "{name},2026-01-01,screened,\n")
+  expect parse(header + rows.join("")).map(each => each.household[..]) == names
+}
