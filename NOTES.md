@@ -24,7 +24,7 @@
 - A repeated visit is a fault even if the two rows are identical. A repeated reason isn't.
 - Only a history's first fault is listed. Households are listed in the order of the file.
 - A row with no household, broken CSV or a file with no households stops the command.
-- Households, groups, rounds and reasons are matched with their case, and events and column names without it. Spaces around a cell never count, even no-break ones. Cells may be separated by commas, semicolons, tabs or bars.
+- Households, groups, rounds and reasons are matched with their case, and events and column names without it. Spaces around a cell never count, even no-break ones. Nor do the kind or number of spaces between words, zero-width spaces, soft hyphens, direction marks, or how an accent is stored. Cells may be separated by commas, semicolons, tabs or bars.
 - `--stages` has to list every stage that an otherwise possible history has.
 - A group has no box for a round that none of its households attended, so passing that round isn't a bypass. A stage that no counted household reached has no row.
 - Groups go from left to right in the order of their names' character codes. A round that's named by a bare number is shown as "Round 2".

@@ -60,7 +60,7 @@ pub fn FileError.message(self) -> Text {
 // Returns the histories in the order in which their households first appear.
 pub fn parse(text: Str) -> List<History> {
   var reader = csv.named_reader(text, csv.guess_separator(text))
-  reader.rename_columns(name => unicode.trim(name).lower_ascii())
+  reader.rename_columns(name => tidy(name).lower_ascii())
   household_at = column(reader.names, "household")
   date_at = column(reader.names, "date")
   event_at = column(reader.names, "event")
@@ -69,16 +69,18 @@ pub fn parse(text: Str) -> List<History> {
   var histories = List<History>(), positions = Map<Text, Size>()
   while reader.next() {
     row = reader.row
-    if row.all(cell => cell.is_blank()) { continue }
-    household = unicode.trim(row[household_at])
-    if household.is_empty() { fail FileError.no_household(reader.line) }
+    household = tidy(row[household_at])
+    if household.is_empty() {
+      if row.all(cell => tidy(cell).is_empty()) { continue }
+      fail FileError.no_household(reader.line)
+    }
 
     position = positions.get_or_insert(household, histories.size)
     if position == histories.size { histories.push(History { household }) }
     edit history = histories[position]
     history.add(
-      unicode.trim(row[date_at]),
-      unicode.trim(row[event_at]),
+      tidy(row[date_at]),
+      tidy(row[event_at]),
       tidy(row[detail_at]),
       reader.line,
     ) catch flaw {
@@ -116,5 +118,14 @@ pub fn parse_stage(event: Str, detail: Str) -> Stage {
   }
 }
 
-// Gives one spelling to names that would look the same in the figure.
-pub fn tidy(name: Str) -> Text { unicode.nfc(unicode.words(name).join(" ")) }
+// Gives one spelling to texts that differ only in spacing, unseen marks or how accents are stored.
+pub fn tidy(text: Str) -> Text {
+  seen = unicode.split_where(text, is_unseen).join("")
+  unicode.nfc(unicode.words(seen).join(" "))
+}
+
+// These mark line breaks, direction or byte order. Joiners aren't here, since they change letters.
+fn is_unseen(char: Char) -> Bool {
+  char is '\u{ad}' | '\u{61c}' | '\u{200b}' | '\u{200e}' | '\u{200f}' | '\u{202a}'..='\u{202c}'
+    | '\u{2060}' | '\u{2066}'..='\u{2069}' | '\u{feff}'
+}

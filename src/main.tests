@@ -68,7 +68,7 @@ test "a household's name can't add a line to the list, or act on the terminal" w
   with_tool([], () => {
     write_file("in", "household,date,event,detail\n\"A\n\u{1b}[8mB\",2026-01-01,assigned,\n")
     expect run_command("in -o figure").stderr.lines()[1..]
-      == [`A\x0a\x1b[8mB, line 2: an assignment names no group`]
+      == [`A \x1b[8mB, line 2: an assignment names no group`]
   })
 }
 

@@ -6,7 +6,7 @@ pub data RankedTwice { reason: Text }
 // Reads one reason from each line.
 pub fn parse(text: Str) -> List<Text> {
   var ranking = List<Text>()
-  for line in text.trim_prefix("\u{feff}").lines() {
+  for line in text.lines() {
     reason = history.tidy(line)
     if reason.is_empty() { continue }
     if ranking.has(reason) { fail RankedTwice { reason } }
