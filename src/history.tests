@@ -109,3 +109,16 @@ test "households that look different stay apart" {
   rows = names.map(name => "{name},2026-01-01,screened,\n")
   expect parse(header + rows.join("")).map(each => each.household[..]) == names
 }
+
+test "spaces around a quoted cell, or on a line of their own, don't count" {
+  row = each(`A, 2026-01-01, left, "Ill, at home" `, "A,2026-01-01,left,\"Ill, at home\"\n  ")
+  expect parse(header + row)[0].departures[0].reason == "Ill, at home"
+}
+
+test "other columns are ignored even if they share a name, but ours can't" {
+  expect parse("household,date,event,detail,note,Note\nA,2026-01-01,screened,,,\n").size == 1
+  expect parse("household,date,event,detail,Date\n") fails csv.ParseError {
+    line: 1,
+    kind: :duplicate_column,
+  }
+}

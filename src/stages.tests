@@ -52,6 +52,8 @@ test "the team can list the stages" {
   expect titles(unlisted(order, samples.histories(["approached; interviewed 3"]))) == "Round 3"
 }
 
+expect titles(parse(`interviewed, "Spring, 2026"`).stages()) == "Approach Spring, 2026"
+
 test "a mistake in the list is refused" {
   second = each("screened", "approached", "interviewed", "6 months", "interviewed,a,b")
   expect parse("screened\n{second}") fails BadList { line: 2, .. }
