@@ -122,3 +122,31 @@ test "other columns are ignored even if they share a name, but ours can't" {
     kind: :duplicate_column,
   }
 }
+
+type Spaces = Int where 0 <= it <= 2
+
+test "separators, quotes, padding, blank lines and other columns change nothing" (
+  notes_at: List<u8>,
+  styles: [(Spaces, Bool, Spaces); 7],
+  last_line: Spaces,
+) {
+  plain = header + "A,2026-01-01,screened,\nA,2026-01-02,left,Moved away\nB,soon,screened,\n"
+  var rows = csv.rows(plain, ',')
+  for at in notes_at {
+    for edit row in rows { row.insert(Int(at) % (row.size + 1), "note") }
+  }
+
+  var done = 0
+  for edit row in rows {
+    for edit cell in row {
+      (before, is_quoted, after) = styles[done % 7]
+      quote = if is_quoted { `"` } else { "" }
+      cell = "{" ".repeat(before)}{quote}{cell}{quote}{" ".repeat(after)}"
+      done += 1
+    }
+  }
+
+  separator = each(",", ";", "\t", "|")
+  text = rows.map(row => row.join(separator) + "\n").join("") + " ".repeat(last_line)
+  expect parse(text) == parse(plain)
+}
