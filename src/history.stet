@@ -59,21 +59,25 @@ pub fn FileError.message(self) -> Text {
 
 // Returns the histories in the order in which their households first appear.
 pub fn parse(text: Str) -> List<History> {
-  var reader = csv.named_reader(text, csv.guess_separator(text))
-  reader.rename_columns(name => tidy(name).lower_ascii())
-  household_at = column(reader.names, "household")
-  date_at = column(reader.names, "date")
-  event_at = column(reader.names, "event")
-  detail_at = column(reader.names, "detail")
+  separator = csv.guess_separator(text.replace(" ", ""))  // A space by a quote would mislead it.
+  strict = trim_around_quotes(text, separator)
+  var reader = csv.reader(strict, separator)
+  if not next_filled_row(edit reader) { fail FileError.empty }
+  column_count = reader.row.size
+  household_at = column(reader, "household")
+  date_at = column(reader, "date")
+  event_at = column(reader, "event")
+  detail_at = column(reader, "detail")
 
   var histories = List<History>(), positions = Map<Text, Size>()
-  while reader.next() {
+  while next_filled_row(edit reader) {
     row = reader.row
-    household = tidy(row[household_at])
-    if household.is_empty() {
-      if row.all(cell => tidy(cell).is_empty()) { continue }
-      fail FileError.no_household(reader.line)
+    if row.size != column_count {
+      fail csv.ParseError { line: reader.line, kind: :wrong_cell_count }
     }
+
+    household = tidy(row[household_at])
+    if household.is_empty() { fail FileError.no_household(reader.line) }
 
     position = positions.get_or_insert(household, histories.size)
     if position == histories.size { histories.push(History { household }) }
@@ -92,9 +96,28 @@ pub fn parse(text: Str) -> List<History> {
   histories
 }
 
-fn column(names: [Text], name: Str) -> Int {
-  names.find_where(each => each == name) else fail FileError.missing_column(name)
+pub fn trim_around_quotes(text: Str, separator: csv.Separator) -> Text {
+  csv.repair(text, separator, csv.Leniency { trim_around_quotes: true })
 }
+
+pub fn next_filled_row(edit reader: csv.Reader) -> Bool {
+  while reader.next() {
+    if reader.row.any(cell => not tidy(cell).is_empty()) { return true }
+  }
+
+  false
+}
+
+// Only the columns that are used need names of their own, which is less than csv.named_reader asks.
+fn column(heading: csv.Reader, name: Str) -> Int {
+  if heading.row.count(cell => names_column(cell, name)) > 1 {
+    fail csv.ParseError { line: heading.line, kind: :duplicate_column }
+  }
+
+  heading.row.find_where(cell => names_column(cell, name)) else fail FileError.missing_column(name)
+}
+
+fn names_column(cell: Str, name: Str) -> Bool { tidy(cell).equals_no_case_ascii(name) }
 
 fn History.add(edit self, date_text: Str, event: Str, detail: Str, line: Int) {
   date = time.Date.read(date_text) else fail Flaw.bad_date(date_text)

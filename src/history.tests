@@ -39,6 +39,8 @@ test "a row that makes no sense stays with its household" {
 test "a file is refused if its households can't be counted" {
   expect parse("household,date,event\n") fails FileError.missing_column("detail")
   expect parse(header) fails FileError.empty
+  expect parse("") fails FileError.empty
+  expect parse(header + "A,2026-01-01,screened\n") fails csv.ParseError { line: 2, .. }
   expect parse(header + " ,2026-01-01,screened,\n") fails FileError.no_household(2)
   expect parse(header + "A,2026-01-01,left,Ill, at home\n") fails csv.ParseError { line: 2, .. }
 }

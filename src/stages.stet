@@ -108,11 +108,11 @@ pub data BadList { line: Int, message: Text }
 
 // Reads one stage from each line, as an event and a detail, such as "interviewed,6 months".
 pub fn parse(text: Str) -> Order {
-  var reader = csv.reader(text, ','), stages = List<Stage>()
-  while reader.next() {
+  strict = history.trim_around_quotes(text, ',')
+  var reader = csv.reader(strict, ','), stages = List<Stage>()
+  while history.next_filled_row(edit reader) {
     line = reader.line
     cells = reader.row.map(cell => history.tidy(cell))
-    if cells.all(cell => cell.is_empty()) { continue }
     if cells.size > 2 {
       fail BadList { line, message: "expected only an event and a detail" }
     }
