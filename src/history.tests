@@ -84,7 +84,7 @@ table Unseen      | written: Str {
 fn Disguise.applied_to(self, cell: Str) -> Text {
   match self {
     :padded(blank) => "{blank.written}{cell}{blank.written}"
-    :respaced(blank) => cell.replace(" ", blank.written)
+    :respaced(blank) => cell.words().list().join(blank.written)
     :accents_apart => unicode.nfd(cell)
     :hiding(unseen, at) => {
       start = cell.first_bytes(Int(at) % (cell.size + 1))
