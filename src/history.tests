@@ -152,3 +152,8 @@ test "separators, quotes, padding, blank lines and other columns change nothing"
   text = rows.map(row => row.join(separator) + "\n").join("") + " ".repeat(last_line)
   expect parse(text) == parse(plain)
 }
+
+test "the heading of a second export isn't a household" {
+  export = header + "A,2026-01-01,left,Moved\n"
+  expect parse(export + export) fails FileError(_)
+}
