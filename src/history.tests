@@ -1,3 +1,4 @@
+import random
 import ./samples
 
 const header = "household,date,event,detail\n"
@@ -157,3 +158,23 @@ test "the heading of a second export isn't a household" {
   export = header + "A,2026-01-01,left,Moved\n"
   expect parse(export + export) fails FileError(_)
 }
+
+test "a second heading is refused wherever it is, and however its columns go" (seed: u32) {
+  var rng = random.new(seed)
+  var names = ["household", "date", "event", "detail"].map(name => {
+    if rng.below(2) == 0 { "\u{feff}{name}" } else { name.upper_ascii() }
+  })
+
+  rng.shuffle(edit names)
+  var lines = samples.records(["screened", "left household"]).lines().map(line => "{line}")
+  at = each(1..=3)
+  lines.insert(at, names.join(","))
+  expect refusal(lines.join("\n")) == "line {at + 1} repeats the names of the columns"
+}
+
+fn refusal(text: Str) -> Text? {
+  _ = parse(text) catch FileError(mistake) { return mistake.message() }
+  none
+}
+
+expect refusal(header + "household,2026-01-01,left,detail\n") is none
