@@ -23,7 +23,7 @@
 - With `--stages`, a household needs a screening for just the stages that are listed after the first one. Without it, a study screens before all else if any history that doesn't contradict itself has a screening. One of several screenings can be missed, like a round.
 - A repeated visit is a fault even if the two rows are identical. A repeated reason isn't.
 - Only a history's first fault is listed. Households are listed in the order of the file.
-- A row with no household, broken CSV or a file with no households stops the command.
+- A row with no household, a second row of column names, broken CSV or a file with no households stops the command.
 - Households, groups, rounds and reasons are matched with their case, and events and column names without it. Spaces around a cell never count, even no-break ones. Nor do the kind or number of spaces between words, zero-width spaces, soft hyphens, direction marks, or how an accent is stored. Cells may be separated by commas, semicolons, tabs or bars.
 - `--stages` has to list every stage that an otherwise possible history has.
 - A group has no box for a round that none of its households attended, so passing that round isn't a bypass. A stage that no counted household reached has no row.

@@ -1,4 +1,5 @@
 // Reads the team's records, and gathers them into a history for each household.
+import arrays
 import csv
 import time
 import unicode
@@ -47,15 +48,22 @@ pub data History {
 }
 
 // A mistake that can't be put down to one household, so that no count could be trusted.
-pub type FileError = missing_column(Text) | no_household(line: Int) | empty
+pub type FileError =
+  | missing_column(Text)
+  | second_heading(line: Int)
+  | no_household(line: Int)
+  | empty
 
 pub fn FileError.message(self) -> Text {
   match self {
     :missing_column(name) => "the first row has no \"{name}\" column"
+    :second_heading(line) => "line {line} repeats the names of the columns"
     :no_household(line) => "line {line} names no household"
     :empty => "there are no households"
   }
 }
+
+const columns: [Str; 4] = ["household", "date", "event", "detail"]
 
 // Returns the histories in the order in which their households first appear.
 pub fn parse(text: Str) -> List<History> {
@@ -64,10 +72,7 @@ pub fn parse(text: Str) -> List<History> {
   var reader = csv.reader(strict, separator)
   if not next_filled_row(edit reader) { fail FileError.empty }
   column_count = reader.row.size
-  household_at = column(reader, "household")
-  date_at = column(reader, "date")
-  event_at = column(reader, "event")
-  detail_at = column(reader, "detail")
+  [household_at, date_at, event_at, detail_at] = arrays.map(columns, name => column(reader, name))
 
   var histories = List<History>(), positions = Map<Text, Size>()
   while next_filled_row(edit reader) {
@@ -88,6 +93,7 @@ pub fn parse(text: Str) -> List<History> {
       tidy(row[detail_at]),
       reader.line,
     ) catch flaw {
+      if is_heading(row) { fail FileError.second_heading(reader.line) }
       history.bad_rows.push(BadRow { flaw, line: reader.line })
     }
   }
@@ -118,6 +124,10 @@ fn column(heading: csv.Reader, name: Str) -> Int {
 }
 
 fn names_column(cell: Str, name: Str) -> Bool { tidy(cell).equals_no_case_ascii(name) }
+
+fn is_heading(row: [Text]) -> Bool {
+  columns.all(name => row.any(cell => names_column(cell, name)))
+}
 
 fn History.add(edit self, date_text: Str, event: Str, detail: Str, line: Int) {
   date = time.Date.read(date_text) else fail Flaw.bad_date(date_text)
