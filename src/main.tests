@@ -72,6 +72,12 @@ test "a household's name can't add a line to the list, or act on the terminal" w
   })
 }
 
+test "a reason's name can't hide the rest of a message" with scenarios {
+  with_tool(["left \u{1b}[8mIll", "left Away"], () => {
+    expect run_command("in -r reasons").stderr.lines()[1..] == [`\x1b[8mIll`, "Away"]
+  })
+}
+
 test "the team settles an order that the histories can't" with scenarios {
   with_tool(["interviewed A; interviewed B", "interviewed B; interviewed A"], () => {
     advice = "the histories disagree on the order of these stages, so list all the stages in a --stages file"
