@@ -206,4 +206,8 @@ fn write(text: Str, path: Path?) {
   }
 }
 
-fn tell(message: Str) { io.print_error("surveyflow: {message}") }
+// A message may quote the files, and print_error would keep their color codes.
+fn tell(message: Str) {
+  lines: List<Text> = message.lines().map(line => "{system.unquoted_line(line)}")
+  io.print_error("surveyflow: {lines.join("\n")}")
+}
