@@ -18,3 +18,15 @@ echo Moved > reasons
 test "$(grep -c '>240,000<' figure.svg)" = 3  # Two boxes and the route between them.
 test "$(grep -c '>80,000<' figure.svg)" = 6   # Each group's box and the route into it.
 test "$(grep -c 'class="bypass"' figure.svg)" = 18
+
+# With a group for each household, the figure would shrink to nothing.
+awk 'BEGIN {
+  print "household,date,event,detail"
+  for (id = 0; id < 6000; id++) print id ",2026-01-02,assigned,Group " id
+}' > in
+
+code=0
+"$PROGRAM" in > figure.svg 2> err || code=$?
+test $code = 1
+test ! -s figure.svg
+grep -q 'too large for a page.*6000 groups' err
