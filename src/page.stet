@@ -31,7 +31,7 @@ pub data Placement { scale: Int, origin: Point }
 
 spec fn fits(area: drawing.Rect, placement: Placement, sheet: Sheet) -> Bool {
   Placement { scale, origin } = placement
-  scale >= 0
+  scale > 0
     and 0 <= origin.x + area.x * scale
     and 0 <= origin.y + area.y * scale
     and origin.x + (area.x + area.width) * scale <= sheet.width * 1000
