@@ -52,8 +52,7 @@ fn run(options: Options) {
 
   refuse_overwrites(options)  // Once standard input has been read, its file can't be told.
   found = read_study(options)
-  sheet = options.paper.sheet(options.landscape)
-  finished = Page.of(Diagram.of(found), history.tidy(options.title), sheet)
+  finished = lay_out(Diagram.of(found), options)
 
   list_impossible(found.impossible, options.impossible)
   refuse_overwrites(options)  // A new list can only be recognized now that it exists.
@@ -76,6 +75,14 @@ fn read_study(options: Options) -> Study {
   }
 
   Study.of(histories, design)
+}
+
+fn lay_out(plan: Diagram, options: Options) -> Page {
+  sheet = options.paper.sheet(options.landscape)
+  Page.of(plan, history.tidy(options.title), sheet) catch page.TooLarge(_) {
+    size = "{plan.row_count.with_noun("row")} and {plan.group_count.with_noun("group")}"
+    fail Stop { trouble: :bad_data, message: "the figure is too large for a page, with {size}" }
+  }
 }
 
 fn as_lines(list: [Stage]) -> Text {

@@ -38,19 +38,25 @@ spec fn fits(area: drawing.Rect, placement: Placement, sheet: Sheet) -> Bool {
     and origin.y + (area.y + area.height) * scale <= sheet.height * 1000
 }
 
-// Centers the drawing across the top of the sheet, as large as it can be.
-fn place(bounds: drawing.Rect, sheet: Sheet) -> Placement {
+// Centers the drawing across the top of the sheet, as large as it can be. Returns none if it would
+// shrink to nothing.
+fn place(bounds: drawing.Rect, sheet: Sheet) -> Placement? {
   require bounds.width > 0, bounds.height > 0, sheet.width > 2 * margin, sheet.height > 2 * margin
-  claim fits(bounds, result, sheet)
+  claim if result is some(placement) { fits(bounds, placement, sheet) }
 
-  // A scale of 0 would fit too, so it's also as large as the margins allow.
-  claim result.scale == largest_scale
-    or (result.scale + 1) * bounds.width > (sheet.width - 2 * margin) * 1000
-    or (result.scale + 1) * bounds.height > (sheet.height - 2 * margin) * 1000
+  // No larger scale would stay within the margins.
+  claim {
+    chosen = result?.scale else 0
+    chosen == largest_scale
+      or (chosen + 1) * bounds.width > (sheet.width - 2 * margin) * 1000
+      or (chosen + 1) * bounds.height > (sheet.height - 2 * margin) * 1000
+  }
 
   across = (sheet.width - 2 * margin) * 1000 / bounds.width
   down = (sheet.height - 2 * margin) * 1000 / bounds.height
   scale = min(largest_scale, min(across, down))
+  if scale == 0 { return none }
+
   left = (sheet.width * 1000 - bounds.width * scale) / 2
   Placement {
     scale,
@@ -81,22 +87,24 @@ const styles: List<Style> = [
 const readable_scale = 500
 const comfortable_scale = 709
 
+pub data TooLarge {}
+
 pub fn Page.of(plan: Diagram, title: Str, sheet: Sheet) -> Page {
   // The whole figure is on the sheet that was asked for.
-  claim any area: drawing.Rect {
-    result.figure.is_within(area) and fits(area, result.placement, sheet)
+  claim if succeeds {
+    result.sheet == sheet and any area: drawing.Rect {
+      result.figure.is_within(area) and fits(area, result.placement, sheet)
+    }
   }
 
-  claim result.sheet == sheet
-
   lanes = Lanes.of(plan)
-  pages = styles.map(style => {
+  pages = styles.filter_map(style => {
     var figure = layout.draw(plan, lanes, style)
     add_captions(edit figure, title, key(plan))
-    Page { sheet, title, placement: place(figure.bounds(), sheet), figure }
+    Page { sheet, title, placement: try place(figure.bounds(), sheet), figure }
   })
 
-  pages.min_by(each => each.drawbacks()) else panic("there are styles")
+  pages.min_by(each => each.drawbacks()) else fail TooLarge {}
 }
 
 // The worst comes first: unreadable text, then split words, and then small text.

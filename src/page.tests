@@ -13,7 +13,7 @@ test "a large figure shrinks to the margins" {
   bounds = drawing.Rect { x: -100, y: -40, width: 1078, height: 900 }
   expect place(bounds, Paper.a4.sheet(false))
     == Placement { scale: 500, origin: Point { x: 78_000, y: 48_000 } }
-  expect place(bounds, Paper.letter.sheet(true)).scale == 617
+  expect place(bounds, Paper.letter.sheet(true))?.scale == 617
 }
 
 test "a long title wraps above the boxes" {

@@ -29,4 +29,4 @@ code=0
 "$PROGRAM" in > figure.svg 2> err || code=$?
 test $code = 1
 test ! -s figure.svg
-grep -q 'too large for a page.*6000 groups' err
+grep -q 'too large for a page.*6,000 groups' err
