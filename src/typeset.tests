@@ -25,3 +25,6 @@ test "wrapping loses no letter, and every line fits" (
   expect lines.join("").replace(" ", "") == text.replace(" ", "")
   expect lines.all(line => font.width(line) <= width and not line.starts_with("\u{301}"))
 }
+
+// In Arial, each of these is 0.944 of the font's size wide, so only eight fit.
+expect Font.body.wrap("œ".repeat(11), 100)[0].char_count() == 8
