@@ -1,3 +1,5 @@
+import ./font_widths
+
 expect Font.body.width("1,000") == 31
 expect Font.body.width("Décès") == Font.body.width("Deces")
 expect Font.strong.width("ill") > Font.body.width("ill")
@@ -28,3 +30,16 @@ test "wrapping loses no letter, and every line fits" (
 
 // In Arial, each of these is 0.944 of the font's size wide, so only eight fit.
 expect Font.body.wrap("œ".repeat(11), 100)[0].char_count() == 8
+
+test "ASCII is measured exactly, and no character is wider than it's measured" {
+  font = each(Font.all)
+  var wrong = ""
+  for (width, chars) in if font.is_bold { font_widths.bold } else { font_widths.regular } {
+    for char in chars.chars {
+      spare = font.fine_width("{char}") - width * font.size
+      if spare < 0 or (spare > 0 and char is ' '..='~') { wrong.push_char(char) }
+    }
+  }
+
+  expect wrong == ""
+}
