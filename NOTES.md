@@ -28,6 +28,6 @@
 - `--stages` has to list every stage that an otherwise possible history has.
 - A group has no box for a round that none of its households attended, so passing that round isn't a bypass. A stage that no counted household reached has no row.
 - Groups go from left to right in the order of their names' character codes. A round that's named by a bare number is shown as "Round 2".
-- Text is at most 10 points. A large figure shrinks to one page, with a warning if its text falls below 6 points. One that would shrink to nothing, with thousands of groups or rounds, stops the command. Widths are Arial's, and are estimated for letters beyond the Latin alphabet.
+- Text is at most 10 points. A large figure shrinks to one page, with a warning if its text falls below 6 points. One that would shrink to nothing, with thousands of groups or rounds, stops the command. Widths are Arial's, and are estimated on the wide side beyond ASCII.
 - If the list of impossible histories can't be saved or reported, there's no figure. On standard error, a line break or another control character in an entry is escaped.
 - An output is never saved over an input or the other output, even one that's a redirected stream.

@@ -26,11 +26,20 @@ const bold_widths: [Int; 95] = [
   278, 889, 611, 611, 611, 611, 389, 556, 333, 611, 556, 778, 556, 556, 500, 389, 280, 389, 584,
 ]
 
+// These are wider than the estimate for their kind, in bold at least.
+const wide_characters: List<(Text, Int)> = [
+  ("ìíîïĩīĭ", 278),
+  ("ľť", 479),
+  ("ďπψмъ", 766),
+  ("æωфшщыю", 889),
+  ("œљњ", 969),
+  ("ЉЊШЩЮ₧№☺☻", 1115),
+]
+
 pub fn Font.width(self, text: Str) -> Int { @fine_width(text).ceil_div(1000) }
 
-// An accented letter is measured as its base letter.
 fn Font.fine_width(self, text: Str) -> Int {
-  unicode.nfd(text).char_list().sum(char => @char_width(char)) * @size
+  unicode.nfc(text).char_list().sum(char => @char_width(char)) * @size
 }
 
 // Beyond ASCII, this is an estimate that errs on the wide side.
@@ -38,6 +47,14 @@ fn Font.char_width(self, char: Char) -> Int {
   if char is ' '..='~' {
     return if @is_bold { bold_widths[Int(char) - 32] } else { regular_widths[Int(char) - 32] }
   }
+
+  for (chars, width) in wide_characters {
+    if chars.contains("{char}") { return width }
+  }
+
+  // An accented letter is measured as its base letter.
+  parts = unicode.nfd("{char}").char_list()
+  if parts[0] != char { return parts.sum(each => @char_width(each)) }
 
   match unicode.char_width(char) {
     0 => 0
