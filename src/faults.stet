@@ -65,7 +65,7 @@ pub spec fn Screening.agrees_with(self, order: Order) -> Bool {
   }
 }
 
-// A history could have happened, in some order of the stages.
+// A history could have happened, in some order of the stages that screens in this way.
 pub spec fn is_consistent(record: History, screening: Screening) -> Bool {
   record.bad_rows.size == 0
     and has_no_repeat(record.visits)
@@ -74,7 +74,7 @@ pub spec fn is_consistent(record: History, screening: Screening) -> Bool {
     and is_screened_first(record.visits, screening)
 }
 
-// Finds a fault that doesn't depend on the order of the stages.
+// Finds a fault that can be told without the order of the stages.
 pub fn contradiction(record: History, screening: Screening) -> Fault? {
   claim (result is none) == is_consistent(record, screening)
 
@@ -143,8 +143,9 @@ fn visit_before_approach(visits: [Visit]) -> Fault? {
 }
 
 spec fn is_screened_first(visits: [Visit], screening: Screening) -> Bool {
+  :needed(except) = screening else return true
   every visit in visits {
-    if screening.is_needed_for(visit.stage) {
+    if visit.stage.kind is :assigned | :interviewed and not except.has(visit.stage) {
       any other in visits { other.stage.kind == :screened and other.date <= visit.date }
     }
   }

@@ -49,6 +49,8 @@ fn main() -> u8 {
 fn run(options: Options) {
   // No figure comes out without its list of impossible histories.
   claim before write_figure(_, _) { list_impossible returned _ }
+  claim never uses Stdout except [list_impossible, write_figure]
+  claim never uses files except [files.read, list_impossible, write_figure]
 
   refuse_overwrites(options)  // Once standard input has been read, its file can't be told.
   found = read_study(options)
