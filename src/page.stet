@@ -98,11 +98,13 @@ pub fn Page.of(plan: Diagram, title: Str, sheet: Sheet) -> Page {
   }
 
   lanes = Lanes.of(plan)
-  pages = styles.filter_map(style => {
+  var pages = List<Page>()
+  for style in styles {
     var figure = layout.draw(plan, lanes, style)
     add_captions(edit figure, title, key(plan))
-    Page { sheet, title, placement: try place(figure.bounds(), sheet), figure }
-  })
+    placement = place(figure.bounds(), sheet) else continue
+    pages.push(Page { sheet, title, placement, figure })
+  }
 
   pages.min_by(each => each.drawbacks()) else fail TooLarge {}
 }
