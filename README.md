@@ -13,7 +13,7 @@ Draws a survey's participant flow figure from its households' visit histories. I
 
 Without `--out` the figure is printed, and without `--impossible` the impossible histories go to standard error. The page is upright A4, unless you add `--paper letter` or `--landscape`.
 
-It exits with 0 once it has made the figure, even if some histories were set aside. It exits with 1 for a mistake in a file, 2 for a wrong option or a file that it can't read, and 3 if it can't save the figure, or can't save or report the impossible histories.
+It exits with 0 once it has made the figure, even if some histories were set aside. It exits with 1 for a mistake in a file or a figure that would shrink to nothing, 2 for a wrong option, a file that it can't read or one that it mustn't overwrite, and 3 if it can't save the figure, or can't save or report the impossible histories.
 
 ## What you supply
 
@@ -71,7 +71,8 @@ The figure counts these in a box of their own, so its top box still has every ho
 - A stage has the same row in every group.
 
 **Also proved:**
-- As laid out and measured, every box, route, route's count and caption is on the sheet.
+- As laid out and measured, every box, route, route's count and caption is on the sheet, at a scale above zero.
+- With a listed order, an assignment or a round needs a screening just if one is listed before it.
 - The figure is only written after the list of impossible histories has been saved or reported, with no error.
 
 The proofs cover the runs that finish. They don't rule out a crash, and indexes and sums that aren't proved safe are checked as it runs.
@@ -81,6 +82,6 @@ The proofs cover the runs that finish. They don't rule out a crash, and indexes 
 - Discovering the order of the stages. That's compared with a search of every order.
 - What the list of impossible histories says: its entries, their lines and their wording.
 - The boxes' headings and other words, such as "Finished here" or "No later record", which column a box is in, and which routes are dashed.
-- The layout and the SVG: that they keep the proved numbers, that rounds are level, that text too small to read comes with a warning, and that nothing hides a label or a count.
+- The layout and the SVG: that a figure which fits isn't refused, that they keep the proved numbers, that rounds are level, that text too small to read comes with a warning, and that nothing hides a label or a count.
 
-One test invents studies, with several screenings or none, staggered and same-day visits, nine kinds of impossible history, and an order that's discovered or given by `--stages`. It runs the command, reads the figure back from the SVG text, and compares that and the list with what became of each household. It measures text with the program's own table of widths, so no test would notice a mistake in that table.
+One test invents studies, with several screenings or none, staggered and same-day visits, nine kinds of impossible history, and an order that's discovered or given by `--stages`. It runs the command, reads the figure back from the SVG text, and compares that and the list with what became of each household. It measures text with the program's own widths, which another test compares with those of the Latin, Greek and Cyrillic characters in Liberation Sans. The estimates for other scripts aren't checked.
