@@ -1,5 +1,4 @@
 // Reads the team's records, and gathers them into a history for each household.
-import arrays
 import csv
 import time
 import unicode
@@ -72,7 +71,8 @@ pub fn parse(text: Str) -> List<History> {
   var reader = csv.reader(strict, separator)
   if not next_filled_row(edit reader) { fail FileError.empty }
   column_count = reader.row.size
-  [household_at, date_at, event_at, detail_at] = arrays.map(columns, name => column(reader, name))
+  [household_at, date_at, event_at, detail_at] =
+    columns.map(name => column(reader, name)) else panic("there are four columns")
 
   var histories = List<History>(), positions = Map<Text, Size>()
   while next_filled_row(edit reader) {
