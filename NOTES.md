@@ -1,16 +1,10 @@
 # Notes
 
 ## Open questions
-- **Can a household leave and then come back?** Here leaving is final, so a visit after it makes the history impossible. A household that "returns later" is one that missed a round without leaving.
-- **Where does a household leave, if it missed some rounds first?** Here it leaves from the last box that it reached, whatever the date of its reason.
 - **Has a household finished, if its record stops early with no reason?** Here it finishes at its last box, which says "No later record". No reason is made up for it. But if nobody in its group got further, the box says "Finished here", even if other groups or `--stages` have later rounds.
-- **Can a group be split again?** Here it can't: a second assignment makes the history impossible.
-- **Can groups take the rounds in different orders, as in a crossover trial?** Here all groups share one order, so the smaller group is set aside whole. Naming rounds by their period avoids that. With an order for each group, rounds couldn't be level.
 - **Should one household be enough to give the study a screening or an assignment?** Here it is, so one stray row has all who were interviewed without it set aside. The command could go by the majority, or stop and ask.
-- **Should the dates be able to put screening after an assignment or a round?** Here only `--stages` can. Without it those households are set aside, even if they all agree.
 - **Where does an interview go, if only unassigned households have it?** Here it goes after the assignment unless `--stages` says otherwise, so households with an exit interview after failing the screening are set aside. It could go before.
-- **Do the numbers in rounds' names mean anything?** Here they don't. "2" and "Round 2" are two rounds with the same heading, and if no household's dates order two rounds, "10" can come above "9". They could be matched and ordered by number.
-- **What should happen when one page is too small to read?** Here there's a warning, and exit code 0. Two groups with 12 rounds that are often missed get text of about 3 points. The command could refuse, merge bypasses or offer larger paper.
+- **Are "2" and "Round 2" the same round?** Here they are two rounds with the same heading.
 
 ## Rules that always hold
 1. Every household is either in the figure or on the list of impossible histories, once.
@@ -22,11 +16,16 @@
 7. The figure fits the page, every route has its count, and nothing hides a label or a count.
 
 ## Other rules
+- Leaving is final, so a visit after it makes the history impossible. A household that "returns later" is one that missed a round without leaving.
+- A household leaves from the last box that it reached, whatever the date of its reason.
+- Nobody is assigned twice, so a group is never split again.
+- All groups share one order of the stages. If they take the same rounds in different orders, the smaller group is set aside.
+- Numbers in names don't order rounds. If no dates order two rounds, "10" can come above "9".
 - Events on the same day can have happened in any order, so they never make a history impossible, and say nothing about the order of the stages. The order of the rows never changes the figure.
 - Where the dates don't order two stages, screening comes before assignment, that comes before interviews, and stages of one kind go by their median date. So a baseline that's always on the day of the assignment goes after it, unless `--stages` says otherwise.
 - If equally many households have two stages each way round, that same order of kinds decides. If they're of one kind, or the majorities form a circle, the command stops and asks for `--stages`.
 - A history that's impossible whatever the order has no say in the order.
-- With `--stages`, a household needs a screening for just the stages that are listed after the first one. Without it, a study screens before all else if any history that doesn't contradict itself has a screening. One of several screenings can be missed, like a round.
+- With `--stages`, a household needs a screening for just the stages that are listed after the first one. Without it, a study screens before all else if any history that doesn't contradict itself has a screening, whatever the dates say. One of several screenings can be missed, like a round.
 - A repeated visit is a fault even if the two rows are identical. A repeated reason isn't.
 - Only a history's first fault is listed. Households are listed in the order of the file.
 - A row with no household, a second row of column names, broken CSV or a file with no households stops the command.
@@ -34,6 +33,6 @@
 - `--stages` has to list every stage that an otherwise possible history has.
 - A group has no box for a round that none of its households attended, so passing that round isn't a bypass. A stage that no counted household reached has no row.
 - Groups go from left to right in the order of their names' character codes. A round that's named by a bare number is shown as "Round 2".
-- Text is at most 10 points. A large figure shrinks to one page, with a warning if its text falls below 6 points. One that would shrink to nothing, with thousands of groups or rounds, stops the command. Widths are Arial's, and are estimated on the wide side beyond ASCII.
+- Text is at most 10 points. A large figure shrinks to one page, with a warning and exit code 0 if its text falls below 6 points. One that would shrink to nothing, with thousands of groups or rounds, stops the command. Widths are Arial's, and are estimated on the wide side beyond ASCII.
 - If the list of impossible histories can't be saved or reported, there's no figure. On standard error, control characters from the files are escaped.
 - An output is never saved over an input or the other output, even one that's a redirected stream.

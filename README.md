@@ -44,6 +44,8 @@ It exits with 0 once it has made the figure, even if some histories were set asi
     assigned
     interviewed,6 months
 
+All groups share one order. So a crossover trial names its rounds by period, such as "Period 1" and "Period 2", and not by treatment.
+
 ## Impossible histories
 
 A household is set aside whole, and listed with its fault and line number, if it:
