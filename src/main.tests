@@ -252,3 +252,40 @@ test "the team's list says when households are screened" with scenarios {
       == [`H3, line 8: interviewed at "1" on 2026-01-02, without having been screened`]
   })
 }
+
+test "one stray screening or assignment stops the run" with scenarios {
+  stray = each("screened", "assigned X")
+  rounds = "interviewed 1; interviewed 2"
+  households = List.filled(199, rounds) + ["{stray}; {rounds}"]
+  with_tool(households.map(events => events[..]), () => {
+    cost = if stray == "screened" {
+      "not having been screened, against 1 counted with a screening. Line 400 has a screening"
+    } else {
+      "never assigned, against 1 counted with a group. Line 400 has an assignment"
+    }
+
+    expect run_command("in -o figure --impossible list") == refusal(
+      1,
+      "199 households would be set aside as {cost}. Correct the rows, or give --stages",
+    )
+    expect read_file("figure") is none and read_file("list") is none
+  })
+}
+
+test "a study that assigns before it screens has to say so" with scenarios {
+  with_tool(["left Died; screened", "assigned X; screened", "assigned Y; screened"], () => {
+    cost = "2 households would be set aside as not having been screened, against 0 counted with a screening"
+    expect run_command("in -r reasons")
+      == refusal(1, "{cost}. Line 5 has a screening. Correct the rows, or give --stages")
+    write_file("order", "assigned\nscreened\n")
+    expect run_command("in -r reasons --stages order").stderr.contains("1 impossible history")
+  })
+}
+
+test "equal numbers don't stop the run" with scenarios {
+  first = each("screened", "assigned X")
+  with_tool(["{first}; interviewed 1", "interviewed 1", "interviewed 1; phoned"], () => {
+    drawn = run_command("in")
+    expect drawn.exit_code == 0 and drawn.stderr.contains("2 impossible histories")
+  })
+}
