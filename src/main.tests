@@ -3,7 +3,7 @@ import random
 import tasks
 import server/scenarios { CommandResult, read_file, run_command, start_command, write_file }
 import ./legible
-import ./model { Household, Mishap, Plan, Survey }
+import ./model { Guess, Household, Mishap, Plan, Survey }
 import ./published
 import ./reading
 import ./samples
@@ -13,6 +13,15 @@ fn with_tool(households: [Str], scene: fn()) {
   scenarios.run(main, autostart: false, () => {
     write_file("in", samples.records(households))
     write_file("reasons", "Died\nMoved\n")
+    scene()
+  })
+}
+
+fn with_survey(take survey: Survey, scene: fn()) {
+  scenarios.run(main, autostart: false, () => {
+    write_file("reasons", survey.ranking)
+    write_file("order", survey.order)
+    write_file("in", survey.records())
     scene()
   })
 }
@@ -190,12 +199,11 @@ test "the figure and the list show what became of every household" (
   var rng = random.new(seed), survey = model.invent(plan, households, spoiled, edit rng)
   var command = "in -r reasons --impossible list --title 'A title' --paper {paper.name}"
   if is_landscape { command.add(" --landscape") }
-  if plan.is_listed { command.add(" --stages order") }
+  if plan.is_listed or Guess.all.any(guess => survey.excess(guess) is not none) {
+    command.add(" --stages order")
+  }
 
-  scenarios.run(main, autostart: false, () => {
-    write_file("reasons", survey.ranking)
-    write_file("order", survey.order)
-    write_file("in", survey.records())
+  with_survey(survey, () => {
     drawn = run_command(command)
     expect drawn.exit_code == 0
     picture = published.read_svg(drawn.stdout)
@@ -287,5 +295,36 @@ test "equal numbers don't stop the run" with scenarios {
   with_tool(["{first}; interviewed 1", "interviewed 1", "interviewed 1; phoned"], () => {
     drawn = run_command("in")
     expect drawn.exit_code == 0 and drawn.stderr.contains("2 impossible histories")
+  })
+}
+
+type Few = List<Household> where it.size <= 3
+
+test "a guess stops the run just if it sets aside more households than it counts" (
+  plan: Plan,
+  households: Few,
+  lacking: List<(Household, Guess)>,
+  others: List<(Household, Mishap, u8)>,
+  seed: u32,
+) with scenarios {
+  var rng = random.new(seed)
+  spoiled = lacking.map(((household, guess)) => (copy household, guess.mishap, u8(0))) + others
+  survey = model.invent(Plan { ..plan, is_listed: false }, households, spoiled, edit rng)
+  costs = Guess.all.filter_map(guess => (guess, try survey.excess(guess)))
+  with_survey(survey, () => {
+    ended = run_command("in -r reasons -o figure --impossible list")
+    expect ended.exit_code == if costs.is_empty() { 0 } else { 1 }
+    if costs.is_empty() { return }
+
+    expect read_file("figure") is none and read_file("list") is none
+    expect ended.stderr.lines().size == costs.size
+    for at, (guess, numbers) in costs {
+      (_, some(rest)) =
+        ended.stderr.lines()[at].cut_text("{numbers}. Line ") else panic("no numbers")
+      line = rest.cut(' ').0.to_int() else panic("no line")
+      expect survey.rows[line - 2].cells.contains(",{guess.event},")
+    }
+
+    expect run_command("in -r reasons --stages order").exit_code == 0
   })
 }

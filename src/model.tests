@@ -247,3 +247,17 @@ fn Survey.add(edit self, household: Str, rows: [Row]) {
 pub fn Survey.records(self) -> Text {
   "household,date,event,detail\n" + @rows.map(row => "{row.household},{row.cells}\n").join("")
 }
+
+// Without --stages, the command takes it that a study screens, or has groups, from a single row.
+pub table Guess | mishap: Mishap | event: Str | verb: Str  | lack: Str                  | having: Str {
+  screening     | :unscreened    | "screened" | "Screened" | "not having been screened" | "a screening"
+  assignment    | :unassigned    | "assigned" | "Assigned" | "never assigned"           | "a group"
+}
+
+// Words the two numbers, if the guess sets aside more households than it counts.
+pub fn Survey.excess(self, guess: Guess) -> Text? {
+  lacking = @mishaps.count((_, mishap) => mishap == guess.mishap)
+  having = @fates.count(fate => fate.stops.any(stop => stop.verb == guess.verb))
+  if lacking <= having { return none }
+  "{lacking} households would be set aside as {guess.lack}, against {having} counted with {guess.having}"
+}
