@@ -2,7 +2,7 @@
 
 ## Open questions
 - **Has a household finished, if its record stops early with no reason?** Here it finishes at its last box, which says "No later record". No reason is made up for it. But if nobody in its group got further, the box says "Finished here", even if other groups or `--stages` have later rounds.
-- **Should one household be enough to give the study a screening or an assignment?** Here it is, so one stray row has all who were interviewed without it set aside. The command could go by the majority, or stop and ask.
+- **Which fault counts, if a household without a group also has two stages before the assignment in the wrong order?** It's listed for whichever row comes first in the file, and the stops go by the list. So for such a household, the order of the rows can decide whether the command stops, though never what a figure shows.
 - **Where does an interview go, if only unassigned households have it?** Here it goes after the assignment unless `--stages` says otherwise, so households with an exit interview after failing the screening are set aside. It could go before.
 - **Are "2" and "Round 2" the same round?** Here they are two rounds with the same heading.
 
@@ -14,6 +14,7 @@
 5. A household that misses a round and returns takes a bypass, and isn't counted in that round.
 6. The same round is at the same height in every group.
 7. The figure fits the page, every route has its count, and nothing hides a label or a count.
+8. Without `--stages`, no figure sets aside more households for lack of a screening, or of a group, than it counts with one.
 
 ## Other rules
 - Leaving is final, so a visit after it makes the history impossible. A household that "returns later" is one that missed a round without leaving.
@@ -26,6 +27,7 @@
 - If equally many households have two stages each way round, that same order of kinds decides. If they're of one kind, or the majorities form a circle, the command stops and asks for `--stages`.
 - A history that's impossible whatever the order has no say in the order.
 - With `--stages`, a household needs a screening for just the stages that are listed after the first one. Without it, a study screens before all else if any history that doesn't contradict itself has a screening, whatever the dates say. One of several screenings can be missed, like a round.
+- A stop for a doubtful guess gives every doubt that applies. The line that it names is the first screening or assignment among the histories that led to the guess.
 - A repeated visit is a fault even if the two rows are identical. A repeated reason isn't.
 - Only a history's first fault is listed. Households are listed in the order of the file.
 - A row with no household, a second row of column names, broken CSV or a file with no households stops the command.

@@ -13,7 +13,7 @@ Draws a survey's participant flow figure from its households' visit histories. I
 
 Without `--out` the figure is printed, and without `--impossible` the impossible histories go to standard error. The page is upright A4, unless you add `--paper letter` or `--landscape`.
 
-It exits with 0 once it has made the figure, even if some histories were set aside. It exits with 1 for a mistake in a file or a figure that would shrink to nothing, 2 for a wrong option, a file that it can't read or one that it mustn't overwrite, and 3 if it can't save the figure, or can't save or report the impossible histories.
+It exits with 0 once it has made the figure, even if some histories were set aside. It exits with 1 for a mistake in a file, a doubtful guess or a figure that would shrink to nothing, 2 for a wrong option, a file that it can't read or one that it mustn't overwrite, and 3 if it can't save the figure, or can't save or report the impossible histories.
 
 ## What you supply
 
@@ -57,6 +57,14 @@ A household is set aside whole, and listed with its fault and line number, if it
 - went through the stages in the wrong order
 
 The figure counts these in a box of their own, so its top box still has every household.
+
+## Doubtful guesses
+
+Without `--stages`, one history with a screening or an assignment is enough to give the study one. The command stops, and writes neither figure nor list, if:
+- more households would be set aside as not having been screened than are counted with a screening
+- more would be set aside as never assigned than are counted with a group
+
+Correct the rows, or give `--stages`, which turns these stops off.
 
 ## What's proved, and what's tested
 

@@ -4,6 +4,7 @@ import csv
 import io
 import system
 import ./diagram { Diagram }
+import ./doubts
 import ./history { History, Stage }
 import ./page { Page, Paper }
 import ./reasons
@@ -47,7 +48,8 @@ fn main() -> u8 {
 }
 
 fn run(options: Options) {
-  // No figure comes out without its list of impossible histories.
+  // Nothing comes out of a doubtful guess, and no figure without its list of impossible histories.
+  claim before list_impossible(_, _) { doubts.check returned _ }
   claim before write_figure(_, _) { list_impossible returned _ }
   claim never uses Stdout except [list_impossible, write_figure]
   claim never uses files except [files.read, list_impossible, write_figure]
@@ -76,7 +78,12 @@ fn read_study(options: Options) -> Study {
     fail Stop { trouble: :bad_data, message }
   }
 
-  Study.of(histories, design)
+  found = Study.of(histories, design)
+  doubts.check(histories, design, found.impossible) catch e {
+    fail Stop { trouble: :bad_data, message: e.costs.map(cost => cost.message()).join("\n") }
+  }
+
+  found
 }
 
 fn lay_out(plan: Diagram, options: Options) -> Page {

@@ -7,8 +7,8 @@ import ./history { Departure, History, Stage, Visit }
 import ./reasons
 import ./stages { Order }
 
-// What every history is judged against.
-pub data Design { order: Order, screening: Screening, ranking: List<Text> }
+// What every history is judged against. `is_listed` says whether the team gave the order.
+pub data Design { order: Order, is_listed: Bool, screening: Screening, ranking: List<Text> }
 
 pub type Omission = unranked(List<Text>) | unlisted(List<Stage>)
 
@@ -19,6 +19,7 @@ pub fn Design.of(histories: [History], take ranking: List<Text>, take listed: Or
       and every record in histories { reasons.are_ranked(result.ranking, record.departures) }
   }
 
+  claim if succeeds { result.is_listed == (old listed is not none) }
   claim if succeeds and old listed is some(order) {
     identical(result.order, order) and result.screening.agrees_with(order)
   }
@@ -40,11 +41,12 @@ pub fn Design.of(histories: [History], take ranking: List<Text>, take listed: Or
   }
 
   consistent = histories.filter(record => faults.contradiction(record, screening) is none)
+  is_listed = listed is not none
   order = listed else stages.discover(consistent)
   unlisted = stages.unlisted(order, consistent)
   if not unlisted.is_empty() { fail Omission.unlisted(unlisted) }
 
-  Design { order, screening, ranking }
+  Design { order, is_listed, screening, ranking }
 }
 
 fn shows_screening(record: History) -> Bool {
@@ -78,7 +80,7 @@ pub spec fn leads_onward(route: Route) -> Bool {
   }
 }
 
-spec fn is_possible(record: History, design: Design) -> Bool {
+pub spec fn is_possible(record: History, design: Design) -> Bool {
   faults.is_consistent(record, design.screening)
     and faults.follows_order(record.visits, design.order)
 }
@@ -138,7 +140,7 @@ pub fn Study.of(histories: [History], design: Design) -> Study {
   Study { stages: design.order.stages(), ranking: design.ranking, flow: counted, impossible }
 }
 
-fn first_fault(record: History, design: Design) -> Fault? {
+pub fn first_fault(record: History, design: Design) -> Fault? {
   claim (result is none) == is_possible(record, design)
   claim if result is none { faults.are_listed(record.visits, design.order) }
 

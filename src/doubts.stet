@@ -1,0 +1,69 @@
+// Says when the design that was guessed from the histories is too doubtful to draw.
+import ./faults { Screening }
+import ./history { History, Kind }
+import ./study { Design, Impossible }
+
+// One history is enough to give a study a screening, or an assignment.
+pub table Guess | kind: Kind | lack: Str                  | gain: Str     | row: Str {
+  screening     | :screened  | "not having been screened" | "a screening" | "a screening"
+  assignment    | :assigned  | "never assigned"           | "a group"     | "an assignment"
+}
+
+// `line` has one of the rows that the guess came from.
+pub data Cost { guess: Guess, set_aside: Int, counted: Int, line: Int }
+
+pub fn Cost.message(self) -> Text {
+  "{@set_aside.with_noun("household")} would be set aside as {@guess.lack}, "
+    + "against {@counted.with_commas()} counted with {@guess.gain}. "
+    + "Line {@line} has {@guess.row}. Correct the rows, or give --stages"
+}
+
+pub data Doubts { costs: List<Cost> }
+
+// The design and the impossible histories have to come from these histories.
+pub fn check(histories: [History], design: Design, impossible: [Impossible]) {
+  claim fails
+    == (not design.is_listed
+      and (impossible.count(each => each.fault is :unscreened(_))
+          > counted_at(:screened, histories, design)
+        or impossible.count(each => each.fault is :unassigned(_))
+          > counted_at(:assigned, histories, design)))
+
+  if design.is_listed { return }
+  unscreened = impossible.count(each => each.fault is :unscreened(_))
+  unassigned = impossible.count(each => each.fault is :unassigned(_))
+  var costs = List<Cost>()
+  if excess(:screening, unscreened, histories, design) is some(cost) { costs.push(cost) }
+  if excess(:assignment, unassigned, histories, design) is some(cost) { costs.push(cost) }
+  if not costs.is_empty() { fail Doubts { costs } }
+}
+
+spec fn counted_at(kind: Kind, histories: [History], design: Design) -> Int {
+  histories.count(record => {
+    study.is_possible(record, design) and any visit in record.visits { visit.stage.kind == kind }
+  })
+}
+
+fn excess(guess: Guess, set_aside: Size, histories: [History], design: Design) -> Cost? {
+  claim (result is not none) == (set_aside > counted_at(guess.kind, histories, design))
+
+  if set_aside == 0 { return none }
+  counted = histories.count(record => {
+    record.visits.any(visit => visit.stage.kind == guess.kind)
+      and study.first_fault(record, design) is none
+  })
+
+  if set_aside <= counted { return none }
+  Cost { guess, set_aside, counted, line: source_line(guess, histories, design) }
+}
+
+// A history that contradicts itself led to no guess, so correcting it wouldn't help.
+fn source_line(guess: Guess, histories: [History], design: Design) -> Int {
+  screening: Screening = if guess == :screening { :not_needed } else { design.screening }
+  for record in histories {
+    visit = record.visits.first_where(each => each.stage.kind == guess.kind) else continue
+    if faults.contradiction(record, screening) is none { return visit.line }
+  }
+
+  panic("a guess comes from some history")
+}
