@@ -328,3 +328,53 @@ test "a guess stops the run just if it sets aside more households than it counts
     expect run_command("in -r reasons --stages order").exit_code == 0
   })
 }
+
+const undated = "households without a group have these stages, and no dates put them after the assignment, so list all the stages in a --stages file"
+
+test "the team says where an exit interview goes" with scenarios {
+  eligible = "screened; assigned X; interviewed Final"
+  with_tool([eligible, eligible, "screened; interviewed Exit; +left Moved"], () => {
+    expect run_command("in -r reasons -o figure --impossible list")
+      == refusal(1, "{undated}:\ninterviewed,Exit")
+    expect read_file("figure") is none and read_file("list") is none
+    write_file("order", "screened\ninterviewed,Exit\nassigned\ninterviewed,Final\n")
+    expect run_command("in -r reasons --stages order -o figure") == CommandResult {}
+    write_file("order", "screened\nassigned\ninterviewed,Exit\ninterviewed,Final\n")
+    expect run_command("in -r reasons --stages order").stderr.contains("never assigned")
+  })
+}
+
+test "a baseline on the day of the assignment doesn't condemn those who left before it"
+    with scenarios {
+  stays = "interviewed Baseline; +assigned X; interviewed Final"
+  with_tool([stays, stays, "interviewed Baseline; left Moved"], () => {
+    expect run_command("in -r reasons") == refusal(1, "{undated}:\ninterviewed,Baseline")
+  })
+}
+
+test "one round that the dates put after the assignment is enough to need a group" with scenarios {
+  stays = "interviewed Baseline; +assigned X; interviewed Final"
+  with_tool([stays, "interviewed Baseline; interviewed Final"], () => {
+    drawn = run_command("in")
+    expect drawn.exit_code == 0 and drawn.stderr.contains("never assigned")
+  })
+}
+
+test "only a history with a say in the order can date a round" with scenarios {
+  (stays, leaves) = ("assigned X; interviewed 1; interviewed 2", "interviewed Exit")
+  with_tool([stays, stays, leaves, "assigned X; interviewed Exit; phoned"], () => {
+    expect run_command("in") == refusal(1, "{undated}:\ninterviewed,Exit")
+    outvoted = "assigned X; interviewed 2; interviewed 1; interviewed Exit"
+    write_file("in", samples.records([stays, stays, leaves, outvoted]))
+    expect run_command("in").stderr.contains("2 impossible histories set aside")
+  })
+}
+
+test "every doubt is given at once" with scenarios {
+  with_tool(["assigned X", "interviewed Exit", "interviewed Refusal"], () => {
+    cost = "2 households would be set aside as never assigned, against 1 counted with a group"
+    advice = "Line 2 has an assignment. Correct the rows, or give --stages"
+    expect run_command("in")
+      == refusal(1, "{cost}. {advice}\n{undated}:\ninterviewed,Exit\ninterviewed,Refusal")
+  })
+}
