@@ -378,3 +378,27 @@ test "every doubt is given at once" with scenarios {
       == refusal(1, "{cost}. {advice}\n{undated}:\ninterviewed,Exit\ninterviewed,Refusal")
   })
 }
+
+test "a sound history is never set aside, however little the dates tell" (
+  plan: Plan,
+  households: Few,
+  seed: u32,
+) with scenarios {
+  var rng = random.new(seed)
+  unlisted = Plan { ..plan, has_groups: true, is_listed: false }
+  survey = model.invent(unlisted, households, [], edit rng, dates_tell_order: false)
+  with_survey(survey, () => {
+    ended = run_command("in -r reasons --impossible list")
+    if ended.exit_code == 0 {
+      expect read_file("list") == "household,line,problem\n"
+      return
+    }
+
+    // The stages that it asks about really come before the assignment.
+    (_, some(named)) = ended.stderr.cut_text("{undated}:\n") else panic("another refusal")
+    (before, _) = survey.order.cut_text("assigned")
+    expect (ended.exit_code, ended.stdout) == (1, "") and read_file("list") is none
+    expect not named.is_blank() and named.lines().all(stage => before.lines().has(stage))
+    expect_figure(published.read_svg(run_command("in -r reasons --stages order").stdout), survey)
+  })
+}

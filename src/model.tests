@@ -209,6 +209,7 @@ pub fn invent(
   households: [Household],
   spoiled: [(Household, Mishap, u8)],
   edit rng: random.Rng,
+  dates_tell_order: Bool = true,
 ) -> Survey {
   steps = plan.steps(edit rng)
   var survey = Survey {
@@ -219,7 +220,8 @@ pub fn invent(
   // For the dates to tell the order, those who attend everything have to outvote those who are out
   // of order.
   doubters = spoiled.count(((_, mishap, _)) => mishap == :wrong_order)
-  sound = households + List.filled(if plan.is_listed { 0 } else { doubters + 1 }, Household {})
+  regulars = if dates_tell_order and not plan.is_listed { doubters + 1 } else { 0 }
+  sound = households + List.filled(regulars, Household {})
   for id, household in sound {
     survey.add("H{id}", household.rows(steps))
     survey.fates.push(household.fate(steps))
