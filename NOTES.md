@@ -3,7 +3,6 @@
 ## Open questions
 - **Has a household finished, if its record stops early with no reason?** Here it finishes at its last box, which says "No later record". No reason is made up for it. But if nobody in its group got further, the box says "Finished here", even if other groups or `--stages` have later rounds.
 - **Which fault counts, if a household without a group also has two stages before the assignment in the wrong order?** It's listed for whichever row comes first in the file, and the stops go by the list. So for such a household, the order of the rows can decide whether the command stops, though never what a figure shows.
-- **Where does an interview go, if only unassigned households have it?** Here it goes after the assignment unless `--stages` says otherwise, so households with an exit interview after failing the screening are set aside. It could go before.
 - **Are "2" and "Round 2" the same round?** Here they are two rounds with the same heading.
 
 ## Rules that always hold
@@ -28,6 +27,7 @@
 - A history that's impossible whatever the order has no say in the order.
 - With `--stages`, a household needs a screening for just the stages that are listed after the first one. Without it, a study screens before all else if any history that doesn't contradict itself has a screening, whatever the dates say. One of several screenings can be missed, like a round.
 - A stop for a doubtful guess gives every doubt that applies. The line that it names is the first screening or assignment among the histories that led to the guess.
+- The stages to blame for a missing group are all that the household has after the assignment in the discovered order, including any later screening.
 - A repeated visit is a fault even if the two rows are identical. A repeated reason isn't.
 - Only a history's first fault is listed. Households are listed in the order of the file.
 - A row with no household, a second row of column names, broken CSV or a file with no households stops the command.

@@ -60,9 +60,10 @@ The figure counts these in a box of their own, so its top box still has every ho
 
 ## Doubtful guesses
 
-Without `--stages`, one history with a screening or an assignment is enough to give the study one. The command stops, and writes neither figure nor list, if:
+Without `--stages`, one history with a screening or an assignment is enough to give the study one, and a round goes after the assignment unless the dates put it before. The command stops, and writes neither figure nor list, if:
 - more households would be set aside as not having been screened than are counted with a screening
 - more would be set aside as never assigned than are counted with a group
+- a household would be set aside as never assigned, though no history has any of the rounds to blame on a later day than its assignment. An exit interview for those that fail the screening is such a round. Histories that are impossible in any order don't count.
 
 Correct the rows, or give `--stages`, which turns these stops off.
 

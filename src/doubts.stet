@@ -1,6 +1,6 @@
 // Says when the design that was guessed from the histories is too doubtful to draw.
 import ./faults { Screening }
-import ./history { History, Kind }
+import ./history { History, Kind, Stage, assignment }
 import ./study { Design, Impossible }
 
 // One history is enough to give a study a screening, or an assignment.
@@ -18,16 +18,18 @@ pub fn Cost.message(self) -> Text {
     + "Line {@line} has {@guess.row}. Correct the rows, or give --stages"
 }
 
-pub data Doubts { costs: List<Cost> }
+// Households would be set aside for having the `undated` stages without a group, though nothing
+// shows that those come after the assignment.
+pub data Doubts { costs: List<Cost>, undated: List<Stage> }
 
 // The design and the impossible histories have to come from these histories.
 pub fn check(histories: [History], design: Design, impossible: [Impossible]) {
-  claim fails
-    == (not design.is_listed
-      and (impossible.count(each => each.fault is :unscreened(_))
-          > counted_at(:screened, histories, design)
-        or impossible.count(each => each.fault is :unassigned(_))
-          > counted_at(:assigned, histories, design)))
+  spec is_costly = impossible.count(each => each.fault is :unscreened(_))
+      > counted_at(:screened, histories, design)
+    or impossible.count(each => each.fault is :unassigned(_))
+      > counted_at(:assigned, histories, design)
+  claim if design.is_listed { succeeds } else if is_costly { fails }
+  claim if fails and not is_costly { impossible.any(each => each.fault is :unassigned(_)) }
 
   if design.is_listed { return }
   unscreened = impossible.count(each => each.fault is :unscreened(_))
@@ -35,7 +37,8 @@ pub fn check(histories: [History], design: Design, impossible: [Impossible]) {
   var costs = List<Cost>()
   if excess(:screening, unscreened, histories, design) is some(cost) { costs.push(cost) }
   if excess(:assignment, unassigned, histories, design) is some(cost) { costs.push(cost) }
-  if not costs.is_empty() { fail Doubts { costs } }
+  undated = if unassigned > 0 { undated_stages(histories, design) } else { List<Stage>() }
+  if not costs.is_empty() or not undated.is_empty() { fail Doubts { costs, undated } }
 }
 
 spec fn counted_at(kind: Kind, histories: [History], design: Design) -> Int {
@@ -66,4 +69,33 @@ fn source_line(guess: Guess, histories: [History], design: Design) -> Int {
   }
 
   panic("a guess comes from some history")
+}
+
+// A household needs a group if the dates put any one of its stages after the assignment.
+fn undated_stages(histories: [History], design: Design) -> List<Stage> {
+  ordered = design.order.stages()
+  grouped = Set.of(ordered[design.order.positions[assignment] + 1..])
+  dated = seen_after_assignment(histories, design.screening)
+  var undated = Set<Stage>()
+  for record in histories {
+    if study.first_fault(record, design) is not some(:unassigned(_)) { continue }
+    to_blame = record.visits.map(visit => copy visit.stage).filter(stage => grouped.has(stage))
+    if not to_blame.any(stage => dated.has(stage)) { undated.extend(to_blame) }
+  }
+
+  ordered.filter(stage => undated.has(stage))
+}
+
+// The stages that some history with a say in the order has on a later day than its assignment.
+fn seen_after_assignment(histories: [History], screening: Screening) -> Set<Stage> {
+  var seen = Set<Stage>()
+  for record in histories {
+    assigned = record.visits.first_where(visit => visit.stage == assignment) else continue
+    if faults.contradiction(record, screening) is not none { continue }
+    for visit in record.visits {
+      if visit.date > assigned.date { seen.add(visit.stage) }
+    }
+  }
+
+  seen
 }

@@ -4,7 +4,7 @@ import csv
 import io
 import system
 import ./diagram { Diagram }
-import ./doubts
+import ./doubts { Doubts }
 import ./history { History, Stage }
 import ./page { Page, Paper }
 import ./reasons
@@ -80,10 +80,21 @@ fn read_study(options: Options) -> Study {
 
   found = Study.of(histories, design)
   doubts.check(histories, design, found.impossible) catch e {
-    fail Stop { trouble: :bad_data, message: e.costs.map(cost => cost.message()).join("\n") }
+    fail Stop { trouble: :bad_data, message: explain(e) }
   }
 
   found
+}
+
+fn explain(found: Doubts) -> Text {
+  var messages = found.costs.map(cost => cost.message())
+  if not found.undated.is_empty() {
+    messages.push(
+      "households without a group have these stages, and no dates put them after the assignment, so list all the stages in a --stages file:\n{as_lines(found.undated)}"
+    )
+  }
+
+  messages.join("\n")
 }
 
 fn lay_out(plan: Diagram, options: Options) -> Page {
