@@ -402,3 +402,39 @@ test "a sound history is never set aside, however little the dates tell" (
     expect_figure(published.read_svg(run_command("in -r reasons --stages order").stdout), survey)
   })
 }
+
+test "two spellings of a stage share its box" with scenarios {
+  (short, long) = each(
+    ("interviewed 2", "interviewed Round 2"),
+    ("screened 2", "screened Screening 2"),
+    ("screened", "screened Screening"),
+  )
+  (plain, spelled_out) = ("{short}; interviewed 3", "{long}; interviewed 3")
+  with_tool([plain, spelled_out], () => {
+    drawn = run_command("in")
+    write_file("order", "{long.replace("ed ", "ed,")}\ninterviewed,3\n")
+    expect run_command("in --stages order") == drawn
+    write_file("in", samples.records([plain, plain]))
+    expect run_command("in") == drawn
+  })
+}
+
+test "a stage in both spellings is there twice" with scenarios {
+  with_tool(["interviewed 2; interviewed Round 2"], () => {
+    expect run_command("in").stderr.lines()[1..] == [
+      `H1, line 3: interviewed at "Round 2" on 2026-01-02, but also interviewed at "2" on 2026-01-01 (line 2)`,
+    ]
+    write_file("order", "interviewed,2\ninterviewed,Round 2\n")
+    expect run_command("in --stages order")
+      == refusal(1, `order: line 2: "Round 2" is listed twice`)
+  })
+}
+
+test "a message spells a stage as the histories do" with scenarios {
+  name = each("2", "Round 2")
+  with_tool(["screened; interviewed {name}"], () => {
+    write_file("order", "")
+    expect run_command("in --stages order")
+      == refusal(1, "add these to the --stages file:\nscreened,\ninterviewed,{name}")
+  })
+}

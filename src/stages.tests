@@ -29,6 +29,12 @@ test "rounds that no household links are ordered by their dates" {
     == "Approach Screening Z A"
 }
 
+test "rounds that even their dates don't order go by their names as written" {
+  expect discovered(["interviewed B; +interviewed 2"]) == "Approach Round 2 B"
+  expect discovered(["interviewed Round 2; +interviewed B"]) == "Approach B Round 2"
+  expect discovered(["interviewed 9; +interviewed 10"]) == "Approach Round 10 Round 9"
+}
+
 test "the majority decides" {
   forward = "interviewed B; interviewed A"
   expect discovered(["interviewed A; interviewed B", forward, forward]) == "Approach B A"
