@@ -51,6 +51,28 @@ expect Stage { kind: :interviewed, name: "2 years" }.title() == "2 years"
 expect Stage { kind: :screened }.title() == "Screening"
 expect tidy(" De\u{301}ce\u{300}s\u{a0} 2") == "Décès 2"
 
+table Word  | written: Str {
+  round     | "Round"
+  lowercase | "round"
+  screening | "Screening"
+  two       | "2"
+  padded    | "02"
+}
+
+type Name = List<Word> where it.size <= 3
+
+fn stage_named(event: Str, name: Name) -> Stage? {
+  parse_stage(event, name.map(word => word.written).join(" ")) catch _ { return none }
+}
+
+test "stages of one kind are the same just if their headings are" (one: Name, other: Name) {
+  event = each("screened", "interviewed")
+  longer = List.filled(1, each(Word.all)) + one.first_items(2)
+  (some(a), some(b)) =
+    (stage_named(event, one), stage_named(event, each(other, longer))) else return
+  expect (a == b) == (a.title() == b.title())
+}
+
 test "spaces around a cell never count, whatever their kind" {
   space = each(" ", "\u{a0}", "\u{3000}")
   text = "{header}A,2026-01-01,assigned,X\n"

@@ -398,7 +398,8 @@ test "a sound history is never set aside, however little the dates tell" (
     (_, some(named)) = ended.stderr.cut_text("{undated}:\n") else panic("another refusal")
     (before, _) = survey.order.cut_text("assigned")
     expect (ended.exit_code, ended.stdout) == (1, "") and read_file("list") is none
-    expect not named.is_blank() and named.lines().all(stage => before.lines().has(stage))
+    expect not named.is_blank()
+    expect stages.parse(named).stages().all(stage => stages.parse(before).stages().has(stage))
     expect_figure(published.read_svg(run_command("in -r reasons --stages order").stdout), survey)
   })
 }

@@ -16,6 +16,11 @@ table Step   | event: Str    | detail: Str                             | heading
   closing    | "interviewed" | "Last talk with the head of the family" | "Last talk with the head of the family"
 }
 
+// A step can be written as its heading.
+fn Step.name(self, as_heading: Bool) -> Str {
+  if as_heading { @heading } else { @detail }
+}
+
 fn Step.screens(self) -> Bool { @event == "screened" }
 
 table Group | title: Str {
@@ -58,6 +63,7 @@ pub data Household {
   first_day: u8 = 0,
   has_approach_row: Bool = true,
   group: Group = :usual,
+  writes_headings: Bool = false,
   attends: [Bool; 9] = [true; 9],
   waits: [Wait; 9] = [:next_day; 9],
   steps_left_out: Rounds = 0,
@@ -121,7 +127,7 @@ fn row_on(day: Int, event: Str, detail: Str = "", to_blame: Bool = false) -> Row
 }
 
 fn Household.row(self, visit: Visit, to_blame: Bool = false) -> Row {
-  detail = if visit.step == :assignment { @group.title } else { visit.step.detail }
+  detail = if visit.step == :assignment { @group.title } else { visit.step.name(@writes_headings) }
   row_on(visit.day, visit.step.event, detail, to_blame)
 }
 
@@ -213,7 +219,7 @@ pub fn invent(
 ) -> Survey {
   steps = plan.steps(edit rng)
   var survey = Survey {
-    order: steps.map(step => "{step.event},{step.detail}").join("\n"),
+    order: steps.map(step => "{step.event},{step.name(rng.below(2) == 0)}").join("\n"),
     ranking: Reason.all.map(reason => reason.words).join("\n"),
   }
 
