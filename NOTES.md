@@ -3,7 +3,6 @@
 ## Open questions
 - **Has a household finished, if its record stops early with no reason?** Here it finishes at its last box, which says "No later record". No reason is made up for it. But if nobody in its group got further, the box says "Finished here", even if other groups or `--stages` have later rounds.
 - **Which fault counts, if a household without a group also has two stages before the assignment in the wrong order?** It's listed for whichever row comes first in the file, and the stops go by the list. So for such a household, the order of the rows can decide whether the command stops, though never what a figure shows.
-- **Are "2" and "Round 2" the same round?** Here they are two rounds with the same heading.
 
 ## Rules that always hold
 1. Every household is either in the figure or on the list of impossible histories, once.
@@ -14,6 +13,7 @@
 6. The same round is at the same height in every group.
 7. The figure fits the page, every route has its count, and nothing hides a label or a count.
 8. Without `--stages`, no figure sets aside more households for lack of a screening, or of a group, than it counts with one.
+9. No two rounds, and no two screenings, have the same heading.
 
 ## Other rules
 - Leaving is final, so a visit after it makes the history impossible. A household that "returns later" is one that missed a round without leaving.
@@ -28,13 +28,14 @@
 - With `--stages`, a household needs a screening for just the stages that are listed after the first one. Without it, a study screens before all else if any history that doesn't contradict itself has a screening, whatever the dates say. One of several screenings can be missed, like a round.
 - A stop for a doubtful guess gives every doubt that applies. The line that it names is the first screening or assignment among the histories that led to the guess.
 - The stages to blame for a missing group are all that the household has after the assignment in the discovered order, including any later screening.
+- A message spells a stage as the histories do. `--stages` can't list one stage in both its spellings.
 - A repeated visit is a fault even if the two rows are identical. A repeated reason isn't.
 - Only a history's first fault is listed. Households are listed in the order of the file.
 - A row with no household, a second row of column names, broken CSV or a file with no households stops the command.
 - Households, groups, rounds and reasons are matched with their case, and events and column names without it. Spaces around a cell never count, even no-break ones, though one of those outside its quotes is broken CSV. Nor do the kind or number of spaces between words, zero-width spaces, soft hyphens, direction marks, or how an accent is stored. Cells may be separated by commas, semicolons, tabs or bars.
 - `--stages` has to list every stage that an otherwise possible history has.
 - A group has no box for a round that none of its households attended, so passing that round isn't a bypass. A stage that no counted household reached has no row.
-- Groups go from left to right in the order of their names' character codes. A round that's named by a bare number is shown as "Round 2".
+- Groups go from left to right in the order of their names' character codes.
 - Text is at most 10 points. A large figure shrinks to one page, with a warning and exit code 0 if its text falls below 6 points. One that would shrink to nothing, with thousands of groups or rounds, stops the command. Widths are Arial's, and are estimated on the wide side beyond ASCII.
 - If the list of impossible histories can't be saved or reported, there's no figure. On standard error, control characters from the files are escaped.
 - An output is never saved over an input or the other output, even one that's a redirected stream.

@@ -32,8 +32,10 @@ It exits with 0 once it has made the figure, even if some histories were set asi
 | `approached` | None. Every household in the file was approached, so only one with no other row needs this. |
 | `screened` | The screening's name, if there are several. A household that fails it also has a `left` row. |
 | `assigned` | The group. |
-| `interviewed` | The round, spelled the same in every group. A missed round has no row. |
+| `interviewed` | The round, named the same in every group. A missed round has no row. |
 | `left` | A reason. Give each reason its own row. |
+
+A bare number is headed "Round 2" or "Screening 2", and an unnamed screening "Screening". Names that get the same heading are one stage, here and in `--stages`, so "2" and "Round 2" are one round. Case counts, so "round 2" is another.
 
 **The ranking** (`--reasons`) has one reason on each line, highest first. If it leaves out any reason that a household gave, the command stops and lists those.
 

@@ -302,7 +302,7 @@ fn stage_card(found: Study, place: Place, tally: Tally, is_last: Bool) -> Card {
     :approached if found.impossible.is_empty() => ("All households", stage.kind.verb)
     :approached => ("Usable histories", "Households")
     :assigned => (place.group else panic("an assignment has a group"), stage.kind.verb)
-    :screened | :interviewed => (stage.title(), stage.kind.verb)
+    :screened | :interviewed => (stage.title, stage.kind.verb)
   }
 
   var lines: List<Line> = [Line { text: heading }, Line { text: verb, count: tally.arrived }]

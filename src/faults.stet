@@ -35,7 +35,7 @@ pub fn Fault.message(self) -> Text {
 fn describe(visit: Visit) -> Text {
   var text = copy visit.stage.kind.name
   if visit.group is some(group) { text.add(" to \"{group}\"") }
-  if not visit.stage.name.is_empty() { text.add(" at \"{visit.stage.name}\"") }
+  if not visit.name().is_empty() { text.add(" at \"{visit.name()}\"") }
   "{text} on {visit.date}"
 }
 

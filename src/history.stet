@@ -11,19 +11,32 @@ pub table Kind | verb: Str     | title: Str {
   interviewed  | "Interviewed" | "Round"
 }
 
-// Only a screening or a round has a name, and a screening's may be empty.
-pub data Stage { kind: Kind, name: Text = "" }
+// A stage is known by its heading, so "2" and "Round 2" are one round.
+pub data Stage { kind: Kind, title: Text }
 
-pub const approach = Stage { kind: :approached }
-pub const assignment = Stage { kind: :assigned }
-
-pub fn Stage.title(self) -> Text {
-  if @name.is_empty() { return @kind.title }
-  if @name.bytes.all(byte => byte.is_digit()) { "{@kind.title} {@name}" } else { @name }
+pub fn Stage.new(kind: Kind, name: Str = "") -> Stage {
+  if name.is_empty() { return Stage { kind, title: kind.title } }
+  is_number = name.bytes.all(byte => byte.is_digit())
+  Stage { kind, title: if is_number { "{kind.title} {name}" } else { name } }
 }
 
-// Only an assignment has a group.
-pub data Visit { stage: Stage, group: Text?, date: time.Date, line: Int }
+pub const approach = Stage { kind: :approached, title: Kind.approached.title }
+pub const assignment = Stage { kind: :assigned, title: Kind.assigned.title }
+
+// Only an assignment has a group. `is_spelled_out` says whether the row has the whole heading.
+pub data Visit {
+  stage: Stage,
+  is_spelled_out: Bool = false,
+  group: Text?,
+  date: time.Date,
+  line: Int,
+}
+
+// The stage's name as the row has it. Only a screening or a round has one.
+pub fn Visit.name(self) -> Str {
+  if @is_spelled_out { @stage.title } else { @stage.title.trim_prefix(@stage.kind.title).trim() }
+}
+
 pub data Departure { reason: Text, date: time.Date, line: Int }
 
 pub type Flaw = bad_date(Text) | unknown_event(Text) | no_group | no_round | no_reason
@@ -139,16 +152,31 @@ fn History.add(edit self, date_text: Str, event: Str, detail: Str, line: Int) {
 
   stage = parse_stage(event, detail)
   if stage == assignment and detail.is_empty() { fail Flaw.no_group }
-  @visits.push(Visit { stage, group: if stage == assignment { detail } else { none }, date, line })
+  is_spelled_out = stage.kind is :screened | :interviewed and detail == stage.title
+  group: Text? = if stage == assignment { detail } else { none }
+  @visits.push(Visit { stage, is_spelled_out, group, date, line })
 }
 
 pub fn parse_stage(event: Str, detail: Str) -> Stage {
   kind = Kind.from_name(event.lower_ascii()) else fail Flaw.unknown_event(event)
   match kind {
-    :approached | :assigned => Stage { kind }
+    :approached | :assigned => Stage(kind)
     :interviewed if detail.is_empty() => fail Flaw.no_round
-    :screened | :interviewed => Stage { kind, name: detail }
+    :screened | :interviewed => Stage(kind, detail)
   }
+}
+
+// How the histories spell each stage. Of two spellings it's the lower, whatever the rows' order.
+pub fn stage_names(histories: [History]) -> Map<Stage, Text> {
+  var names = Map<Stage, Text>()
+  for each in histories {
+    for visit in each.visits {
+      edit name = names.get_or_insert(visit.stage, visit.name())
+      if visit.name() < name { name = visit.name() }
+    }
+  }
+
+  names
 }
 
 // Gives one spelling to texts that differ only in spacing, unseen marks or how accents are stored.

@@ -15,15 +15,15 @@ test "rows are gathered by household, wherever they are in the file" {
     },
     History {
       household: "A",
-      visits: [Visit { stage: Stage { kind: :screened }, group: none, date: january(1), line: 3 }],
+      visits: [Visit { stage: Stage(:screened), group: none, date: january(1), line: 3 }],
     },
   ]
 }
 
 test "a spreadsheet's export is read" {
   text = "\u{feff}Event;Notes; Household ;Detail;Date\r\nInterviewed ;x; A ;\"6\n  months\";2026-01-02\r\n;;;;\r\n"
-  stage = Stage { kind: :interviewed, name: "6 months" }
-  visit = Visit { stage, group: none, date: january(2), line: 2 }
+  stage = Stage(:interviewed, "6 months")
+  visit = Visit { stage, is_spelled_out: true, group: none, date: january(2), line: 2 }
   expect parse(text) == [History { household: "A", visits: [visit] }]
 }
 
@@ -46,9 +46,9 @@ test "a file is refused if its households can't be counted" {
   expect parse(header + "A,2026-01-01,left,Ill, at home\n") fails csv.ParseError { line: 2, .. }
 }
 
-expect Stage { kind: :interviewed, name: "2" }.title() == "Round 2"
-expect Stage { kind: :interviewed, name: "2 years" }.title() == "2 years"
-expect Stage { kind: :screened }.title() == "Screening"
+expect Stage(:interviewed, "2").title == "Round 2"
+expect Stage(:interviewed, "2 years").title == "2 years"
+expect Stage(:screened).title == "Screening"
 expect tidy(" De\u{301}ce\u{300}s\u{a0} 2") == "Décès 2"
 
 table Word  | written: Str {
@@ -70,7 +70,7 @@ test "stages of one kind are the same just if their headings are" (one: Name, ot
   longer = List.filled(1, each(Word.all)) + one.first_items(2)
   (some(a), some(b)) =
     (stage_named(event, one), stage_named(event, each(other, longer))) else return
-  expect (a == b) == (a.title() == b.title())
+  expect (a == b) == (a.title == b.title)
 }
 
 test "spaces around a cell never count, whatever their kind" {

@@ -71,8 +71,9 @@ fn read_study(options: Options) -> Study {
     message = match e {
       study.Omission(:unranked(names)) =>
         "rank these reasons for leaving in the --reasons file, highest first:\n{names.join("\n")}"
-      study.Omission(:unlisted(missing)) => "add these to the --stages file:\n{as_lines(missing)}"
-      stages.Unsettled(unsettled) => "the histories disagree on the order of these stages, so list all the stages in a --stages file:\n{as_lines(unsettled.stages)}"
+      study.Omission(:unlisted(missing)) =>
+        "add these to the --stages file:\n{as_lines(missing, histories)}"
+      stages.Unsettled(unsettled) => "the histories disagree on the order of these stages, so list all the stages in a --stages file:\n{as_lines(unsettled.stages, histories)}"
     }
 
     fail Stop { trouble: :bad_data, message }
@@ -80,17 +81,17 @@ fn read_study(options: Options) -> Study {
 
   found = Study.of(histories, design)
   doubts.check(histories, design, found.impossible) catch e {
-    fail Stop { trouble: :bad_data, message: explain(e) }
+    fail Stop { trouble: :bad_data, message: explain(e, histories) }
   }
 
   found
 }
 
-fn explain(found: Doubts) -> Text {
+fn explain(found: Doubts, histories: [History]) -> Text {
   var messages = found.costs.map(cost => cost.message())
   if not found.undated.is_empty() {
     messages.push(
-      "households without a group have these stages, and no dates put them after the assignment, so list all the stages in a --stages file:\n{as_lines(found.undated)}"
+      "households without a group have these stages, and no dates put them after the assignment, so list all the stages in a --stages file:\n{as_lines(found.undated, histories)}"
     )
   }
 
@@ -105,9 +106,10 @@ fn lay_out(plan: Diagram, options: Options) -> Page {
   }
 }
 
-fn as_lines(list: [Stage]) -> Text {
+fn as_lines(list: [Stage], histories: [History]) -> Text {
+  names = history.stage_names(histories)
   var writer = csv.Writer.for_programs(',', line_ending: :lf)
-  for stage in list { writer.write_row([stage.kind.name, stage.name[..]]) }
+  for stage in list { writer.write_row([stage.kind.name, names[stage][..]]) }
   writer.take_text().trim_end()
 }
 

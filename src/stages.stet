@@ -62,8 +62,9 @@ fn usual_order(histories: [History]) -> Order {
     for visit in each.visits { dates.get_or_insert(visit.stage, []).push(visit.date) }
   }
 
+  names = history.stage_names(histories)
   medians = dates.map((stage, days) => (copy stage, days.sorted()[days.size / 2]))
-  sorted = medians.sorted_by(((stage, median)) => (Int(stage.kind), median, stage.name[..]))
+  sorted = medians.sorted_by(((stage, median)) => (Int(stage.kind), median, names[stage][..]))
   order_of(sorted.map(((stage, _)) => copy stage))
 }
 
@@ -122,7 +123,7 @@ pub fn parse(text: Str) -> Order {
     }
 
     if stages.has(stage) {
-      fail BadList { line, message: "\"{stage.title()}\" is listed twice" }
+      fail BadList { line, message: "\"{stage.title}\" is listed twice" }
     }
 
     if stage == history.approach and not stages.is_empty() {

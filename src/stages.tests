@@ -1,6 +1,6 @@
 import ./samples
 
-fn titles(stages: [Stage]) -> Text { stages.map(stage => stage.title()).join(" ") }
+fn titles(stages: [Stage]) -> Text { stages.map(stage => stage.title).join(" ") }
 
 fn discovered(households: [Str]) -> Text {
   order = discover(samples.histories(households)) catch Unsettled(e) {
@@ -67,11 +67,11 @@ test "a mistake in the list is refused" {
 
 // These are in the order of their kinds, and then of their names.
 const five_stages: List<Stage> = [
-  Stage { kind: :screened },
-  Stage { kind: :assigned },
-  Stage { kind: :interviewed, name: "A" },
-  Stage { kind: :interviewed, name: "B" },
-  Stage { kind: :interviewed, name: "C" },
+  Stage(:screened),
+  Stage(:assigned),
+  Stage(:interviewed, "A"),
+  Stage(:interviewed, "B"),
+  Stage(:interviewed, "C"),
 ]
 
 // With so few days, ties and circles are common.

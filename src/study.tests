@@ -10,7 +10,7 @@ fn routes(households: [Str]) -> List<Text> {
 fn name(found: Study, point: flow.Point) -> Text {
   match point {
     :start => "start"
-    :box(place) => "{place.group else ""}/{found.stages[place.stage].title()}"
+    :box(place) => "{place.group else ""}/{found.stages[place.stage].title}"
     :end(:finished) => "finished"
     :end(:left(rank)) => found.ranking[rank]
   }
