@@ -439,3 +439,22 @@ test "a message spells a stage as the histories do" with scenarios {
       == refusal(1, "add these to the --stages file:\nscreened,\ninterviewed,{name}")
   })
 }
+
+test "only the study's last stage says that households finished" with scenarios {
+  with_tool(["assigned X; interviewed 1; interviewed 2", "assigned Y"], () => {
+    figure = published.read_svg(run_command("in").stdout).figure
+    expect reading.shown(figure).has("Y: No later record 1")
+    expect reading.shown(figure).has("X / Round 2: Finished here 1")
+
+    write_file("order", "assigned\ninterviewed,1\ninterviewed,2\ninterviewed,3\n")
+    expect not run_command("in --stages order").stdout.contains("Finished here")
+  })
+}
+
+test "a stage that only an impossible history reached isn't the last" with scenarios {
+  sound = "interviewed 1; interviewed 2"
+  with_tool([sound, sound, "interviewed 2; interviewed 1; interviewed 3"], () => {
+    figure = published.read_svg(run_command("in").stdout).figure
+    expect reading.shown(figure).has("Round 2: Finished here 2")
+  })
+}
