@@ -199,15 +199,14 @@ test "the figure and the list show what became of every household" (
   var rng = random.new(seed), survey = model.invent(plan, households, spoiled, edit rng)
   var command = "in -r reasons --impossible list --title 'A title' --paper {paper.name}"
   if is_landscape { command.add(" --landscape") }
-  if plan.is_listed or Guess.all.any(guess => survey.excess(guess) is not none) {
-    command.add(" --stages order")
-  }
+  is_listed = plan.is_listed or Guess.all.any(guess => survey.excess(guess) is not none)
+  if is_listed { command.add(" --stages order") }
 
   with_survey(survey, () => {
     drawn = run_command(command)
     expect drawn.exit_code == 0
     picture = published.read_svg(drawn.stdout)
-    expect_figure(picture, survey)
+    expect_figure(picture, survey, is_listed)
     expect drawn.stderr.contains("the text is only") == (12.0 * picture.scale < 6.0)
 
     rng.shuffle(edit survey.rows)
@@ -217,9 +216,10 @@ test "the figure and the list show what became of every household" (
   })
 }
 
-fn expect_figure(picture: published.Picture, survey: Survey) {
+fn expect_figure(picture: published.Picture, survey: Survey, is_listed: Bool) {
   figure = picture.figure
-  expect reading.shown(figure) == reading.expected(survey.fates, survey.mishaps.size)
+  expect reading.shown(figure)
+    == reading.expected(survey.fates, survey.mishaps.size, survey.last_step(is_listed))
   legible.expect_balanced(figure)
   legible.expect_nothing_hidden(figure)
   picture.expect_on_sheet()
@@ -400,7 +400,8 @@ test "a sound history is never set aside, however little the dates tell" (
     expect (ended.exit_code, ended.stdout) == (1, "") and read_file("list") is none
     expect not named.is_blank()
     expect stages.parse(named).stages().all(stage => stages.parse(before).stages().has(stage))
-    expect_figure(published.read_svg(run_command("in -r reasons --stages order").stdout), survey)
+    picture = published.read_svg(run_command("in -r reasons --stages order").stdout)
+    expect_figure(picture, survey, is_listed: true)
   })
 }
 

@@ -204,6 +204,7 @@ fn Household.spoiled(self, steps: [Step], mishap: Mishap, choice: u8) -> List<Ro
 // `order` and `ranking` are the texts of those files.
 pub data Survey {
   rows: List<Row> = [],
+  step_count: Int,
   order: Text,
   ranking: Text,
   fates: List<Fate> = [],
@@ -219,6 +220,7 @@ pub fn invent(
 ) -> Survey {
   steps = plan.steps(edit rng)
   var survey = Survey {
+    step_count: steps.size,
     order: steps.map(step => "{step.event},{step.name(rng.below(2) == 0)}").join("\n"),
     ranking: Reason.all.map(reason => reason.words).join("\n"),
   }
@@ -250,6 +252,12 @@ pub fn invent(
 
 fn Survey.add(edit self, household: Str, rows: [Row]) {
   for row in rows { @rows.push(Row { ..row, household }) }
+}
+
+// The study ends where the team's list does, or else at the furthest that a counted household got.
+pub fn Survey.last_step(self, is_listed: Bool) -> Int {
+  if is_listed { return @step_count }
+  @fates.flat_map(fate => fate.stops).map(stop => stop.step).max() else 0
 }
 
 pub fn Survey.records(self) -> Text {

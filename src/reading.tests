@@ -17,7 +17,8 @@ fn Stop.leads_to(self, other: Stop) -> Bool {
   @step < other.step and (@group is none or @group == other.group)
 }
 
-pub fn expected(fates: [Fate], impossible: Int) -> List<Text> {
+// `last_step` is 0 if the study ends at the approach.
+pub fn expected(fates: [Fate], impossible: Int, last_step: Int) -> List<Text> {
   var numbers = Map<Text, Int>()
   var top: List<Stop> = [Stop { step: -1, heading: "All households", verb: "Approached" }]
   if impossible > 0 {
@@ -41,7 +42,7 @@ pub fn expected(fates: [Fate], impossible: Int) -> List<Text> {
     if fate.reason is some(reason) {
       numbers.increment("{last.name()} --> Left the study")
       numbers.increment("{last.name()} / Left the study: {reason}")
-    } else if boxes.any(box => last.leads_to(box)) {
+    } else if max(last.step, 0) != last_step {
       numbers.increment("{last.name()}: No later record")
     } else {
       numbers.increment("{last.name()}: Finished here")
