@@ -1,7 +1,6 @@
 # Notes
 
 ## Open questions
-- **Has a household finished, if its record stops early with no reason?** Here it finishes at its last box, which says "No later record". No reason is made up for it. But if nobody in its group got further, the box says "Finished here", even if other groups or `--stages` have later rounds.
 - **Which fault counts, if a household without a group also has two stages before the assignment in the wrong order?** It's listed for whichever row comes first in the file, and the stops go by the list. So for such a household, the order of the rows can decide whether the command stops, though never what a figure shows.
 
 ## Rules that always hold
@@ -14,10 +13,12 @@
 7. The figure fits the page, every route has its count, and nothing hides a label or a count.
 8. Without `--stages`, no figure sets aside more households for lack of a screening, or of a group, than it counts with one.
 9. No two rounds, and no two screenings, have the same heading.
+10. Only a box at the study's last stage says "Finished here".
 
 ## Other rules
 - Leaving is final, so a visit after it makes the history impossible. A household that "returns later" is one that missed a round without leaving.
 - A household leaves from the last box that it reached, whatever the date of its reason.
+- No reason is made up for a household whose record just stops. It ends at its last box.
 - Nobody is assigned twice, so a group is never split again.
 - All groups share one order of the stages. If they take the same rounds in different orders, the smaller group is set aside.
 - Numbers in names don't order rounds. If no dates order two rounds, "10" can come above "9".

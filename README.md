@@ -48,6 +48,8 @@ A bare number is headed "Round 2" or "Screening 2", and an unnamed screening "Sc
 
 All groups share one order. So a crossover trial names its rounds by period, such as "Period 1" and "Period 2", and not by treatment.
 
+**A record that stops with no reason** is counted in its last box. That says "Finished here" at the study's last stage, and "No later record" anywhere else. The last stage is the last in `--stages`, or else the last that a counted household reached.
+
 ## Impossible histories
 
 A household is set aside whole, and listed with its fault and line number, if it:

@@ -143,8 +143,6 @@ pub fn Diagram.of(found: Study) -> Diagram {
       }
     }
 
-    is_last =
-      at == places.size - 1 or (place.group is not none and places[at + 1].group != place.group)
     nodes.push(Node {
       point: :box(place),
       row: first_row + rows.partition_point(stage => stage < place.stage),
@@ -153,7 +151,7 @@ pub fn Diagram.of(found: Study) -> Diagram {
       } else {
         trunk
       },
-      card: stage_card(found, place, tallies[place], is_last),
+      card: stage_card(found, place, tallies[place]),
       side: departures(found.ranking, tallies[place]),
     })
   }
@@ -293,7 +291,7 @@ fn set_aside_node(possible: Int, impossible: Int) -> Node {
   }
 }
 
-fn stage_card(found: Study, place: Place, tally: Tally, is_last: Bool) -> Card {
+fn stage_card(found: Study, place: Place, tally: Tally) -> Card {
   claim result.lines.get(1)?.count == tally.arrived
   claim printed(result.lines) == tally.arrived + max(tally.finished, 0)
 
@@ -308,7 +306,7 @@ fn stage_card(found: Study, place: Place, tally: Tally, is_last: Bool) -> Card {
   var lines: List<Line> = [Line { text: heading }, Line { text: verb, count: tally.arrived }]
   if tally.finished > 0 {
     lines.push(Line {
-      text: if is_last { "Finished here" } else { "No later record" },
+      text: if place.stage == found.last_stage { "Finished here" } else { "No later record" },
       count: tally.finished,
     })
   }

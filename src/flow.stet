@@ -71,6 +71,24 @@ pub fn Flow.of(journeys: [Journey]) -> Flow {
   Flow { counts }
 }
 
+// No household got past this stage, and one reached it, unless it's the approach.
+pub spec fn is_furthest(stage: Int, counts: Map<Route, Int>) -> Bool {
+  (every route, _ in counts {
+    if route.to is :box(place) { place.stage <= stage }
+  }) and (stage == 0 or any route, _ in counts { route.to is :box(place) and place.stage == stage })
+}
+
+pub fn Flow.furthest_stage(self) -> Size {
+  claim is_furthest(result, @counts)
+
+  var furthest: Size = 0
+  for route, _ in @counts {
+    if route.to is :box(place) { furthest = max(furthest, place.stage) }
+  }
+
+  furthest
+}
+
 fn add_journey(edit counts: Map<Route, Int>, journey: Journey) {
   claim if are_positive(old counts) { are_positive(counts) }
   claim every route: Route {

@@ -62,6 +62,7 @@ pub data Impossible { household: Text, fault: Fault }
 
 pub type Study {
   pub readonly stages: List<Stage>,
+  pub readonly last_stage: Int,  // A position in `stages`.
   pub readonly ranking: List<Text>,
   pub readonly flow: Flow,
   pub readonly impossible: List<Impossible>,
@@ -108,6 +109,13 @@ pub fn Study.of(histories: [History], design: Design) -> Study {
   claim every stage, position in design.order.positions { result.stages.get(position) == stage }
   claim result.ranking == design.ranking
 
+  // A discovered order can end in stages that only impossible histories have.
+  claim if design.is_listed {
+    result.last_stage == design.order.positions.size - 1
+  } else {
+    flow.is_furthest(result.last_stage, result.flow.counts)
+  }
+
   var journeys = List<Journey>(), impossible = List<Impossible>()
   for done, record in histories {
     invariant journeys.size + impossible.size == done
@@ -137,7 +145,19 @@ pub fn Study.of(histories: [History], design: Design) -> Study {
     prove any record in histories { takes(record, design, route) }
   }
 
-  Study { stages: design.order.stages(), ranking: design.ranking, flow: counted, impossible }
+  last_stage = if design.is_listed {
+    design.order.positions.size - 1
+  } else {
+    counted.furthest_stage()
+  }
+
+  Study {
+    stages: design.order.stages(),
+    last_stage,
+    ranking: design.ranking,
+    flow: counted,
+    impossible,
+  }
 }
 
 pub fn first_fault(record: History, design: Design) -> Fault? {
