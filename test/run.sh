@@ -33,6 +33,9 @@ expect_text err 'would overwrite'
 expect_exit 2 "$PROGRAM" - -o in < in
 expect_text err 'would overwrite standard input'
 
+expect_exit 2 "$PROGRAM" - -o in <> in
+expect_text err 'would overwrite standard input'
+
 ln -s in link
 expect_exit 2 "$PROGRAM" in --impossible link
 expect_text err 'would overwrite'
