@@ -39,4 +39,4 @@
 - Groups go from left to right in the order of their names' character codes.
 - Text is at most 10 points. A large figure shrinks to one page, with a warning and exit code 0 if its text falls below 6 points. One that would shrink to nothing, with thousands of groups or rounds, stops the command. Widths are Arial's, and are estimated on the wide side beyond ASCII.
 - If the list of impossible histories can't be saved or reported, there's no figure. On standard error, control characters from the files are escaped.
-- An output is never saved over an input or the other output, even one that's a redirected stream.
+- An output is never saved over an input or the other output, even one that's a redirected stream. On a system without `/dev/stdin`, standard input's file is only known if it's unread and open just for reading. What's printed goes wherever the shell sends it, even into an input.

@@ -54,7 +54,8 @@ fn run(options: Options) {
   claim never uses Stdout except [list_impossible, write_figure]
   claim never uses files except [files.read, list_impossible, write_figure]
 
-  refuse_overwrites(options)  // Once standard input has been read, its file can't be told.
+  // On some systems, standard input's file can't be told once it's read.
+  refuse_overwrites(options)
   found = read_study(options)
   finished = lay_out(Diagram.of(found), options)
 
@@ -180,9 +181,11 @@ fn named_file(file: cli.File?, trouble: Trouble) -> UsedFile? {
   UsedFile { name: given.text(), stat }
 }
 
+// stat_file works on any system, but not for a file that's partly read or open for writing too.
 fn standard_input() -> UsedFile {
-  stat: io.Stat? = if system.Stdin.stat_file() is :ok(found) { found } else { none }
-  UsedFile { name: "standard input", stat }
+  name = "standard input"
+  :ok(stat) = system.Stdin.stat_file() else return stream(name, "/dev/stdin")
+  UsedFile { name, stat }
 }
 
 // Not every system lets a program look up its own streams, and that's no reason to stop.
