@@ -158,9 +158,11 @@ test "a refused run leaves the earlier figure as it was" with scenarios {
 }
 
 test "a figure that's too small to read comes with a warning" with scenarios {
-  households = List.filled_by(20, n => "assigned Group {n}")
+  households = List.filled_by(each(20, 60), n => "assigned Group {n}")
   with_tool(households.map(events => events[..]), () => {
-    expect run_command("in").stderr.starts_with("surveyflow: to fit the page, the text is only")
+    drawn = run_command("in")
+    expect drawn.exit_code == 0 and drawn.stdout.count(">Assigned<") == households.size
+    expect drawn.stderr.starts_with("surveyflow: to fit the page, the text is only")
   })
 }
 

@@ -97,6 +97,9 @@ pub fn Page.of(plan: Diagram, title: Str, sheet: Sheet) -> Page {
     }
   }
 
+  // A figure that fits at any scale isn't refused.
+  claim if place returned some(_) { succeeds }
+
   lanes = Lanes.of(plan)
   var pages = List<Page>()
   for style in styles {

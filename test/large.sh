@@ -19,12 +19,22 @@ test "$(grep -c '>240,000<' figure.svg)" = 3  # Two boxes and the route between 
 test "$(grep -c '>80,000<' figure.svg)" = 6   # Each group's box and the route into it.
 test "$(grep -c 'class="bypass"' figure.svg)" = 18
 
-# With a group for each household, the figure would shrink to nothing.
-awk 'BEGIN {
-  print "household,date,event,detail"
-  for (id = 0; id < 6000; id++) print id ",2026-01-02,assigned,Group " id
-}' > in
+# Writes $1 households, each in a group of its own.
+own_groups() {
+  awk -v count="$1" 'BEGIN {
+    print "household,date,event,detail"
+    for (id = 0; id < count; id++) print id ",2026-01-02,assigned,Group " id
+  }' > in
+}
 
+# A figure is drawn even at the smallest scale that there is.
+own_groups 3000
+"$PROGRAM" in > figure.svg 2> err
+grep -qF 'scale(0.001)' figure.svg
+grep -q 'the text is only' err
+
+# This one would shrink to nothing.
+own_groups 6000
 code=0
 "$PROGRAM" in > figure.svg 2> err || code=$?
 test $code = 1
