@@ -83,6 +83,23 @@ spec fn gives_reason(side: Side?, ranking: [Text], rank: Int, count: Int) -> Boo
   }
 }
 
+// A screening or a round is headed by its title, and households only finish at the last stage.
+spec fn has_true_words(node: Node, found: Study) -> Bool {
+  :box(place) = node.point else return true
+  is_worded_for(node.card, place, found)
+}
+
+spec fn is_worded_for(card: Card, place: Place, found: Study) -> Bool {
+  stage = found.stages.get(place.stage) else return false
+  (if stage.kind is :screened | :interviewed { card.lines.first()?.text == stage.title })
+    and every at, line in card.lines {
+      if at >= 2 {
+        line.text
+          == if place.stage == found.last_stage { "Finished here" } else { "No later record" }
+      }
+    }
+}
+
 spec fn carries_its_count(link: Link, nodes: [Node], counts: Map<Route, Int>) -> Bool {
   nodes.get(link.from) is some(from)
     and nodes.get(link.to) is some(to)
@@ -103,6 +120,7 @@ pub fn Diagram.of(found: Study) -> Diagram {
   }
 
   claim every node in result.nodes { shows_its_counts(node, found) }
+  claim every node in result.nodes { has_true_words(node, found) }
   claim every link in result.links { carries_its_count(link, result.nodes, found.flow.counts) }
 
   // A stage has one row, whatever the group.
@@ -137,6 +155,7 @@ pub fn Diagram.of(found: Study) -> Diagram {
 
     invariant every node in nodes { stands_for(node, found) }
     invariant every node in nodes { shows_its_counts(node, found) }
+    invariant every node in nodes { has_true_words(node, found) }
     invariant every node in nodes {
       if node.point is :box(its) {
         node.row == first_row + rows.partition_point(stage => stage < its.stage)
@@ -294,6 +313,7 @@ fn set_aside_node(possible: Int, impossible: Int) -> Node {
 fn stage_card(found: Study, place: Place, tally: Tally) -> Card {
   claim result.lines.get(1)?.count == tally.arrived
   claim printed(result.lines) == tally.arrived + max(tally.finished, 0)
+  claim is_worded_for(result, place, found)
 
   stage = found.stages[place.stage]
   (heading, verb): (Text, Str) = match stage.kind {

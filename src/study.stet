@@ -70,6 +70,9 @@ pub type Study {
   claim every route, _ in @flow.counts { leads_onward(route) }
   claim @flow.counts.is_empty() or flow.out_of(@flow.counts, :start) > 0
 
+  // No two stages of one kind have the same heading.
+  claim @stages.all_distinct(stage => (stage.kind, stage.title))
+
 // Households enter only at the approach, never go back, and stay in their group.
 pub spec fn leads_onward(route: Route) -> Bool {
   match (route.from, route.to) {
