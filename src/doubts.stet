@@ -50,13 +50,17 @@ spec fn counted_at(kind: Kind, histories: [History], design: Design) -> Int {
 fn excess(guess: Guess, set_aside: Size, histories: [History], design: Design) -> Cost? {
   claim (result is not none) == (set_aside > counted_at(guess.kind, histories, design))
 
-  if set_aside == 0 { return none }
-  counted = histories.count(record => {
-    record.visits.any(visit => visit.stage.kind == guess.kind)
-      and study.first_fault(record, design) is none
-  })
+  var counted = 0
+  for done, record in histories {
+    invariant counted == counted_at(guess.kind, histories[..done], design)
 
-  if set_aside <= counted { return none }
+    if counted >= set_aside { break }
+    if record.visit_of(guess.kind) is not none and study.first_fault(record, design) is none {
+      counted += 1
+    }
+  }
+
+  if counted >= set_aside { return none }
   Cost { guess, set_aside, counted, line: source_line(guess, histories, design) }
 }
 
@@ -64,7 +68,7 @@ fn excess(guess: Guess, set_aside: Size, histories: [History], design: Design) -
 fn source_line(guess: Guess, histories: [History], design: Design) -> Int {
   screening: Screening = if guess == :screening { :not_needed } else { design.screening }
   for record in histories {
-    visit = record.visits.first_where(each => each.stage.kind == guess.kind) else continue
+    visit = record.visit_of(guess.kind) else continue
     if faults.contradiction(record, screening) is none { return visit.line }
   }
 
@@ -78,6 +82,7 @@ fn undated_stages(histories: [History], design: Design) -> List<Stage> {
   dated = seen_after_assignment(histories, design.screening)
   var undated = Set<Stage>()
   for record in histories {
+    if record.visit_of(:assigned) is not none { continue }  // This is quicker than judging it.
     if study.first_fault(record, design) is not some(:unassigned(_)) { continue }
     to_blame = record.visits.map(visit => copy visit.stage).filter(stage => grouped.has(stage))
     if not to_blame.any(stage => dated.has(stage)) { undated.extend(to_blame) }
@@ -90,7 +95,7 @@ fn undated_stages(histories: [History], design: Design) -> List<Stage> {
 fn seen_after_assignment(histories: [History], screening: Screening) -> Set<Stage> {
   var seen = Set<Stage>()
   for record in histories {
-    assigned = record.visits.first_where(visit => visit.stage == assignment) else continue
+    assigned = record.visit_of(:assigned) else continue
     if faults.contradiction(record, screening) is not none { continue }
     for visit in record.visits {
       if visit.date > assigned.date { seen.add(visit.stage) }

@@ -59,6 +59,10 @@ pub data History {
   bad_rows: List<BadRow> = [],
 }
 
+pub fn History.visit_of(self, kind: Kind) -> read Visit? {
+  @visits.first_where(visit => visit.stage.kind == kind)
+}
+
 // A mistake that can't be put down to one household, so that no count could be trusted.
 pub type FileError =
   | missing_column(Text)

@@ -19,6 +19,14 @@ test "$(grep -c '>240,000<' figure.svg)" = 3  # Two boxes and the route between 
 test "$(grep -c '>80,000<' figure.svg)" = 6   # Each group's box and the route into it.
 test "$(grep -c 'class="bypass"' figure.svg)" = 18
 
+# One exit interview among them is still noticed.
+printf 'X,2026-01-01,screened,\nX,2026-01-01,interviewed,Exit\n' >> in
+code=0
+"$PROGRAM" in -r reasons > figure.svg 2> err || code=$?
+test $code = 1
+test ! -s figure.svg
+grep -qx 'interviewed,Exit' err
+
 # Writes $1 households, each in a group of its own.
 own_groups() {
   awk -v count="$1" 'BEGIN {
