@@ -23,7 +23,7 @@
 - All groups share one order of the stages. If they take the same rounds in different orders, the smaller group is set aside.
 - Numbers in names don't order rounds. If no dates order two rounds, "10" can come above "9".
 - Events on the same day can have happened in any order, so they never make a history impossible, and say nothing about the order of the stages. The order of the rows never changes the figure.
-- Where the dates don't order two stages, screening comes before assignment, that comes before interviews, and stages of one kind go by their median date. So a baseline that's always on the day of the assignment goes after it, unless `--stages` says otherwise.
+- Where the dates don't order two stages, screening comes before assignment, that comes before interviews, and stages of one kind go by their median date. So a baseline that's always on the day of the assignment goes after it, unless `--stages` says otherwise. If a household has it and no group, the command stops and asks, unless that household has another round that the dates put after the assignment.
 - If equally many households have two stages each way round, that same order of kinds decides. If they're of one kind, or the majorities form a circle, the command stops and asks for `--stages`.
 - A history that's impossible whatever the order has no say in the order.
 - With `--stages`, a household needs a screening for just the stages that are listed after the first one. Without it, a study screens before all else if any history that doesn't contradict itself has a screening, whatever the dates say. One of several screenings can be missed, like a round.

@@ -84,19 +84,25 @@ Correct the rows, or give `--stages`, which turns these stops off.
 - The top box has every household, and "Set aside" has as many as there are impossible histories.
 - At every box, the number arriving equals those continuing, leaving or finishing there, and a side box's lines add up to the number on its arrow.
 - A stage has the same row in every group.
+- No two rounds, and no two screenings, have the same heading.
+- Only a box at the study's last stage says that households "Finished here", and any other says "No later record".
 
 **Also proved:**
-- As laid out and measured, every box, route, route's count and caption is on the sheet, at a scale above zero.
+- As laid out and measured, every box, route, route's count and caption is on the sheet, at a scale above zero. A figure isn't refused if a layout that was tried fits at any scale.
 - With a listed order, an assignment or a round needs a screening just if one is listed before it.
 - The figure is only written after the list of impossible histories has been saved or reported, with no error.
+
+**Checked on every run without `--stages`:** no more households are set aside for lack of a screening, or of a group, than are counted with one. It's proved that the check refuses any larger number, and that neither the list nor the figure is written until it has passed. Which fault a household is listed for is only tested.
 
 The proofs cover the runs that finish. They don't rule out a crash, and indexes and sums that aren't proved safe are checked as it runs.
 
 **Only tested:**
-- Reading the files and the options, passing them on, and never saving over an input.
+- Reading the files and the options, passing them on, and never saving over an input. On a system without `/dev/stdin`, `surveyflow - -o in <> in` can't be recognized, and would replace the histories.
+- Which heading a name gets.
 - Discovering the order of the stages. That's compared with a search of every order.
+- The stop for rounds that no dates put after the assignment, and the wording of every stop.
 - What the list of impossible histories says: its entries, their lines and their wording.
-- The boxes' headings and other words, such as "Finished here" or "No later record", which column a box is in, and which routes are dashed.
-- The layout and the SVG: that a figure which fits isn't refused, that they keep the proved numbers, that rounds are level, that text too small to read comes with a warning, and that nothing hides a label or a count.
+- The boxes' other headings and words, which column a box is in, and which routes are dashed.
+- The layout and the SVG: that they keep the proved numbers, that rounds are level, that text too small to read comes with a warning, and that nothing hides a label or a count.
 
-One test invents studies, with several screenings or none, staggered and same-day visits, nine kinds of impossible history, and an order that's discovered or given by `--stages`. It runs the command, reads the figure back from the SVG text, and compares that and the list with what became of each household. It measures text with the program's own widths, which another test compares with those of the Latin, Greek and Cyrillic characters in Liberation Sans. The estimates for other scripts aren't checked.
+One test invents studies, with several screenings or none, staggered and same-day visits, stages in both their spellings, nine kinds of impossible history, and an order that's discovered or given by `--stages`. It runs the command, reads the figure back from the SVG text, and compares that and the list with what became of each household. Two others use such studies to check when a guess stops the command, and that a sound history is never set aside. It measures text with the program's own widths, which another test compares with those of the Latin, Greek and Cyrillic characters in Liberation Sans. The estimates for other scripts aren't checked.
