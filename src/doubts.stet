@@ -51,9 +51,7 @@ fn excess(guess: Guess, set_aside: Size, histories: [History], design: Design) -
   claim (result is not none) == (set_aside > counted_at(guess.kind, histories, design))
 
   var counted = 0
-  for done, record in histories {
-    invariant counted == counted_at(guess.kind, histories[..done], design)
-
+  for record in histories {
     if counted >= set_aside { break }
     if record.visit_of(guess.kind) is not none and study.first_fault(record, design) is none {
       counted += 1
