@@ -292,6 +292,17 @@ test "a study that assigns before it screens has to say so" with scenarios {
   })
 }
 
+test "households that left before the stage don't make a guess any cheaper" with scenarios {
+  households = List.filled(4, "left Moved")
+    + List.filled(2, "interviewed 1")
+    + ["{each("screened", "assigned X")}; interviewed 1"]
+  with_tool(households.map(events => events[..]), () => {
+    stopped = run_command("in -r reasons")
+    expect (stopped.exit_code, stopped.stdout) == (1, "")
+    expect stopped.stderr.contains("2 households") and stopped.stderr.contains("against 1 counted")
+  })
+}
+
 test "equal numbers don't stop the run" with scenarios {
   first = each("screened", "assigned X")
   with_tool(["{first}; interviewed 1", "interviewed 1", "interviewed 1; phoned"], () => {
