@@ -1,7 +1,7 @@
 # Notes
 
 ## Open questions
-- **Which fault counts, if a household without a group also has two stages before the assignment in the wrong order?** It's listed for whichever row comes first in the file, and the stops go by the list. So for such a household, the order of the rows can decide whether the command stops, though never what a figure shows.
+- **Should the command stop when only a guessed order makes a `missed` row impossible?** Such a row has no say in the order, but is judged against it. So if every baseline interview is on the day of the assignment, the baseline goes after it, and a household that missed its baseline the day before its assignment is set aside as out of order. An interview on that day would have moved the baseline. The same goes for two rounds that only their median dates order. The household is listed, and `--stages` settles it.
 
 ## Rules that always hold
 1. Every household is either in the figure or on the list of impossible histories, once.
@@ -14,11 +14,20 @@
 8. Without `--stages`, no figure sets aside more households for lack of a screening, or of a group, than it counts with one.
 9. No two rounds, and no two screenings, have the same heading.
 10. Only a box at the study's last stage says "Finished here".
+11. The table has every household once, and counting its rows gives every number in the figure.
+12. No household is both interviewed at a round and counted as missing it, and a round's reasons add up to those that missed it.
 
 ## Other rules
 - Leaving is final, so a visit after it makes the history impossible. A household that "returns later" is one that missed a round without leaving.
 - A household leaves from the last box that it reached, whatever the date of its reason.
-- No reason is made up for a household whose record just stops. It ends at its last box.
+- No reason is made up for a household whose record just stops. It ends at its last box, as "Did not return" if it has a `missed` row beyond that.
+- A `missed` row puts a household in no box, and has no say in the order of the stages. Otherwise it's judged as an interview on that date would be, also against other `missed` rows. Several for one round are fine, but not one for a round at which the household was interviewed.
+- A `missed` row can be to blame for a missing group, but it never shows that a round comes after the assignment.
+- A `missed` row's reason has to be ranked even if its household is set aside. Two `reason` columns only stop the command if a `missed` row needs one.
+- A counted household's `missed` row for a round with no box, shared or in its group, stops the command. The message has the first such row for each round and group. A doubtful guess is reported instead, if there is one.
+- A counted household missed a screening or round that has a box, shared or in its group, if it wasn't there, but has a visit or a `missed` row at that stage or a later one. The assignment is a visit. It counts once there, under its highest-ranked reason for that round, and a blank reason ranks below all others.
+- The figure only says who missed a round if a counted household has a `missed` row, and never says who missed a screening. The table always says both.
+- With `--table`, the title and the paper are ignored. A screening and a round with the same heading each have a column under it.
 - Nobody is assigned twice, so a group is never split again.
 - All groups share one order of the stages. If they take the same rounds in different orders, the smaller group is set aside.
 - Numbers in names don't order rounds. If no dates order two rounds, "10" can come above "9".
@@ -31,12 +40,12 @@
 - The stages to blame for a missing group are all that the household has after the assignment in the discovered order, including any later screening.
 - A message spells a stage as the histories do. `--stages` can't list one stage in both its spellings.
 - A repeated visit is a fault even if the two rows are identical. A repeated reason isn't.
-- Only a history's first fault is listed. Households are listed in the order of the file.
+- Only a history's first fault is listed. One that's both without a group and out of order is listed as never assigned, whatever the order of its rows. Households are listed in the order of the file.
 - A row with no household, a second row of column names, broken CSV or a file with no households stops the command.
 - Households, groups, rounds and reasons are matched with their case, and events and column names without it. Spaces around a cell never count, even no-break ones, though one of those outside its quotes is broken CSV. Nor do the kind or number of spaces between words, zero-width spaces, soft hyphens, direction marks, or how an accent is stored. Cells may be separated by commas, semicolons, tabs or bars.
-- `--stages` has to list every stage that an otherwise possible history has.
+- `--stages` has to list every stage that an otherwise possible history has a visit at.
 - A group has no box for a round that none of its households attended, so passing that round isn't a bypass. A stage that no counted household reached has no row.
 - Groups go from left to right in the order of their names' character codes.
-- Text is at most 10 points. A large figure shrinks to one page, with a warning and exit code 0 if its text falls below 6 points. One that would shrink to nothing, with thousands of groups or rounds, stops the command. Widths are Arial's, and are estimated on the wide side beyond ASCII.
-- If the list of impossible histories can't be saved or reported, there's no figure. On standard error, control characters from the files are escaped.
+- Text is at most 10 points. A large figure shrinks to one page, with a warning and exit code 0 if its text falls below 6 points. One that would shrink to nothing, with thousands of groups or rounds, stops the command, though no study is too large for a table. Widths are Arial's, and are estimated on the wide side beyond ASCII.
+- If the list of impossible histories can't be saved or reported, there's no figure or table. On standard error, control characters from the files are escaped.
 - An output is never saved over an input or the other output, even one that's a redirected stream. On a system without `/dev/stdin`, standard input's file is only known if it's unread and open just for reading. What's printed goes wherever the shell sends it, even into an input.
