@@ -172,16 +172,15 @@ pub spec fn precedes(order: Order, first: Stage, second: Stage) -> Bool {
 
 // The dates never go backward through the stages, and nobody gets past the assignment without one.
 pub spec fn follows_order(visits: [Visit], order: Order) -> Bool {
-  every visit in visits { is_in_place(visit, visits, order) }
+  keeps_order(visits, order) and not lacks_group(visits, order)
 }
 
-spec fn is_in_place(visit: Visit, visits: [Visit], order: Order) -> Bool {
-  (every other in visits {
-    if precedes(order, other.stage, visit.stage) { other.date <= visit.date }
-  })
-    and if precedes(order, assignment, visit.stage) {
-      any other in visits { other.stage == assignment }
+spec fn keeps_order(visits: [Visit], order: Order) -> Bool {
+  every visit in visits {
+    every other in visits {
+      if precedes(order, other.stage, visit.stage) { other.date <= visit.date }
     }
+  }
 }
 
 pub spec fn are_listed(visits: [Visit], order: Order) -> Bool {
@@ -193,16 +192,31 @@ pub fn misplaced_visit(visits: [Visit], order: Order) -> Fault? {
   claim (result is none) == follows_order(visits, order)
   claim if result is none { are_listed(visits, order) }
 
-  is_assigned = visits.any(visit => visit.stage == assignment)
-  for done, visit in visits {
-    // The prover can find this itself, but slowly.
-    invariant every earlier in visits[..done] { is_in_place(earlier, visits, order) }
+  // The lack of a group comes first, whatever the order of the rows.
+  claim (result is some(:unassigned(_))) == lacks_group(visits, order)
 
+  visit_without_group(visits, order) else visit_out_of_order(visits, order)
+}
+
+spec fn lacks_group(visits: [Visit], order: Order) -> Bool {
+  (any visit in visits { precedes(order, assignment, visit.stage) })
+    and every visit in visits { visit.stage != assignment }
+}
+
+fn visit_without_group(visits: [Visit], order: Order) -> Fault? {
+  claim if lacks_group(visits, order) { result is some(:unassigned(_)) } else { result is none }
+
+  if visits.any(visit => visit.stage == assignment) { return none }
+  split = try order.positions.get(assignment)
+  :unassigned(try visits.first_where(visit => order.positions[visit.stage] > split))
+}
+
+fn visit_out_of_order(visits: [Visit], order: Order) -> Fault? {
+  claim if keeps_order(visits, order) { result is none } else { result is some(:too_early(_, _)) }
+  claim if result is none { are_listed(visits, order) }
+
+  for visit in visits {
     position = order.positions[visit.stage]
-    if not is_assigned and order.positions.get(assignment) is some(split) and split < position {
-      return :unassigned(visit)
-    }
-
     skipped = visits.first_where(
       other => other.date > visit.date and order.positions[other.stage] < position
     )

@@ -44,3 +44,14 @@ test "each fault names its rows" {
 test "a study needn't screen" {
   expect contradiction(samples.histories(["interviewed A"])[0], :not_needed) is none
 }
+
+test "a household without a group is listed for that, even if it's out of order too" {
+  order = stages.parse("interviewed,A\ninterviewed,B\nassigned\ninterviewed,C")
+  var visits = copy samples.histories(["interviewed B; interviewed A; interviewed C"])[0].visits
+  visits.swap(2, each(0..3))
+  visits.swap(1, each(0..2))
+  expect misplaced_visit(visits, order)?.message()
+    == `interviewed at "C" on 2026-01-03, but never assigned to a group`
+  expect misplaced_visit(visits.filter(visit => visit.name() != "C"), order)
+    is some(:too_early(_, _))
+}
