@@ -26,6 +26,7 @@ pub const assignment = Stage { kind: :assigned, title: Kind.assigned.title }
 // Only an assignment has a group. `is_spelled_out` says whether the row has the whole heading.
 pub data Visit {
   stage: Stage,
+  is_missed: Bool = false,
   is_spelled_out: Bool = false,
   group: Text?,
   date: time.Date,
@@ -39,15 +40,27 @@ pub fn Visit.name(self) -> Str {
 
 pub data Departure { reason: Text, date: time.Date, line: Int }
 
-pub type Flaw = bad_date(Text) | unknown_event(Text) | no_group | no_round | no_reason
+// A `missed` row. Its visit is the interview that didn't take place.
+pub data Miss { visit: Visit, reason: Text? }
+
+pub type Flaw =
+  | bad_date(Text)
+  | unknown_event(Text)
+  | no_group
+  | no_round
+  | no_missed_round
+  | no_reason
+
 pub data BadRow { flaw: Flaw, line: Int }
 
 pub fn Flaw.message(self) -> Text {
   match self {
     :bad_date(date) => "\"{date}\" isn't a date such as 2026-03-31"
-    :unknown_event(event) => "\"{event}\" isn't approached, screened, assigned, interviewed or left"
+    :unknown_event(event) =>
+      "\"{event}\" isn't approached, screened, assigned, interviewed, missed or left"
     :no_group => "an assignment names no group"
     :no_round => "an interview names no round"
+    :no_missed_round => "a missed interview names no round"
     :no_reason => "a departure gives no reason"
   }
 }
@@ -55,6 +68,7 @@ pub fn Flaw.message(self) -> Text {
 pub data History {
   household: Text,
   visits: List<Visit> = [],
+  misses: List<Miss> = [],
   departures: List<Departure> = [],
   bad_rows: List<BadRow> = [],
 }
@@ -87,14 +101,15 @@ pub fn parse(text: Str) -> List<History> {
   strict = trim_around_quotes(text, separator)
   var reader = csv.reader(strict, separator)
   if not next_filled_row(edit reader) { fail FileError.empty }
-  column_count = reader.row.size
-  [household_at, date_at, event_at, detail_at] =
-    columns.map(name => column(reader, name)) else panic("there are four columns")
+  heading = Heading { names: reader.row.map(cell => tidy(cell)), line: reader.line }
+  [household_at, date_at, event_at, detail_at] = columns.map(
+    name => heading.find(name) else fail FileError.missing_column(name)
+  ) else panic("there are four columns")
 
   var histories = List<History>(), positions = Map<Text, Size>()
   while next_filled_row(edit reader) {
     row = reader.row
-    if row.size != column_count {
+    if row.size != heading.names.size {
       fail csv.ParseError { line: reader.line, kind: :wrong_cell_count }
     }
 
@@ -104,12 +119,11 @@ pub fn parse(text: Str) -> List<History> {
     position = positions.get_or_insert(household, histories.size)
     if position == histories.size { histories.push(History { household }) }
     edit history = histories[position]
-    history.add(
-      tidy(row[date_at]),
-      tidy(row[event_at]),
-      tidy(row[detail_at]),
-      reader.line,
-    ) catch flaw {
+    event = tidy(row[event_at])
+
+    // To any other event, `reason` is one more column to ignore.
+    reason = if is_miss(event) and heading.find("reason") is some(at) { tidy(row[at]) } else { "" }
+    history.add(tidy(row[date_at]), event, tidy(row[detail_at]), reason, reader.line) catch flaw {
       if is_heading(row) { fail FileError.second_heading(reader.line) }
       history.bad_rows.push(BadRow { flaw, line: reader.line })
     }
@@ -131,26 +145,46 @@ pub fn next_filled_row(edit reader: csv.Reader) -> Bool {
   false
 }
 
+data Heading { names: List<Text>, line: Int }
+
 // Only the columns that are used need names of their own, which is less than csv.named_reader asks.
-fn column(heading: csv.Reader, name: Str) -> Int {
-  if heading.row.count(cell => names_column(cell, name)) > 1 {
-    fail csv.ParseError { line: heading.line, kind: :duplicate_column }
+fn Heading.find(self, name: Str) -> Int? {
+  if @names.count(each => each.equals_no_case_ascii(name)) > 1 {
+    fail csv.ParseError { line: @line, kind: :duplicate_column }
   }
 
-  heading.row.find_where(cell => names_column(cell, name)) else fail FileError.missing_column(name)
+  @names.find_where(each => each.equals_no_case_ascii(name))
 }
-
-fn names_column(cell: Str, name: Str) -> Bool { tidy(cell).equals_no_case_ascii(name) }
 
 fn is_heading(row: [Text]) -> Bool {
-  columns.all(name => row.any(cell => names_column(cell, name)))
+  columns.all(name => row.any(cell => tidy(cell).equals_no_case_ascii(name)))
 }
 
-fn History.add(edit self, date_text: Str, event: Str, detail: Str, line: Int) {
+fn is_miss(event: Str) -> Bool { event.equals_no_case_ascii("missed") }
+
+fn History.add(edit self, date_text: Str, event: Str, detail: Str, reason: Str, line: Int) {
   date = time.Date.read(date_text) else fail Flaw.bad_date(date_text)
   if event.equals_no_case_ascii("left") {
     if detail.is_empty() { fail Flaw.no_reason }
     @departures.push(Departure { reason: detail, date, line })
+    return
+  }
+
+  if is_miss(event) {
+    if detail.is_empty() { fail Flaw.no_missed_round }
+    round = Stage(:interviewed, detail)
+    @misses.push(Miss {
+      visit: Visit {
+        stage: round,
+        is_missed: true,
+        is_spelled_out: detail == round.title,
+        group: none,
+        date,
+        line,
+      },
+      reason: if reason.is_empty() { none } else { reason },
+    })
+
     return
   }
 

@@ -200,3 +200,37 @@ fn refusal(text: Str) -> Text? {
 }
 
 expect refusal(header + "household,2026-01-01,left,detail\n") is none
+
+test "a missed round is no visit, and needn't have a reason" {
+  rows = "A,2026-01-02, Away ,MISSED,2\nA,2026-01-03,,missed,Round 2\n"
+  visit = Visit {
+    stage: Stage(:interviewed, "2"),
+    is_missed: true,
+    group: none,
+    date: january(2),
+    line: 2,
+  }
+
+  again = Visit { ..visit, is_spelled_out: true, date: january(3), line: 3 }
+  expect parse("household,date,Reason,event,detail\n{rows}") == [
+    History {
+      household: "A",
+      misses: [Miss { visit, reason: "Away" }, Miss { visit: again, reason: none }],
+    },
+  ]
+  expect parse("{header}A,2026-01-02,missed,2\n")[0].misses == [Miss { visit, reason: none }]
+  expect samples.histories(["missed:Away"])[0].bad_rows
+    == [BadRow { flaw: :no_missed_round, line: 2 }]
+}
+
+test "other events ignore the reason, even if there are two" {
+  expect samples.histories(["interviewed 1:Late; left Died:Away"])
+    == samples.histories(["interviewed 1; left Died"])
+  twice = "household,date,event,detail,reason,Reason\nA,2026-01-01,left,Died,a,b\n"
+  expect parse(twice)
+    == samples.histories(["left Died"]).map(each => History { ..each, household: "A" })
+  expect parse("{twice}A,2026-01-01,missed,1,a,b\n") fails csv.ParseError {
+    line: 1,
+    kind: :duplicate_column,
+  }
+}

@@ -13,10 +13,11 @@ import ./study { Design, Impossible, Study }
 import ./svg
 
 // Draws a survey's participant flow figure as SVG. HISTORIES is a CSV file, or - for standard
-// input, with the columns household, date, event and detail.
+// input, with the columns household, date, event and detail, and optionally reason.
 data Options {
   histories: cli.FileOrDash,
-  reasons: cli.File?,     // the reasons for leaving, one on each line, highest-ranked first
+  // the reasons for leaving or missing a round, one on each line, highest first
+  reasons: cli.File?,
   stages: cli.File?,      // the stages in order, in place of discovering it
   out: cli.File?,         // save the figure here, in place of printing it
   impossible: cli.File?,  // save the impossible histories here as CSV, in place of reporting them
@@ -70,8 +71,7 @@ fn read_study(options: Options) -> Study {
   listed: stages.Order? = if options.stages is some(file) { read_order(file) } else { none }
   design = Design.of(histories, ranking, listed) catch e {
     message = match e {
-      study.Omission(:unranked(names)) =>
-        "rank these reasons for leaving in the --reasons file, highest first:\n{names.join("\n")}"
+      study.Omission(:unranked(names)) => ask_to_rank(names, histories)
       study.Omission(:unlisted(missing)) =>
         "add these to the --stages file:\n{as_lines(missing, histories)}"
       stages.Unsettled(unsettled) => "the histories disagree on the order of these stages, so list all the stages in a --stages file:\n{as_lines(unsettled.stages, histories)}"
@@ -86,6 +86,15 @@ fn read_study(options: Options) -> Study {
   }
 
   found
+}
+
+fn ask_to_rank(names: [Text], histories: [History]) -> Text {
+  is_for_a_miss = histories.any(record => {
+    record.misses.any(miss => miss.reason is some(reason) and names.has(reason))
+  })
+
+  purpose = if is_for_a_miss { "missing a round or leaving" } else { "leaving" }
+  "rank these reasons for {purpose} in the --reasons file, highest first:\n{names.join("\n")}"
 }
 
 fn explain(found: Doubts, histories: [History]) -> Text {

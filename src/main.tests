@@ -472,3 +472,11 @@ test "a stage that only an impossible history reached isn't the last" with scena
     expect reading.shown(figure).has("Round 2: Finished here 2")
   })
 }
+
+test "a reason for missing a round has to be ranked" with scenarios {
+  with_tool(["interviewed 1", "missed 1:Hospital; missed 1:Moved; missed 1; left Ill"], () => {
+    advice =
+      "rank these reasons for missing a round or leaving in the --reasons file, highest first"
+    expect run_command("in -r reasons") == refusal(1, "{advice}:\nIll\nHospital")
+  })
+}

@@ -1,4 +1,4 @@
-// The team's ranking of the reasons for leaving. Rank 0 is the highest.
+// The team's ranking of the reasons for leaving or missing a round. Rank 0 is the highest.
 import ./history { Departure, History }
 
 pub data RankedTwice { reason: Text }
@@ -36,13 +36,13 @@ pub spec fn is_highest(rank: Int, ranking: [Text], departures: [Departure]) -> B
 // Lists the reasons that some household gave, and that the ranking leaves out.
 pub fn unranked(ranking: [Text], histories: [History]) -> List<Text> {
   claim if result.is_empty() {
-    every each in histories { are_ranked(ranking, each.departures) }
+    every each in histories { are_ranked(ranking, each) }
   }
 
   var missing = Set<Text>()
   for done, each in histories {
     invariant if missing.is_empty() {
-      every earlier in histories[..done] { are_ranked(ranking, earlier.departures) }
+      every earlier in histories[..done] { are_ranked(ranking, earlier) }
     }
 
     spec before = missing.size
@@ -51,11 +51,21 @@ pub fn unranked(ranking: [Text], histories: [History]) -> List<Text> {
 
       if not ranking.has(departure.reason) { missing.add(departure.reason) }
     }
+
+    spec after_departures = missing.size
+    for miss in each.misses {
+      invariant missing.size >= after_departures
+
+      if miss.reason is some(reason) and not ranking.has(reason) { missing.add(reason) }
+    }
   }
 
   missing.keys()
 }
 
-pub spec fn are_ranked(ranking: [Text], departures: [Departure]) -> Bool {
-  every departure in departures { ranking.has(departure.reason) }
+pub spec fn are_ranked(ranking: [Text], record: History) -> Bool {
+  (every departure in record.departures { ranking.has(departure.reason) })
+    and every miss in record.misses {
+      if miss.reason is some(reason) { ranking.has(reason) }
+    }
 }

@@ -4,15 +4,18 @@ import ./study { Design, Study }
 
 // Each item is one household's events, a day apart, as in "screened; assigned Control; left Moved".
 // An event that begins with + is on the same day as the one before. Households are H1, H2 and so
-// on.
+// on. A colon fills the `reason` column, as in "missed 2:Moved", and without one there's no column.
 pub fn records(households: [Str]) -> Text {
-  var text = "household,date,event,detail\n"
+  has_reasons = households.any(events => events.has(':'))
+  var text = "household,date,event,detail{if has_reasons { ",reason" } else { "" }}\n"
   for index, events in households {
     var day = 0
     for step in events.split(';') {
       if not step.trim().starts_with("+") { day += 1 }
-      (event, detail) = step.trim().trim_prefix("+").cut(' ')
-      text.add("H{index + 1},2026-01-{day.zero_pad(2)},{event},{detail else ""}\n")
+      (cells, reason) = step.trim().trim_prefix("+").cut(':')
+      (event, detail) = cells.cut(' ')
+      text.add("H{index + 1},2026-01-{day.zero_pad(2)},{event},{detail else ""}")
+      text.add(if has_reasons { ",{reason else ""}\n" } else { "\n" })
     }
   }
 

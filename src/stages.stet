@@ -119,7 +119,14 @@ pub fn parse(text: Str) -> Order {
     }
 
     stage = history.parse_stage(cells[0], cells.get(1) else "") catch flaw {
-      fail BadList { line, message: flaw.message() }
+      // `missed` and `left` are events, but not stages.
+      message = if flaw is :unknown_event(event) {
+        "\"{event}\" isn't approached, screened, assigned or interviewed"
+      } else {
+        flaw.message()
+      }
+
+      fail BadList { line, message }
     }
 
     if stages.has(stage) {

@@ -135,3 +135,10 @@ test "the order is the most usual one that every majority agrees with" (diaries:
     none => expect discover(histories) fails Unsettled { .. }
   }
 }
+
+test "a missed round isn't a stage to list" {
+  expect parse("missed,2") fails BadList {
+    line: 1,
+    message: `"missed" isn't approached, screened, assigned or interviewed`,
+  }
+}

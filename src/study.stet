@@ -16,7 +16,7 @@ pub type Omission = unranked(List<Text>) | unlisted(List<Stage>)
 pub fn Design.of(histories: [History], take ranking: List<Text>, take listed: Order?) -> Design {
   claim if succeeds {
     result.ranking == old ranking
-      and every record in histories { reasons.are_ranked(result.ranking, record.departures) }
+      and every record in histories { reasons.are_ranked(result.ranking, record) }
   }
 
   claim if succeeds { result.is_listed == (old listed is not none) }
