@@ -82,7 +82,8 @@ fn undated_stages(histories: [History], design: Design) -> List<Stage> {
   for record in histories {
     if record.visit_of(:assigned) is not none { continue }  // This is quicker than judging it.
     if study.first_fault(record, design) is not some(:unassigned(_)) { continue }
-    to_blame = record.visits.map(visit => copy visit.stage).filter(stage => grouped.has(stage))
+    to_blame =
+      record.visits_and_misses().map(visit => copy visit.stage).filter(stage => grouped.has(stage))
     if not to_blame.any(stage => dated.has(stage)) { undated.extend(to_blame) }
   }
 
@@ -90,6 +91,7 @@ fn undated_stages(histories: [History], design: Design) -> List<Stage> {
 }
 
 // The stages that some history with a say in the order has on a later day than its assignment.
+// A `missed` row has no such say.
 fn seen_after_assignment(histories: [History], screening: Screening) -> Set<Stage> {
   var seen = Set<Stage>()
   for record in histories {

@@ -33,7 +33,7 @@ pub fn Fault.message(self) -> Text {
 }
 
 fn describe(visit: Visit) -> Text {
-  var text = copy visit.stage.kind.name
+  var text: Text = if visit.is_missed { "missed" } else { visit.stage.kind.name }
   if visit.group is some(group) { text.add(" to \"{group}\"") }
   if not visit.name().is_empty() { text.add(" at \"{visit.name()}\"") }
   "{text} on {visit.date}"
@@ -65,13 +65,18 @@ pub spec fn Screening.agrees_with(self, order: Order) -> Bool {
   }
 }
 
+pub spec fn judged(record: History) -> [Visit] {
+  record.visits + record.misses.map(miss => miss.visit)
+}
+
 // A history could have happened, in some order of the stages that screens in this way.
 pub spec fn is_consistent(record: History, screening: Screening) -> Bool {
   record.bad_rows.size == 0
     and has_no_repeat(record.visits)
-    and ends_on_leaving(record)
-    and begins_with_approach(record.visits)
-    and is_screened_first(record.visits, screening)
+    and misses_no_visit(record)
+    and ends_on_leaving(judged(record), record.departures)
+    and begins_with_approach(judged(record))
+    and is_screened_first(judged(record), screening)
 }
 
 // Finds a fault that can be told without the order of the stages.
@@ -79,10 +84,20 @@ pub fn contradiction(record: History, screening: Screening) -> Fault? {
   claim (result is none) == is_consistent(record, screening)
 
   if record.bad_rows.first() is some(row) { return :unreadable(row) }
-  repeat(record.visits)
-    else visit_after_leaving(record)
-    else visit_before_approach(record.visits)
-    else visit_before_screening(record.visits, screening)
+  if repeat(record.visits) is some(fault) { return fault }
+
+  // Most histories miss nothing, and needn't be copied.
+  if record.misses.is_empty() {
+    return untimely_visit(record.visits, record.departures, screening)
+  }
+
+  missed_visit(record) else untimely_visit(record.visits_and_misses(), record.departures, screening)
+}
+
+fn untimely_visit(visits: [Visit], departures: [Departure], screening: Screening) -> Fault? {
+  visit_after_leaving(visits, departures)
+    else visit_before_approach(visits)
+    else visit_before_screening(visits, screening)
 }
 
 pub spec fn has_no_repeat(visits: [Visit]) -> Bool {
@@ -103,17 +118,35 @@ fn repeat(visits: [Visit]) -> Fault? {
   none
 }
 
-spec fn ends_on_leaving(record: History) -> Bool {
-  every visit in record.visits {
-    every departure in record.departures { visit.date <= departure.date }
+spec fn misses_no_visit(record: History) -> Bool {
+  every miss in record.misses {
+    every visit in record.visits { visit.stage != miss.visit.stage }
   }
 }
 
-fn visit_after_leaving(record: History) -> Fault? {
-  claim (result is none) == ends_on_leaving(record)
+fn missed_visit(record: History) -> Fault? {
+  claim (result is none) == misses_no_visit(record)
 
-  for visit in record.visits {
-    if record.departures.first_where(departure => departure.date < visit.date) is some(departure) {
+  for miss in record.misses {
+    if record.visits.first_where(visit => visit.stage == miss.visit.stage) is some(visit) {
+      return :repeated(miss.visit, visit)
+    }
+  }
+
+  none
+}
+
+spec fn ends_on_leaving(visits: [Visit], departures: [Departure]) -> Bool {
+  every visit in visits {
+    every departure in departures { visit.date <= departure.date }
+  }
+}
+
+fn visit_after_leaving(visits: [Visit], departures: [Departure]) -> Fault? {
+  claim (result is none) == ends_on_leaving(visits, departures)
+
+  for visit in visits {
+    if departures.first_where(departure => departure.date < visit.date) is some(departure) {
       return :after_leaving(visit, departure)
     }
   }
@@ -187,14 +220,24 @@ pub spec fn are_listed(visits: [Visit], order: Order) -> Bool {
   every visit in visits { order.positions.has(visit.stage) }
 }
 
-// The order has to have each visit's stage.
-pub fn misplaced_visit(visits: [Visit], order: Order) -> Fault? {
-  claim (result is none) == follows_order(visits, order)
-  claim if result is none { are_listed(visits, order) }
+// The order has to have each visit's stage. A missed round that it lacks can't be out of place.
+pub fn misplaced_visit(record: History, order: Order) -> Fault? {
+  claim (result is none) == follows_order(judged(record), order)
+  claim if result is none { are_listed(record.visits, order) }
 
   // The lack of a group comes first, whatever the order of the rows.
-  claim (result is some(:unassigned(_))) == lacks_group(visits, order)
+  claim (result is some(:unassigned(_))) == lacks_group(judged(record), order)
 
+  if record.misses.is_empty() { return misplaced_among(record.visits, order) }
+  var visits = copy record.visits
+  for miss in record.misses {
+    if order.positions.has(miss.visit.stage) { visits.push(miss.visit) }
+  }
+
+  misplaced_among(visits, order)
+}
+
+fn misplaced_among(visits: [Visit], order: Order) -> Fault? {
   visit_without_group(visits, order) else visit_out_of_order(visits, order)
 }
 

@@ -5,7 +5,7 @@ fn verdict(events: Str) -> Text {
   order = stages.parse("screened\ninterviewed,A\nassigned\ninterviewed,B\ninterviewed,C")
   record = samples.histories([events])[0]
   fault = contradiction(record, Screening.of(order))
-    else misplaced_visit(record.visits, order)
+    else misplaced_visit(record, order)
     else return "possible"
   "{fault.line()}: {fault.message()}"
 }
@@ -47,11 +47,39 @@ test "a study needn't screen" {
 
 test "a household without a group is listed for that, even if it's out of order too" {
   order = stages.parse("interviewed,A\ninterviewed,B\nassigned\ninterviewed,C")
-  var visits = copy samples.histories(["interviewed B; interviewed A; interviewed C"])[0].visits
-  visits.swap(2, each(0..3))
-  visits.swap(1, each(0..2))
-  expect misplaced_visit(visits, order)?.message()
-    == `interviewed at "C" on 2026-01-03, but never assigned to a group`
-  expect misplaced_visit(visits.filter(visit => visit.name() != "C"), order)
+  last = each("interviewed", "missed")
+  var record = copy samples.histories(["interviewed B; interviewed A; {last} C"])[0]
+  record.visits.swap(record.visits.size - 1, each(0..2))
+  record.visits.swap(1, each(0..2))
+  expect misplaced_visit(record, order)?.message()
+    == "{last} at \"C\" on 2026-01-03, but never assigned to a group"
+  expect misplaced_visit(samples.histories(["interviewed B; interviewed A"])[0], order)
     is some(:too_early(_, _))
+}
+
+test "a round can be missed several times, and on the day of leaving" {
+  events = each(
+    "screened; missed A; missed A:Ill; assigned X; missed B; interviewed C",
+    "left Ill; +missed C; +missed B; +assigned X; +screened; +approached",
+    "screened; missed Unheard of",
+  )
+  expect verdict(events) == "possible"
+}
+
+test "a missed round is judged as an interview would be" {
+  expect verdict("screened; interviewed A; +missed A")
+    == `4: missed at "A" on 2026-01-02, but also interviewed at "A" on 2026-01-02 (line 3)`
+  expect verdict("screened; left Died; missed A")
+    == `4: missed at "A" on 2026-01-03, after leaving on 2026-01-02 (line 3)`
+  expect verdict("missed A; approached; screened")
+    == `2: missed at "A" on 2026-01-01, before being approached on 2026-01-02 (line 3)`
+  expect verdict("missed A; screened")
+    == `2: missed at "A" on 2026-01-01, without having been screened`
+  expect verdict("screened; missed B")
+    == `3: missed at "B" on 2026-01-02, but never assigned to a group`
+  expect verdict("screened; missed B; assigned X")
+    == `3: missed at "B" on 2026-01-02, before being assigned to "X" on 2026-01-03 (line 4)`
+  later = each("interviewed", "missed")
+  expect verdict("screened; assigned X; missed B; {later} C; missed B")
+    == "5: {later} at \"C\" on 2026-01-04, before being missed at \"B\" on 2026-01-05 (line 6)"
 }

@@ -41,7 +41,7 @@ pub fn Visit.name(self) -> Str {
 pub data Departure { reason: Text, date: time.Date, line: Int }
 
 // A `missed` row. Its visit is the interview that didn't take place.
-pub data Miss { visit: Visit, reason: Text? }
+pub data Miss { visit: Visit, reason: Text? } where visit.stage.kind == :interviewed
 
 pub type Flaw =
   | bad_date(Text)
@@ -75,6 +75,11 @@ pub data History {
 
 pub fn History.visit_of(self, kind: Kind) -> read Visit? {
   @visits.first_where(visit => visit.stage.kind == kind)
+}
+
+// A missed round is judged as an interview on that date would be.
+pub fn History.visits_and_misses(self) -> List<Visit> {
+  @visits + @misses.map(miss => copy miss.visit)
 }
 
 // A mistake that can't be put down to one household, so that no count could be trusted.

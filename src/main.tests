@@ -480,3 +480,22 @@ test "a reason for missing a round has to be ranked" with scenarios {
     expect run_command("in -r reasons") == refusal(1, "{advice}:\nIll\nHospital")
   })
 }
+
+test "missed rows count toward the cost of a guess" with scenarios {
+  with_tool(["{each("screened", "assigned X")}; interviewed 1", "missed 1", "missed 1"], () => {
+    stopped = run_command("in")
+    expect (stopped.exit_code, stopped.stdout) == (1, "")
+    expect stopped.stderr.contains("2 households") and stopped.stderr.contains("against 1 counted")
+  })
+}
+
+test "a missed row can be to blame for a missing group, but dates no round" with scenarios {
+  (stays, later) =
+    ("interviewed Baseline; +assigned X; interviewed Final", "assigned X; missed Baseline")
+  with_tool([stays, later, "{each("missed", "interviewed")} Baseline"], () => {
+    expect run_command("in") == refusal(1, "{undated}:\ninterviewed,Baseline")
+    write_file("in", samples.records([stays, "interviewed Baseline; missed Final"]))
+    drawn = run_command("in")
+    expect drawn.exit_code == 0 and drawn.stderr.contains("never assigned")
+  })
+}

@@ -86,7 +86,7 @@ pub spec fn leads_onward(route: Route) -> Bool {
 
 pub spec fn is_possible(record: History, design: Design) -> Bool {
   faults.is_consistent(record, design.screening)
-    and faults.follows_order(record.visits, design.order)
+    and faults.follows_order(faults.judged(record), design.order)
 }
 
 // The design has to come from these histories.
@@ -167,8 +167,7 @@ pub fn first_fault(record: History, design: Design) -> Fault? {
   claim (result is none) == is_possible(record, design)
   claim if result is none { faults.are_listed(record.visits, design.order) }
 
-  faults.contradiction(record, design.screening)
-    else faults.misplaced_visit(record.visits, design.order)
+  faults.contradiction(record, design.screening) else faults.misplaced_visit(record, design.order)
 }
 
 // Every household was approached, whether or not that has a row.

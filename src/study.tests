@@ -88,3 +88,9 @@ test "a history that contradicts itself changes nothing for the others" (
   households = others.map(each => written(each))
   expect counted(households + ["{written(events)}; {contradiction}"]) == counted(households)
 }
+
+test "missed rows can't outvote one household's visits" {
+  backward = each("missed B; interviewed A", "interviewed B; missed A", "missed B; missed A")
+  found = samples.study_of([backward, backward, "interviewed A; interviewed B"])
+  expect found.impossible.map(each => each.household) == ["H1", "H2"]
+}
