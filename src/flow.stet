@@ -71,6 +71,17 @@ pub fn Flow.of(journeys: [Journey]) -> Flow {
   Flow { counts }
 }
 
+pub fn Flow.boxes(self) -> Set<Place> {
+  claim every place: Place { result.has(place) == (into(@counts, :box(place)) > 0) }
+
+  var boxes = Set<Place>()
+  for route, _ in @counts {
+    if route.to is :box(place) { boxes.add(place) }
+  }
+
+  boxes
+}
+
 // No household got past this stage, and one reached it, unless it's the approach.
 pub spec fn is_furthest(stage: Int, counts: Map<Route, Int>) -> Bool {
   (every route, _ in counts {

@@ -3,6 +3,7 @@ import cli
 import csv
 import io
 import system
+import ./absences
 import ./diagram { Diagram }
 import ./doubts { Doubts }
 import ./history { History, Stage }
@@ -49,8 +50,10 @@ fn main() -> u8 {
 }
 
 fn run(options: Options) {
-  // Nothing comes out of a doubtful guess, and no figure without its list of impossible histories.
+  // Nothing comes out of a doubtful guess or a missed round with no box, and no figure without its
+  // list of impossible histories.
   claim before list_impossible(_, _) { doubts.check returned _ }
+  claim before list_impossible(_, _) { absences.check returned _ }
   claim before write_figure(_, _) { list_impossible returned _ }
   claim never uses Stdout except [list_impossible, write_figure]
   claim never uses files except [files.read, list_impossible, write_figure]
@@ -83,6 +86,14 @@ fn read_study(options: Options) -> Study {
   found = Study.of(histories, design)
   doubts.check(histories, design, found.impossible) catch e {
     fail Stop { trouble: :bad_data, message: explain(e, histories) }
+  }
+
+  absences.check(histories, design, found.flow) catch e {
+    rounds = e.rows.map(row => row.message()).join("\n")
+    fail Stop {
+      trouble: :bad_data,
+      message: "no counted household was interviewed at these rounds, so they have no box to show who missed them:\n{rounds}",
+    }
   }
 
   found

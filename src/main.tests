@@ -499,3 +499,32 @@ test "a missed row can be to blame for a missing group, but dates no round" with
     expect drawn.exit_code == 0 and drawn.stderr.contains("never assigned")
   })
 }
+
+const no_box = "no counted household was interviewed at these rounds, so they have no box to show who missed them"
+
+test "a missed round needs a box in the household's own group" with scenarios {
+  visited = "assigned Visits; interviewed Midline; interviewed Final"
+  away = "assigned Usual care; missed Midline:Moved; interviewed Final"
+  with_tool([visited, away, away], () => {
+    expect run_command("in -r reasons -o figure --impossible list")
+      == refusal(1, "{no_box}:\nMidline in \"Usual care\", missed by H2 (line 6)")
+    expect read_file("figure") is none and read_file("list") is none
+  })
+}
+
+test "a round that was only ever missed has no box, whether or not it's listed" with scenarios {
+  with_tool(["interviewed 1; missed 2; missed 3", "phoned; interviewed 2"], () => {
+    write_file("order", each("interviewed,1", "interviewed,1\ninterviewed,2\ninterviewed,3"))
+    expect run_command(each("in", "in --stages order"))
+      == refusal(1, "{no_box}:\nRound 2, missed by H1 (line 3)\nRound 3, missed by H1 (line 4)")
+  })
+}
+
+test "a household that's set aside needs no box for what it missed" with scenarios {
+  sound = "interviewed 1; interviewed 2"
+  with_tool([sound, sound, "interviewed 2; interviewed 1; missed 3", "phoned; missed 4"], () => {
+    write_file("order", "interviewed,1\ninterviewed,2")
+    drawn = run_command(each("in", "in --stages order"))
+    expect drawn.exit_code == 0 and drawn.stderr.contains("2 impossible histories")
+  })
+}

@@ -176,7 +176,7 @@ spec fn has_reached(visits: [Visit], order: Order, stage: Int) -> Bool {
 }
 
 // A household is in its group from its assignment on, and in none before that.
-spec fn group_at(visits: [Visit], order: Order, stage: Int) -> Text? {
+pub spec fn group_at(visits: [Visit], order: Order, stage: Int) -> Text? {
   assigned = visits.first_where(visit => visit.stage == history.assignment) else return none
   split = order.positions.get(history.assignment) else return none
   if split <= stage { assigned.group } else { none }
