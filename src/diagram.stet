@@ -59,22 +59,38 @@ spec fn side_adds_up(node: Node) -> Bool {
 }
 
 // What became of the households at one box. `left` is by the reason's rank.
-data Tally { arrived: Int = 0, finished: Int = 0, left: Map<Size, Int> = Map() }
+data Tally {
+  arrived: Int = 0,
+  finished: Int = 0,
+  did_not_return: Int = 0,
+  left: Map<Size, Int> = Map(),
+}
 
 spec fn ending_at(found: Study, place: Place, ending: Ending) -> Int {
   flow.along(found.flow.counts, Route { from: :box(place), to: :end(ending) })
 }
 
-// A stage's box has the numbers that arrived and finished there, and beside it is each reason for
-// leaving from there, with its own number.
+// A stage's box has the numbers that arrived, finished and didn't return there, and beside it is
+// each reason for leaving from there, with its own number.
 spec fn shows_its_counts(node: Node, found: Study) -> Bool {
   :box(place) = node.point else return node.side?.count == found.impossible.size
   households(node) == flow.into(found.flow.counts, :box(place))
-    and printed(node.card.lines) - households(node) == ending_at(found, place, :finished)
+    and printed(node.card.lines) - households(node)
+      == ending_at(found, place, :finished) + ending_at(found, place, :did_not_return)
+    and not_returning(node.card) == ending_at(found, place, :did_not_return)
     and every rank: Size {
       count = ending_at(found, place, :left(rank))
       if count > 0 { gives_reason(node.side, found.ranking, rank, count) }
     }
+}
+
+// That line is the first below a box's own number.
+spec fn not_returning(card: Card) -> Int {
+  if card.lines.get(2) is some(line) and line.text == "Did not return" {
+    line.count else 0
+  } else {
+    0
+  }
 }
 
 spec fn gives_reason(side: Side?, ranking: [Text], rank: Int, count: Int) -> Bool {
@@ -93,7 +109,7 @@ spec fn is_worded_for(card: Card, place: Place, found: Study) -> Bool {
   stage = found.stages.get(place.stage) else return false
   (if stage.kind is :screened | :interviewed { card.lines.first()?.text == stage.title })
     and every at, line in card.lines {
-      if at >= 2 {
+      if at > 2 or (at == 2 and not_returning(card) == 0) {
         line.text
           == if place.stage == found.last_stage { "Finished here" } else { "No later record" }
       }
@@ -247,7 +263,9 @@ fn tally_boxes(found: Study) -> Map<Place, Tally> {
   }
 
   claim every place, tally in result {
-    tally.finished >= 0 and (place.stage > 0 or place == flow.doorstep)
+    tally.finished >= 0
+      and tally.did_not_return >= 0
+      and (place.stage > 0 or place == flow.doorstep)
   }
 
   var tallies = Map<Place, Tally>()
@@ -268,13 +286,17 @@ fn tally_boxes(found: Study) -> Map<Place, Tally> {
     }
 
     invariant every place, tally in tallies {
-      tally.finished >= 0 and (place.stage > 0 or place == flow.doorstep)
+      tally.finished >= 0
+        and tally.did_not_return >= 0
+        and (place.stage > 0 or place == flow.doorstep)
     }
 
     (route, count) = (entry.key, entry.value)
     match (route.from, route.to) {
       (_, :box(place)) => tallies.get_or_insert(place, Tally {}).arrived += count
       (:box(place), :end(:finished)) => tallies.get_or_insert(place, Tally {}).finished += count
+      (:box(place), :end(:did_not_return)) =>
+        tallies.get_or_insert(place, Tally {}).did_not_return += count
       (:box(place), :end(:left(rank))) =>
         tallies.get_or_insert(place, Tally {}).left.get_or_insert(rank, 0) += count
       else => panic("every journey passes through a box")
@@ -312,7 +334,9 @@ fn set_aside_node(possible: Int, impossible: Int) -> Node {
 
 fn stage_card(found: Study, place: Place, tally: Tally) -> Card {
   claim result.lines.get(1)?.count == tally.arrived
-  claim printed(result.lines) == tally.arrived + max(tally.finished, 0)
+  claim printed(result.lines)
+    == tally.arrived + max(tally.finished, 0) + max(tally.did_not_return, 0)
+  claim not_returning(result) == max(tally.did_not_return, 0)
   claim is_worded_for(result, place, found)
 
   stage = found.stages[place.stage]
@@ -324,6 +348,10 @@ fn stage_card(found: Study, place: Place, tally: Tally) -> Card {
   }
 
   var lines: List<Line> = [Line { text: heading }, Line { text: verb, count: tally.arrived }]
+  if tally.did_not_return > 0 {
+    lines.push(Line { text: "Did not return", count: tally.did_not_return })
+  }
+
   if tally.finished > 0 {
     lines.push(Line {
       text: if place.stage == found.last_stage { "Finished here" } else { "No later record" },

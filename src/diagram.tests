@@ -57,3 +57,19 @@ test "impossible histories are accounted for at the top" {
     "1 0 Usable histories, Households 1, Finished here 1",
   ]
 }
+
+test "a household that missed a round beyond its last box did not return, unless it left" {
+  expect boxes([
+    "interviewed 1; interviewed 2",
+    "missed 1",
+    "interviewed 1; missed 2; missed 2",
+    "interviewed 1",
+    "interviewed 1; missed 2; left Moved",
+    "missed 1; interviewed 2",
+  ])
+    == [
+      "0 0 All households, Approached 6, Did not return 1",
+      "1 0 Round 1, Interviewed 4, Did not return 1, No later record 1 -1-> Left the study, Moved 1",
+      "2 0 Round 2, Interviewed 2, Finished here 2",
+    ]
+}

@@ -8,7 +8,7 @@ pub data Place { stage: Size, group: Text? }
 pub const doorstep = Place { stage: 0, group: none }
 
 // `left` holds the rank of the reason that the household is counted under.
-pub type Ending = finished | left(Size)
+pub type Ending = finished | did_not_return | left(Size)
 
 // One household's way through the study.
 pub data Journey { places: List<Place>, ending: Ending }

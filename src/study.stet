@@ -3,7 +3,7 @@ part proofs/study
 
 import ./faults { Fault, Screening }
 import ./flow { Ending, Flow, Journey, Place, Route }
-import ./history { Departure, History, Stage, Visit }
+import ./history { History, Stage, Visit }
 import ./reasons
 import ./stages { Order }
 
@@ -187,10 +187,16 @@ spec fn was_at(visits: [Visit], order: Order, place: Place) -> Bool {
 }
 
 // It either gave no reason for leaving, or is counted under the highest-ranked one that it gave.
-spec fn ends_with(departures: [Departure], ranking: [Text], ending: Ending) -> Bool {
+// `last` is the stage of its last box.
+spec fn ends_with(record: History, design: Design, last: Int, ending: Ending) -> Bool {
+  missed_later = any miss in record.misses {
+    design.order.positions.get(miss.visit.stage) is some(at) and last < at
+  }
+
   match ending {
-    :finished => departures.size == 0
-    :left(rank) => reasons.is_highest(rank, ranking, departures)
+    :finished => record.departures.size == 0 and not missed_later
+    :did_not_return => record.departures.size == 0 and missed_later
+    :left(rank) => reasons.is_highest(rank, design.ranking, record.departures)
   }
 }
 
@@ -206,7 +212,7 @@ spec fn takes(record: History, design: Design, route: Route) -> Bool {
         not (order.positions.get(visit.stage) is some(at) and from.stage < at < to.stage)
       }
     (:box(from), :end(ending)) => was_at(visits, order, from)
-      and ends_with(record.departures, design.ranking, ending)
+      and ends_with(record, design, from.stage, ending)
       and every visit in visits {
         not (order.positions.get(visit.stage) is some(at) and from.stage < at)
       }
@@ -228,10 +234,9 @@ fn journey_of(record: History, design: Design) -> Journey {
     has_each_box(result.places, record.visits, design.order, place)
   }
 
-  Journey {
-    places: places_of(record.visits, design.order),
-    ending: ending_of(record.departures, design.ranking),
-  }
+  places = places_of(record.visits, design.order)
+  ending = ending_of(record, design, places[places.size - 1].stage)
+  Journey { places, ending }
 }
 
 spec fn is_in_order(places: [Place]) -> Bool {
@@ -288,9 +293,14 @@ fn places_of(visits: [Visit], order: Order) -> List<Place> {
   places
 }
 
-fn ending_of(departures: [Departure], ranking: [Text]) -> Ending {
-  claim ends_with(departures, ranking, result)
+fn ending_of(record: History, design: Design, last: Size) -> Ending {
+  claim ends_with(record, design, last, result)
 
-  if departures.is_empty() { return :finished }
-  :left(reasons.highest(ranking, departures) else panic("a design ranks every reason"))
+  if not record.departures.is_empty() {
+    rank = reasons.highest(design.ranking, record.departures)
+    return :left(rank else panic("a design ranks every reason"))
+  }
+
+  rounds = record.misses.filter_map(miss => design.order.positions.get(miss.visit.stage))
+  if rounds.any(at => at > last) { :did_not_return } else { :finished }
 }

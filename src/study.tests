@@ -12,6 +12,7 @@ fn name(found: Study, point: flow.Point) -> Text {
     :start => "start"
     :box(place) => "{place.group else ""}/{found.stages[place.stage].title}"
     :end(:finished) => "finished"
+    :end(:did_not_return) => "did not return"
     :end(:left(rank)) => found.ranking[rank]
   }
 }

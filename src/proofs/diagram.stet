@@ -18,7 +18,11 @@ spec fn arrived_in(tallies: Map<Place, Tally>, place: Place) -> Int {
 }
 
 spec fn ended_in(tallies: Map<Place, Tally>, place: Place) -> Int {
-  if tallies.get(place) is some(tally) { tally.finished + tally.left.values().sum() } else { 0 }
+  if tallies.get(place) is some(tally) {
+    tally.finished + tally.did_not_return + tally.left.values().sum()
+  } else {
+    0
+  }
 }
 
 spec fn has_node(nodes: [Node], point: Point) -> Bool {
@@ -111,6 +115,7 @@ proof fn adds_up_to_its_count(counts: Map<Route, Int>, route: Route) {
 spec fn tallied(tally: Tally, ending: Ending) -> Int {
   match ending {
     :finished => tally.finished
+    :did_not_return => tally.did_not_return
     :left(rank) => tally.left.get(rank) else 0
   }
 }

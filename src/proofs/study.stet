@@ -12,7 +12,7 @@ spec fn lists_boxes(places: [Place], visits: [Visit], order: Order) -> Bool {
 
 spec fn is_journey_of(journey: Journey, record: History, design: Design) -> Bool {
   lists_boxes(journey.places, record.visits, design.order)
-    and ends_with(record.departures, design.ranking, journey.ending)
+    and ends_with(record, design, journey.places[journey.places.size - 1].stage, journey.ending)
 }
 
 proof fn has_each_box(places: [Place], visits: [Visit], order: Order, place: Place) {
