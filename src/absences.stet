@@ -1,6 +1,8 @@
 // Says who missed each screening and round, and why.
+import ./faults
 import ./flow { Flow, Place }
 import ./history { History, Stage, Visit }
+import ./reasons
 import ./stages { Order }
 import ./study { Design }
 
@@ -11,6 +13,113 @@ pub fn place_at(record: History, order: Order, stage: Size) -> Place {
   assigned = record.visits.first_where(visit => visit.stage == history.assignment)
   is_in_group = order.positions.get(history.assignment) is some(split) and split <= stage
   Place { stage, group: if is_in_group { assigned?.group } else { none } }
+}
+
+// `missed` holds the rank of the reason that the household is counted under, if it gave any.
+pub type Attendance = present | missed(Size?) | not_due
+
+// The household wasn't at this screening or round, but has a row at that stage or a later one.
+spec fn has_missed(record: History, order: Order, place: Place) -> Bool {
+  stage = order.positions.keys().get(place.stage) else return false
+  stage.kind is :screened | :interviewed
+    and place.group == study.group_at(record.visits, order, place.stage)
+    and not study.has_reached(record.visits, order, place.stage)
+    and any row in faults.judged(record) {
+      order.positions.get(row.stage) is some(at) and place.stage <= at
+    }
+}
+
+spec fn has_missed_for(rank: Size?, record: History, design: Design, place: Place) -> Bool {
+  stage = design.order.positions.keys().get(place.stage) else return false
+  has_missed(record, design.order, place)
+    and reasons.is_highest_for(stage, rank, design.ranking, record.misses)
+}
+
+// Says what a counted household did at each stage of the order.
+pub fn attendance(record: History, design: Design, boxes: Set<Place>) -> List<Attendance> {
+  claim result.size == design.order.positions.size
+  claim every at, each in result {
+    place = Place { stage: at, group: study.group_at(record.visits, design.order, at) }
+    (each is :present) == study.was_at(record.visits, design.order, place)
+      and (each is :missed(_)) == (boxes.has(place) and has_missed(record, design.order, place))
+      and if each is :missed(rank) { has_missed_for(rank, record, design, place) }
+  }
+
+  positions = design.order.positions
+  furthest = record.visits_and_misses().filter_map(row => positions.get(row.stage)).max() else 0
+  List.filled_by(positions.size, at => {
+    stage = positions.key_at(at)
+    if at == 0 or record.visits.any(visit => visit.stage == stage) { return :present }
+    is_due = stage.kind is :screened | :interviewed
+      and at <= furthest
+      and boxes.has(place_at(record, design.order, at))
+    if is_due {
+      :missed(reasons.highest_for(stage, design.ranking, record.misses))
+    } else {
+      :not_due
+    }
+  })
+}
+
+// How many missed one box, by their reason's rank.
+pub type Reasons = Map<Size?, Int>
+
+pub spec fn under(missed: Map<Place, Reasons>, place: Place, rank: Size?) -> Int {
+  if missed.get(place) is some(counts) { counts.get(rank) else 0 } else { 0 }
+}
+
+pub spec fn in_all(missed: Map<Place, Reasons>, place: Place) -> Int {
+  if missed.get(place) is some(counts) { counts.values().sum() } else { 0 }
+}
+
+// Each box counts just the possible households that missed it, once each, under their
+// highest-ranked reason. But nothing is counted unless one of them has a `missed` row.
+pub spec fn counts_who_missed(
+  missed: Map<Place, Reasons>,
+  histories: [History],
+  design: Design,
+  counted: Flow,
+) -> Bool {
+  is_recorded = any record in histories {
+    record.misses.size > 0 and study.is_possible(record, design)
+  }
+
+  if not is_recorded { return missed.is_empty() }
+  every place: Place {
+    if flow.into(counted.counts, :box(place)) > 0 {
+      in_all(missed, place) == histories.count(record => {
+        study.is_possible(record, design) and has_missed(record, design.order, place)
+      })
+        and every rank: Size? {
+          under(missed, place, rank) == histories.count(record => {
+            study.is_possible(record, design) and has_missed_for(rank, record, design, place)
+          })
+        }
+    }
+  }
+}
+
+// The design and the flow have to come from these histories.
+pub fn tally(histories: [History], design: Design, counted: Flow) -> Map<Place, Reasons> {
+  claim counts_who_missed(result, histories, design, counted)
+
+  var missed = Map<Place, Reasons>()
+  if not histories.any(record => counts_with_misses(record, design)) { return missed }
+  boxes = counted.boxes()
+  for record in histories {
+    if study.first_fault(record, design) is not none { continue }
+    for stage, each in attendance(record, design, boxes) {
+      :missed(rank) = each else continue
+      place = place_at(record, design.order, stage)
+      missed.get_or_insert(place, Map()).get_or_insert(rank, 0) += 1
+    }
+  }
+
+  missed
+}
+
+fn counts_with_misses(record: History, design: Design) -> Bool {
+  not record.misses.is_empty() and study.first_fault(record, design) is none
 }
 
 // `group` is none if the round is a shared one, or has no place in the order.
@@ -43,7 +152,7 @@ pub fn check(histories: [History], design: Design, counted: Flow) {
   boxes = counted.boxes()
   var boxless = Map<(Stage, Text?), Boxless>()
   for record in histories {
-    if record.misses.is_empty() or study.first_fault(record, design) is not none { continue }
+    if not counts_with_misses(record, design) { continue }
     for miss in record.misses {
       round = miss.visit.stage
       place = design.order.positions.get(round).map(stage => place_at(record, design.order, stage))

@@ -1,5 +1,5 @@
 // The team's ranking of the reasons for leaving or missing a round. Rank 0 is the highest.
-import ./history { Departure, History }
+import ./history { Departure, History, Miss, Stage }
 
 pub data RankedTwice { reason: Text }
 
@@ -31,6 +31,28 @@ pub spec fn is_highest(rank: Int, ranking: [Text], departures: [Departure]) -> B
   0 <= rank < ranking.size
     and (any departure in departures { departure.reason == ranking[rank] })
     and every departure in departures { not ranking[..rank].has(departure.reason) }
+}
+
+// Returns the rank of the one reason that a household is counted under for missing this round.
+pub fn highest_for(round: Stage, ranking: [Text], misses: [Miss]) -> Size? {
+  claim is_highest_for(round, result, ranking, misses)
+
+  ranking.find_where(
+    reason => misses.any(miss => miss.visit.stage == round and miss.reason == reason)
+  )
+}
+
+// The household gave the reason of this rank for the round, and none that's ranked above it. With
+// no rank, it gave no ranked reason at all.
+pub spec fn is_highest_for(round: Stage, rank: Size?, ranking: [Text], misses: [Miss]) -> Bool {
+  (if rank is some(at) { at < ranking.size and gave(round, ranking[at], misses) })
+    and every at, reason in ranking {
+      if at < (rank else ranking.size) { not gave(round, reason, misses) }
+    }
+}
+
+spec fn gave(round: Stage, reason: Text, misses: [Miss]) -> Bool {
+  any miss in misses { miss.visit.stage == round and miss.reason == reason }
 }
 
 // Lists the reasons that some household gave, and that the ranking leaves out.

@@ -1,6 +1,7 @@
 // Decides what became of each household: it's either counted in the flow or set aside.
 part proofs/study
 
+import ./absences { Reasons }
 import ./faults { Fault, Screening }
 import ./flow { Ending, Flow, Journey, Place, Route }
 import ./history { History, Stage, Visit }
@@ -65,6 +66,7 @@ pub type Study {
   pub readonly last_stage: Int,  // A position in `stages`.
   pub readonly ranking: List<Text>,
   pub readonly flow: Flow,
+  pub readonly missed: Map<Place, Reasons>,
   pub readonly impossible: List<Impossible>,
 }
   claim every route, _ in @flow.counts { leads_onward(route) }
@@ -107,6 +109,8 @@ pub fn Study.of(histories: [History], design: Design) -> Study {
       is_possible(record, design) and was_at(record.visits, design.order, place)
     })
   }
+
+  claim absences.counts_who_missed(result.missed, histories, design, result.flow)
 
   // The positions and ranks in those counts name the stages and reasons that they were taken from.
   claim every stage, position in design.order.positions { result.stages.get(position) == stage }
@@ -158,6 +162,7 @@ pub fn Study.of(histories: [History], design: Design) -> Study {
     stages: design.order.stages(),
     last_stage,
     ranking: design.ranking,
+    missed: absences.tally(histories, design, counted),
     flow: counted,
     impossible,
   }
@@ -171,7 +176,7 @@ pub fn first_fault(record: History, design: Design) -> Fault? {
 }
 
 // Every household was approached, whether or not that has a row.
-spec fn has_reached(visits: [Visit], order: Order, stage: Int) -> Bool {
+pub spec fn has_reached(visits: [Visit], order: Order, stage: Int) -> Bool {
   stage == 0 or any visit in visits { order.positions.get(visit.stage) is some(at) and at == stage }
 }
 
@@ -182,7 +187,7 @@ pub spec fn group_at(visits: [Visit], order: Order, stage: Int) -> Text? {
   if split <= stage { assigned.group } else { none }
 }
 
-spec fn was_at(visits: [Visit], order: Order, place: Place) -> Bool {
+pub spec fn was_at(visits: [Visit], order: Order, place: Place) -> Bool {
   has_reached(visits, order, place.stage) and place.group == group_at(visits, order, place.stage)
 }
 

@@ -1,0 +1,39 @@
+import ./samples
+
+// A reason is named, or else is "?".
+fn who_missed(households: [Str]) -> List<Text> {
+  found = samples.study_of(households)
+  var lines = List<Text>()
+  for place, counts in found.missed {
+    for rank, count in counts {
+      reason = if rank is some(at) { found.ranking[at][..] } else { "?" }
+      lines.push("{place.group else ""}/{found.stages[place.stage].title}: {reason} {count}")
+    }
+  }
+
+  lines.sorted()
+}
+
+const regular = "interviewed 1; interviewed 2; interviewed 3"
+
+test "a household counts once, under its highest-ranked reason for that round" {
+  away = "missed 1:Refused; missed 1; missed 1:Moved; missed 1:Moved; missed 2:Refused; left Died"
+  expect who_missed([regular, away]) == ["/Round 1: Moved 1", "/Round 2: Refused 1"]
+}
+
+test "a round is missed without a row of its own, if a later stage has one" {
+  expect who_missed([regular, "interviewed 2", "interviewed 1; missed 3:Died", "approached"])
+    == ["/Round 1: ? 1", "/Round 2: ? 1", "/Round 3: Died 1"]
+}
+
+test "only a shared box, or one of the household's own group, can be missed" {
+  expect who_missed([
+    "screened; screened 2; interviewed 1; assigned X; interviewed 2; interviewed 3",
+    "screened; assigned X; missed 3",
+    "screened; screened 2; interviewed 1; assigned Y; interviewed 3",
+  ]) == ["/Round 1: ? 1", "/Screening 2: ? 1", "X/Round 2: ? 1", "X/Round 3: ? 1"]
+}
+
+test "nothing is counted unless a counted household has a missed row" {
+  expect who_missed([regular, "interviewed 3", "missed 1; phoned"]).is_empty()
+}
