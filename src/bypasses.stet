@@ -2,7 +2,7 @@
 // lane to the box where they return. One that leads from the shared stages into a group crosses
 // over in a channel of its own below the fork, and comes in from above.
 import ./diagram { Diagram, Link, trunk }
-import ./drawing { Arrow, Label, Point, Rect }
+import ./drawing { Arrow, Label, Panel, Point }
 import ./typeset { Font }
 
 // The distance between neighboring level stretches.
@@ -63,18 +63,18 @@ fn Lanes.ports(self, node: Int) -> List<Bypass> {
 // Where the channels begin, and the part of a group's top edge that they may lead to.
 pub data Crossing { y: Int, entry_x: Int, entry_width: Int }
 
-pub fn Lanes.arrows(self, boxes: Map<Int, Rect>, crossing: Crossing) -> List<Arrow> {
+pub fn Lanes.arrows(self, boxes: Map<Int, Panel>, crossing: Crossing) -> List<Arrow> {
   crossers = @all.filter(bypass => bypass.crosses)
   @all.map(bypass => {
     Link { from, to, count, .. } = bypass.link
-    (source, target) = (boxes[from], boxes[to])
+    (source, target) = (boxes[from].area, boxes[to].area)
 
     // Lanes that pass the fork stay to the left of the first group, whose boxes start at 0.
     edge = if bypass.column == trunk and not crossers.is_empty() { 0 } else { source.x }
     widths = @widths[bypass.column]
     x = edge - inset - widths[..bypass.lane].sum() - widths[bypass.lane] / 2
 
-    exit_y = source.y + share(source.height, @ports(from), bypass)
+    exit_y = source.y + share(boxes[from].port_height(), @ports(from), bypass)
     var points: List<Point> = [Point { x: source.x, y: exit_y }, Point { x, y: exit_y }]
     if crossers.find(bypass) is some(channel) {
       y = crossing.y + channel * spacing
@@ -82,7 +82,7 @@ pub fn Lanes.arrows(self, boxes: Map<Int, Rect>, crossing: Crossing) -> List<Arr
       entry_x = target.x + crossing.entry_x + share(crossing.entry_width, entering, bypass)
       points.extend([Point { x, y }, Point { x: entry_x, y }, Point { x: entry_x, y: target.y }])
     } else {
-      y = target.y + share(target.height, @ports(to), bypass)
+      y = target.y + share(boxes[to].port_height(), @ports(to), bypass)
       points.extend([Point { x, y }, Point { x: target.x, y }])
     }
 

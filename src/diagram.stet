@@ -1,14 +1,16 @@
 // Turns the counts into the figure's boxes, words and links, on a grid of rows and columns.
 part proofs/diagram
 
+import ./absences { Reasons }
 import ./flow { Ending, Place, Point, Route }
 import ./study { Study }
 
 pub data Line { text: Text, count: Int? = none }
 pub type Role = stage | departures | set_aside
 
-// The first line is the heading.
-pub data Card { role: Role, lines: List<Line> }
+// The first line is the heading. `missed` is a total and then its reasons, which are no part of the
+// box's balance.
+pub data Card { role: Role, lines: List<Line>, missed: List<Line> = [] }
 
 // The column of the stages that all groups share. The groups have the columns from 1 up.
 pub const trunk = 0
@@ -116,6 +118,37 @@ spec fn is_worded_for(card: Card, place: Place, found: Study) -> Bool {
     }
 }
 
+// A round's box, and no other, says how many missed it and why.
+spec fn shows_who_missed(node: Node, found: Study) -> Bool {
+  :box(place) = node.point else return node.card.missed.is_empty()
+  says_who_missed(node.card, place, found)
+}
+
+spec fn says_who_missed(card: Card, place: Place, found: Study) -> Bool {
+  if found.stages.get(place.stage)?.kind == :interviewed
+      and found.missed.get(place) is some(counts) {
+    lists_reasons(card.missed, found.ranking, counts)
+  } else {
+    card.missed.is_empty()
+  }
+}
+
+// Each reason has a line with its own number, and those add up to the total above them.
+spec fn lists_reasons(lines: [Line], ranking: [Text], counts: Reasons) -> Bool {
+  lines.size == counts.size + 1
+    and lines[0].text == "Missed this round"
+    and lines[0].count is some(total)
+    and total == counts.values().sum()
+    and total == printed(lines[1..])
+    and every rank, count in counts {
+      any line in lines[1..] { names_reason(line, ranking, rank) and line.count == count }
+    }
+}
+
+spec fn names_reason(line: Line, ranking: [Text], rank: Size?) -> Bool {
+  if rank is some(at) { ranking.get(at) == line.text } else { line.text == "No reason recorded" }
+}
+
 spec fn carries_its_count(link: Link, nodes: [Node], counts: Map<Route, Int>) -> Bool {
   nodes.get(link.from) is some(from)
     and nodes.get(link.to) is some(to)
@@ -137,6 +170,7 @@ pub fn Diagram.of(found: Study) -> Diagram {
 
   claim every node in result.nodes { shows_its_counts(node, found) }
   claim every node in result.nodes { has_true_words(node, found) }
+  claim every node in result.nodes { shows_who_missed(node, found) }
   claim every link in result.links { carries_its_count(link, result.nodes, found.flow.counts) }
 
   // A stage has one row, whatever the group.
@@ -172,6 +206,7 @@ pub fn Diagram.of(found: Study) -> Diagram {
     invariant every node in nodes { stands_for(node, found) }
     invariant every node in nodes { shows_its_counts(node, found) }
     invariant every node in nodes { has_true_words(node, found) }
+    invariant every node in nodes { shows_who_missed(node, found) }
     invariant every node in nodes {
       if node.point is :box(its) {
         node.row == first_row + rows.partition_point(stage => stage < its.stage)
@@ -338,6 +373,7 @@ fn stage_card(found: Study, place: Place, tally: Tally) -> Card {
     == tally.arrived + max(tally.finished, 0) + max(tally.did_not_return, 0)
   claim not_returning(result) == max(tally.did_not_return, 0)
   claim is_worded_for(result, place, found)
+  claim says_who_missed(result, place, found)
 
   stage = found.stages[place.stage]
   (heading, verb): (Text, Str) = match stage.kind {
@@ -359,7 +395,24 @@ fn stage_card(found: Study, place: Place, tally: Tally) -> Card {
     })
   }
 
-  Card { role: :stage, lines }
+  missed = if stage.kind == :interviewed and found.missed.get(place) is some(counts) {
+    missed_lines(found.ranking, counts)
+  } else {
+    List<Line>()
+  }
+
+  Card { role: :stage, lines, missed }
+}
+
+fn missed_lines(ranking: [Text], counts: Reasons) -> List<Line> {
+  claim lists_reasons(result, ranking, counts)
+
+  by_rank = counts.entry_list().sorted_by(entry => entry.key else ranking.size)
+  total: List<Line> = [Line { text: "Missed this round", count: counts.values().sum() }]
+  total + by_rank.map(entry => Line {
+    text: if entry.key is some(rank) { ranking[rank] } else { "No reason recorded" },
+    count: entry.value,
+  })
 }
 
 fn departures(ranking: [Text], tally: Tally) -> Side? {

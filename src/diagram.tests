@@ -1,15 +1,13 @@
 import ./samples
 
-fn words(card: Card) -> Text {
-  card.lines
-    .map(line => if line.count is some(n) { "{line.text} {n}" } else { line.text })
-    .join(", ")
+fn words(lines: [Line]) -> Text {
+  lines.map(line => if line.count is some(n) { "{line.text} {n}" } else { line.text }).join(", ")
 }
 
 fn boxes(households: [Str]) -> List<Text> {
   Diagram.of(samples.study_of(households)).nodes.map(node => {
-    beside = if node.side is some(side) { " -{side.count}-> {words(side.card)}" } else { "" }
-    "{node.row} {node.column} {words(node.card)}{beside}"
+    beside = if node.side is some(side) { " -{side.count}-> {words(side.card.lines)}" } else { "" }
+    "{node.row} {node.column} {words(node.card.lines)}{beside}"
   })
 }
 
@@ -72,4 +70,17 @@ test "a household that missed a round beyond its last box did not return, unless
       "1 0 Round 1, Interviewed 4, Did not return 1, No later record 1 -1-> Left the study, Moved 1",
       "2 0 Round 2, Interviewed 2, Finished here 2",
     ]
+}
+
+test "a round lists its reasons by rank and then the rest, and a screening lists none" {
+  found = samples.study_of([
+    "screened; screened 2; interviewed 1; interviewed 2",
+    "screened; interviewed 2",
+    "screened; missed 1:Refused",
+    "screened; missed 1",
+    "screened; missed 1:Moved",
+  ])
+
+  expect Diagram.of(found).nodes.map(node => words(node.card.missed))
+    == ["", "", "", "Missed this round 4, Moved 1, Refused 1, No reason recorded 2", ""]
 }

@@ -40,35 +40,77 @@ pub fn paragraph(text: Str, font: Font, at: Point, width: Int) -> List<Label> {
   }))
 }
 
-pub data Panel { role: Role, area: Rect, labels: List<Label>, splits_a_word: Bool }
+pub data Panel {
+  role: Role,
+  area: Rect,
+  labels: List<Label>,
+  splits_a_word: Bool,
+  inset: Inset? = none,
+}
+
+// A frame inside a box, below its own lines, for those who missed it.
+pub data Inset { area: Rect, labels: List<Label> }
 
 const padding = 7
 const line_gap = 3
 const count_gap = 8
+const inset_margin = 3
+const reason_indent = 8
 
-pub fn Panel.new(card: Card, at: Point, width: Int) -> Panel {
+// The part of the box above any inset is at least `min_height` tall.
+pub fn Panel.new(card: Card, at: Point, width: Int, min_height: Int = 0) -> Panel {
+  own = Block(card.lines, at, width)
+  var area = Rect { x: at.x, y: at.y, width, height: max(own.bottom - at.y, min_height) }
+  panel = Panel { role: card.role, area, labels: own.labels, splits_a_word: own.splits_a_word }
+  if card.missed.is_empty() { return panel }
+
+  top = area.bottom()
+  missed = Block(card.missed, Point { ..at, y: top }, width, reason_indent)
+  frame = Rect {
+    x: at.x + inset_margin,
+    y: top,
+    width: width - 2 * inset_margin,
+    height: missed.bottom - top,
+  }
+
+  area.height += frame.height + inset_margin
+  Panel {
+    ..panel,
+    area,
+    splits_a_word: own.splits_a_word or missed.splits_a_word,
+    inset: Inset { area: frame, labels: missed.labels },
+  }
+}
+
+// Bypasses meet a box above its inset, so that none seems to carry those who missed it.
+pub fn Panel.port_height(self) -> Int { (@inset?.area.y else @area.bottom()) - @area.y }
+
+// Some lines of a card, of which the first is in bold and the others may be indented.
+data Block { labels: List<Label>, bottom: Int, splits_a_word: Bool }
+
+fn Block.new(lines: [Line], at: Point, width: Int, indent: Int = 0) -> Block {
   var labels = List<Label>(), y = at.y + 2 * line_gap, splits_a_word = false
-  for index, line in card.lines {
-    font: Font = if index == 0 { :strong } else { :body }
-    room = width - reserved(card, line)
+  for index, line in lines {
+    (font, offset): (Font, Int) = if index == 0 { (:strong, 0) } else { (:body, indent) }
+    room = width - offset - reserved(lines, line)
     if font.widest_word(line.text) > room { splits_a_word = true }
-    text = paragraph(line.text, font, Point { x: at.x + padding, y }, room)
+    text = paragraph(line.text, font, Point { x: at.x + padding + offset, y }, room)
     labels.extend(text)
     if line.count is some(count) {
-      labels.push(Label(count.with_commas(), :body, Point { x: at.x + width - padding, y }, :end))
+      labels.push(Label(count.with_commas(), font, Point { x: at.x + width - padding, y }, :end))
     }
 
     y += text.size * font.line_height + line_gap
   }
 
-  area = Rect { x: at.x, y: at.y, width, height: y + line_gap - at.y }
-  Panel { role: card.role, area, labels, splits_a_word }
+  Block { labels, bottom: y + line_gap, splits_a_word }
 }
 
-// The width that a line's words can't use. A card's counts have a column to themselves.
-fn reserved(card: Card, line: Line) -> Int {
+// The width that a line's words can't use. The counts have a column to themselves, and are as wide
+// in bold.
+fn reserved(lines: [Line], line: Line) -> Int {
   if line.count is none { return 2 * padding }
-  largest = card.lines.filter_map(each => each.count).max() else panic("this line has a count")
+  largest = lines.filter_map(each => each.count).max() else panic("this line has a count")
   2 * padding + count_gap + Font.body.width(largest.with_commas())
 }
 

@@ -21,14 +21,15 @@ pub fn draw(plan: Diagram, lanes: Lanes, style: Style) -> Drawing {
   var members = List.filled(plan.row_count, List<Int>())
   for index, node in plan.nodes { members[node.row].push(index) }
 
-  var figure = Drawing { panels: [], arrows: [] }, boxes = Map<Int, Rect>(), y = 0, fork_y = 0
+  var figure = Drawing { panels: [], arrows: [] }, boxes = Map<Int, Panel>(), y = 0, fork_y = 0
   last_shared = plan.nodes.count(node => node.column == trunk) - 1
   for row, indexes in members {
     var panels = List<Panel>(), height = 0
     for index in indexes {
       node = plan.nodes[index]
-      panel = Panel(node.card, Point { x: columns[node.column].x, y }, style.box_width)
-      height = max(height, max(panel.area.height, lanes.edge_height(index)))
+      corner = Point { x: columns[node.column].x, y }
+      panel = Panel(node.card, corner, style.box_width, lanes.edge_height(index))
+      height = max(height, panel.area.height)
       panels.push(panel)
     }
 
@@ -36,8 +37,8 @@ pub fn draw(plan: Diagram, lanes: Lanes, style: Style) -> Drawing {
     for at, index in indexes {
       node = plan.nodes[index]
       area = Rect { ..panels[at].area, height }
-      boxes[index] = area
-      figure.panels.push(Panel { ..panels[at], area })
+      boxes[index] = Panel { ..panels[at], area }
+      figure.panels.push(boxes[index])
       if node.side is some(side) {
         (panel, arrow) = columns[node.column].side_box(side, area)
         y = max(y, panel.area.bottom() + clearance)
@@ -56,10 +57,10 @@ pub fn draw(plan: Diagram, lanes: Lanes, style: Style) -> Drawing {
     if link.is_bypass { continue }
     from = Point {
       x: columns[plan.nodes[link.from].column].spine_x(),
-      y: boxes[link.from].bottom(),
+      y: boxes[link.from].area.bottom(),
     }
 
-    to = Point { x: columns[plan.nodes[link.to].column].spine_x(), y: boxes[link.to].y }
+    to = Point { x: columns[plan.nodes[link.to].column].spine_x(), y: boxes[link.to].area.y }
     figure.arrows.push(descent(from, to, fork_y, link.count))
   }
 

@@ -92,3 +92,12 @@ test "bypasses that don't overlap share a lane, inside a longer one" {
   lanes = figure.arrows.filter(arrow => arrow.is_bypass).map(arrow => arrow.points[1].x)
   expect lanes.size == 3 and lanes[0] == lanes[1] and lanes[2] < lanes[0]
 }
+
+test "boxes that say who missed them stay level, with room for every bypass" {
+  households =
+    every_pattern(["A", "B"], each(0..=3), 4) + ["screened; assigned B; missed 3:Refused"]
+  figure = drawn(households.map(events => events[..]))
+  last = figure.panels.filter(panel => panel.labels[0].text == "Round 3")
+  expect last.map(panel => (panel.area.y, panel.inset is not none))
+    == [(last[0].area.y, false), (last[0].area.y, true)]
+}

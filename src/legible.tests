@@ -1,12 +1,12 @@
 // Checks a drawing as a reader would see it, from its shapes and printed numbers alone.
-import ./drawing { Arrow, Drawing, Label, Panel, Point, Rect }
+import ./drawing { Arrow, Drawing, Label, Point, Rect }
 
 pub fn number(label: Label) -> Int {
   label.text.replace(",", "").to_int() else panic("not a count")
 }
 
-pub fn counts(panel: Panel) -> List<Int> {
-  panel.labels.filter(label => label.anchor == :end).map(label => number(label))
+pub fn counts(labels: [Label]) -> List<Int> {
+  labels.filter(label => label.anchor == :end).map(label => number(label))
 }
 
 pub fn holds(area: Rect, point: Point) -> Bool {
@@ -38,7 +38,12 @@ pub fn expect_balanced(figure: Drawing) {
     going_on = figure.arrows
       .filter(arrow => holds(panel.area, arrow.points[0]))
       .sum(arrow => number(arrow.count))
-    printed = counts(panel)
+    printed = counts(panel.labels)
+    if panel.inset is some(inset) {
+      missed = counts(inset.labels)
+      expect missed[0] == missed[1..].sum()
+    }
+
     if panel.role == :stage {
       expect arriving == if index == 0 { 0 } else { printed[0] }
       expect printed[0] == going_on + printed[1..].sum()
@@ -50,11 +55,19 @@ pub fn expect_balanced(figure: Drawing) {
 
 pub fn expect_nothing_hidden(figure: Drawing) {
   for panel in figure.panels {
-    expect_apart(panel.labels.map(label => label.area))
-    for label in panel.labels {
-      expect holds(panel.area, Point { x: label.area.x, y: label.area.y })
-      expect holds(panel.area, Point { x: label.area.right(), y: label.area.bottom() })
+    var contents = panel.labels.map(label => label.area)
+    if panel.inset is some(inset) {
+      expect_apart_in(inset.area, inset.labels.map(label => label.area))
+      contents.push(inset.area)
+
+      // No bypass seems to start or end with those who missed the round.
+      beside = Rect { ..inset.area, x: panel.area.x }
+      for arrow in figure.arrows.filter(each => each.is_bypass) {
+        expect not holds(beside, arrow.points[0]) and not holds(beside, head(arrow))
+      }
     }
+
+    expect_apart_in(panel.area, contents)
   }
 
   solids = figure.panels.map(panel => panel.area) + figure.captions.map(label => label.area)
@@ -83,6 +96,14 @@ pub fn expect_nothing_hidden(figure: Drawing) {
         }
       }
     }
+  }
+}
+
+fn expect_apart_in(frame: Rect, areas: [Rect]) {
+  expect_apart(areas)
+  for area in areas {
+    expect holds(frame, Point { x: area.x, y: area.y })
+    expect holds(frame, Point { x: area.right(), y: area.bottom() })
   }
 }
 

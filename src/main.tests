@@ -528,3 +528,60 @@ test "a household that's set aside needs no box for what it missed" with scenari
     expect drawn.exit_code == 0 and drawn.stderr.contains("2 impossible histories")
   })
 }
+
+// Six households, of which five miss something or stop.
+fn write_absences() {
+  write_file("reasons", "Died\nToo unwell\nAway, abroad\n")
+  write_file(
+    "in",
+    """
+      household,date,event,detail,reason
+      A,2025-01-10,interviewed,1,
+      A,2025-04-10,interviewed,2,
+      A,2025-07-10,interviewed,3,
+      B,2025-01-10,interviewed,1,
+      B,2025-04-10,missed,2,"Away, abroad"
+      B,2025-04-17,missed,Round 2,Too unwell
+      B,2025-07-10,interviewed,3,
+      C,2025-01-10,interviewed,1,
+      C,2025-07-10,interviewed,3,
+      D,2025-01-10,interviewed,1,
+      D,2025-07-10,missed,3,"Away, abroad"
+      E,2025-01-10,interviewed,1,
+      E,2025-04-10,missed,2,
+      E,2025-04-10,missed,2,Too unwell
+      E,2025-05-01,left,Died,
+      F,2025-01-10,interviewed,1,Not read
+      """,
+  )
+}
+
+test "the figure says who missed each round, and why" with scenarios {
+  with_tool([], () => {
+    write_absences()
+    expect run_command("in -r reasons -o figure") == CommandResult {}
+    figure = published.read_svg(read_file("figure") else panic("no figure")).figure
+    expect reading.shown(figure).filter(statement => statement.starts_with("Round")) == [
+      "Round 1 - -> Round 3 2",
+      "Round 1 --> Left the study 1",
+      "Round 1 --> Round 2 1",
+      "Round 1 / Left the study: Died 1",
+      "Round 1: Did not return 1",
+      "Round 1: Interviewed 6",
+      "Round 1: No later record 1",
+      "Round 2 --> Round 3 1",
+      "Round 2, framed: Missed this round 4",
+      "Round 2, framed: No reason recorded 2",
+      "Round 2, framed: Too unwell 2",
+      "Round 2: Interviewed 1",
+      "Round 3, framed: Away, abroad 1",
+      "Round 3, framed: Missed this round 1",
+      "Round 3: Finished here 3",
+      "Round 3: Interviewed 3",
+    ]
+    legible.expect_balanced(figure)
+    legible.expect_nothing_hidden(figure)
+    key = figure.captions.map(label => label.text).join(" ")
+    expect key.contains("Missed this round") and key.contains("Did not return")
+  })
+}

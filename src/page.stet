@@ -134,6 +134,16 @@ fn key(plan: Diagram) -> Text {
     )
   }
 
+  if plan.nodes.any(node => not node.card.missed.is_empty()) {
+    text.add(
+      " The frame “Missed this round” counts those that weren't interviewed then, each under its highest-ranked reason. They don't pass through that box, so don't add them to its other numbers."
+    )
+  }
+
+  if plan.nodes.any(node => node.card.lines[1..].any(line => line.text == "Did not return")) {
+    text.add(" Those that “Did not return” missed a later round, and have no record of leaving.")
+  }
+
   text
 }
 

@@ -2,7 +2,7 @@
 // and placed, and refuses any shape that it doesn't expect, since that could cover something.
 import html
 import ./diagram { Role }
-import ./drawing { Anchor, Arrow, Drawing, Label, Panel, Point, Rect }
+import ./drawing { Anchor, Arrow, Drawing, Inset, Label, Panel, Point, Rect }
 import ./typeset { Font }
 
 // The sheet is in points, and `origin` and `scale` put the figure on it.
@@ -80,10 +80,20 @@ fn label_of(shape: Shape, background: Str) -> Label {
   Label(shape.text, font, Point { x: shape.int("x"), y: shape.int("y") + 1 - size }, anchor)
 }
 
-fn panel_of(role: Role, frame: Shape, texts: [Shape]) -> Panel {
+// A second frame has to stand out from the box, and the words after it are its own.
+fn panel_of(role: Role, frame: Shape, contents: [Shape]) -> Panel {
   expect frame.tag.name == "rect"
-  labels = texts.map(text => label_of(text, frame.get("fill")))
-  Panel { role, area: frame.area(), labels, splits_a_word: false }
+  end = contents.find_where(shape => shape.tag.name == "rect") else contents.size
+  labels = contents[..end].map(text => label_of(text, frame.get("fill")))
+  inset = contents.get(end).map(inner => {
+    expect inner.get("fill") != frame.get("fill") and inner.get("stroke") != frame.get("fill")
+    Inset {
+      area: inner.area(),
+      labels: contents[end + 1..].map(text => label_of(text, inner.get("fill"))),
+    }
+  })
+
+  Panel { role, area: frame.area(), labels, splits_a_word: false, inset }
 }
 
 // An arrow counts as a bypass if its line is dashed, whatever its class.

@@ -1,6 +1,6 @@
 // Lists what a figure says, and what it should say, as statements such as "Screening: Screened 5".
 // Nothing here uses the code that counts households or words the boxes.
-import ./drawing { Drawing, Panel, Point }
+import ./drawing { Drawing, Label, Panel, Point }
 import ./legible
 
 // A box that a household passed through. `step` is its place in the study, counted from 1.
@@ -55,7 +55,13 @@ pub fn expected(fates: [Fate], impossible: Int, last_step: Int) -> List<Text> {
 pub fn shown(figure: Drawing) -> List<Text> {
   var statements = List<Text>()
   for panel in figure.panels {
-    for line in lines_of(panel) { statements.push("{name_of(figure, panel)}: {line}") }
+    name = name_of(figure, panel)
+    for line in lines_of(panel.labels.filter(label => label.font == :body)) {
+      statements.push("{name}: {line}")
+    }
+
+    inset = panel.inset else continue
+    for line in lines_of(inset.labels) { statements.push("{name}, framed: {line}") }
   }
 
   for arrow in figure.arrows {
@@ -74,14 +80,12 @@ pub fn heading(panel: Panel) -> Text {
 }
 
 // A count belongs to the words that begin level with it, and that may wrap down to the next count.
-fn lines_of(panel: Panel) -> List<Text> {
-  (counts, words) = (
-    panel.labels.filter(label => label.anchor == :end),
-    panel.labels.filter(label => label.anchor != :end and label.font == :body),
-  )
+fn lines_of(labels: [Label]) -> List<Text> {
+  (counts, words) =
+    (labels.filter(label => label.anchor == :end), labels.filter(label => label.anchor != :end))
   expect not counts.is_empty() and words.all(label => label.area.y >= counts[0].area.y)
   List.filled_by(counts.size, at => {
-    bottom = counts.get(at + 1)?.area.y else panel.area.bottom()
+    bottom = counts.get(at + 1)?.area.y else Int.max_value()
     beside = words.filter(label => counts[at].area.y <= label.area.y < bottom)
     "{beside.map(label => label.text).join(" ")} {legible.number(counts[at])}"
   })

@@ -2,12 +2,13 @@
 // tools drop.
 import markup
 import ./diagram { Role }
-import ./drawing { Arrow, Label, Panel, Point }
+import ./drawing { Arrow, Inset, Label, Panel, Point }
 import ./page { Page }
 
 const ink = "#1c2733"
 const route_color = "#3d4f63"
 const bypass_color = "#a34a00"
+const missed_color = "#5b3f86"
 
 data Paint { fill: Str, stroke: Str, dashes: Str = "none" }
 
@@ -41,11 +42,20 @@ fn thousandths(amount: Int) -> Text { (F64(amount) / 1000.0).to_fixed(3) }
 fn box(panel: Panel) -> Html {
   drawing.Rect { x, y, width, height } = panel.area
   colors = paint(panel.role)
+  inset: Html = if panel.inset is some(missed) { frame(missed) } else { "" }
   """
     <g class="{panel.role.name}">
     <rect x="{x}" y="{y}" width="{width}" height="{height}" rx="3" fill="{colors.fill}" stroke="{colors.stroke}" stroke-dasharray="{colors.dashes}"/>
-    {panel.labels.map(label => words(label, ink))}</g>
+    {panel.labels.map(label => words(label, ink))}{inset}</g>
 
+    """
+}
+
+fn frame(inset: Inset) -> Html {
+  drawing.Rect { x, y, width, height } = inset.area
+  """
+    <rect class="missed" x="{x}" y="{y}" width="{width}" height="{height}" rx="2" fill="white" stroke="{missed_color}" stroke-width="0.8"/>
+    {inset.labels.map(label => words(label, missed_color))}
     """
 }
 
