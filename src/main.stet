@@ -9,6 +9,7 @@ import ./doubts { Doubts }
 import ./history { History, Stage }
 import ./page { Page, Paper }
 import ./reasons
+import ./roster
 import ./stages
 import ./study { Design, Impossible, Study }
 import ./svg
@@ -20,15 +21,20 @@ data Options {
   // the reasons for leaving or missing a round, one on each line, highest first
   reasons: cli.File?,
   stages: cli.File?,      // the stages in order, in place of discovering it
-  out: cli.File?,         // save the figure here, in place of printing it
+  out: cli.File?,         // save the figure or the table here, in place of printing it
   impossible: cli.File?,  // save the impossible histories here as CSV, in place of reporting them
   title: Text = "",       // a title above the figure
   paper: Paper = :a4,
   landscape: Bool,  // turn the paper on its side
+  is_table: Bool,   // make a CSV table with a row for each household, in place of the figure
 }
 
 Options is cli.Cli {
-  histories as "HISTORIES", reasons as "-r --reasons", out as "-o --out", paper as "--paper"
+  histories as "HISTORIES",
+  reasons as "-r --reasons",
+  out as "-o --out",
+  paper as "--paper",
+  is_table as "--table"
 }
 
 table Trouble | exit_code: u8 {
@@ -38,6 +44,8 @@ table Trouble | exit_code: u8 {
 }
 
 data Stop { trouble: Trouble, message: Text }
+
+type Product = figure(Page) | roster(Text)
 
 fn main() -> u8 {
   options = cli.read<Options>("surveyflow") catch e { return cli.report(e) }
@@ -50,29 +58,34 @@ fn main() -> u8 {
 }
 
 fn run(options: Options) {
-  // Nothing comes out of a doubtful guess or a missed round with no box, and no figure without its
-  // list of impossible histories.
+  // Nothing comes out of a doubtful guess or a missed round with no box, and no figure or table
+  // without its list of impossible histories.
   claim before list_impossible(_, _) { doubts.check returned _ }
   claim before list_impossible(_, _) { absences.check returned _ }
-  claim before write_figure(_, _) { list_impossible returned _ }
-  claim never uses Stdout except [list_impossible, write_figure]
-  claim never uses files except [files.read, list_impossible, write_figure]
+  claim before write_product(_, _) { list_impossible returned _ }
+  claim never uses Stdout except [list_impossible, write_product]
+  claim never uses files except [files.read, list_impossible, write_product]
 
   // On some systems, standard input's file can't be told once it's read.
   refuse_overwrites(options)
-  found = read_study(options)
-  finished = lay_out(Diagram.of(found), options)
+  histories = read_histories(options.histories)
+  design = read_design(histories, options)
+  found = checked_study(histories, design)
+  product: Product = if options.is_table {
+    :roster(roster.render(histories, design, found))
+  } else {
+    :figure(lay_out(Diagram.of(found), options))
+  }
 
   list_impossible(found.impossible, options.impossible)
   refuse_overwrites(options)  // A new list can only be recognized now that it exists.
-  write_figure(finished, options.out)
+  write_product(product, options.out)
 }
 
-fn read_study(options: Options) -> Study {
-  histories = read_histories(options.histories)
+fn read_design(histories: [History], options: Options) -> Design {
   ranking = if options.reasons is some(file) { read_ranking(file) } else { List<Text>() }
   listed: stages.Order? = if options.stages is some(file) { read_order(file) } else { none }
-  design = Design.of(histories, ranking, listed) catch e {
+  Design.of(histories, ranking, listed) catch e {
     message = match e {
       study.Omission(:unranked(names)) => ask_to_rank(names, histories)
       study.Omission(:unlisted(missing)) =>
@@ -82,7 +95,9 @@ fn read_study(options: Options) -> Study {
 
     fail Stop { trouble: :bad_data, message }
   }
+}
 
+fn checked_study(histories: [History], design: Design) -> Study {
   found = Study.of(histories, design)
   doubts.check(histories, design, found.impossible) catch e {
     fail Stop { trouble: :bad_data, message: explain(e, histories) }
@@ -245,10 +260,15 @@ fn report(heading: Str, lines: [Text]) {
   }
 }
 
-fn write_figure(finished: Page, file: cli.File?) {
-  write(svg.render(finished), file?.path())
-  if not finished.is_readable() {
-    tell("to fit the page, the text is only {finished.text_points().to_fixed(1)} points")
+fn write_product(product: Product, file: cli.File?) {
+  match product {
+    :roster(text) => write(text, file?.path())
+    :figure(finished) => {
+      write(svg.render(finished), file?.path())
+      if not finished.is_readable() {
+        tell("to fit the page, the text is only {finished.text_points().to_fixed(1)} points")
+      }
+    }
   }
 }
 

@@ -225,7 +225,7 @@ spec fn takes(record: History, design: Design, route: Route) -> Bool {
   }
 }
 
-fn journey_of(record: History, design: Design) -> Journey {
+pub fn journey_of(record: History, design: Design) -> Journey {
   proved require faults.has_no_repeat(record.visits), faults.are_listed(record.visits, design.order)
   claim every route: Route {
     flow.times_taken(result, result.places.size + 1, route) == Int(takes(record, design, route))
