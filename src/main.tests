@@ -171,6 +171,7 @@ test "damaged input is drawn or refused, with no panic or hang" (position: u16, 
   var input = samples.records([
     "approached; screened; interviewed 1; assigned A; interviewed 2; interviewed 3",
     "screened; assigned B; interviewed 3; left Died",
+    "screened; missed 1:Died; assigned A; interviewed 2; missed 3",
   ]).into_bytes()
   index = Int(position) % input.size
   if new_byte is some(byte) { input[index] = byte } else { input.truncate(index) }
@@ -178,7 +179,10 @@ test "damaged input is drawn or refused, with no panic or hang" (position: u16, 
   _ = tasks.isolated(limits: tasks.Limits { cpu: :total(1s), memory: 1 << 28 }, () => {
     histories = history.parse(text) catch _ { return 0 }
     design = Design.of(histories, ["Died"], none) catch _ { return 0 }
-    svg.render(Page.of(Diagram.of(Study.of(histories, design)), "", Paper.a4.sheet(false))).size
+    found = Study.of(histories, design)
+    absences.check(histories, design, found.flow) catch _ { return 0 }
+    roster.render(histories, design, found).size
+      + svg.render(Page.of(Diagram.of(found), "", Paper.a4.sheet(false))).size
   })
 }
 
@@ -190,7 +194,7 @@ test "a reader that goes away ends the tool with 141" with scenarios {
   })
 }
 
-test "the figure and the list show what became of every household" (
+test "the figure, the table and the list show what became of every household" (
   plan: Plan,
   households: List<Household>,
   spoiled: List<(Household, Mishap, u8)>,
@@ -214,7 +218,14 @@ test "the figure and the list show what became of every household" (
     rng.shuffle(edit survey.rows)
     write_file("in", survey.records())
     expect run_command(command) == drawn
-    expect_list(read_file("list") else panic("the list is always saved"), survey)
+    list = read_file("list") else panic("the list is always saved")
+    expect_list(list, survey)
+
+    write_file("list", "earlier")
+    made = run_command("{command} --table")
+    expect made.exit_code == 0 and read_file("list") == list
+    expect csv.rows(made.stdout, ',')
+      == reading.expected_table(survey.households(), survey.fates, survey.last_step(is_listed))
   })
 }
 
@@ -229,6 +240,9 @@ fn expect_figure(picture: published.Picture, survey: Survey, is_listed: Bool) {
   key = figure.captions.map(label => label.text).join(" ")
   expect key.contains("dashed route") == figure.arrows.any(arrow => arrow.is_bypass)
   expect key.contains("counted once") == survey.fates.any(fate => fate.reason is not none)
+  expect key.contains("Missed this round") == survey.fates.any(fate => not fate.missed.is_empty())
+  expect key.contains("Did not return")
+    == reading.shown(figure).any(statement => statement.contains("Did not return"))
 
   boxes = figure.panels.filter(panel => panel.role == :stage)
   for _, same_round in boxes.group_by(panel => reading.heading(panel)) {
@@ -250,8 +264,7 @@ fn expect_list(list: Str, survey: Survey) {
     listed.push(household)
   }
 
-  in_file = Set.of(survey.rows.map(row => row.household)).keys()
-  expect listed == in_file.filter(household => survey.mishaps.has(household))
+  expect listed == survey.households().filter(household => survey.mishaps.has(household))
 }
 
 test "the team's list says when households are screened" with scenarios {
@@ -398,7 +411,9 @@ test "a sound history is never set aside, however little the dates tell" (
   seed: u32,
 ) with scenarios {
   var rng = random.new(seed)
-  unlisted = Plan { ..plan, has_groups: true, is_listed: false }
+
+  // A `missed` row has no say in the order, so a guess can go against it. See NOTES.md.
+  unlisted = Plan { ..plan, has_groups: true, is_listed: false, has_misses: false }
   survey = model.invent(unlisted, households, [], edit rng, dates_tell_order: false)
   with_survey(survey, () => {
     ended = run_command("in -r reasons --impossible list")

@@ -2,7 +2,7 @@
 // them. main.tests compares that with what the command makes of the records.
 import random
 import time
-import ./reading { Fate, Stop }
+import ./reading { Absence, Fate, Stop }
 
 table Step   | event: Str    | detail: Str                             | heading: Str {
   screening  | "screened"    | ""                                      | "Screening"
@@ -45,8 +45,15 @@ table Wait | days: Int {
 type Screenings = Int where 0 <= it <= 3
 type Rounds = Int where 0 <= it <= 5
 
-// `is_listed` says whether the team gives the order by --stages.
-pub data Plan { screenings: Screenings, has_groups: Bool, rounds: Rounds, is_listed: Bool }
+// `is_listed` says whether the team gives the order by --stages, and `has_misses` whether it
+// writes `missed` rows.
+pub data Plan {
+  screenings: Screenings,
+  has_groups: Bool,
+  rounds: Rounds,
+  is_listed: Bool,
+  has_misses: Bool,
+}
 
 // The stages can come in any order, but only the team's list can put one before the screenings.
 fn Plan.steps(self, edit rng: random.Rng) -> List<Step> {
@@ -58,6 +65,11 @@ fn Plan.steps(self, edit rng: random.Rng) -> List<Step> {
   steps
 }
 
+// Each is a `missed` row, for the step at that position if it's a round that the household was due
+// at.
+type Misses = List<(Position, Reason?)> where it.size <= 6
+type Position = Int where 0 <= it <= 8
+
 // Households start on different days, so one's last round can be before another's first.
 pub data Household {
   first_day: u8 = 0,
@@ -68,10 +80,12 @@ pub data Household {
   waits: [Wait; 9] = [:next_day; 9],
   steps_left_out: Rounds = 0,
   reasons: List<(Reason, Wait)> = [],
+  misses: Misses = [],
 }
 
-// `at` is a position in the study's steps.
-data Visit { at: Int, step: Step, day: Int }
+// `at` is a position in the study's steps. A visit with `excuses` was missed, and has a row for
+// each.
+data Visit { at: Int, step: Step, day: Int, excuses: List<Reason?> }
 
 // A household can miss any step but the assignment, and is screened before it goes past the first
 // screening.
@@ -96,15 +110,17 @@ fn Household.visits(self, steps: [Step]) -> List<Visit> {
   var visits = List<Visit>(), day = Int(@first_day)
   for at in wanted {
     day += @waits[at].days
-    visits.push(Visit { at, step: steps[at], day })
+    misses =
+      @misses.filter(((its, _)) => its % steps.size == at and steps[at].event == "interviewed")
+    visits.push(Visit { at, step: steps[at], day, excuses: misses.map(((_, reason)) => reason) })
   }
 
   visits
 }
 
-fn Household.fate(self, steps: [Step]) -> Fate {
+fn Household.stop(self, steps: [Step], visit: Visit) -> Stop {
   split = steps.find(:assignment) else steps.size
-  stops = @visits(steps).map(visit => Stop {
+  Stop {
     step: visit.at + 1,
     group: if visit.at >= split { @group.title } else { none },
     heading: if visit.at == split { @group.title } else { visit.step.heading },
@@ -113,28 +129,66 @@ fn Household.fate(self, steps: [Step]) -> Fate {
       "assigned" => "Assigned"
       else => "Interviewed"
     },
+  }
+}
+
+fn Household.stops(self, steps: [Step]) -> List<Stop> {
+  @visits(steps).filter(visit => visit.excuses.is_empty()).map(visit => @stop(steps, visit))
+}
+
+fn highest(reasons: [Reason]) -> Text? { reasons.min_by(reason => Int(reason))?.words }
+
+fn Household.fate(self, household: Str, steps: [Step]) -> Fate {
+  missed = @visits(steps).filter(visit => not visit.excuses.is_empty()).map(visit => Absence {
+    stop: @stop(steps, visit),
+    reason: highest(visit.excuses.filter_map(reason => reason)),
   })
 
-  Fate { stops, reason: @reasons.map(((reason, _)) => reason).min_by(reason => Int(reason))?.words }
+  Fate {
+    household,
+    stops: @stops(steps),
+    missed,
+    reason: highest(@reasons.map(((reason, _)) => reason)),
+  }
+}
+
+// A round with no box can't be missed, so the first household that would miss it attends.
+fn give_boxes(edit households: List<Household>, steps: [Step]) {
+  var boxes = Set.of(households.flat_map(household => household.stops(steps)))
+  for edit household in households {
+    for visit in household.visits(steps) {
+      stop = household.stop(steps, visit)
+      if boxes.has(stop) { continue }
+      household.misses = household.misses.filter(((at, _)) => at % steps.size != visit.at)
+      boxes.add(stop)
+    }
+  }
 }
 
 // A row is `to_blame` if the list of impossible histories may point at it.
-pub data Row { household: Text = "", cells: Text, to_blame: Bool = false }
+pub data Row { household: Text = "", cells: Text, reason: Text = "", to_blame: Bool = false }
 
 fn row_on(day: Int, event: Str, detail: Str = "", to_blame: Bool = false) -> Row {
   date = time.Date.of(2023, 12, 20)?.plus_days(day) else panic("that's a date")
   Row { cells: "{date},{event},{detail}", to_blame }
 }
 
-fn Household.row(self, visit: Visit, to_blame: Bool = false) -> Row {
+fn Household.rows_of(self, visit: Visit, to_blame: Bool = false) -> List<Row> {
   detail = if visit.step == :assignment { @group.title } else { visit.step.name(@writes_headings) }
-  row_on(visit.day, visit.step.event, detail, to_blame)
+  if visit.excuses.is_empty() {
+    return [row_on(visit.day, visit.step.event, detail, to_blame)]
+  }
+
+  visit.excuses.map(reason => Row {
+    ..row_on(visit.day, "missed", detail, to_blame),
+    reason: reason?.words else "",
+  })
 }
 
 fn Household.rows(self, steps: [Step]) -> List<Row> {
   visits = @visits(steps)
   last_day = visits.last()?.day else Int(@first_day)
-  var rows = visits.map(visit => @row(visit))
+  var rows = visits.flat_map(visit => @rows_of(visit))
   for (reason, wait) in @reasons {
     rows.push(row_on(last_day + wait.days, "left", reason.words))
   }
@@ -172,32 +226,33 @@ fn Household.spoiled(self, steps: [Step], mishap: Mishap, choice: u8) -> List<Ro
       early = movable[at % movable.size]
       for edit visit in visits[early - 1..] { visit.day += 1 }
       visits[early].day = visits[early - 1].day - 1
-      visits.map(visit => @row(visit, visit.at == visits[early].at))
+      visits.flat_map(visit => @rows_of(visit, visit.at == visits[early].at))
     }
     :unassigned => {
       split = try steps.find(:assignment)
       visits.retain(visit => visit.at != split)
       if not visits.any(visit => visit.at > split) { return none }
-      visits.map(visit => @row(visit, visit.at > split))
+      visits.flat_map(visit => @rows_of(visit, visit.at > split))
     }
     :unscreened => {
       gate = try steps.find_where(step => step.screens())
       visits.retain(visit => not visit.step.screens())
       if not visits.any(visit => visit.at > gate) { return none }
-      visits.map(visit => @row(visit, visit.at > gate))
+      visits.flat_map(visit => @rows_of(visit, visit.at > gate))
     }
     :repeated => {
-      again =
-        Household { group: :pilot }.row(Visit { ..chosen, day: chosen.day + @waits[0].days }, true)
-      visits.map(visit => @row(visit, visit.at == chosen.at)) + [again]
+      second = Visit { ..chosen, day: chosen.day + @waits[0].days, excuses: [] }
+      again = Household { group: :pilot }.rows_of(second, true)
+      visits.flat_map(visit => @rows_of(visit, visit.at == chosen.at)) + again
     }
-    :after_leaving => visits.map(visit => @row(visit, visit.day >= chosen.day))
+    :after_leaving => visits.flat_map(visit => @rows_of(visit, visit.day >= chosen.day))
       + [row_on(chosen.day - 1, "left", "Died")]
-    :before_approach => visits.map(visit => @row(visit, visit.day <= chosen.day))
+    :before_approach => visits.flat_map(visit => @rows_of(visit, visit.day <= chosen.day))
       + [row_on(chosen.day + 1, "approached")]
     :bad_date => @rows(steps) + [Row { cells: "2026-02-29,left,Died", to_blame: true }]
     :unknown_event => @rows(steps) + [row_on(chosen.day, "phoned", "", true)]
-    :missing_detail => @rows(steps) + [row_on(chosen.day, "interviewed", "", true)]
+    :missing_detail => @rows(steps)
+      + [row_on(chosen.day, if @misses.is_empty() { "interviewed" } else { "missed" }, "", true)]
   }
 }
 
@@ -229,14 +284,16 @@ pub fn invent(
   // of order.
   doubters = spoiled.count(((_, mishap, _)) => mishap == :wrong_order)
   regulars = if dates_tell_order and not plan.is_listed { doubters + 1 } else { 0 }
-  sound = households + List.filled(regulars, Household {})
+  var sound =
+    households.map(household => plan.recorded(household)) + List.filled(regulars, Household {})
+  give_boxes(edit sound, steps)
   for id, household in sound {
     survey.add("H{id}", household.rows(steps))
-    survey.fates.push(household.fate(steps))
+    survey.fates.push(household.fate("H{id}", steps))
   }
 
   for id, (household, mishap, choice) in spoiled {
-    rows = household.spoiled(steps, mishap, choice) else continue
+    rows = plan.recorded(household).spoiled(steps, mishap, choice) else continue
     survey.add("X{id}", rows)
     survey.mishaps["X{id}"] = mishap
   }
@@ -244,10 +301,14 @@ pub fn invent(
   // A file with no households is refused.
   if survey.rows.is_empty() {
     survey.add("H", [row_on(0, "approached")])
-    survey.fates.push(Fate { stops: [], reason: none })
+    survey.fates.push(Fate { household: "H", stops: [], missed: [], reason: none })
   }
 
   survey
+}
+
+fn Plan.recorded(self, household: Household) -> Household {
+  if @has_misses { household } else { Household { ..household, misses: [] } }
 }
 
 fn Survey.add(edit self, household: Str, rows: [Row]) {
@@ -261,8 +322,16 @@ pub fn Survey.last_step(self, is_listed: Bool) -> Int {
 }
 
 pub fn Survey.records(self) -> Text {
-  "household,date,event,detail\n" + @rows.map(row => "{row.household},{row.cells}\n").join("")
+  if @rows.all(row => row.reason.is_empty()) {
+    return "household,date,event,detail\n"
+      + @rows.map(row => "{row.household},{row.cells}\n").join("")
+  }
+
+  "household,date,event,detail,reason\n"
+    + @rows.map(row => "{row.household},{row.cells},{row.reason}\n").join("")
 }
+
+pub fn Survey.households(self) -> List<Text> { Set.of(@rows.map(row => row.household)).keys() }
 
 // Without --stages, the command takes it that a study screens, or has groups, from a single row.
 pub table Guess | mishap: Mishap | event: Str | verb: Str  | lack: Str                  | having: Str {

@@ -1,4 +1,5 @@
-// Lists what a figure says, and what it should say, as statements such as "Screening: Screened 5".
+// Lists what a figure says, and what it should say, as statements such as "Screening: Screened 5",
+// and what a table should say.
 // Nothing here uses the code that counts households or words the boxes.
 import ./drawing { Drawing, Label, Panel, Point }
 import ./legible
@@ -6,8 +7,35 @@ import ./legible
 // A box that a household passed through. `step` is its place in the study, counted from 1.
 pub data Stop { step: Int, group: Text? = none, heading: Text, verb: Text }
 
+// A box that a household missed, and its highest-ranked reason for that.
+pub data Absence { stop: Stop, reason: Text? }
+
 // What really became of a household after its approach, and the reason that it's counted under.
-pub data Fate { stops: List<Stop>, reason: Text? }
+// `missed` has just the rounds that it has a row for.
+pub data Fate { household: Text, stops: List<Stop>, missed: List<Absence>, reason: Text? }
+
+fn Fate.group(self) -> Text? { @stops.last()?.group }
+
+// The screenings and rounds that it missed, with a row or without.
+fn Fate.absences(self, boxes: [Stop]) -> List<Absence> {
+  rows = @stops + @missed.map(absence => absence.stop)
+  boxes
+    .filter(
+      box => box.verb is "Screened" | "Interviewed" and (box.group is none or box.group == @group())
+    )
+    .filter(box => not @stops.has(box) and rows.any(row => row.step >= box.step))
+    .map(stop => Absence {
+      stop,
+      reason: @missed.first_where(absence => absence.stop == stop)?.reason,
+    })
+}
+
+// This is for a household that never left.
+fn Fate.ending(self, last_step: Int) -> Text {
+  reached = @stops.last()?.step else 0
+  if @missed.any(absence => absence.stop.step > reached) { return "Did not return" }
+  if reached == last_step { "Finished here" } else { "No later record" }
+}
 
 fn Stop.name(self) -> Text {
   if @group is some(group) and group != @heading { "{group} / {@heading}" } else { @heading }
@@ -29,6 +57,7 @@ pub fn expected(fates: [Fate], impossible: Int, last_step: Int) -> List<Text> {
   }
 
   boxes = Set.of(top + fates.flat_map(fate => fate.stops)).keys()
+  has_misses = fates.any(fate => not fate.missed.is_empty())
   for fate in fates {
     stops = top + fate.stops
     for stop in stops { numbers.increment("{stop.name()}: {stop.verb}") }
@@ -42,14 +71,51 @@ pub fn expected(fates: [Fate], impossible: Int, last_step: Int) -> List<Text> {
     if fate.reason is some(reason) {
       numbers.increment("{last.name()} --> Left the study")
       numbers.increment("{last.name()} / Left the study: {reason}")
-    } else if max(last.step, 0) != last_step {
-      numbers.increment("{last.name()}: No later record")
     } else {
-      numbers.increment("{last.name()}: Finished here")
+      numbers.increment("{last.name()}: {fate.ending(last_step)}")
+    }
+
+    for absence in fate.absences(boxes) {
+      if not has_misses or absence.stop.verb != "Interviewed" { continue }
+      numbers.increment("{absence.stop.name()}, framed: Missed this round")
+      numbers.increment("{absence.stop.name()}, framed: {absence.reason else "No reason recorded"}")
     }
   }
 
   numbers.map((statement, count) => "{statement} {count}").sorted()
+}
+
+// A household with no fate was set aside.
+pub fn expected_table(households: [Text], fates: [Fate], last_step: Int) -> List<List<Text>> {
+  boxes = Set.of(fates.flat_map(fate => fate.stops)).keys()
+  columns = boxes.filter(box => box.verb != "Assigned").map(box => (box.step, box.heading))
+  steps = Set.of(columns).keys().sorted()
+  names: List<Text> = ["household", "group", "last stage", "ending", "reason"]
+  var rows: List<List<Text>> = [names + steps.map(((_, heading)) => copy heading)]
+  for household in households {
+    var row: List<Text> = List.filled(rows[0].size, "")
+    (row[0], row[3]) = (household, "set aside")
+    if fates.first_where(each => each.household == household) is some(fate) {
+      row[1] = fate.group() else ""
+      row[2] = match fate.stops.last() {
+        none => "Approach"
+        some(last) => if last.verb == "Assigned" { "Assignment" } else { last.heading }
+      }
+
+      row[3] = if fate.reason is none { fate.ending(last_step).lower_ascii() } else { "left" }
+      row[4] = fate.reason else ""
+      absences = fate.absences(boxes)
+      for at, (step, _) in steps {
+        if fate.stops.any(stop => stop.step == step) { row[5 + at] = "yes" }
+        absence = absences.first_where(each => each.stop.step == step) else continue
+        row[5 + at] = if absence.reason is some(reason) { "missed: {reason}" } else { "missed" }
+      }
+    }
+
+    rows.push(row)
+  }
+
+  rows
 }
 
 pub fn shown(figure: Drawing) -> List<Text> {
