@@ -42,7 +42,10 @@ pub fn attendance(record: History, design: Design, boxes: Set<Place>) -> List<At
     place = Place { stage: at, group: study.group_at(record.visits, design.order, at) }
     (each is :present) == study.was_at(record.visits, design.order, place)
       and (each is :missed(_)) == (boxes.has(place) and has_missed(record, design.order, place))
-      and if each is :missed(rank) { has_missed_for(rank, record, design, place) }
+      and every rank: Size? {
+        (each == :missed(rank))
+          == (boxes.has(place) and has_missed_for(rank, record, design, place))
+      }
   }
 
   positions = design.order.positions
@@ -106,16 +109,89 @@ pub fn tally(histories: [History], design: Design, counted: Flow) -> Map<Place, 
   var missed = Map<Place, Reasons>()
   if not histories.any(record => counts_with_misses(record, design)) { return missed }
   boxes = counted.boxes()
-  for record in histories {
-    if study.first_fault(record, design) is not none { continue }
-    for stage, each in attendance(record, design, boxes) {
-      :missed(rank) = each else continue
-      place = place_at(record, design.order, stage)
-      missed.get_or_insert(place, Map()).get_or_insert(rank, 0) += 1
+  for done, record in histories {
+    invariant every place: Place {
+      in_all(missed, place) == histories[..done].count(each => {
+        boxes.has(place)
+          and study.is_possible(each, design)
+          and has_missed(each, design.order, place)
+      })
+    }
+
+    invariant every place: Place {
+      every rank: Size? {
+        under(missed, place, rank) == histories[..done].count(each => {
+          boxes.has(place)
+            and study.is_possible(each, design)
+            and has_missed_for(rank, each, design, place)
+        })
+      }
+    }
+
+    if study.first_fault(record, design) is none {
+      add_household(edit missed, record, design, boxes)
     }
   }
 
   missed
+}
+
+fn add_household(
+  edit missed: Map<Place, Reasons>,
+  record: History,
+  design: Design,
+  boxes: Set<Place>,
+) {
+  claim every place: Place {
+    in_all(missed, place)
+      == in_all(old missed, place)
+        + Int(boxes.has(place) and has_missed(record, design.order, place))
+  }
+
+  claim every place: Place {
+    every rank: Size? {
+      under(missed, place, rank)
+        == under(old missed, place, rank)
+          + Int(boxes.has(place) and has_missed_for(rank, record, design, place))
+    }
+  }
+
+  for stage, each in attendance(record, design, boxes) {
+    invariant every place: Place {
+      in_all(missed, place)
+        == in_all(old missed, place) + Int(
+          place.stage < stage and boxes.has(place) and has_missed(record, design.order, place)
+        )
+    }
+
+    invariant every place: Place {
+      every rank: Size? {
+        under(missed, place, rank)
+          == under(old missed, place, rank) + Int(
+            place.stage < stage and boxes.has(place) and has_missed_for(rank, record, design, place)
+          )
+      }
+    }
+
+    if each is :missed(rank) {
+      add_one(edit missed, place_at(record, design.order, stage), rank)
+    }
+  }
+}
+
+fn add_one(edit missed: Map<Place, Reasons>, place: Place, rank: Size?) {
+  claim every other: Place {
+    in_all(missed, other) == in_all(old missed, other) + Int(other == place)
+  }
+
+  claim every other: Place {
+    every its: Size? {
+      under(missed, other, its)
+        == under(old missed, other, its) + Int(other == place and its == rank)
+    }
+  }
+
+  missed.get_or_insert(place, Map()).get_or_insert(rank, 0) += 1
 }
 
 fn counts_with_misses(record: History, design: Design) -> Bool {
@@ -151,9 +227,18 @@ pub fn check(histories: [History], design: Design, counted: Flow) {
 
   boxes = counted.boxes()
   var boxless = Map<(Stage, Text?), Boxless>()
-  for record in histories {
+  for done, record in histories {
+    invariant boxless.is_empty()
+      == every each in histories[..done] { can_be_shown(each, design, counted) }
+
     if not counts_with_misses(record, design) { continue }
-    for miss in record.misses {
+    spec was_empty = boxless.is_empty()
+    for at, miss in record.misses {
+      invariant boxless.is_empty()
+        == (was_empty and every each in record.misses[..at] {
+          has_box(each.visit.stage, record, design.order, counted)
+        })
+
       round = miss.visit.stage
       place = design.order.positions.get(round).map(stage => place_at(record, design.order, stage))
       if place is some(its) and boxes.has(its) { continue }

@@ -230,11 +230,29 @@ pub fn misplaced_visit(record: History, order: Order) -> Fault? {
 
   if record.misses.is_empty() { return misplaced_among(record.visits, order) }
   var visits = copy record.visits
-  for miss in record.misses {
+  for done, miss in record.misses {
+    invariant every visit in visits { judged(record).has(visit) }
+    invariant every visit in record.visits { visits.has(visit) }
+    invariant every each in record.misses[..done] {
+      if order.positions.has(each.visit.stage) { visits.has(each.visit) }
+    }
+
+    prove judged(record)[record.visits.size + done] == miss.visit
     if order.positions.has(miss.visit.stage) { visits.push(miss.visit) }
   }
 
+  proof only_listed_stages_matter(visits, judged(record), order)
   misplaced_among(visits, order)
+}
+
+proof fn only_listed_stages_matter(kept: [Visit], all: [Visit], order: Order) {
+  require every visit in kept { all.has(visit) }
+  require every visit in all {
+    if order.positions.has(visit.stage) { kept.has(visit) }
+  }
+
+  claim lacks_group(kept, order) == lacks_group(all, order)
+  claim keeps_order(kept, order) == keeps_order(all, order)
 }
 
 fn misplaced_among(visits: [Visit], order: Order) -> Fault? {

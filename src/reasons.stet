@@ -35,7 +35,9 @@ pub spec fn is_highest(rank: Int, ranking: [Text], departures: [Departure]) -> B
 
 // Returns the rank of the one reason that a household is counted under for missing this round.
 pub fn highest_for(round: Stage, ranking: [Text], misses: [Miss]) -> Size? {
-  claim is_highest_for(round, result, ranking, misses)
+  claim every rank: Size? {
+    (result == rank) == is_highest_for(round, rank, ranking, misses)
+  }
 
   ranking.find_where(
     reason => misses.any(miss => miss.visit.stage == round and miss.reason == reason)
