@@ -19,7 +19,7 @@ pub fn place_at(record: History, order: Order, stage: Size) -> Place {
 pub type Attendance = present | missed(Size?) | not_due
 
 // The household wasn't at this screening or round, but has a row at that stage or a later one.
-spec fn has_missed(record: History, order: Order, place: Place) -> Bool {
+pub spec fn has_missed(record: History, order: Order, place: Place) -> Bool {
   stage = order.positions.keys().get(place.stage) else return false
   stage.kind is :screened | :interviewed
     and place.group == study.group_at(record.visits, order, place.stage)
@@ -248,4 +248,17 @@ pub fn check(histories: [History], design: Design, counted: Flow) {
   }
 
   if not boxless.is_empty() { fail NoBox { rows: boxless.values() } }
+}
+
+// No household is both in a box and counted as missing it, and no `missed` row goes uncounted.
+pub proof fn misses_are_true(record: History, design: Design, place: Place) {
+  require study.is_possible(record, design)
+  claim not (study.was_at(record.visits, design.order, place)
+    and has_missed(record, design.order, place))
+  claim every miss in record.misses {
+    if design.order.positions.get(miss.visit.stage) == place.stage
+        and place.group == study.group_at(record.visits, design.order, place.stage) {
+      has_missed(record, design.order, place)
+    }
+  }
 }

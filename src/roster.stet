@@ -31,6 +31,20 @@ fn row_of(
   boxes: Set<Place>,
   columns: [Size],
 ) -> List<Text> {
+  claim result.size == 5 + columns.size and result[0] == record.household
+  claim (result[3] == "set aside") == not study.is_possible(record, design)
+
+  // "yes" is for just the boxes that the household is counted in, and a cell is otherwise empty
+  // unless it missed that box.
+  claim every at, stage in columns {
+    place = Place { stage, group: study.group_at(record.visits, design.order, stage) }
+    is_counted = study.is_possible(record, design)
+    was_there = is_counted and study.was_at(record.visits, design.order, place)
+    was_away = is_counted and boxes.has(place) and absences.has_missed(record, design.order, place)
+    (result[5 + at] == "yes") == was_there
+      and result[5 + at].is_empty() == not (was_there or was_away)
+  }
+
   if study.first_fault(record, design) is not none {
     cells: List<Text> = [record.household, "", "", "set aside", ""]
     return cells + List.filled(columns.size, "")
@@ -57,6 +71,9 @@ fn row_of(
 }
 
 fn cell(attendance: Attendance, ranking: [Text]) -> Text {
+  claim (result == "yes") == (attendance is :present)
+    and result.is_empty() == (attendance is :not_due)
+
   match attendance {
     :present => "yes"
     :missed(some(rank)) => "missed: {ranking[rank]}"
