@@ -32,6 +32,7 @@ expect_kept() {
 failed=no
 before=
 expect_kept in 'file' --out --impossible
+expect_kept in 'file --table' --out --impossible
 expect_kept in '- < file' --out --impossible
 expect_kept in '- <> file' --out --impossible
 expect_kept in '- 3<> file <&3' --out --impossible

@@ -19,6 +19,16 @@ test "$(grep -c '>240,000<' figure.svg)" = 3  # Two boxes and the route between 
 test "$(grep -c '>80,000<' figure.svg)" = 6   # Each group's box and the route into it.
 test "$(grep -c 'class="bypass"' figure.svg)" = 18
 
+# Half of them miss Round 4, and say why. The table's rows count up to the figure's numbers.
+awk 'NR == 1 { print $0 ",reason"; next } { print $0 "," }
+  /screened/ && $0 % 16 < 8 { print $0 + 0 ",2026-05-01,missed,4,Moved" }' in > missed
+"$PROGRAM" missed -r reasons > figure.svg
+"$PROGRAM" missed -r reasons --table > table.csv
+test "$(wc -l < table.csv)" -eq 240001
+test "$(grep -c ',Group 0,.*,missed: Moved$' table.csv)" = 40000
+test "$(grep -c 'class="missed"' figure.svg)" = 12
+test "$(grep -c 'bold.*>40,000<' figure.svg)" = 12
+
 # One exit interview among them is still noticed.
 printf 'X,2026-01-01,screened,\nX,2026-01-01,interviewed,Exit\n' >> in
 code=0
@@ -48,3 +58,8 @@ code=0
 test $code = 1
 test ! -s figure.svg
 grep -q 'too large for a page.*6,000 groups' err
+
+# No study is too large for a table.
+"$PROGRAM" in --table > table.csv
+test "$(wc -l < table.csv)" -eq 6001
+test "$(tail -n 1 table.csv)" = '5999,Group 5999,Assignment,finished here,'
