@@ -1,6 +1,6 @@
 # surveyflow
 
-Draws a survey's participant flow figure from its households' visit histories. It discovers the stages and groups, keeps matching rounds level, puts departures in side boxes, and sends households that miss a round along a bypass. The result is one page of SVG, with a count on every route.
+Draws a survey's participant flow figure from its households' visit histories. It discovers the stages and groups, keeps matching rounds level, puts departures in side boxes, and sends households that miss a round along a bypass. The result is one page of SVG, with a count on every route, or a table of the households behind those counts.
 
 ![The flow of 160 invented households through a study with two groups](example/figure.svg)
 
@@ -13,11 +13,11 @@ Draws a survey's participant flow figure from its households' visit histories. I
 
 Without `--out` the figure is printed, and without `--impossible` the impossible histories go to standard error. The page is upright A4, unless you add `--paper letter` or `--landscape`.
 
-It exits with 0 once it has made the figure, even if some histories were set aside. It exits with 1 for a mistake in a file, a doubtful guess or a figure that would shrink to nothing, 2 for a wrong option, a file that it can't read or one that it mustn't overwrite, and 3 if it can't save the figure, or can't save or report the impossible histories.
+It exits with 0 once it has made the figure or the table, even if some histories were set aside. It exits with 1 for a mistake in a file, a doubtful guess, a missed round with no box or a figure that would shrink to nothing, 2 for a wrong option, a file that it can't read or one that it mustn't overwrite, and 3 if it can't save the figure or the table, or can't save or report the impossible histories.
 
 ## What you supply
 
-**The histories** are a CSV file with a row for each event, in any order. Other columns are ignored.
+**The histories** are a CSV file with a row for each event, in any order. A `reason` column is optional, and only `missed` rows use it. Other columns are ignored.
 
     household,date,event,detail
     H1,2025-01-06,screened,
@@ -32,12 +32,13 @@ It exits with 0 once it has made the figure, even if some histories were set asi
 | `approached` | None. Every household in the file was approached, so only one with no other row needs this. |
 | `screened` | The screening's name, if there are several. A household that fails it also has a `left` row. |
 | `assigned` | The group. |
-| `interviewed` | The round, named the same in every group. A missed round has no row. |
+| `interviewed` | The round, named the same in every group. |
+| `missed` | The round. The `reason` column says why, or is blank. Give each reason its own row. |
 | `left` | A reason. Give each reason its own row. |
 
 A bare number is headed "Round 2" or "Screening 2", and an unnamed screening "Screening". Names that get the same heading are one stage, here and in `--stages`, so "2" and "Round 2" are one round. Case counts, so "round 2" is another.
 
-**The ranking** (`--reasons`) has one reason on each line, highest first. If it leaves out any reason that a household gave, the command stops and lists those.
+**The ranking** (`--reasons`) has one reason on each line, highest first, for both leaving and missing a round. If it leaves out any reason that a household gave, the command stops and lists those.
 
 **The order of the stages** comes from the dates, and where households disagree, the majority decides. To state it yourself, give `--stages` a file like this one, for a study whose baseline comes before its assignment:
 
@@ -48,26 +49,61 @@ A bare number is headed "Round 2" or "Screening 2", and an unnamed screening "Sc
 
 All groups share one order. So a crossover trial names its rounds by period, such as "Period 1" and "Period 2", and not by treatment.
 
-**A record that stops with no reason** is counted in its last box. That says "Finished here" at the study's last stage, and "No later record" anywhere else. The last stage is the last in `--stages`, or else the last that a counted household reached.
+**A record that stops with no reason** is counted in its last box. That says "Finished here" at the study's last stage, and "No later record" anywhere else, or "Did not return" if the household has a `missed` row beyond that box. The last stage is the last in `--stages`, or else the last that a counted household reached.
+
+## Missed rounds
+
+    household,date,event,detail,reason
+    H3,2025-01-10,interviewed,1,
+    H3,2025-04-10,missed,2,Away
+    H3,2025-04-17,missed,2,Too unwell
+    H3,2025-07-10,interviewed,3,
+
+A household missed a screening or a round if it wasn't there, but has a visit or a `missed` row at that stage or a later one. It can only miss a box that's shared or in its own group, and it counts once there, under its highest-ranked reason for that round.
+
+If any counted household has a `missed` row, each round that anyone missed has a frame in its box. That gives the number who "Missed this round", then each reason's number by rank, and then "No reason recorded" for the rest. These households don't pass through the box, so they're no part of its balance.
+
+A `missed` row has no say in the order of the stages. If it shows that the guessed order is wrong, its household is set aside, so give `--stages`.
+
+**A round needs a box to be missed.** It only has one if a counted household was interviewed at it, and after the assignment each group needs its own. If a household that would be counted has a `missed` row for a round with no box, the command names the round, writes nothing and exits with 1. So you can't record a round that a whole group missed.
+
+## The table
+
+`--table` prints or saves a CSV table in place of the figure, with a row for each household in the file's order. Counting its rows gives the figure's numbers. The list of impossible histories and the stops are the same, but no study is too large for it.
+
+    household,group,last stage,ending,reason,Round 1,Round 2,Round 3
+    H3,,Round 3,finished here,,yes,missed: Too unwell,yes
+    H4,,Round 1,left,Died,yes,missed,missed: Away
+    H5,,,set aside,,,,
+
+- `last stage` is "Approach", "Assignment", or the heading of its last screening or round.
+- `ending` is `left`, `finished here`, `no later record`, `did not return` or `set aside`.
+- `reason` is the one that it's counted under for leaving.
+- Each screening and round that has a box has a column, with `yes`, `missed`, `missed: ` and the reason, or nothing.
+
+As in the list, a cell that a spreadsheet would run as a formula gets a `'` in front.
 
 ## Impossible histories
 
 A household is set aside whole, and listed with its fault and line number, if it:
 - has a row with a bad date, an unknown event or a missing detail
 - was at the same stage twice, which includes being assigned twice
+- has a `missed` row for a round at which it was interviewed
 - has a visit after it left, or before it was approached
 - was assigned or interviewed before any screening, in a study that screens (unless `--stages` puts that stage before the screenings)
 - got past the assignment without a group
 - went through the stages in the wrong order
 
+In the last four of those, a `missed` row counts as an interview on its date. A household that's both without a group and out of order is listed as never assigned.
+
 The figure counts these in a box of their own, so its top box still has every household.
 
 ## Doubtful guesses
 
-Without `--stages`, one history with a screening or an assignment is enough to give the study one, and a round goes after the assignment unless the dates put it before. The command stops, and writes neither figure nor list, if:
+Without `--stages`, one history with a screening or an assignment is enough to give the study one, and a round goes after the assignment unless the dates put it before. The command stops, and writes nothing, if:
 - more households would be set aside as not having been screened than are counted with a screening
 - more would be set aside as never assigned than are counted with a group
-- a household would be set aside as never assigned, though no history has any of the rounds to blame on a later day than its assignment. An exit interview for those that fail the screening is such a round. Histories that are impossible in any order don't count.
+- a household would be set aside as never assigned, though no history has any of the rounds to blame on a later day than its assignment. An exit interview for those that fail the screening is such a round. Histories that are impossible in any order don't count. A `missed` row can be to blame, but doesn't date a round.
 
 Correct the rows, or give `--stages`, which turns these stops off.
 
@@ -77,7 +113,11 @@ Correct the rows, or give `--stages`, which turns these stops off.
 - The households counted and those set aside add up to all the histories. Those set aside are exactly the ones with a fault from the list above.
 - Each box counts just the households that were at that stage, once each, in their own group from their assignment on.
 - Each route counts just the households that went from the one box to the other with no visit in between. So a household that missed a round isn't counted in it.
-- A household leaves or finishes once, at the last box that it reached. If it gave several reasons, it's counted under the highest-ranked.
+- A household leaves or finishes once, at the last box that it reached. If it gave several reasons, it's counted under the highest-ranked. It "Did not return" just if it never left and has a `missed` row beyond that box.
+- If a counted household has a `missed` row, each box counts just the households that missed it, once each, under their highest-ranked reason for that round. Otherwise none is counted as missing anything.
+- No household is both at a round and counted as missing it, and each `missed` row of a counted household makes it miss that round.
+- The check for missed rounds fails just if a counted household has a `missed` row for a round with no box, and nothing is written until it has passed.
+- A household's row in the table has its name, and says "set aside" just if it's impossible. A column says `yes` just if the household is counted in that box, and is otherwise empty just if it didn't miss it.
 
 **Proved, of the boxes and routes that go to be laid out:**
 - Each box that a household reached is there once. The numbers in it, on its routes and beside its reasons for leaving are those counts.
@@ -85,14 +125,15 @@ Correct the rows, or give `--stages`, which turns these stops off.
 - At every box, the number arriving equals those continuing, leaving or finishing there, and a side box's lines add up to the number on its arrow.
 - A stage has the same row in every group.
 - No two rounds, and no two screenings, have the same heading.
-- Only a box at the study's last stage says that households "Finished here", and any other says "No later record".
+- Only a box at the study's last stage says that households "Finished here", and any other says "No later record". "Did not return" has just the number that didn't.
+- A round's box, and no other, says how many missed it. Each reason has its own number, and those add up to that total.
 
 **Also proved:**
 - As laid out and measured, every box, route, route's count and caption is on the sheet, at a scale above zero. A figure isn't refused if a layout that was tried fits at any scale.
 - With a listed order, an assignment or a round needs a screening just if one is listed before it.
-- The figure is only written after the list of impossible histories has been saved or reported, with no error.
+- The figure or the table is only written after the list of impossible histories has been saved or reported, with no error.
 
-**Checked on every run without `--stages`:** no more households are set aside for lack of a screening, or of a group, than are counted with one. It's proved that the check refuses any larger number, and that neither the list nor the figure is written until it has passed. Which fault a household is listed for is only tested.
+**Checked on every run without `--stages`:** no more households are set aside for lack of a screening, or of a group, than are counted with one. It's proved that the check refuses any larger number, and that nothing is written until it has passed. Which fault a household is listed for is only tested, except that the lack of a group is proved to come before the wrong order.
 
 The proofs cover the runs that finish. They don't rule out a crash, and indexes and sums that aren't proved safe are checked as it runs.
 
@@ -102,7 +143,8 @@ The proofs cover the runs that finish. They don't rule out a crash, and indexes 
 - Discovering the order of the stages. That's compared with a search of every order.
 - The stop for rounds that no dates put after the assignment, and the wording of every stop.
 - What the list of impossible histories says: its entries, their lines and their wording.
-- The boxes' other headings and words, which column a box is in, and which routes are dashed.
+- That the table has every household once, which columns it has, and its groups, last stages, other endings and reasons.
+- The boxes' other headings and words, the order of their reasons, the footnote, which column a box is in, and which routes are dashed.
 - The layout and the SVG: that they keep the proved numbers, that rounds are level, that text too small to read comes with a warning, and that nothing hides a label or a count.
 
-One test invents studies, with several screenings or none, staggered and same-day visits, stages in both their spellings, nine kinds of impossible history, and an order that's discovered or given by `--stages`. It runs the command, reads the figure back from the SVG text, and compares that and the list with what became of each household. Two others use such studies to check when a guess stops the command, and that a sound history is never set aside. It measures text with the program's own widths, which another test compares with those of the Latin, Greek and Cyrillic characters in Liberation Sans. The estimates for other scripts aren't checked.
+One test invents studies, with several screenings or none, staggered and same-day visits, stages in both their spellings, missed rounds with and without reasons, nine kinds of impossible history, and an order that's discovered or given by `--stages`. It runs the command, reads the figure back from the SVG text, and compares that, the table and the list with what became of each household. Two others use such studies to check when a guess stops the command, and that a sound history with no `missed` rows is never set aside. It measures text with the program's own widths, which another test compares with those of the Latin, Greek and Cyrillic characters in Liberation Sans. The estimates for other scripts aren't checked.
