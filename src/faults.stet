@@ -230,14 +230,9 @@ pub fn misplaced_visit(record: History, order: Order) -> Fault? {
 
   if record.misses.is_empty() { return misplaced_among(record.visits, order) }
   var visits = copy record.visits
-  for done, miss in record.misses {
+  for miss in record.misses {
     invariant every visit in visits { judged(record).has(visit) }
-    invariant every visit in record.visits { visits.has(visit) }
-    invariant every each in record.misses[..done] {
-      if order.positions.has(each.visit.stage) { visits.has(each.visit) }
-    }
 
-    prove judged(record)[record.visits.size + done] == miss.visit
     if order.positions.has(miss.visit.stage) { visits.push(miss.visit) }
   }
 

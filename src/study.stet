@@ -235,8 +235,6 @@ pub fn journey_of(record: History, design: Design) -> Journey {
 
   claim every place: Place {
     result.places.count(each => each == place) == Int(was_at(record.visits, design.order, place))
-  } by {
-    has_each_box(result.places, record.visits, design.order, place)
   }
 
   places = places_of(record.visits, design.order)

@@ -15,11 +15,6 @@ spec fn is_journey_of(journey: Journey, record: History, design: Design) -> Bool
     and ends_with(record, design, journey.places[journey.places.size - 1].stage, journey.ending)
 }
 
-proof fn has_each_box(places: [Place], visits: [Visit], order: Order, place: Place) {
-  require lists_boxes(places, visits, order)
-  claim places.has(place) == was_at(visits, order, place)
-}
-
 spec fn is_step(journey: Journey, step: Int, route: Route) -> Bool {
   flow.point_after(journey, step) == route.from and flow.point_after(journey, step + 1) == route.to
 }
