@@ -123,28 +123,26 @@ pub fn Page.is_readable(self) -> Bool { @placement.scale >= readable_scale }
 
 // Explains the conventions that this figure uses.
 fn key(plan: Diagram) -> Text {
-  var text = "Numbers are households."
-  if plan.links.any(link => link.is_bypass) {
-    text.add(" A dashed route carries those that missed the boxes it passes, and returned later.")
-  }
-
-  if plan.nodes.any(node => node.side?.card.role == :departures) {
-    text.add(
-      " A household with several reasons for leaving is counted once, under the highest-ranked."
-    )
-  }
-
-  if plan.nodes.any(node => not node.card.missed.is_empty()) {
-    text.add(
-      " The frame “Missed this round” counts those that weren't interviewed then, each under its highest-ranked reason. They don't pass through that box, so don't add them to its other numbers."
-    )
-  }
-
-  if plan.nodes.any(node => node.card.lines[1..].any(line => line.text == "Did not return")) {
-    text.add(" Those that “Did not return” missed a later round, and have no record of leaving.")
-  }
-
-  text
+  sentences: List<(Bool, Str)> = [
+    (true, "Numbers are households."),
+    (
+      plan.links.any(link => link.is_bypass),
+      "A dashed route carries those that missed the boxes it passes, and returned later.",
+    ),
+    (
+      plan.nodes.any(node => node.side?.card.role == :departures),
+      "A household with several reasons for leaving is counted once, under the highest-ranked.",
+    ),
+    (
+      plan.nodes.any(node => not node.card.missed.is_empty()),
+      "The frame “Missed this round” counts those that weren't interviewed then, each under its highest-ranked reason. They don't pass through that box, so don't add them to its other numbers.",
+    ),
+    (
+      plan.nodes.any(node => node.card.lines[1..].any(line => line.text == "Did not return")),
+      "Those that “Did not return” missed a later round, and have no record of leaving.",
+    ),
+  ]
+  sentences.filter(((applies, _)) => applies).map(((_, words)) => words).join(" ")
 }
 
 const narrowest_caption = 360
