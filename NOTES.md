@@ -1,32 +1,39 @@
 # Notes
 
 ## Open questions
-- **Should the command stop when only a guessed order makes a `missed` row impossible?** Such a row has no say in the order, but is judged against it. So if every baseline interview is on the day of the assignment, the baseline goes after it, and a household that missed its baseline the day before its assignment is set aside as out of order. An interview on that day would have moved the baseline. The same goes for two rounds that only their median dates order. The household is listed, and `--stages` settles it.
+None.
 
 ## Rules that always hold
 1. Every household is either in the figure or on the list of impossible histories, once.
 2. At every box, the households arriving equal those continuing, leaving or finishing there.
 3. A household with several reasons for leaving is counted once, under our highest-ranked reason.
-4. An impossible history is listed and never repaired. A possible one is drawn as it was recorded.
-5. A household that misses a round and returns takes a bypass, and isn't counted in that round.
+4. An impossible history is listed and never repaired. A possible one is drawn as it was recorded, less any omitted rounds.
+5. A household that misses a round and returns takes a bypass, and isn't counted in that round. Passing only omitted rounds isn't a bypass.
 6. The same round is at the same height in every group.
 7. The figure fits the page, every route has its count, and nothing hides a label or a count.
 8. Without `--stages`, no figure sets aside more households for lack of a screening, or of a group, than it counts with one.
 9. No two rounds, and no two screenings, have the same heading.
-10. Only a box at the study's last stage says "Finished here".
+10. Only a box at the study's last stage says "Finished here". With `--omit`, that's the last remaining stage.
 11. The table has every household once, and counting its rows gives every number in the figure.
 12. No household is both interviewed at a round and counted as missing it, and a round's reasons add up to those that missed it.
+13. An omitted round has no box and no column, and the footnote names it.
+14. Without `--omit`, nothing is left out of a figure, a table or a list.
 
 ## Other rules
 - Leaving is final, so a visit after it makes the history impossible. A household that "returns later" is one that missed a round without leaving.
 - A household leaves from the last box that it reached, whatever the date of its reason.
 - No reason is made up for a household whose record just stops. It ends at its last box, as "Did not return" if it has a `missed` row beyond that.
 - A `missed` row puts a household in no box, and has no say in the order of the stages. Otherwise it's judged as an interview on that date would be, also against other `missed` rows. Several for one round are fine, but not one for a round at which the household was interviewed.
+- A `missed` row that only a guessed order makes impossible doesn't stop the command. So if every baseline interview is on the day of the assignment, a household that missed its baseline the day before its assignment is set aside as out of order. It's listed, and `--stages` settles it.
 - A `missed` row can be to blame for a missing group, but it never shows that a round comes after the assignment.
-- A `missed` row's reason has to be ranked even if its household is set aside. Two `reason` columns only stop the command if a `missed` row needs one.
-- A counted household's `missed` row for a round with no box, shared or in its group, stops the command. The message has the first such row for each round and group. A doubtful guess is reported instead, if there is one.
+- A `missed` row's reason has to be ranked even if its household is set aside, or its round is omitted. Two `reason` columns only stop the command if a `missed` row needs one.
+- A counted household's `missed` row for a round with no box, shared or in its group, stops the command, unless that round is omitted. The message has the first such row for each round and group. A doubtful guess is reported instead, if there is one.
 - A counted household missed a screening or round that has a box, shared or in its group, if it wasn't there, but has a visit or a `missed` row at that stage or a later one. The assignment is a visit. It counts once there, under its highest-ranked reason for that round, and a blank reason ranks below all others.
-- The figure only says who missed a round if a counted household has a `missed` row, and never says who missed a screening. The table always says both.
+- The figure only says who missed a round if a counted household has a `missed` row for a remaining round, and never says who missed a screening. The table always says both.
+- Last boxes, endings and who missed a round go by the remaining stages alone. So a household that missed Round 2, and came back only for an omitted Round 3, "Did not return".
+- An omitted round's rows still have their say in the order, and can still make a history impossible or a guess doubtful. So `--omit` never changes who is set aside.
+- `--omit` takes a round that any `interviewed` or `missed` row names, even a row with a bad date or in an impossible history, or that `--stages` lists. A screening with the same heading stays. Other names, and blank ones, stop the command, which gives them all, before it asks for a ranking or an order.
+- The footnote names every omitted round, even one that would have had no box. The table has no footnote.
 - With `--table`, the title and the paper are ignored. A screening and a round with the same heading each have a column under it.
 - Nobody is assigned twice, so a group is never split again.
 - All groups share one order of the stages. If they take the same rounds in different orders, the smaller group is set aside.
