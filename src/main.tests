@@ -515,6 +515,21 @@ test "a missed row can be to blame for a missing group, but dates no round" with
   })
 }
 
+test "a missed row that only the guessed order is against is listed, with no stop" with scenarios {
+  with_tool(["interviewed Baseline; +assigned X", "missed Baseline; assigned X"], () => {
+    expect run_command("in -o figure") == CommandResult {
+      stderr: """
+        surveyflow: 1 impossible history set aside:
+        H2, line 4: missed at "Baseline" on 2026-01-01, before being assigned to "X" on 2026-01-02 (line 5)
+
+        """,
+    }
+
+    write_file("order", "interviewed,Baseline\nassigned\n")
+    expect run_command("in --stages order -o figure") == CommandResult {}
+  })
+}
+
 const no_box = "no counted household was interviewed at these rounds, so they have no box to show who missed them"
 
 test "a missed round needs a box in the household's own group" with scenarios {
