@@ -30,32 +30,32 @@ pub spec fn has_missed(record: History, order: Order, place: Place) -> Bool {
 }
 
 spec fn has_missed_for(rank: Size?, record: History, design: Design, place: Place) -> Bool {
-  stage = design.order.positions.keys().get(place.stage) else return false
-  has_missed(record, design.order, place)
+  stage = design.shown.positions.keys().get(place.stage) else return false
+  has_missed(record, design.shown, place)
     and reasons.is_highest_for(stage, rank, design.ranking, record.misses)
 }
 
-// Says what a counted household did at each stage of the order.
+// Says what a counted household did at each stage that's shown.
 pub fn attendance(record: History, design: Design, boxes: Set<Place>) -> List<Attendance> {
-  claim result.size == design.order.positions.size
+  claim result.size == design.shown.positions.size
   claim every at, each in result {
-    place = Place { stage: at, group: study.group_at(record.visits, design.order, at) }
-    (each is :present) == study.was_at(record.visits, design.order, place)
-      and (each is :missed(_)) == (boxes.has(place) and has_missed(record, design.order, place))
+    place = Place { stage: at, group: study.group_at(record.visits, design.shown, at) }
+    (each is :present) == study.was_at(record.visits, design.shown, place)
+      and (each is :missed(_)) == (boxes.has(place) and has_missed(record, design.shown, place))
       and every rank: Size? {
         (each == :missed(rank))
           == (boxes.has(place) and has_missed_for(rank, record, design, place))
       }
   }
 
-  positions = design.order.positions
+  positions = design.shown.positions
   furthest = record.visits_and_misses().filter_map(row => positions.get(row.stage)).max() else 0
   List.filled_by(positions.size, at => {
     stage = positions.key_at(at)
     if at == 0 or record.visits.any(visit => visit.stage == stage) { return :present }
     is_due = stage.kind is :screened | :interviewed
       and at <= furthest
-      and boxes.has(place_at(record, design.order, at))
+      and boxes.has(place_at(record, design.shown, at))
     if is_due {
       :missed(reasons.highest_for(stage, design.ranking, record.misses))
     } else {
@@ -76,7 +76,8 @@ pub spec fn in_all(missed: Map<Place, Reasons>, place: Place) -> Int {
 }
 
 // Each box counts just the possible households that missed it, once each, under their
-// highest-ranked reason. But nothing is counted unless one of them has a `missed` row.
+// highest-ranked reason. But nothing is counted unless one of them has a `missed` row for a round
+// that isn't omitted.
 pub spec fn counts_who_missed(
   missed: Map<Place, Reasons>,
   histories: [History],
@@ -84,14 +85,15 @@ pub spec fn counts_who_missed(
   counted: Flow,
 ) -> Bool {
   is_recorded = any record in histories {
-    record.misses.size > 0 and study.is_possible(record, design)
+    study.is_possible(record, design)
+      and any miss in record.misses { not design.omitted.has(miss.visit.stage) }
   }
 
   if not is_recorded { return missed.is_empty() }
   every place: Place {
     if flow.into(counted.counts, :box(place)) > 0 {
       in_all(missed, place) == histories.count(record => {
-        study.is_possible(record, design) and has_missed(record, design.order, place)
+        study.is_possible(record, design) and has_missed(record, design.shown, place)
       })
         and every rank: Size? {
           under(missed, place, rank) == histories.count(record => {
@@ -114,7 +116,7 @@ pub fn tally(histories: [History], design: Design, counted: Flow) -> Map<Place, 
       in_all(missed, place) == histories[..done].count(each => {
         boxes.has(place)
           and study.is_possible(each, design)
-          and has_missed(each, design.order, place)
+          and has_missed(each, design.shown, place)
       })
     }
 
@@ -145,7 +147,7 @@ fn add_household(
   claim every place: Place {
     in_all(missed, place)
       == in_all(old missed, place)
-        + Int(boxes.has(place) and has_missed(record, design.order, place))
+        + Int(boxes.has(place) and has_missed(record, design.shown, place))
   }
 
   claim every place: Place {
@@ -160,7 +162,7 @@ fn add_household(
     invariant every place: Place {
       in_all(missed, place)
         == in_all(old missed, place) + Int(
-          place.stage < stage and boxes.has(place) and has_missed(record, design.order, place)
+          place.stage < stage and boxes.has(place) and has_missed(record, design.shown, place)
         )
     }
 
@@ -174,7 +176,7 @@ fn add_household(
     }
 
     if each is :missed(rank) {
-      add_one(edit missed, place_at(record, design.order, stage), rank)
+      add_one(edit missed, place_at(record, design.shown, stage), rank)
     }
   }
 }
@@ -195,7 +197,8 @@ fn add_one(edit missed: Map<Place, Reasons>, place: Place, rank: Size?) {
 }
 
 fn counts_with_misses(record: History, design: Design) -> Bool {
-  not record.misses.is_empty() and study.first_fault(record, design) is none
+  record.misses.any(miss => not design.omitted.has(miss.visit.stage))
+    and study.first_fault(record, design) is none
 }
 
 // `group` is none if the round is a shared one, or has no place in the order.
@@ -217,7 +220,10 @@ spec fn has_box(round: Stage, record: History, order: Order, counted: Flow) -> B
 
 spec fn can_be_shown(record: History, design: Design, counted: Flow) -> Bool {
   if study.is_possible(record, design) {
-    every miss in record.misses { has_box(miss.visit.stage, record, design.order, counted) }
+    every miss in record.misses {
+      design.omitted.has(miss.visit.stage)
+        or has_box(miss.visit.stage, record, design.shown, counted)
+    }
   }
 }
 
@@ -236,11 +242,13 @@ pub fn check(histories: [History], design: Design, counted: Flow) {
     for at, miss in record.misses {
       invariant boxless.is_empty()
         == (was_empty and every each in record.misses[..at] {
-          has_box(each.visit.stage, record, design.order, counted)
+          design.omitted.has(each.visit.stage)
+            or has_box(each.visit.stage, record, design.shown, counted)
         })
 
       round = miss.visit.stage
-      place = design.order.positions.get(round).map(stage => place_at(record, design.order, stage))
+      if design.omitted.has(round) { continue }
+      place = design.shown.positions.get(round).map(stage => place_at(record, design.shown, stage))
       if place is some(its) and boxes.has(its) { continue }
       row = Boxless { household: record.household, group: place?.group, missed: miss.visit }
       _ = boxless.get_or_insert((round, row.group), row)
@@ -253,12 +261,12 @@ pub fn check(histories: [History], design: Design, counted: Flow) {
 // No household is both in a box and counted as missing it, and no `missed` row goes uncounted.
 pub proof fn misses_are_true(record: History, design: Design, place: Place) {
   require study.is_possible(record, design)
-  claim not (study.was_at(record.visits, design.order, place)
-    and has_missed(record, design.order, place))
+  claim not (study.was_at(record.visits, design.shown, place)
+    and has_missed(record, design.shown, place))
   claim every miss in record.misses {
-    if design.order.positions.get(miss.visit.stage) == place.stage
-        and place.group == study.group_at(record.visits, design.order, place.stage) {
-      has_missed(record, design.order, place)
+    if design.shown.positions.get(miss.visit.stage) == place.stage
+        and place.group == study.group_at(record.visits, design.shown, place.stage) {
+      has_missed(record, design.shown, place)
     }
   }
 }

@@ -1,8 +1,8 @@
 import ./samples
 
 // A reason is named, or else is "?".
-fn who_missed(households: [Str]) -> List<Text> {
-  found = samples.study_of(households)
+fn who_missed(households: [Str], omit: [Str] = []) -> List<Text> {
+  found = samples.study_of(households, omit)
   var lines = List<Text>()
   for place, counts in found.missed {
     for rank, count in counts {
@@ -36,4 +36,13 @@ test "only a shared box, or one of the household's own group, can be missed" {
 
 test "nothing is counted unless a counted household has a missed row" {
   expect who_missed([regular, "interviewed 3", "missed 1; phoned"]).is_empty()
+}
+
+test "a row at an omitted round doesn't make an earlier round missed" {
+  later = "interviewed 1; {each("interviewed", "missed")} 3"
+  expect who_missed([regular, later, "missed 1:Died"], omit: ["3"]) == ["/Round 1: Died 1"]
+}
+
+test "a missed row for an omitted round isn't enough to count anyone" {
+  expect who_missed([regular, "missed 2:Moved; interviewed 3"], omit: ["2"]).is_empty()
 }

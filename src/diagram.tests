@@ -11,8 +11,8 @@ fn boxes(households: [Str]) -> List<Text> {
   })
 }
 
-fn bypasses(households: [Str]) -> List<Text> {
-  Diagram { nodes, links, .. } = Diagram.of(samples.study_of(households))
+fn bypasses(households: [Str], omit: [Str] = []) -> List<Text> {
+  Diagram { nodes, links, .. } = Diagram.of(samples.study_of(households, omit))
   links.filter(link => link.is_bypass).map(link => {
     "{nodes[link.from].card.lines[0].text} -{link.count}-> {nodes[link.to].card.lines[0].text}"
   })
@@ -40,6 +40,15 @@ test "only missing a round of one's own group is a bypass" {
   full = "assigned X; interviewed 1; interviewed 2"
   expect bypasses([full, "assigned X; interviewed 2", "assigned Y; interviewed 2"])
     == ["X -1-> Round 2"]
+}
+
+test "passing only omitted rounds isn't a bypass" {
+  households: List<Str> = [
+    "interviewed 1; interviewed 2; interviewed 3",
+    "interviewed 1; interviewed 3",
+    "interviewed 2; interviewed 3",
+  ]
+  expect bypasses(households, omit: ["2"]) == ["All households -1-> Round 3"]
 }
 
 test "a bypass can lead from the shared stages into a group" {

@@ -37,10 +37,10 @@ fn row_of(
   // "yes" is for just the boxes that the household is counted in, and a cell is otherwise empty
   // unless it missed that box.
   claim every at, stage in columns {
-    place = Place { stage, group: study.group_at(record.visits, design.order, stage) }
+    place = Place { stage, group: study.group_at(record.visits, design.shown, stage) }
     is_counted = study.is_possible(record, design)
-    was_there = is_counted and study.was_at(record.visits, design.order, place)
-    was_away = is_counted and boxes.has(place) and absences.has_missed(record, design.order, place)
+    was_there = is_counted and study.was_at(record.visits, design.shown, place)
+    was_away = is_counted and boxes.has(place) and absences.has_missed(record, design.shown, place)
     (result[5 + at] == "yes") == was_there
       and result[5 + at].is_empty() == not (was_there or was_away)
   }

@@ -1,5 +1,5 @@
 // Helpers that write histories briefly.
-import ./history { History }
+import ./history { History, Stage }
 import ./study { Design, Study }
 
 // Each item is one household's events, a day apart, as in "screened; assigned Control; left Moved".
@@ -24,7 +24,8 @@ pub fn records(households: [Str]) -> Text {
 
 pub fn histories(households: [Str]) -> List<History> { history.parse(records(households)) }
 
-pub fn study_of(households: [Str]) -> Study {
+pub fn study_of(households: [Str], omit: [Str] = []) -> Study {
   all = histories(households)
-  Study.of(all, Design.of(all, ["Died", "Moved", "Refused"], none))
+  omitted = Set.of(omit.map(name => Stage(:interviewed, name)))
+  Study.of(all, Design.of(all, ["Died", "Moved", "Refused"], none, omitted))
 }

@@ -17,6 +17,11 @@ pub fn Order.stages(self) -> List<Stage> {
   @positions.keys()
 }
 
+// The approach always stays.
+pub fn Order.without(self, omitted: Set<Stage>) -> Order {
+  order_of(@stages().filter(stage => not omitted.has(stage)))
+}
+
 // The histories disagree about the order of these stages, and no majority settles it.
 pub data Unsettled { stages: List<Stage> }
 

@@ -8,13 +8,25 @@ import ./history { History, Stage, Visit }
 import ./reasons
 import ./stages { Order }
 
-// What every history is judged against. `is_listed` says whether the team gave the order.
-pub data Design { order: Order, is_listed: Bool, screening: Screening, ranking: List<Text> }
+// A history is judged against the whole order, and then counted at the stages that are shown.
+pub data Design {
+  order: Order,
+  is_listed: Bool,  // Whether the team gave the order.
+  screening: Screening,
+  ranking: List<Text>,
+  omitted: Set<Stage>,
+  shown: Order,  // The order without the omitted rounds.
+}
 
 pub type Omission = unranked(List<Text>) | unlisted(List<Stage>)
 
 // A history that contradicts itself has no say in the design.
-pub fn Design.of(histories: [History], take ranking: List<Text>, take listed: Order?) -> Design {
+pub fn Design.of(
+  histories: [History],
+  take ranking: List<Text>,
+  take listed: Order?,
+  take omitted: Set<Stage> = Set(),
+) -> Design {
   claim if succeeds {
     result.ranking == old ranking
       and every record in histories { reasons.are_ranked(result.ranking, record) }
@@ -47,7 +59,7 @@ pub fn Design.of(histories: [History], take ranking: List<Text>, take listed: Or
   unlisted = stages.unlisted(order, consistent)
   if not unlisted.is_empty() { fail Omission.unlisted(unlisted) }
 
-  Design { order, is_listed, screening, ranking }
+  Design { shown: order.without(omitted), order, is_listed, screening, ranking, omitted }
 }
 
 fn shows_screening(record: History) -> Bool {
@@ -62,8 +74,8 @@ fn shows_screening(record: History) -> Bool {
 pub data Impossible { household: Text, fault: Fault }
 
 pub type Study {
-  pub readonly stages: List<Stage>,
-  pub readonly last_stage: Int,  // A position in `stages`.
+  pub readonly stages: List<Stage>,  // Just those that are shown.
+  pub readonly last_stage: Int,      // A position in `stages`.
   pub readonly ranking: List<Text>,
   pub readonly flow: Flow,
   pub readonly missed: Map<Place, Reasons>,
@@ -106,19 +118,19 @@ pub fn Study.of(histories: [History], design: Design) -> Study {
 
   claim every place: Place {
     flow.into(result.flow.counts, :box(place)) == histories.count(record => {
-      is_possible(record, design) and was_at(record.visits, design.order, place)
+      is_possible(record, design) and was_at(record.visits, design.shown, place)
     })
   }
 
   claim absences.counts_who_missed(result.missed, histories, design, result.flow)
 
   // The positions and ranks in those counts name the stages and reasons that they were taken from.
-  claim every stage, position in design.order.positions { result.stages.get(position) == stage }
+  claim every stage, position in design.shown.positions { result.stages.get(position) == stage }
   claim result.ranking == design.ranking
 
   // A discovered order can end in stages that only impossible histories have.
   claim if design.is_listed {
-    result.last_stage == design.order.positions.size - 1
+    result.last_stage == design.shown.positions.size - 1
   } else {
     flow.is_furthest(result.last_stage, result.flow.counts)
   }
@@ -136,7 +148,7 @@ pub fn Study.of(histories: [History], design: Design) -> Study {
     invariant every place: Place {
       journeys.sum(journey => journey.places.count(each => each == place))
         == histories[..done].count(each => {
-          is_possible(each, design) and was_at(each.visits, design.order, place)
+          is_possible(each, design) and was_at(each.visits, design.shown, place)
         })
     }
 
@@ -153,13 +165,13 @@ pub fn Study.of(histories: [History], design: Design) -> Study {
   }
 
   last_stage = if design.is_listed {
-    design.order.positions.size - 1
+    design.shown.positions.size - 1
   } else {
     counted.furthest_stage()
   }
 
   Study {
-    stages: design.order.stages(),
+    stages: design.shown.stages(),
     last_stage,
     ranking: design.ranking,
     missed: absences.tally(histories, design, counted),
@@ -195,7 +207,7 @@ pub spec fn was_at(visits: [Visit], order: Order, place: Place) -> Bool {
 // `last` is the stage of its last box.
 spec fn ends_with(record: History, design: Design, last: Int, ending: Ending) -> Bool {
   missed_later = any miss in record.misses {
-    design.order.positions.get(miss.visit.stage) is some(at) and last < at
+    design.shown.positions.get(miss.visit.stage) is some(at) and last < at
   }
 
   match ending {
@@ -207,7 +219,7 @@ spec fn ends_with(record: History, design: Design, last: Int, ending: Ending) ->
 
 // A household goes from each box to the next that it visited, and ends at its last.
 spec fn takes(record: History, design: Design, route: Route) -> Bool {
-  (visits, order) = (record.visits, design.order)
+  (visits, order) = (record.visits, design.shown)
   match (route.from, route.to) {
     (:start, :box(to)) => to == flow.doorstep
     (:box(from), :box(to)) => was_at(visits, order, from)
@@ -226,7 +238,7 @@ spec fn takes(record: History, design: Design, route: Route) -> Bool {
 }
 
 pub fn journey_of(record: History, design: Design) -> Journey {
-  proved require faults.has_no_repeat(record.visits), faults.are_listed(record.visits, design.order)
+  proved require faults.has_no_repeat(record.visits)
   claim every route: Route {
     flow.times_taken(result, result.places.size + 1, route) == Int(takes(record, design, route))
   } by {
@@ -234,10 +246,10 @@ pub fn journey_of(record: History, design: Design) -> Journey {
   }
 
   claim every place: Place {
-    result.places.count(each => each == place) == Int(was_at(record.visits, design.order, place))
+    result.places.count(each => each == place) == Int(was_at(record.visits, design.shown, place))
   }
 
-  places = places_of(record.visits, design.order)
+  places = places_of(record.visits, design.shown)
   ending = ending_of(record, design, places[places.size - 1].stage)
   Journey { places, ending }
 }
@@ -249,11 +261,13 @@ spec fn is_in_order(places: [Place]) -> Bool {
 }
 
 fn places_of(visits: [Visit], order: Order) -> List<Place> {
-  proved require faults.has_no_repeat(visits), faults.are_listed(visits, order)
+  proved require faults.has_no_repeat(visits)
 
-  // No visit is dropped, and none is made up.
+  // No visit to a stage of the order is dropped, and none is made up.
   claim every visit in visits {
-    any place in result { order.positions.get(visit.stage) == place.stage }
+    if order.positions.has(visit.stage) {
+      any place in result { order.positions.get(visit.stage) == place.stage }
+    }
   }
 
   claim every place in result { was_at(visits, order, place) }
@@ -262,7 +276,8 @@ fn places_of(visits: [Visit], order: Order) -> List<Place> {
   claim result.first() == flow.doorstep
   claim is_in_order(result)
 
-  sorted = visits.sorted_by(visit => order.positions[visit.stage])
+  var sorted = visits.filter(visit => order.positions.has(visit.stage))
+  sorted.sort_by(visit => order.positions[visit.stage])
 
   prove every j in 0..sorted.size {
     every i in 0..j {
@@ -304,6 +319,6 @@ fn ending_of(record: History, design: Design, last: Size) -> Ending {
     return :left(rank else panic("a design ranks every reason"))
   }
 
-  rounds = record.misses.filter_map(miss => design.order.positions.get(miss.visit.stage))
+  rounds = record.misses.filter_map(miss => design.shown.positions.get(miss.visit.stage))
   if rounds.any(at => at > last) { :did_not_return } else { :finished }
 }

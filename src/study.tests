@@ -1,7 +1,7 @@
 import ./samples
 
-fn routes(households: [Str]) -> List<Text> {
-  found = samples.study_of(households)
+fn routes(households: [Str], omit: [Str] = []) -> List<Text> {
+  found = samples.study_of(households, omit)
   found.flow.counts.map(
     (route, count) => "{name(found, route.from)} > {name(found, route.to)}: {count}"
   )
@@ -94,4 +94,55 @@ test "missed rows can't outvote one household's visits" {
   backward = each("missed B; interviewed A", "interviewed B; missed A", "missed B; missed A")
   found = samples.study_of([backward, backward, "interviewed A; interviewed B"])
   expect found.impossible.map(each => each.household) == ["H1", "H2"]
+}
+
+test "routes and endings go by the remaining stages alone" {
+  expect routes(
+    [
+      "interviewed 1; interviewed 2; interviewed 3; interviewed 4",
+      "interviewed 1; interviewed 2; left Moved",
+      "interviewed 1; missed 2",
+      "interviewed 2; missed 3; interviewed 4",
+    ],
+    omit: ["2", "4"],
+  )
+    == [
+      "start > /Approach: 4",
+      "/Approach > /Round 1: 3",
+      "/Round 1 > /Round 3: 1",
+      "/Round 3 > finished: 1",
+      "/Round 1 > Moved: 1",
+      "/Round 1 > finished: 1",
+      "/Approach > did not return: 1",
+    ]
+}
+
+test "an omitted round's rows still make a history impossible" {
+  good = "screened; assigned X; interviewed A; interviewed B"
+  bad = each(
+    "screened; assigned X; interviewed B; interviewed A",
+    "screened; assigned X; missed B; interviewed A",
+    "screened; assigned X; interviewed B; interviewed B",
+    "screened; assigned X; interviewed B; missed B",
+    "screened; assigned X; left Died; interviewed B",
+    "screened; interviewed B",
+    "interviewed B",
+  )
+  found = samples.study_of([good, bad, good], omit: ["B"])
+  expect found.impossible.map(each => each.household) == ["H2"]
+  expect found.impossible == samples.study_of([good, bad, good]).impossible
+}
+
+test "an omitted round still puts the others in order" {
+  found = samples.study_of(
+    [
+      "interviewed A; interviewed B",
+      "interviewed B; interviewed C",
+      "interviewed C",
+      "interviewed C",
+      "approached; interviewed A",
+    ],
+    omit: ["B"],
+  )
+  expect found.stages.map(stage => stage.title) == ["Approach", "A", "C"]
 }

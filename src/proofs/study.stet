@@ -6,12 +6,14 @@ spec fn lists_boxes(places: [Place], visits: [Visit], order: Order) -> Bool {
     and is_in_order(places)
     and (every place in places { was_at(visits, order, place) })
     and every visit in visits {
-      any place in places { order.positions.get(visit.stage) == place.stage }
+      if order.positions.has(visit.stage) {
+        any place in places { order.positions.get(visit.stage) == place.stage }
+      }
     }
 }
 
 spec fn is_journey_of(journey: Journey, record: History, design: Design) -> Bool {
-  lists_boxes(journey.places, record.visits, design.order)
+  lists_boxes(journey.places, record.visits, design.shown)
     and ends_with(record, design, journey.places[journey.places.size - 1].stage, journey.ending)
 }
 
