@@ -3,6 +3,7 @@ part proofs/diagram
 
 import ./absences { Reasons }
 import ./flow { Ending, Place, Point, Route }
+import ./history { Stage }
 import ./study { Study }
 
 pub data Line { text: Text, count: Int? = none }
@@ -30,6 +31,7 @@ pub type Diagram {
   pub readonly links: List<Link>,
   pub readonly row_count: Size,
   pub readonly group_count: Size,
+  pub readonly omitted: Set<Stage>,
 }
   // At every box, the printed households arriving equal those continuing, leaving or finishing.
   claim every at, node in @nodes {
@@ -237,7 +239,13 @@ pub fn Diagram.of(found: Study) -> Diagram {
     node_balances(nodes, found, at)
   }
 
-  Diagram { nodes, links, row_count: first_row + rows.size, group_count: groups.size }
+  Diagram {
+    nodes,
+    links,
+    row_count: first_row + rows.size,
+    group_count: groups.size,
+    omitted: found.omitted,
+  }
 }
 
 fn in_drawing_order(tallies: Map<Place, Tally>) -> List<Place> {

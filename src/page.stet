@@ -123,7 +123,8 @@ pub fn Page.is_readable(self) -> Bool { @placement.scale >= readable_scale }
 
 // Explains the conventions that this figure uses.
 fn key(plan: Diagram) -> Text {
-  sentences: List<(Bool, Str)> = [
+  omitted = plan.omitted.map(round => round.title[..]).join(", ")
+  sentences: List<(Bool, Text)> = [
     (true, "Numbers are households."),
     (
       plan.links.any(link => link.is_bypass),
@@ -141,6 +142,7 @@ fn key(plan: Diagram) -> Text {
       plan.nodes.any(node => node.card.lines[1..].any(line => line.text == "Did not return")),
       "Those that “Did not return” missed a later round, and have no record of leaving.",
     ),
+    (not plan.omitted.is_empty(), "Rounds not shown, and ignored for endings: {omitted}."),
   ]
   sentences.filter(((applies, _)) => applies).map(((_, words)) => words).join(" ")
 }

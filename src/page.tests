@@ -29,6 +29,12 @@ test "the key explains just what's drawn" {
   expect busy.contains("dashed route") and busy.contains("counted once")
 }
 
+test "the key ends with the omitted rounds, in the order given" {
+  households: List<Str> = ["interviewed 1; interviewed 2; interviewed Exit; left Died"]
+  expect key(Diagram.of(samples.study_of(households, omit: ["Exit", "2"])))
+    .ends_with("highest-ranked. Rounds not shown, and ignored for endings: Exit, Round 2.")
+}
+
 fn leavers(groups: [Str]) -> Page {
   households = groups.map(group => "assigned {group}; left Moved")
   page_of(households.map(events => events[..]))

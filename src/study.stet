@@ -76,6 +76,7 @@ pub data Impossible { household: Text, fault: Fault }
 pub type Study {
   pub readonly stages: List<Stage>,  // Just those that are shown.
   pub readonly last_stage: Int,      // A position in `stages`.
+  pub readonly omitted: Set<Stage>,
   pub readonly ranking: List<Text>,
   pub readonly flow: Flow,
   pub readonly missed: Map<Place, Reasons>,
@@ -173,6 +174,7 @@ pub fn Study.of(histories: [History], design: Design) -> Study {
   Study {
     stages: design.shown.stages(),
     last_stage,
+    omitted: design.omitted,
     ranking: design.ranking,
     missed: absences.tally(histories, design, counted),
     flow: counted,
