@@ -82,6 +82,11 @@ pub fn History.visits_and_misses(self) -> List<Visit> {
   @visits + @misses.map(miss => copy miss.visit)
 }
 
+// The rounds that its `interviewed` and `missed` rows name.
+pub fn History.rounds(self) -> List<Stage> {
+  @visits_and_misses().map(visit => copy visit.stage).filter(stage => stage.kind == :interviewed)
+}
+
 // A mistake that can't be put down to one household, so that no count could be trusted.
 pub type FileError =
   | missing_column(Text)

@@ -21,6 +21,7 @@ data Options {
   // the reasons for leaving or missing a round, one on each line, highest first
   reasons: cli.File?,
   stages: cli.File?,      // the stages in order, in place of discovering it
+  omit: List<Text>,       // leave this round out of the figure or the table; can be repeated
   out: cli.File?,         // save the figure or the table here, in place of printing it
   impossible: cli.File?,  // save the impossible histories here as CSV, in place of reporting them
   title: Text = "",       // a title above the figure
@@ -32,6 +33,7 @@ data Options {
 Options is cli.Cli {
   histories as "HISTORIES",
   reasons as "-r --reasons",
+  omit as "--omit ROUND",
   out as "-o --out",
   paper as "--paper",
   is_table as "--table"
@@ -85,7 +87,15 @@ fn run(options: Options) {
 fn read_design(histories: [History], options: Options) -> Design {
   ranking = if options.reasons is some(file) { read_ranking(file) } else { List<Text>() }
   listed: stages.Order? = if options.stages is some(file) { read_order(file) } else { none }
-  Design.of(histories, ranking, listed) catch e {
+  omitted = stages.rounds_named(options.omit, histories, listed) catch e {
+    names = e.names.map(name => "\"{name}\"").join(", ")
+    fail Stop {
+      trouble: :bad_request,
+      message: "--omit takes a round that's in the histories or the --stages file, and not {names}",
+    }
+  }
+
+  Design.of(histories, ranking, listed, omitted) catch e {
     message = match e {
       study.Omission(:unranked(names)) => ask_to_rank(names, histories)
       study.Omission(:unlisted(missing)) =>

@@ -159,3 +159,27 @@ pub fn unlisted(order: Order, histories: [History]) -> List<Stage> {
 
   missing.keys()
 }
+
+pub data UnknownRounds { names: List<Text> }
+
+// Each name has to be a round's, in the histories or in the team's list.
+pub fn rounds_named(names: [Text], histories: [History], listed: Order?) -> Set<Stage> {
+  var rounds = Set<Stage>(), unknown = List<Text>()
+  if names.is_empty() { return rounds }  // Most runs needn't look through the histories.
+
+  var known = Set<Stage>()
+  if listed is some(order) { known.extend(order.stages()) }
+  for record in histories { known.extend(record.rounds()) }
+  for name in names {
+    tidied = history.tidy(name)
+    round = Stage(:interviewed, tidied)
+    if not tidied.is_empty() and known.has(round) {
+      rounds.add(round)
+    } else {
+      unknown.push_unique(name)
+    }
+  }
+
+  if not unknown.is_empty() { fail UnknownRounds { names: unknown } }
+  rounds
+}

@@ -142,3 +142,26 @@ test "a missed round isn't a stage to list" {
     message: `"missed" isn't approached, screened, assigned or interviewed`,
   }
 }
+
+fn named(names: [Text], households: [Str], listed: Order? = none) -> List<Text> {
+  rounds_named(names, samples.histories(households), listed).map(round => copy round.title)
+}
+
+test "a round is named as in the histories, and kept once, in the order given" {
+  households: List<Str> = ["interviewed Round 2; missed 3; interviewed Caf\u{e9} talk"]
+  expect named(["Round 3", " Cafe\u{301}  talk\u{200b}", "2", "3", "Round 2"], households)
+    == ["Round 3", "Caf\u{e9} talk", "Round 2"]
+}
+
+test "a round can be known from the team's list alone, or from an impossible history" {
+  expect named(["3", "2"], ["phoned; interviewed 2"], parse("interviewed,3"))
+    == ["Round 3", "Round 2"]
+}
+
+test "nothing but a round can be named" {
+  households: List<Str> = ["screened; screened 2; assigned X; interviewed Round; interviewed 1"]
+  order = parse("screened\nscreened,2\nscreened,Home\nassigned\ninterviewed,Round\ninterviewed,1")
+  name =
+    each("Screening", "2", "Screening 2", "Home", "Assignment", "X", "Approach", "round 1", "", " ")
+  expect named(["1", name], households, order) fails UnknownRounds { names: [name] }
+}
