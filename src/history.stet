@@ -51,7 +51,8 @@ pub type Flaw =
   | no_missed_round
   | no_reason
 
-pub data BadRow { flaw: Flaw, line: Int }
+// An `interviewed` or a `missed` row with a bad date still names its round.
+pub data BadRow { flaw: Flaw, line: Int, round: Stage? = none }
 
 pub fn Flaw.message(self) -> Text {
   match self {
@@ -85,6 +86,7 @@ pub fn History.visits_and_misses(self) -> List<Visit> {
 // The rounds that its `interviewed` and `missed` rows name.
 pub fn History.rounds(self) -> List<Stage> {
   @visits_and_misses().map(visit => copy visit.stage).filter(stage => stage.kind == :interviewed)
+    + @bad_rows.filter_map(row => copy row.round)
 }
 
 // A mistake that can't be put down to one household, so that no count could be trusted.
@@ -129,13 +131,13 @@ pub fn parse(text: Str) -> List<History> {
     position = positions.get_or_insert(household, histories.size)
     if position == histories.size { histories.push(History { household }) }
     edit history = histories[position]
-    event = tidy(row[event_at])
+    (event, detail) = (tidy(row[event_at]), tidy(row[detail_at]))
 
     // To any other event, `reason` is one more column to ignore.
     reason = if is_miss(event) and heading.find("reason") is some(at) { tidy(row[at]) } else { "" }
-    history.add(tidy(row[date_at]), event, tidy(row[detail_at]), reason, reader.line) catch flaw {
+    history.add(tidy(row[date_at]), event, detail, reason, reader.line) catch flaw {
       if is_heading(row) { fail FileError.second_heading(reader.line) }
-      history.bad_rows.push(BadRow { flaw, line: reader.line })
+      history.bad_rows.push(BadRow { flaw, line: reader.line, round: round_in(event, detail) })
     }
   }
 
@@ -171,6 +173,11 @@ fn is_heading(row: [Text]) -> Bool {
 }
 
 fn is_miss(event: Str) -> Bool { event.equals_no_case_ascii("missed") }
+
+fn round_in(event: Str, detail: Str) -> Stage? {
+  is_round = is_miss(event) or event.equals_no_case_ascii(Kind.interviewed.name)
+  if is_round and not detail.is_empty() { Stage(:interviewed, detail) } else { none }
+}
 
 fn History.add(edit self, date_text: Str, event: Str, detail: Str, reason: Str, line: Int) {
   date = time.Date.read(date_text) else fail Flaw.bad_date(date_text)

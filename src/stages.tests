@@ -158,6 +158,14 @@ test "a round can be known from the team's list alone, or from an impossible his
     == ["Round 3", "Round 2"]
 }
 
+test "a row with a bad date names a round, if it's an interview or a missed one" {
+  (event, is_round) =
+    each(("Interviewed", true), ("missed", true), ("screened", false), ("left", false))
+  histories = history.parse("household,date,event,detail\nA,soon,{event},2\nA,soon,missed,\n")
+  unknown: List<Text> = if is_round { ["Round"] } else { ["Round 2", "Round"] }
+  expect rounds_named(["Round 2", "Round"], histories, none) fails UnknownRounds { names: unknown }
+}
+
 test "nothing but a round can be named" {
   households: List<Str> = ["screened; screened 2; assigned X; interviewed Round; interviewed 1"]
   order = parse("screened\nscreened,2\nscreened,Home\nassigned\ninterviewed,Round\ninterviewed,1")
