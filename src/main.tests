@@ -3,7 +3,7 @@ import random
 import tasks
 import server/scenarios { CommandResult, read_file, run_command, start_command, write_file }
 import ./legible
-import ./model { Guess, Household, Mishap, Plan, Survey }
+import ./model { Guess, Household, Mishap, Omits, Plan, Survey }
 import ./published
 import ./reading
 import ./samples
@@ -202,9 +202,26 @@ test "the figure, the table and the list show what became of every household" (
   is_landscape: Bool,
   seed: u32,
 ) with scenarios {
-  var rng = random.new(seed), survey = model.invent(plan, households, spoiled, edit rng)
-  var command = "in -r reasons --impossible list --title 'A title' --paper {paper.name}"
-  if is_landscape { command.add(" --landscape") }
+  var rng = random.new(seed)
+  survey = model.invent(plan, households, spoiled, edit rng)
+  options = "--title 'A title' --paper {paper.name}{if is_landscape { " --landscape" } else { "" }}"
+  expect_outputs(plan, survey, options, edit rng)
+}
+
+test "with rounds omitted, they show what became of every household at the other stages" (
+  plan: Plan,
+  households: List<Household>,
+  spoiled: List<(Household, Mishap, u8)>,
+  omits: Omits,
+  seed: u32,
+) with scenarios {
+  var rng = random.new(seed)
+  survey = model.invent(plan, households, spoiled, edit rng, omits: omits)
+  expect_outputs(plan, survey, survey.omit_names.map(name => "--omit '{name}'").join(" "), edit rng)
+}
+
+fn expect_outputs(plan: Plan, take survey: Survey, options: Str, edit rng: random.Rng) {
+  var command = "in -r reasons --impossible list {options}"
   is_listed = plan.is_listed or Guess.all.any(guess => survey.excess(guess) is not none)
   if is_listed { command.add(" --stages order") }
 
@@ -243,6 +260,9 @@ fn expect_figure(picture: published.Picture, survey: Survey, is_listed: Bool) {
   expect key.contains("Missed this round") == survey.fates.any(fate => not fate.missed.is_empty())
   expect key.contains("Did not return")
     == reading.shown(figure).any(statement => statement.contains("Did not return"))
+  omitted = Set.of(survey.omitted).keys()
+  expect key.cut_text("Rounds not shown, and ignored for endings: ").1
+    == if omitted.is_empty() { none } else { "{omitted.join(", ")}." }
 
   boxes = figure.panels.filter(panel => panel.role == :stage)
   for _, same_round in boxes.group_by(panel => reading.heading(panel)) {

@@ -138,27 +138,30 @@ fn Household.stops(self, steps: [Step]) -> List<Stop> {
 
 fn highest(reasons: [Reason]) -> Text? { reasons.min_by(reason => Int(reason))?.words }
 
-fn Household.fate(self, household: Str, steps: [Step]) -> Fate {
-  missed = @visits(steps).filter(visit => not visit.excuses.is_empty()).map(visit => Absence {
+// It goes by the remaining steps alone.
+fn Household.fate(self, household: Str, steps: [Step], omitted: [Step]) -> Fate {
+  remaining = @visits(steps).filter(visit => not omitted.has(visit.step))
+  missed = remaining.filter(visit => not visit.excuses.is_empty()).map(visit => Absence {
     stop: @stop(steps, visit),
     reason: highest(visit.excuses.filter_map(reason => reason)),
   })
 
   Fate {
     household,
-    stops: @stops(steps),
+    stops: @stops(steps).filter(stop => not omitted.has(steps[stop.step - 1])),
     missed,
     reason: highest(@reasons.map(((reason, _)) => reason)),
   }
 }
 
-// A round with no box can't be missed, so the first household that would miss it attends.
-fn give_boxes(edit households: List<Household>, steps: [Step]) {
+// A round with no box can't be missed unless it's omitted, so the first household that would miss
+// it attends.
+fn give_boxes(edit households: List<Household>, steps: [Step], omitted: [Step]) {
   var boxes = Set.of(households.flat_map(household => household.stops(steps)))
   for edit household in households {
     for visit in household.visits(steps) {
       stop = household.stop(steps, visit)
-      if boxes.has(stop) { continue }
+      if boxes.has(stop) or omitted.has(visit.step) { continue }
       household.misses = household.misses.filter(((at, _)) => at % steps.size != visit.at)
       boxes.add(stop)
     }
@@ -256,12 +259,18 @@ fn Household.spoiled(self, steps: [Step], mishap: Mishap, choice: u8) -> List<Ro
   }
 }
 
-// `order` and `ranking` are the texts of those files.
+// Each is an --omit option, which picks one of the study's rounds, if it has any.
+pub type Omits = List<Position> where 1 <= it.size <= 4
+
+// `order` and `ranking` are the texts of those files. `omit_names` has each option's name for its
+// round, and `omitted` that round's heading.
 pub data Survey {
   rows: List<Row> = [],
-  step_count: Int,
+  last_remaining_step: Int,
   order: Text,
   ranking: Text,
+  omit_names: List<Text>,
+  omitted: List<Text>,
   fates: List<Fate> = [],
   mishaps: Map<Text, Mishap> = Map(),
 }
@@ -272,12 +281,18 @@ pub fn invent(
   spoiled: [(Household, Mishap, u8)],
   edit rng: random.Rng,
   dates_tell_order: Bool = true,
+  omits: [Position] = [],
 ) -> Survey {
   steps = plan.steps(edit rng)
+  rounds = steps.filter(step => step.event == "interviewed")
+  omitted = if rounds.is_empty() { List<Step>() } else { omits.map(at => rounds[at % rounds.size]) }
   var survey = Survey {
-    step_count: steps.size,
+    last_remaining_step: steps.find_last_where(step => not omitted.has(step)).map(at => at + 1)
+      else 0,
     order: steps.map(step => "{step.event},{step.name(rng.below(2) == 0)}").join("\n"),
     ranking: Reason.all.map(reason => reason.words).join("\n"),
+    omit_names: omitted.map(step => "{step.name(rng.below(2) == 0)}"),
+    omitted: omitted.map(step => "{step.heading}"),
   }
 
   // For the dates to tell the order, those who attend everything have to outvote those who are out
@@ -286,10 +301,10 @@ pub fn invent(
   regulars = if dates_tell_order and not plan.is_listed { doubters + 1 } else { 0 }
   var sound =
     households.map(household => plan.recorded(household)) + List.filled(regulars, Household {})
-  give_boxes(edit sound, steps)
+  give_boxes(edit sound, steps, omitted)
   for id, household in sound {
     survey.add("H{id}", household.rows(steps))
-    survey.fates.push(household.fate("H{id}", steps))
+    survey.fates.push(household.fate("H{id}", steps, omitted))
   }
 
   for id, (household, mishap, choice) in spoiled {
@@ -317,7 +332,7 @@ fn Survey.add(edit self, household: Str, rows: [Row]) {
 
 // The study ends where the team's list does, or else at the furthest that a counted household got.
 pub fn Survey.last_step(self, is_listed: Bool) -> Int {
-  if is_listed { return @step_count }
+  if is_listed { return @last_remaining_step }
   @fates.flat_map(fate => fate.stops).map(stop => stop.step).max() else 0
 }
 
