@@ -21,7 +21,7 @@ data Options {
   // the reasons for leaving or missing a round, one on each line, highest first
   reasons: cli.File?,
   stages: cli.File?,      // the stages in order, in place of discovering it
-  omit: List<Text>,       // leave this round out of the figure or the table; can be repeated
+  omit: List<Text>,       // leave this round out of the figure or the table
   out: cli.File?,         // save the figure or the table here, in place of printing it
   impossible: cli.File?,  // save the impossible histories here as CSV, in place of reporting them
   title: Text = "",       // a title above the figure
