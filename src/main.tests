@@ -937,6 +937,13 @@ test "a missed row for an omitted round needs no box" with scenarios {
   })
 }
 
+test "nor does it need one if the household also missed a remaining round" with scenarios {
+  with_tool(["interviewed 1; interviewed 3", "missed 1; missed 2; interviewed 3"], () => {
+    expect run_command("in --omit 2 --table").stdout
+      .ends_with("H2,,Round 3,finished here,,missed,yes\n")
+  })
+}
+
 test "the last listed stage that remains is the study's last" with scenarios {
   with_records(
     """
