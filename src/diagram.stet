@@ -175,6 +175,14 @@ pub fn Diagram.of(found: Study) -> Diagram {
   claim every node in result.nodes { shows_who_missed(node, found) }
   claim every link in result.links { carries_its_count(link, result.nodes, found.flow.counts) }
 
+  // An omitted round has no box, and is passed on for the footnote.
+  claim identical(result.omitted, found.omitted)
+  claim every node in result.nodes {
+    if node.point is :box(place) {
+      found.stages.get(place.stage) is some(stage) and not found.omitted.has(stage)
+    }
+  }
+
   // A stage has one row, whatever the group.
   claim every a in result.nodes {
     every b in result.nodes {

@@ -8,10 +8,7 @@ import ./study { Design, Study }
 // The design and the study have to come from these histories.
 pub fn render(histories: [History], design: Design, found: Study) -> Text {
   boxes = found.flow.boxes()
-  columns = Set.of(boxes.keys().map(place => place.stage))
-    .keys()
-    .filter(stage => found.stages[stage].kind is :screened | :interviewed)
-    .sorted()
+  columns = columns_of(found, boxes)
 
   var writer = csv.Writer.for_people(',', line_ending: :lf)
   names: List<Text> = ["household", "group", "last stage", "ending", "reason"]
@@ -23,7 +20,19 @@ pub fn render(histories: [History], design: Design, found: Study) -> Text {
   writer.take_text()
 }
 
-// `columns` has the positions of the screenings and rounds that have a box.
+// Returns the positions of the screenings and rounds that have a box.
+fn columns_of(found: Study, boxes: Set<Place>) -> List<Size> {
+  // An omitted round has no column.
+  claim every at in result {
+    found.stages.get(at) is some(stage) and not found.omitted.has(stage)
+  }
+
+  Set.of(boxes.keys().map(place => place.stage))
+    .keys()
+    .filter(stage => found.stages[stage].kind is :screened | :interviewed)
+    .sorted()
+}
+
 fn row_of(
   record: History,
   design: Design,

@@ -17,9 +17,27 @@ pub fn Order.stages(self) -> List<Stage> {
   @positions.keys()
 }
 
-// The approach always stays.
+// It has just the stages of `whole` that aren't omitted, and in the same order.
+pub spec fn Order.is_without(self, whole: Order, omitted: Set<Stage>) -> Bool {
+  @positions.keys() == whole.positions.keys().filter(stage => not omitted.has(stage))
+}
+
 pub fn Order.without(self, omitted: Set<Stage>) -> Order {
-  order_of(@stages().filter(stage => not omitted.has(stage)))
+  proved require not omitted.has(history.approach)
+  claim result.is_without(self, omitted)
+
+  var positions = Map<Stage, Size>()
+  for done, stage in @stages() {
+    invariant positions.keys() == @positions.keys()[..done].filter(each => not omitted.has(each))
+    invariant if done > 0 { positions.get(history.approach) == 0 }
+
+    prove not @positions.keys()[..done].has(stage)
+    prove not positions.keys().has(stage)
+    prove not positions.has(stage)
+    if not omitted.has(stage) { positions[stage] = positions.size }
+  }
+
+  Order { positions }
 }
 
 // The histories disagree about the order of these stages, and no majority settles it.
@@ -164,6 +182,10 @@ pub data UnknownRounds { names: List<Text> }
 
 // Each name has to be a round's, in the histories or in the team's list.
 pub fn rounds_named(names: [Text], histories: [History], listed: Order?) -> Set<Stage> {
+  claim if succeeds {
+    every round in result { round.kind == :interviewed }
+  }
+
   var rounds = Set<Stage>(), unknown = List<Text>()
   if names.is_empty() { return rounds }  // Most runs needn't look through the histories.
 

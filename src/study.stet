@@ -9,14 +9,16 @@ import ./reasons
 import ./stages { Order }
 
 // A history is judged against the whole order, and then counted at the stages that are shown.
-pub data Design {
-  order: Order,
-  is_listed: Bool,  // Whether the team gave the order.
-  screening: Screening,
-  ranking: List<Text>,
-  omitted: Set<Stage>,
-  shown: Order,  // The order without the omitted rounds.
+pub type Design {
+  pub readonly order: Order,
+  pub readonly is_listed: Bool,  // Whether the team gave the order.
+  pub readonly screening: Screening,
+  pub readonly ranking: List<Text>,
+  pub readonly omitted: Set<Stage>,
+  pub readonly shown: Order,
 }
+  claim every stage in @omitted { stage.kind == :interviewed }
+  claim @shown.is_without(@order, @omitted)
 
 pub type Omission = unranked(List<Text>) | unlisted(List<Stage>)
 
@@ -27,6 +29,8 @@ pub fn Design.of(
   take listed: Order?,
   take omitted: Set<Stage> = Set(),
 ) -> Design {
+  proved require every stage in omitted { stage.kind == :interviewed }
+  claim if succeeds { identical(result.omitted, old omitted) }
   claim if succeeds {
     result.ranking == old ranking
       and every record in histories { reasons.are_ranked(result.ranking, record) }
@@ -88,6 +92,9 @@ pub type Study {
   // No two stages of one kind have the same heading.
   claim @stages.all_distinct(stage => (stage.kind, stage.title))
 
+  // Boxes and columns are only for these stages.
+  claim every stage in @stages { not @omitted.has(stage) }
+
 // Households enter only at the approach, never go back, and stay in their group.
 pub spec fn leads_onward(route: Route) -> Bool {
   match (route.from, route.to) {
@@ -127,7 +134,7 @@ pub fn Study.of(histories: [History], design: Design) -> Study {
 
   // The positions and ranks in those counts name the stages and reasons that they were taken from.
   claim every stage, position in design.shown.positions { result.stages.get(position) == stage }
-  claim result.ranking == design.ranking
+  claim result.ranking == design.ranking and identical(result.omitted, design.omitted)
 
   // A discovered order can end in stages that only impossible histories have.
   claim if design.is_listed {
