@@ -29,6 +29,15 @@ test "$(grep -c ',Group 0,.*,missed: Moved$' table.csv)" = 40000
 test "$(grep -c 'class="missed"' figure.svg)" = 12
 test "$(grep -c 'bold.*>40,000<' figure.svg)" = 12
 
+# Without Rounds 2 and 4, half of them finish at Round 3, and no missed row is left to show.
+"$PROGRAM" missed -r reasons --omit 4 --omit 2 > figure.svg
+"$PROGRAM" missed -r reasons --omit 4 --omit 2 --table > table.csv
+test "$(head -n 1 table.csv)" = 'household,group,last stage,ending,reason,Screening,Round 1,Round 3'
+test "$(grep -c ',Round 3,finished here,' table.csv)" = 120000
+test "$(grep -c '>Round [0-9]<' figure.svg)" = 6
+test "$(grep -c 'class="bypass"' figure.svg)" = 3
+test "$(grep -c 'class="missed"' figure.svg)" = 0
+
 # One exit interview among them is still noticed.
 printf 'X,2026-01-01,screened,\nX,2026-01-01,interviewed,Exit\n' >> in
 code=0
