@@ -13,7 +13,7 @@ Draws a survey's participant flow figure from its households' visit histories. I
 
 Without `--out` the figure is printed, and without `--impossible` the impossible histories go to standard error. The page is upright A4, unless you add `--paper letter` or `--landscape`.
 
-It exits with 0 once it has made the figure or the table, even if some histories were set aside. It exits with 1 for a mistake in a file, a doubtful guess, a missed round with no box or a figure that would shrink to nothing, 2 for a wrong option, a file that it can't read or one that it mustn't overwrite, and 3 if it can't save the figure or the table, or can't save or report the impossible histories.
+It exits with 0 once it has made the figure or the table, even if some histories were set aside. It exits with 1 for a mistake in a file, a doubtful guess, a missed round with no box or a figure that would shrink to nothing, 2 for a wrong option, an unknown round in `--omit`, a file that it can't read or one that it mustn't overwrite, and 3 if it can't save the figure or the table, or can't save or report the impossible histories.
 
 ## What you supply
 
@@ -65,7 +65,20 @@ If any counted household has a `missed` row, each round that anyone missed has a
 
 A `missed` row has no say in the order of the stages. If it shows that the guessed order is wrong, its household is set aside, so give `--stages`.
 
-**A round needs a box to be missed.** It only has one if a counted household was interviewed at it, and after the assignment each group needs its own. If a household that would be counted has a `missed` row for a round with no box, the command names the round, writes nothing and exits with 1. So you can't record a round that a whole group missed.
+**A round needs a box to be missed.** It only has one if a counted household was interviewed at it, and after the assignment each group needs its own. If a household that would be counted has a `missed` row for a round with no box, the command names the round, writes nothing and exits with 1. So a round that a whole group missed has to be omitted.
+
+## Leaving rounds out
+
+`--omit ROUND` leaves a round out of the figure or the table, and can be given several times. Names match as in the histories, so `--omit 2` and `--omit "Round 2"` are the same.
+
+- An omitted round has no box and no column. Routes join the remaining boxes, and passing only omitted rounds isn't a bypass.
+- Last boxes, endings and who missed a round go by the remaining stages alone. So a household whose last interview was at an omitted round ends, or leaves, at its last remaining box, and the last remaining stage is the study's last.
+- A `missed` row for an omitted round needs no box, and isn't enough to give the figure its frames.
+- The figure's footnote ends like this: "Rounds not shown, and ignored for endings: Round 2, Round 3."
+
+The input files stay the same, so `--stages` still lists the round, and its reasons still have to be ranked. Histories are judged with all their rows, so the same households are set aside.
+
+If no `interviewed` or `missed` row has the name, and `--stages` doesn't list it as a round, the command gives the name, writes nothing and exits with 2. So a screening or the assignment can't be omitted.
 
 ## The table
 
@@ -111,18 +124,20 @@ Correct the rows, or give `--stages`, which turns these stops off.
 
 **Proved, from the histories as they were read and a given order of the stages:**
 - The households counted and those set aside add up to all the histories. Those set aside are exactly the ones with a fault from the list above.
+- Only rounds can be omitted, and the other stages all remain, in the same order. Faults are judged against the whole order. Below, visits, `missed` rows and the last stage are those of the remaining stages.
 - Each box counts just the households that were at that stage, once each, in their own group from their assignment on.
 - Each route counts just the households that went from the one box to the other with no visit in between. So a household that missed a round isn't counted in it.
 - A household leaves or finishes once, at the last box that it reached. If it gave several reasons, it's counted under the highest-ranked. It "Did not return" just if it never left and has a `missed` row beyond that box.
 - If a counted household has a `missed` row, each box counts just the households that missed it, once each, under their highest-ranked reason for that round. Otherwise none is counted as missing anything.
 - No household is both at a round and counted as missing it, and each `missed` row of a counted household makes it miss that round.
 - The check for missed rounds fails just if a counted household has a `missed` row for a round with no box, and nothing is written until it has passed.
-- A household's row in the table has its name, and says "set aside" just if it's impossible. A column says `yes` just if the household is counted in that box, and is otherwise empty just if it didn't miss it.
+- A household's row in the table has its name, and says "set aside" just if it's impossible. A column says `yes` just if the household is counted in that box, and is otherwise empty just if it didn't miss it. No omitted round is chosen as a column.
 
 **Proved, of the boxes and routes that go to be laid out:**
 - Each box that a household reached is there once. The numbers in it, on its routes and beside its reasons for leaving are those counts.
 - The top box has every household, and "Set aside" has as many as there are impossible histories.
 - At every box, the number arriving equals those continuing, leaving or finishing there, and a side box's lines add up to the number on its arrow.
+- An omitted round has no box.
 - A stage has the same row in every group.
 - No two rounds, and no two screenings, have the same heading.
 - Only a box at the study's last stage says that households "Finished here", and any other says "No later record". "Did not return" has just the number that didn't.
@@ -139,12 +154,12 @@ The proofs cover the runs that finish. They don't rule out a crash, and indexes 
 
 **Only tested:**
 - Reading the files and the options, passing them on, and never saving over an input. On a system without `/dev/stdin`, `surveyflow - -o in <> in` can't be recognized, and would replace the histories.
-- Which heading a name gets.
+- Which heading a name gets, which round an `--omit` names, and the stop for an unknown one.
 - Discovering the order of the stages. That's compared with a search of every order.
 - The stop for rounds that no dates put after the assignment, and the wording of every stop.
 - What the list of impossible histories says: its entries, their lines and their wording.
-- That the table has every household once, which columns it has, and its groups, last stages, other endings and reasons.
-- The boxes' other headings and words, the order of their reasons, the footnote, which column a box is in, and which routes are dashed.
+- That the table has every household once, which other columns it has, and its groups, last stages, other endings and reasons.
+- The boxes' other headings and words, the order of their reasons, the footnote and its list of omitted rounds, which column a box is in, and which routes are dashed.
 - The layout and the SVG: that they keep the proved numbers, that rounds are level, that text too small to read comes with a warning, and that nothing hides a label or a count.
 
-One test invents studies, with several screenings or none, staggered and same-day visits, stages in both their spellings, missed rounds with and without reasons, nine kinds of impossible history, and an order that's discovered or given by `--stages`. It runs the command, reads the figure back from the SVG text, and compares that, the table and the list with what became of each household. Two others use such studies to check when a guess stops the command, and that a sound history with no `missed` rows is never set aside. It measures text with the program's own widths, which another test compares with those of the Latin, Greek and Cyrillic characters in Liberation Sans. The estimates for other scripts aren't checked.
+One test invents studies, with several screenings or none, staggered and same-day visits, stages in both their spellings, missed rounds with and without reasons, nine kinds of impossible history, and an order that's discovered or given by `--stages`. It runs the command, reads the figure back from the SVG text, and compares that, the table and the list with what became of each household. Another does the same with some rounds omitted. Two others use such studies to check when a guess stops the command, and that a sound history with no `missed` rows is never set aside. It measures text with the program's own widths, which another test compares with those of the Latin, Greek and Cyrillic characters in Liberation Sans. The estimates for other scripts aren't checked.
