@@ -123,15 +123,17 @@ Correct the rows, or give `--stages`, which turns these stops off.
 ## What's proved, and what's tested
 
 **Proved, from the histories as they were read and a given order of the stages:**
-- The households counted and those set aside add up to all the histories. Those set aside are exactly the ones with a fault from the list above.
-- Only rounds can be omitted, and the other stages all remain, in the same order. Faults are judged against the whole order. Below, visits, `missed` rows and the last stage are those of the remaining stages.
+- The households counted and those set aside add up to all the histories. Those set aside are exactly the ones with a fault from the list above, even at an omitted round. But a round that has only `missed` rows isn't in the order unless `--stages` lists it, so until then those rows can't be out of order, and need no group.
+- Only rounds can be omitted, and the other stages all remain, in the same order.
+
+**Proved, of the counts from those histories.** From here on, visits and `missed` rows at omitted rounds don't count, and the last stage is the last that remains.
 - Each box counts just the households that were at that stage, once each, in their own group from their assignment on.
 - Each route counts just the households that went from the one box to the other with no visit in between. So a household that missed a round isn't counted in it.
 - A household leaves or finishes once, at the last box that it reached. If it gave several reasons, it's counted under the highest-ranked. It "Did not return" just if it never left and has a `missed` row beyond that box.
 - If a counted household has a `missed` row, each box counts just the households that missed it, once each, under their highest-ranked reason for that round. Otherwise none is counted as missing anything.
 - No household is both at a round and counted as missing it, and each `missed` row of a counted household makes it miss that round.
 - The check for missed rounds fails just if a counted household has a `missed` row for a round with no box, and nothing is written until it has passed.
-- A household's row in the table has its name, and says "set aside" just if it's impossible. A column says `yes` just if the household is counted in that box, and is otherwise empty just if it didn't miss it. No omitted round is chosen as a column.
+- A household's row in the table has its name, and says "set aside" just if it's impossible. Its cell for a screening or a round says `yes` just if it's counted in that box, and is empty just if it neither attended nor missed it. No omitted round is chosen as a column.
 
 **Proved, of the boxes and routes that go to be laid out:**
 - Each box that a household reached is there once. The numbers in it, on its routes and beside its reasons for leaving are those counts.
@@ -141,7 +143,7 @@ Correct the rows, or give `--stages`, which turns these stops off.
 - A stage has the same row in every group.
 - No two rounds, and no two screenings, have the same heading.
 - Only a box at the study's last stage says that households "Finished here", and any other says "No later record". "Did not return" has just the number that didn't.
-- A round's box, and no other, says how many missed it. Each reason has its own number, and those add up to that total.
+- If any are counted as missing a round, its box says how many. No other kind of box does. Each reason has its own number, and those add up to that total.
 
 **Also proved:**
 - As laid out and measured, every box, route, route's count and caption is on the sheet, at a scale above zero. A figure isn't refused if a layout that was tried fits at any scale.
@@ -153,13 +155,15 @@ Correct the rows, or give `--stages`, which turns these stops off.
 The proofs cover the runs that finish. They don't rule out a crash, and indexes and sums that aren't proved safe are checked as it runs.
 
 **Only tested:**
-- Reading the files and the options, passing them on, and never saving over an input. On a system without `/dev/stdin`, `surveyflow - -o in <> in` can't be recognized, and would replace the histories.
+- Reading the files and the options, passing them on, and never saving over an input. An input that comes through a pipe can't be recognized, so `cat in | surveyflow - -o in` replaces the histories. So does `surveyflow - -o in <> in` on a system without `/dev/stdin`.
 - Which heading a name gets, which round an `--omit` names, and the stop for an unknown one.
-- Discovering the order of the stages. That's compared with a search of every order.
+- Discovering the order of the stages, and which histories have a say in it. The order is compared with a search of every order.
 - The stop for rounds that no dates put after the assignment, and the wording of every stop.
 - What the list of impossible histories says: its entries, their lines and their wording.
-- That the table has every household once, which other columns it has, and its groups, last stages, other endings and reasons.
-- The boxes' other headings and words, the order of their reasons, the footnote and its list of omitted rounds, which column a box is in, and which routes are dashed.
-- The layout and the SVG: that they keep the proved numbers, that rounds are level, that text too small to read comes with a warning, and that nothing hides a label or a count.
+- That the table has every household once, that every screening and round with a box has a column, the columns' headings, and each row's group, last stage, other endings and reasons.
+- The boxes' other headings and words, the order of their reasons, the footnote and its list of omitted rounds, the boxes' order down the page, which column a box is in, and which routes are dashed.
+- The layout and the SVG: that they keep the proved numbers, that rounds are level, that words stay inside their boxes, that text too small to read comes with a warning, and that nothing hides a label or a count.
 
-One test invents studies, with several screenings or none, staggered and same-day visits, stages in both their spellings, missed rounds with and without reasons, nine kinds of impossible history, and an order that's discovered or given by `--stages`. It runs the command, reads the figure back from the SVG text, and compares that, the table and the list with what became of each household. Another does the same with some rounds omitted. Two others use such studies to check when a guess stops the command, and that a sound history with no `missed` rows is never set aside. It measures text with the program's own widths, which another test compares with those of the Latin, Greek and Cyrillic characters in Liberation Sans. The estimates for other scripts aren't checked.
+One test invents studies, with several screenings or none, staggered and same-day visits, stages in both their spellings, missed rounds with and without reasons, nine kinds of impossible history, and an order that's discovered or given by `--stages`. It runs the command, reads the figure back from the SVG text, and compares that, the table and the list with what became of each household. Another does the same with some rounds omitted. Two others use such studies to check when a guess stops the command, and that a sound history with no `missed` rows is never set aside.
+
+The tests measure text with the program's own widths, which one of them compares with those of the Latin, Greek and Cyrillic characters in Liberation Sans. The estimates for other scripts aren't checked.
