@@ -38,6 +38,11 @@ It exits with 0 once it has made the figure or the table, even if some histories
 
 A bare number is headed "Round 2" or "Screening 2", and an unnamed screening "Screening". Names that get the same heading are one stage, here and in `--stages`, so "2" and "Round 2" are one round. Case counts, so "round 2" is another.
 
+**Stray quotes** can join several rows into one cell, and the file is still valid CSV. So each cell that has a line break, in any column, is split at its line breaks and at the file's separator. If one piece is a date and another is an event's name, as those columns would read them, the command gives the line on which the cell starts, writes nothing and exits with 1. This rule has limits:
+- It also stops for a real note with such pieces, like one that has `2025-04-10` on one line and `left` on the next. Reword the note, or put it on one line.
+- It doesn't notice swallowed rows if the cell has no valid date, or no known event. Those rows are then neither counted nor listed.
+- It doesn't look at a cell with no line break, or at the `--reasons` and `--stages` files.
+
 **The ranking** (`--reasons`) has one reason on each line, highest first, for both leaving and missing a round. If it leaves out any reason that a household gave, the command stops and lists those.
 
 **The order of the stages** comes from the dates, and where households disagree, the majority decides. To state it yourself, give `--stages` a file like this one, for a study whose baseline comes before its assignment:
@@ -155,7 +160,7 @@ Correct the rows, or give `--stages`, which turns these stops off.
 The proofs cover the runs that finish. They don't rule out a crash, and indexes and sums that aren't proved safe are checked as it runs.
 
 **Only tested:**
-- Reading the files and the options, passing them on, and never saving over an input. An input that comes through a pipe can't be recognized, so `cat in | surveyflow - -o in` replaces the histories. So does `surveyflow - -o in <> in` on a system without `/dev/stdin`.
+- Reading the files and the options, passing them on, the stop for stray quotes, and never saving over an input. An input that comes through a pipe can't be recognized, so `cat in | surveyflow - -o in` replaces the histories. So does `surveyflow - -o in <> in` on a system without `/dev/stdin`.
 - Which heading a name gets, which round an `--omit` names, and the stop for an unknown one.
 - Discovering the order of the stages, and which histories have a say in it. The order is compared with a search of every order.
 - The stop for rounds that no dates put after the assignment, and the wording of every stop.

@@ -94,6 +94,7 @@ pub type FileError =
   | missing_column(Text)
   | second_heading(line: Int)
   | no_household(line: Int)
+  | swallowed_rows(line: Int)
   | empty
 
 pub fn FileError.message(self) -> Text {
@@ -101,6 +102,7 @@ pub fn FileError.message(self) -> Text {
     :missing_column(name) => "the first row has no \"{name}\" column"
     :second_heading(line) => "line {line} repeats the names of the columns"
     :no_household(line) => "line {line} names no household"
+    :swallowed_rows(line) => "line {line} has a cell that holds a line break, a date and an event, so a stray quote may have swallowed rows"
     :empty => "there are no households"
   }
 }
@@ -113,6 +115,7 @@ pub fn parse(text: Str) -> List<History> {
   strict = trim_around_quotes(text, separator)
   var reader = csv.reader(strict, separator)
   if not next_filled_row(edit reader) { fail FileError.empty }
+  refuse_swallowed_rows(reader, separator)
   heading = Heading { names: reader.row.map(cell => tidy(cell)), line: reader.line }
   [household_at, date_at, event_at, detail_at] = columns.map(
     name => heading.find(name) else fail FileError.missing_column(name)
@@ -120,6 +123,7 @@ pub fn parse(text: Str) -> List<History> {
 
   var histories = List<History>(), positions = Map<Text, Size>()
   while next_filled_row(edit reader) {
+    refuse_swallowed_rows(reader, separator)
     row = reader.row
     if row.size != heading.names.size {
       fail csv.ParseError { line: reader.line, kind: :wrong_cell_count }
@@ -157,6 +161,21 @@ pub fn next_filled_row(edit reader: csv.Reader) -> Bool {
   false
 }
 
+// The rows between two stray quotes are valid CSV, as one long cell.
+fn refuse_swallowed_rows(reader: csv.Reader, separator: csv.Separator) {
+  var line = Int(reader.line)
+  for cell in reader.row {
+    if not cell.has('\n') and not cell.has('\r') { continue }
+    pieces = cell.split_in(ascii_set(['\n', '\r', separator])).map(piece => tidy(piece))
+    if pieces.any(piece => time.Date.read(piece) is not none)
+        and pieces.any(piece => is_event(piece)) {
+      fail FileError.swallowed_rows(line)
+    }
+
+    line += cell.count("\n")
+  }
+}
+
 data Heading { names: List<Text>, line: Int }
 
 // Only the columns that are used need names of their own, which is less than csv.named_reader asks.
@@ -173,6 +192,11 @@ fn is_heading(row: [Text]) -> Bool {
 }
 
 fn is_miss(event: Str) -> Bool { event.equals_no_case_ascii("missed") }
+fn is_departure(event: Str) -> Bool { event.equals_no_case_ascii("left") }
+
+fn is_event(name: Str) -> Bool {
+  is_miss(name) or is_departure(name) or Kind.from_name(name.lower_ascii()) is not none
+}
 
 fn round_in(event: Str, detail: Str) -> Stage? {
   is_round = is_miss(event) or event.equals_no_case_ascii(Kind.interviewed.name)
@@ -181,7 +205,7 @@ fn round_in(event: Str, detail: Str) -> Stage? {
 
 fn History.add(edit self, date_text: Str, event: Str, detail: Str, reason: Str, line: Int) {
   date = time.Date.read(date_text) else fail Flaw.bad_date(date_text)
-  if event.equals_no_case_ascii("left") {
+  if is_departure(event) {
     if detail.is_empty() { fail Flaw.no_reason }
     @departures.push(Departure { reason: detail, date, line })
     return

@@ -276,3 +276,22 @@ test "wherever two stray quotes are, every household is read or the file is refu
   expect histories.map(record => copy record.household)
     == List.filled_by(entries.size, at => "H{at}")
 }
+
+test "swallowed rows are reported on the line where their cell starts" {
+  line_break = each("\n", "\r\n")
+  text = "household,date,event,detail,note,more\n\nA,2026-01-01,screened,,\"two\nlines\",\"see\n"
+    + "B,2026-01-01,screened,,,\"\n"
+  expect parse(text.replace("\n", line_break)) fails FileError.swallowed_rows(4)
+  expect parse(
+    "household,date,event,\"detail\nA,2026-01-01,screened,\"\n"
+  ) fails FileError.swallowed_rows(1)
+}
+
+test "a cell is only split at its line breaks and the file's own separator" {
+  start = "household;date;event;detail;note\nA;2026-01-01;screened;;"
+  expect parse("{start}\"rang\n2026-01-02,left\"").size == 1
+  expect parse("{start}\"rang\n2026-02-30;left\"").size == 1
+  expect parse(
+    "{start}\"2026-01-02{each("\n", "\r", "\r\n", "\n;")}left\""
+  ) fails FileError.swallowed_rows(2)
+}
