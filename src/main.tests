@@ -1058,3 +1058,61 @@ test "a note is read unless it has a line break, a date and an event" with scena
     },
   )
 }
+
+test "a history that's impossible in every order doesn't reorder the rounds" with scenarios {
+  with_records(
+    """
+      household,date,event,detail
+      A,2025-01-10,interviewed,1
+      A,2025-04-10,interviewed,2
+      A,{each("2025-04-10", "2025-04-11")},interviewed,3
+      B,2025-01-10,interviewed,1
+      B,2025-04-10,interviewed,2
+      X,2025-01-10,missed,1
+      X,2025-04-09,interviewed,3
+      X,2025-04-10,interviewed,2
+      X,2025-05-01,missed,1
+
+      """,
+    () => {
+      stdout = """
+        household,group,last stage,ending,reason,Round 1,Round 2,Round 3
+        A,,Round 3,finished here,,yes,yes,yes
+        B,,Round 2,no later record,,yes,yes,
+        X,,,set aside,,,,
+
+        """
+      made = run_command("in --table")
+      expect (made.exit_code, made.stdout) == (0, stdout) and made.stderr.contains("X, line 8")
+    },
+  )
+}
+
+test "nor does it move the baseline above the assignment" with scenarios {
+  with_records(
+    """
+      household,date,event,detail
+      A,2025-01-10,assigned,Visits
+      A,2025-01-10,interviewed,Baseline
+      A,2025-04-10,interviewed,1
+      B,2025-01-10,assigned,Usual care
+      B,2025-01-10,interviewed,Baseline
+      X,2025-01-02,missed,1
+      X,2025-01-09,interviewed,Baseline
+      X,2025-01-10,assigned,Visits
+      X,2025-04-10,missed,1
+
+      """,
+    () => {
+      stdout = """
+        household,group,last stage,ending,reason,Baseline,Round 1
+        A,Visits,Round 1,finished here,,yes,yes
+        B,Usual care,Baseline,no later record,,yes,
+        X,,,set aside,,,
+
+        """
+      made = run_command("in --table")
+      expect (made.exit_code, made.stdout) == (0, stdout) and made.stderr.contains("X, line")
+    },
+  )
+}
