@@ -1,3 +1,4 @@
+import ./diaries { Diary }
 import ./samples
 
 // Judges one history in a study that screens, interviews at A, assigns, and interviews at B and C.
@@ -82,4 +83,9 @@ test "a missed round is judged as an interview would be" {
   later = each("interviewed", "missed")
   expect verdict("screened; assigned X; missed B; {later} C; missed B")
     == "5: {later} at \"C\" on 2026-01-04, before being missed at \"B\" on 2026-01-05 (line 6)"
+}
+
+test "a history contradicts itself just if it fits no order" (diary: Diary) {
+  record = history.parse(diaries.heading + diary.records("A"))[0]
+  expect (contradiction(record, :not_needed) is none) == diary.fits_some_order()
 }

@@ -2,6 +2,7 @@
 import random
 import tasks
 import server/scenarios { CommandResult, read_file, run_command, start_command, write_file }
+import ./diaries { Diary }
 import ./legible
 import ./model { Guess, Household, Mishap, Omits, Plan, Survey }
 import ./published
@@ -1115,4 +1116,30 @@ test "nor does it move the baseline above the assignment" with scenarios {
       expect (made.exit_code, made.stdout) == (0, stdout) and made.stderr.contains("X, line")
     },
   )
+}
+
+type FewDiaries = List<Diary> where it.size <= 4
+
+test "histories that are impossible in every order change no more than unreadable ones do" (
+  others: FewDiaries,
+  suspects: [Diary; 3],
+) with scenarios {
+  var kept: Text = diaries.heading, impossible = "", unreadable = ""
+  for id, diary in others { kept.add(diary.records("H{id}")) }
+  for id, diary in suspects {
+    if diary.fits_some_order() { continue }
+    impossible.add(diary.records("X{id}"))
+    unreadable.add("X{id},soon,approached,\n")
+  }
+
+  if impossible.is_empty() { return }
+  command = "- {each("", "--table", "--table --stages order")}"
+  with_tool([], () => {
+    write_file("order", "screened\ninterviewed,0\nassigned\ninterviewed,1\n")
+    (made, due) = (
+      run_command(command, input: kept + impossible),
+      run_command(command, input: kept + unreadable),
+    )
+    expect (made.exit_code, made.stdout) == (due.exit_code, due.stdout)
+  })
 }
