@@ -1,7 +1,8 @@
 # Notes
 
 ## Open questions
-None.
+- Should a household that missed a round both before and after another stage be set aside, if nobody was interviewed at that round? It's set aside, even if the round is omitted, since no place for that round would suit it. Counting it would let it change what's said of the others, against rule 15.
+- Should such a household be listed as not screened, or never assigned, if it's that too? It's listed for its dates. Otherwise it would count toward rule 8, and could stop the command, against rule 15.
 
 ## Rules that always hold
 1. Every household is either in the figure or on the list of impossible histories, once.
@@ -18,6 +19,7 @@ None.
 12. No household is both interviewed at a round and counted as missing it, and a round's reasons add up to those that missed it.
 13. An omitted round has no box and no column, and the footnote names it.
 14. Without `--omit`, nothing is left out of a figure, a table or a list.
+15. A history that's impossible in every order never changes what the figure or the table says of other households.
 
 ## Other rules
 - Leaving is final, so a visit after it makes the history impossible. A household that "returns later" is one that missed a round without leaving.
@@ -41,13 +43,13 @@ None.
 - Events on the same day can have happened in any order, so they never make a history impossible, and say nothing about the order of the stages. The order of the rows never changes the figure.
 - Where the dates don't order two stages, screening comes before assignment, that comes before interviews, and stages of one kind go by their median date. So a baseline that's always on the day of the assignment goes after it, unless `--stages` says otherwise. If a household has it and no group, the command stops and asks, unless that household has another round that the dates put after the assignment.
 - If equally many households have two stages each way round, that same order of kinds decides. If they're of one kind, or the majorities form a circle, the command stops and asks for `--stages`.
-- A history that's impossible whatever the order has no say in the order.
+- A history that's impossible in every order has no say in whether the study screens, and `--stages` needn't list its stages. Its reasons still have to be ranked.
 - With `--stages`, a household needs a screening for just the stages that are listed after the first one. Without it, a study screens before all else if any history that doesn't contradict itself has a screening, whatever the dates say. One of several screenings can be missed, like a round.
 - A stop for a doubtful guess gives every doubt that applies. The line that it names is the first screening or assignment among the histories that led to the guess.
 - The stages to blame for a missing group are all that the household has after the assignment in the discovered order, including any later screening.
 - A message spells a stage as the histories do. `--stages` can't list one stage in both its spellings.
 - A repeated visit is a fault even if the two rows are identical. A repeated reason isn't.
-- Only a history's first fault is listed. One that's both without a group and out of order is listed as never assigned, whatever the order of its rows. Households are listed in the order of the file.
+- Only a history's first fault is listed. One that's both without a group and out of order is listed as never assigned, whatever the order of its rows, unless it's out of order in every order. Households are listed in the order of the file.
 - A row with no household, a second row of column names, broken CSV or a file with no households stops the command.
 - Households, groups, rounds and reasons are matched with their case, and events and column names without it. Spaces around a cell never count, even no-break ones, though one of those outside its quotes is broken CSV. Nor do the kind or number of spaces between words, zero-width spaces, soft hyphens, direction marks, or how an accent is stored. Cells may be separated by commas, semicolons, tabs or bars.
 - `--stages` has to list every stage that an otherwise possible history has a visit at.

@@ -108,11 +108,14 @@ A household is set aside whole, and listed with its fault and line number, if it
 - was at the same stage twice, which includes being assigned twice
 - has a `missed` row for a round at which it was interviewed
 - has a visit after it left, or before it was approached
+- missed a round both before and after another stage, which no order allows
 - was assigned or interviewed before any screening, in a study that screens (unless `--stages` puts that stage before the screenings)
 - got past the assignment without a group
 - went through the stages in the wrong order
 
-In the last four of those, a `missed` row counts as an interview on its date. A household that's both without a group and out of order is listed as never assigned.
+In the last five of those, a `missed` row counts as an interview on its date. A household is listed for the first of these faults that it has, so one that's both without a group and in the wrong order is listed as never assigned.
+
+The first five are impossible in every order. Such a history has no say in the order or in any guess, so it never changes what the figure or the table says of other households.
 
 The figure counts these in a box of their own, so its top box still has every household.
 
@@ -128,7 +131,8 @@ Correct the rows, or give `--stages`, which turns these stops off.
 ## What's proved, and what's tested
 
 **Proved, from the histories as they were read and a given order of the stages:**
-- The households counted and those set aside add up to all the histories. Those set aside are exactly the ones with a fault from the list above, even at an omitted round. But a round that has only `missed` rows isn't in the order unless `--stages` lists it, so until then those rows can't be out of order, and need no group.
+- The households counted and those set aside add up to all the histories. Those set aside are exactly the ones with a fault from the list above, even at an omitted round. But a round that has only `missed` rows isn't in the order unless `--stages` lists it, so until then those rows can't be in the wrong order, and need no group. They still can't be both before and after another stage.
+- No order of its stages suits a history that missed a round both before and after another stage.
 - Only rounds can be omitted, and the other stages all remain, in the same order.
 
 **Proved, of the counts from those histories.** From here on, visits and `missed` rows at omitted rounds don't count, and the last stage is the last that remains.
@@ -162,7 +166,7 @@ The proofs cover the runs that finish. They don't rule out a crash, and indexes 
 **Only tested:**
 - Reading the files and the options, passing them on, the stop for stray quotes, and never saving over an input. An input that comes through a pipe can't be recognized, so `cat in | surveyflow - -o in` replaces the histories. So does `surveyflow - -o in <> in` on a system without `/dev/stdin`.
 - Which heading a name gets, which round an `--omit` names, and the stop for an unknown one.
-- Discovering the order of the stages, and which histories have a say in it. The order is compared with a search of every order.
+- Discovering the order of the stages, and which histories have a say in it. The order is compared with a search of every order. So is which histories are impossible in every order, and those are tested to change no more of the figure and the table than a history with a bad date does.
 - The stop for rounds that no dates put after the assignment, and the wording of every stop.
 - What the list of impossible histories says: its entries, their lines and their wording.
 - That the table has every household once, that every screening and round with a box has a column, the columns' headings, and each row's group, last stage, other endings and reasons.

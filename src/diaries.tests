@@ -12,8 +12,14 @@ data Row { stage: Text, cells: Text, day: Day }
 
 fn Diary.rows(self) -> List<Row> {
   var rows = List<Row>()
-  if @screened is some(day) { rows.push(Row { stage: "screened", cells: "screened,", day }) }
-  if @assigned is some(day) { rows.push(Row { stage: "assigned", cells: "assigned,G", day }) }
+  if @screened is some(day) {
+    rows.push(Row { stage: "screened", cells: "screened,", day })
+  }
+
+  if @assigned is some(day) {
+    rows.push(Row { stage: "assigned", cells: "assigned,G", day })
+  }
+
   for at, round in @rounds {
     stage = "Round {at}"
     match round {

@@ -7,6 +7,7 @@ pub type Fault =
   | repeated(Visit, first: Visit)
   | after_leaving(Visit, Departure)
   | too_early(Visit, should_follow: Visit)
+  | overlapping(Visit, again: Visit, between: Visit)
   | unscreened(Visit)
   | unassigned(Visit)
 
@@ -15,7 +16,7 @@ pub fn Fault.line(self) -> Int {
   match self {
     :unreadable(row) => row.line
     :repeated(visit, _) | :after_leaving(visit, _) | :too_early(visit, _) => visit.line
-    :unscreened(visit) | :unassigned(visit) => visit.line
+    :overlapping(visit, _, _) | :unscreened(visit) | :unassigned(visit) => visit.line
   }
 }
 
@@ -27,6 +28,7 @@ pub fn Fault.message(self) -> Text {
       "{describe(visit)}, after leaving on {departure.date} (line {departure.line})"
     :too_early(visit, other) =>
       "{describe(visit)}, before being {describe(other)} (line {other.line})"
+    :overlapping(visit, again, between) => "{describe(visit)}, and again on {again.date} (line {again.line}), but {describe(between)} in between (line {between.line})"
     :unscreened(visit) => "{describe(visit)}, without having been screened"
     :unassigned(visit) => "{describe(visit)}, but never assigned to a group"
   }
@@ -76,6 +78,7 @@ pub spec fn is_consistent(record: History, screening: Screening) -> Bool {
     and misses_no_visit(record)
     and ends_on_leaving(judged(record), record.departures)
     and begins_with_approach(judged(record))
+    and has_no_overlap(judged(record))
     and is_screened_first(judged(record), screening)
 }
 
@@ -88,16 +91,19 @@ pub fn contradiction(record: History, screening: Screening) -> Fault? {
 
   // Most histories miss nothing, and needn't be copied.
   if record.misses.is_empty() {
-    return untimely_visit(record.visits, record.departures, screening)
+    return untimely_visit(record.visits, record.departures)
+      else visit_before_screening(record.visits, screening)
   }
 
-  missed_visit(record) else untimely_visit(record.visits_and_misses(), record.departures, screening)
+  visits = record.visits_and_misses()
+  missed_visit(record)
+    else untimely_visit(visits, record.departures)
+    else overlap(visits)
+    else visit_before_screening(visits, screening)
 }
 
-fn untimely_visit(visits: [Visit], departures: [Departure], screening: Screening) -> Fault? {
-  visit_after_leaving(visits, departures)
-    else visit_before_approach(visits)
-    else visit_before_screening(visits, screening)
+fn untimely_visit(visits: [Visit], departures: [Departure]) -> Fault? {
+  visit_after_leaving(visits, departures) else visit_before_approach(visits)
 }
 
 pub spec fn has_no_repeat(visits: [Visit]) -> Bool {
@@ -175,6 +181,63 @@ fn visit_before_approach(visits: [Visit]) -> Fault? {
   none
 }
 
+spec fn is_before_stage(visit: Visit, stage: Stage, visits: [Visit]) -> Bool {
+  any later in visits { later.stage == stage and visit.date < later.date }
+}
+
+// No two stages are each before the other, as they can be if a round is missed on several days.
+spec fn has_no_overlap(visits: [Visit]) -> Bool {
+  every one in visits {
+    every other in visits {
+      one.stage == other.stage
+        or not is_before_stage(one, other.stage, visits)
+        or not is_before_stage(other, one.stage, visits)
+    }
+  }
+}
+
+fn overlap(visits: [Visit]) -> Fault? {
+  claim (result is none) == has_no_overlap(visits)
+
+  latest = latest_visits(visits)
+  for done, first in visits {
+    invariant every one in visits[..done] {
+      every other in visits { not is_between(other, one, latest[one.stage], latest) }
+    }
+
+    again = latest[first.stage]
+    if again.date == first.date { continue }
+    if visits.first_where(other => is_between(other, first, again, latest)) is some(other) {
+      return :overlapping(first, again, other)
+    }
+  }
+
+  none
+}
+
+// The visit is between two rows of another stage, and its own stage goes on after the first of
+// them.
+fn is_between(visit: Visit, first: Visit, again: Visit, latest: Map<Stage, Visit>) -> Bool {
+  first.date <= visit.date < again.date
+    and visit.stage != first.stage
+    and first.date < latest[visit.stage].date
+}
+
+fn latest_visits(visits: [Visit]) -> Map<Stage, Visit> {
+  claim every stage, last in result { last.stage == stage and visits.has(last) }
+  claim every visit in visits {
+    result.get(visit.stage) is some(last) and visit.date <= last.date
+  }
+
+  var latest = Map<Stage, Visit>()
+  for visit in visits {
+    if latest.get(visit.stage) is some(last) and visit.date <= last.date { continue }
+    latest[visit.stage] = visit
+  }
+
+  latest
+}
+
 spec fn is_screened_first(visits: [Visit], screening: Screening) -> Bool {
   :needed(except) = screening else return true
   every visit in visits {
@@ -218,6 +281,12 @@ spec fn keeps_order(visits: [Visit], order: Order) -> Bool {
 
 pub spec fn are_listed(visits: [Visit], order: Order) -> Bool {
   every visit in visits { order.positions.has(visit.stage) }
+}
+
+// A history with an overlap is out of order in every order of its stages.
+pub proof fn overlap_fits_no_order(visits: [Visit], order: Order) {
+  require are_listed(visits, order), keeps_order(visits, order)
+  claim has_no_overlap(visits)
 }
 
 // The order has to have each visit's stage. A missed round that it lacks can't be out of place.
@@ -267,7 +336,7 @@ fn visit_without_group(visits: [Visit], order: Order) -> Fault? {
   :unassigned(try visits.first_where(visit => order.positions[visit.stage] > split))
 }
 
-fn visit_out_of_order(visits: [Visit], order: Order) -> Fault? {
+pub fn visit_out_of_order(visits: [Visit], order: Order) -> Fault? {
   claim if keeps_order(visits, order) { result is none } else { result is some(:too_early(_, _)) }
   claim if result is none { are_listed(visits, order) }
 

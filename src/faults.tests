@@ -1,12 +1,11 @@
 import ./diaries { Diary }
 import ./samples
+import ./study
 
 // Judges one history in a study that screens, interviews at A, assigns, and interviews at B and C.
 fn verdict(events: Str) -> Text {
   order = stages.parse("screened\ninterviewed,A\nassigned\ninterviewed,B\ninterviewed,C")
-  record = samples.histories([events])[0]
-  fault = contradiction(record, Screening.of(order))
-    else misplaced_visit(record, order)
+  fault = study.first_fault(samples.histories([events])[0], study.Design.of([], [], order))
     else return "possible"
   "{fault.line()}: {fault.message()}"
 }
@@ -88,4 +87,16 @@ test "a missed round is judged as an interview would be" {
 test "a history contradicts itself just if it fits no order" (diary: Diary) {
   record = history.parse(diaries.heading + diary.records("A"))[0]
   expect (contradiction(record, :not_needed) is none) == diary.fits_some_order()
+}
+
+test "rounds that overlap are a fault even if the order lacks one of them" {
+  expect verdict("screened; missed D; interviewed A; missed D")
+    == `3: missed at "D" on 2026-01-02, and again on 2026-01-04 (line 5), but interviewed at "A" on 2026-01-03 in between (line 4)`
+  expect verdict("screened; missed D; +missed E; missed D; +missed E").contains("in between")
+  expect verdict("screened; missed D; +interviewed A; missed D; +assigned X") == "possible"
+}
+
+test "an overlap comes before the lack of a screening or a group, which a guess is blamed for" {
+  events = "missed B; interviewed C; missed B"
+  expect verdict(each(events, "screened; {events}")).contains(`, before being missed at "B"`)
 }

@@ -193,7 +193,13 @@ pub fn first_fault(record: History, design: Design) -> Fault? {
   claim (result is none) == is_possible(record, design)
   claim if result is none { faults.are_listed(record.visits, design.order) }
 
-  faults.contradiction(record, design.screening) else faults.misplaced_visit(record, design.order)
+  fault = faults.contradiction(record, design.screening)
+    else return faults.misplaced_visit(record, design.order)
+  if fault is not :overlapping(_, _, _) { return fault }
+
+  // Where it can, the order says which of the rows is out of place.
+  listed = record.visits_and_misses().filter(visit => design.order.positions.has(visit.stage))
+  faults.visit_out_of_order(listed, design.order) else fault
 }
 
 // Every household was approached, whether or not that has a row.
