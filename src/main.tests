@@ -1143,3 +1143,25 @@ test "histories that are impossible in every order change no more than unreadabl
     expect (made.exit_code, made.stdout) == (due.exit_code, due.stdout)
   })
 }
+
+test "direction and control characters don't split a household or a round" with scenarios {
+  with_records(
+    """
+      household,date,event,detail
+      17,2025-01-10,interviewed,1
+      \u{202d}17\u{202c},2025-04-10,interviewed,X\u{1}
+      18,2025-01-10,interviewed,1
+      18,2025-04-11,interviewed,X\u{2}
+
+      """,
+    () => {
+      stdout = """
+        household,group,last stage,ending,reason,Round 1,X
+        17,,X,finished here,,yes,yes
+        18,,X,finished here,,yes,yes
+
+        """
+      expect run_command("in --table") == CommandResult { stdout }
+    },
+  )
+}
