@@ -51,10 +51,10 @@
 - A repeated visit is a fault even if the two rows are identical. A repeated reason isn't.
 - Only a history's first fault is listed. One that's both without a group and out of order is listed as never assigned, whatever the order of its rows, unless it's out of order in every order. Households are listed in the order of the file.
 - A row with no household, a second row of column names, broken CSV or a file with no households stops the command.
-- Households, groups, rounds and reasons are matched with their case, and events and column names without it. Spaces around a cell never count, even no-break ones, though one of those outside its quotes is broken CSV. Nor do the kind or number of spaces between words, zero-width spaces, soft hyphens, direction marks, or how an accent is stored. Cells may be separated by commas, semicolons, tabs or bars.
+- Households, groups, rounds and reasons are matched with their case, and events and column names without it. Spaces around a cell never count, even no-break ones, though one of those outside its quotes is broken CSV. Nor do the kind or number of spaces between words, zero-width spaces, soft hyphens, direction characters of any kind, control characters, U+FFFE and U+FFFF, or how an accent is stored. That goes for the other files, `--omit` and `--title` too. Tabs and line breaks count as spaces, and the joiners U+200C and U+200D count as themselves. Cells may be separated by commas, semicolons, tabs or bars.
 - `--stages` has to list every stage that an otherwise possible history has a visit at.
 - A group has no box for a round that none of its households attended, so passing that round isn't a bypass. A stage that no counted household reached has no row.
 - Groups go from left to right in the order of their names' character codes.
 - Text is at most 10 points. A large figure shrinks to one page, with a warning and exit code 0 if its text falls below 6 points. One that would shrink to nothing, with thousands of groups or rounds, stops the command, though no study is too large for a table. Widths are Arial's, and are estimated on the wide side beyond ASCII.
-- If the list of impossible histories can't be saved or reported, there's no figure or table. On standard error, control characters from the files are escaped.
+- If the list of impossible histories can't be saved or reported, there's no figure or table. On standard error, control characters from the options are escaped.
 - An output is never saved over an input or the other output, even one that's a redirected stream. On a system without `/dev/stdin`, standard input's file is only known if it's unread and open just for reading. What's printed goes wherever the shell sends it, even into an input.

@@ -264,8 +264,10 @@ pub fn tidy(text: Str) -> Text {
   unicode.nfc(unicode.words(seen).join(" "))
 }
 
-// These mark line breaks, direction or byte order. Joiners aren't here, since they change letters.
+// These mark line breaks, direction or byte order, are controls, or can't be in an SVG. Joiners
+// aren't here, since they change letters, and nor are the controls that count as spaces.
 fn is_unseen(char: Char) -> Bool {
-  char is '\u{ad}' | '\u{61c}' | '\u{200b}' | '\u{200e}' | '\u{200f}' | '\u{202a}'..='\u{202c}'
-    | '\u{2060}' | '\u{2066}'..='\u{2069}' | '\u{feff}'
+  char is '\u{ad}' | '\u{61c}' | '\u{200b}' | '\u{200e}' | '\u{200f}' | '\u{202a}'..='\u{202e}'
+      | '\u{2060}' | '\u{2066}'..='\u{2069}' | '\u{feff}' | '\u{fffe}' | '\u{ffff}'
+    or (char is '\u{0}'..='\u{1f}' | '\u{7f}'..='\u{9f}' and not char.is_space())
 }

@@ -78,13 +78,19 @@ test "a household's name can't add a line to the list, or act on the terminal" w
   with_tool([], () => {
     write_file("in", "household,date,event,detail\n\"A\n\u{1b}[8mB\",2026-01-01,assigned,\n")
     expect run_command("in -o figure").stderr.lines()[1..]
-      == [`A \x1b[8mB, line 2: an assignment names no group`]
+      == [`A [8mB, line 2: an assignment names no group`]
   })
 }
 
 test "a reason's name can't hide the rest of a message" with scenarios {
   with_tool(["left \u{1b}[8mIll", "left Away"], () => {
-    expect run_command("in -r reasons").stderr.lines()[1..] == [`\x1b[8mIll`, "Away"]
+    expect run_command("in -r reasons").stderr.lines()[1..] == ["[8mIll", "Away"]
+  })
+}
+
+test "nor can an option" with scenarios {
+  with_tool(["screened"], () => {
+    expect run_command("in --omit '\u{1b}[8mX'").stderr.ends_with(`"\x1b[8mX"` + "\n")
   })
 }
 
@@ -1164,4 +1170,17 @@ test "direction and control characters don't split a household or a round" with 
       expect run_command("in --table") == CommandResult { stdout }
     },
   )
+}
+
+test "nor do they count in the other files, or the options" with scenarios {
+  mark = each("\u{202e}", "\u{7}", "\u{9f}", "\u{ffff}")
+  with_tool(["interviewed 1; interviewed 2; left Died"], () => {
+    write_file("order", "interviewed,1\ninterviewed,2\n")
+    plain = run_command("in -r reasons --stages order --omit 2 --title Flow")
+    write_file("reasons", "Di{mark}ed\n{mark}\n")
+    write_file("order", "{mark}interviewed,1{mark}\n{mark}\ninterviewed,2\n")
+    expect run_command("in -r reasons --stages order --omit '{mark}2' --title 'Fl{mark}ow'")
+      == plain
+    expect plain.exit_code == 0
+  })
 }

@@ -12,8 +12,8 @@ test "the picture is the size of the paper" {
 }
 
 test "names can't break the markup" {
-  picture = rendered(["assigned <b>&\u{1}"], "</title><script>")
-  expect picture.contains("&lt;b&gt;&amp;\u{fffd}</text>")
+  picture = rendered(["assigned <b>&\u{1}"], "</title><script>\u{1}")
+  expect picture.contains("&lt;b&gt;&amp;</text>") and picture.contains("&gt;\u{fffd}</text>")
   expect not picture.contains("<script>")
 }
 
