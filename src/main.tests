@@ -1184,3 +1184,16 @@ test "nor do they count in the other files, or the options" with scenarios {
     expect plain.exit_code == 0
   })
 }
+
+// This is Hebrew for "severe COVID illness".
+const severe_covid = "מחלת COVID קשה"
+
+test "a right-to-left reason with a Latin word in it is drawn right to left" with scenarios {
+  with_tool(["left {severe_covid}"], () => {
+    write_file("reasons", severe_covid)
+    expect run_command("in --reasons reasons --out figure") == CommandResult {}
+    picture = read_file("figure") else panic("no figure")
+    turned = picture.lines().filter(line => line.contains(`direction="rtl"`))
+    expect turned.size == 1 and turned[0].ends_with(">{severe_covid}</text>")
+  })
+}
