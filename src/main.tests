@@ -1197,3 +1197,44 @@ test "a right-to-left reason with a Latin word in it is drawn right to left" wit
     expect turned.size == 1 and turned[0].ends_with(">{severe_covid}</text>")
   })
 }
+
+// A word with no letter has no direction.
+table Word | text: Str                | is_right_to_left: Bool? {
+  hebrew   | "מחלת"                   | true
+  arabic   | "(مرض)"                  | true
+  long     | "אבגדהוזחטיכלמנסעפצקרשת" | true
+  latin    | "COVID"                  | false
+  greek    | "νόσος"                  | false
+  number   | "19"                     | none
+  digits   | "٣٤"                     | none
+}
+
+type Words = List<Word> where 1 <= it.size <= 20
+type Use = title | group | screening | round | omitted_round | leaving | missing
+
+test "a label runs from right to left just if its first letter does, and hides nothing" (
+  words: Words,
+  use: Use,
+) with scenarios {
+  name = words.map(word => word.text).join(" ")
+  (events, options): (Text, Text) = match use {
+    :title => ("screened", "--title '{name}'")
+    :group => ("screened; assigned {name}", "")
+    :screening => ("screened {name}", "")
+    :round => ("screened; interviewed {name}", "")
+    :omitted_round => ("screened; interviewed {name}", "--omit '{name}'")
+    :leaving => ("screened; left {name}", "")
+    :missing => ("screened; missed 1:{name}", "")
+  }
+
+  with_tool([events, if use == :missing { "screened; interviewed 1" } else { "screened" }], () => {
+    write_file("reasons", name)
+    source = run_command("in -r reasons {options}").stdout
+    is_turned = words.filter_map(word => word.is_right_to_left).first() == true
+    expect published.right_to_left_text(source).replace(" ", "")
+      == if is_turned { name.replace(" ", "") } else { "" }
+    picture = published.read_svg(source)
+    legible.expect_nothing_hidden(picture.figure)
+    picture.expect_on_sheet()
+  })
+}

@@ -80,6 +80,24 @@ fn label_of(shape: Shape, background: Str) -> Label {
   Label(shape.text, font, Point { x: shape.int("x"), y: shape.int("y") + 1 - size }, anchor)
 }
 
+// All the text that runs from right to left, because its element says so or it's in an isolate.
+// Each element starts afresh, as it does in a browser.
+pub fn right_to_left_text(source: Str) -> Text {
+  var found = ""
+  for shape in shapes_of(source).filter(each => each.tag.name == "text") {
+    var is_isolated = false
+    for char in shape.text.chars {
+      if char is '\u{2067}' | '\u{2069}' {
+        is_isolated = char == '\u{2067}'
+      } else if is_isolated or shape.tag.get("direction") == "rtl" {
+        found.push_char(char)
+      }
+    }
+  }
+
+  found
+}
+
 // A second frame has to stand out from the box, and the words after it are its own.
 fn panel_of(role: Role, frame: Shape, contents: [Shape]) -> Panel {
   expect frame.tag.name == "rect"
