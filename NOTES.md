@@ -55,6 +55,7 @@
 - `--stages` has to list every stage that an otherwise possible history has a visit at.
 - A group has no box for a round that none of its households attended, so passing that round isn't a bypass. A stage that no counted household reached has no row.
 - Groups go from left to right in the order of their names' character codes.
+- A right-to-left label is set flush right, short of any count. Digits and punctuation before its first letter have no say in its direction. In the footnote, an omitted round's name runs its own way, and the sentence around it runs left to right.
 - Text is at most 10 points. A large figure shrinks to one page, with a warning and exit code 0 if its text falls below 6 points. One that would shrink to nothing, with thousands of groups or rounds, stops the command, though no study is too large for a table. Widths are Arial's, and are estimated on the wide side beyond ASCII.
 - If the list of impossible histories can't be saved or reported, there's no figure or table. On standard error, control characters from the options are escaped.
 - An output is never saved over an input or the other output, even one that's a redirected stream. On a system without `/dev/stdin`, standard input's file is only known if it's unread and open just for reading. What's printed goes wherever the shell sends it, even into an input.

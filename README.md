@@ -38,6 +38,8 @@ It exits with 0 once it has made the figure or the table, even if some histories
 
 A bare number is headed "Round 2" or "Screening 2", and an unnamed screening "Screening". Names that get the same heading are one stage, here and in `--stages`, so "2" and "Round 2" are one round. Case counts, so "round 2" is another.
 
+A title, group, stage or reason whose first letter is of a right-to-left script, such as Hebrew or Arabic, is drawn right to left on all its lines.
+
 **Stray quotes** can join several rows into one cell, and the file is still valid CSV. So each cell that has a line break, in any column, is split at its line breaks and at the file's separator. If one piece is a date and another is an event's name, as those columns would read them, the command gives the line on which the cell starts, writes nothing and exits with 1. This rule has limits:
 - It also stops for a real note with such pieces, like one that has `2025-04-10` on one line and `left` on the next. Reword the note, or put it on one line.
 - It doesn't notice swallowed rows if the cell has no valid date, or no known event. Those rows are then neither counted nor listed.
@@ -171,7 +173,7 @@ The proofs cover the runs that finish. They don't rule out a crash, and indexes 
 - What the list of impossible histories says: its entries, their lines and their wording.
 - That the table has every household once, that every screening and round with a box has a column, the columns' headings, and each row's group, last stage, other endings and reasons.
 - The boxes' other headings and words, the order of their reasons, the footnote and its list of omitted rounds, the boxes' order down the page, which column a box is in, and which routes are dashed.
-- The layout and the SVG: that they keep the proved numbers, that rounds are level, that words stay inside their boxes, that text too small to read comes with a warning, and that nothing hides a label or a count.
+- The layout and the SVG: that they keep the proved numbers, that rounds are level, that words stay inside their boxes, which way they run, that text too small to read comes with a warning, and that nothing hides a label or a count.
 
 One test invents studies, with several screenings or none, staggered and same-day visits, stages in both their spellings, missed rounds with and without reasons, nine kinds of impossible history, and an order that's discovered or given by `--stages`. It runs the command, reads the figure back from the SVG text, and compares that, the table and the list with what became of each household. Another does the same with some rounds omitted. Two others use such studies to check when a guess stops the command, and that a sound history with no `missed` rows is never set aside.
 

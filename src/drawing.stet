@@ -1,6 +1,7 @@
 // The shapes that a figure is made of. Lengths are in the same units as a font's size, and y runs
 // down the page.
 import ./diagram { Card, Line, Role }
+import ./direction
 import ./typeset { Font }
 
 pub data Point { x: Int, y: Int }
@@ -14,8 +15,9 @@ fn Rect.union(self, other: Rect) -> Rect {
   Rect { x, y, width: max(@right(), other.right()) - x, height: max(@bottom(), other.bottom()) - y }
 }
 
-// The part of a label that stays put if the reader's font has other widths.
-pub type Anchor = start | middle | end
+// The part of a label that stays put if the reader's font has other widths. A label that runs from
+// right to left has its start on the right.
+pub type Anchor = start | middle | end | start_on_right
 
 // One line of text.
 pub data Label { text: Text, font: Font, area: Rect, anchor: Anchor }
@@ -26,18 +28,24 @@ pub fn Label.new(text: Str, font: Font, at: Point, anchor: Anchor = :start) -> L
   x = match anchor {
     :start => at.x
     :middle => at.x - width / 2
-    :end => at.x - width
+    :end | :start_on_right => at.x - width
   }
 
   Label { text, font, area: Rect { x, y: at.y, width, height: font.line_height }, anchor }
 }
 
 pub fn paragraph(text: Str, font: Font, at: Point, width: Int) -> List<Label> {
-  lines = font.wrap(text, width)
-  List.filled_by(lines.size, n => Label(lines[n], font, Point {
-    ..at,
-    y: at.y + n * font.line_height,
-  }))
+  var lines = font.wrap(text, width)
+  direction.isolate_each_line(edit lines)
+  (x, anchor): (Int, Anchor) = if direction.is_right_to_left(text) {
+    (at.x + width, :start_on_right)
+  } else {
+    (at.x, :start)
+  }
+
+  List.filled_by(lines.size, n => {
+    Label(lines[n], font, Point { x, y: at.y + n * font.line_height }, anchor)
+  })
 }
 
 pub data Panel {

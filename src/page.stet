@@ -1,6 +1,7 @@
 // Fits a figure to a sheet of paper.
 import ./bypasses { Lanes }
 import ./diagram { Diagram }
+import ./direction
 import ./drawing { Drawing, Point }
 import ./layout { Style }
 import ./typeset { Font }
@@ -123,7 +124,7 @@ pub fn Page.is_readable(self) -> Bool { @placement.scale >= readable_scale }
 
 // Explains the conventions that this figure uses.
 fn key(plan: Diagram) -> Text {
-  omitted = plan.omitted.map(round => round.title[..]).join(", ")
+  omitted = plan.omitted.map(round => direction.isolated(round.title)).join(", ")
   sentences: List<(Bool, Text)> = [
     (true, "Numbers are households."),
     (

@@ -76,7 +76,14 @@ fn label_of(shape: Shape, background: Str) -> Label {
   is_bold = shape.get("font-weight") == "bold"
   font = Font.all.first_where(each => each.size == size and each.is_bold == is_bold)
     else panic("not one of the fonts")
-  anchor = Anchor.from_name(shape.get("text-anchor")) else panic("not an anchor")
+  anchor: Anchor = match (shape.get("text-anchor"), shape.tag.get("direction") else "ltr") {
+    ("start", "ltr") => :start
+    ("middle", "ltr") => :middle
+    ("end", "ltr") => :end
+    ("start", "rtl") => :start_on_right
+    else => panic("not an anchor")
+  }
+
   Label(shape.text, font, Point { x: shape.int("x"), y: shape.int("y") + 1 - size }, anchor)
 }
 

@@ -64,13 +64,19 @@ fn words(label: Label, color: Str) -> Html {
   x = match label.anchor {
     :start => area.x
     :middle => area.x + area.width / 2
-    :end => area.right()
+    :end | :start_on_right => area.right()
   }
 
   baseline = area.y + label.font.size - 1
   weight = if label.font.is_bold { "bold" } else { "normal" }
+  (anchor, direction): (Str, Str?) = if label.anchor == :start_on_right {
+    ("start", "rtl")
+  } else {
+    (label.anchor.name, none)
+  }
+
   """
-    <text x="{x}" y="{baseline}" font-size="{label.font.size}" font-weight="{weight}" text-anchor="{label.anchor.name}" fill="{color}">{label.text}</text>
+    <text x="{x}" y="{baseline}" font-size="{label.font.size}" font-weight="{weight}" text-anchor="{anchor}" direction="{direction}" fill="{color}">{label.text}</text>
 
     """
 }
