@@ -1238,3 +1238,51 @@ test "a label runs from right to left just if its first letter does, and hides n
     picture.expect_on_sheet()
   })
 }
+
+test "a missed row that says no reason was recorded is as one that's blank" with scenarios {
+  with_records(
+    """
+      household,date,event,detail,reason
+      A,2025-01-10,interviewed,1,
+      A,2025-04-10,missed,2,No reason recorded
+      B,2025-01-10,interviewed,1,
+      B,2025-04-10,missed,2,
+      C,2025-01-10,interviewed,1,
+      C,2025-04-10,interviewed,2,
+      D,2025-01-10,interviewed,1,
+      D,2025-04-10,missed,2,No reason recorded
+      D,2025-04-17,missed,2,Away
+      E,2025-01-10,interviewed,1,
+      E,2025-02-10,left,No reason recorded,
+
+      """,
+    () => {
+      write_file("reasons", "No reason recorded\nAway\n")
+      figure = published.read_svg(run_command("in -r reasons").stdout).figure
+      expect reading.shown(figure).filter(statement => statement.contains("framed")) == [
+        "Round 2, framed: Away 1",
+        "Round 2, framed: Missed this round 3",
+        "Round 2, framed: No reason recorded 2",
+      ]
+      stdout = """
+        household,group,last stage,ending,reason,Round 1,Round 2
+        A,,Round 1,did not return,,yes,missed
+        B,,Round 1,did not return,,yes,missed
+        C,,Round 2,finished here,,yes,yes
+        D,,Round 1,did not return,,yes,missed: Away
+        E,,Round 1,left,No reason recorded,yes,
+
+        """
+      expect run_command("in -r reasons --table") == CommandResult { stdout }
+    },
+  )
+}
+
+test "those words only have to be ranked as a reason for leaving" with scenarios {
+  with_tool(["interviewed 1", "missed 1:No  reason recorded"], () => {
+    expect run_command("in -o figure") == CommandResult {}
+    write_file("in", samples.records(["missed 1:No reason recorded; left No reason recorded"]))
+    advice = "rank these reasons for leaving in the --reasons file, highest first"
+    expect run_command("in") == refusal(1, "{advice}:\nNo reason recorded")
+  })
+}
