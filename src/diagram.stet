@@ -40,6 +40,9 @@ pub type Diagram {
       and side_adds_up(node)
   }
 
+  // No frame gives the same reason twice.
+  claim every node in @nodes { has_distinct_reasons(node.card.missed) }
+
 spec fn arriving(links: [Link], at: Int) -> Int {
   links.sum(link => if link.to == at { link.count } else { 0 })
 }
@@ -60,6 +63,11 @@ spec fn stopping(node: Node) -> Int {
 
 spec fn side_adds_up(node: Node) -> Bool {
   if node.side is some(side) { side.count == printed(side.card.lines) } else { true }
+}
+
+// A frame's first line is its total.
+spec fn has_distinct_reasons(missed: [Line]) -> Bool {
+  missed.is_empty() or missed[1..].all_distinct(line => line.text)
 }
 
 // What became of the households at one box. `left` is by the reason's rank.
