@@ -20,6 +20,7 @@
 13. An omitted round has no box and no column, and the footnote names it.
 14. Without `--omit`, nothing is left out of a figure, a table or a list.
 15. A history that's impossible in every order never changes what the figure or the table says of other households.
+16. No frame gives the same reason twice.
 
 ## Other rules
 - Leaving is final, so a visit after it makes the history impossible. A household that "returns later" is one that missed a round without leaving.

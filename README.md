@@ -70,6 +70,8 @@ A household missed a screening or a round if it wasn't there, but has a visit or
 
 If any counted household has a `missed` row, each round that anyone missed has a frame in its box. That gives the number who "Missed this round", then each reason's number by rank, and then "No reason recorded" for the rest. These households don't pass through the box, so they're no part of its balance.
 
+On a `missed` row, the reason "No reason recorded" is the same as a blank one: it needs no ranking, it ranks below all others, and the table says `missed`. On a `left` row it's an ordinary reason.
+
 A `missed` row has no say in the order of the stages. If it shows that the guessed order is wrong, its household is set aside, so give `--stages`.
 
 **A round needs a box to be missed.** It only has one if a counted household was interviewed at it, and after the assignment each group needs its own. If a household that would be counted has a `missed` row for a round with no box, the command names the round, writes nothing and exits with 1. So a round that a whole group missed has to be omitted.
@@ -155,6 +157,7 @@ Correct the rows, or give `--stages`, which turns these stops off.
 - No two rounds, and no two screenings, have the same heading.
 - Only a box at the study's last stage says that households "Finished here", and any other says "No later record". "Did not return" has just the number that didn't.
 - If any are counted as missing a round, its box says how many. No other kind of box does. Each reason has its own number, and those add up to that total.
+- No frame gives the same reason twice.
 
 **Also proved:**
 - As laid out and measured, every box, route, route's count and caption is on the sheet, at a scale above zero. A figure isn't refused if a layout that was tried fits at any scale.

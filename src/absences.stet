@@ -48,6 +48,10 @@ pub fn attendance(record: History, design: Design, boxes: Set<Place>) -> List<At
       }
   }
 
+  claim every each in result {
+    if each is :missed(rank) { reasons.has_own_words(rank, design.ranking) }
+  }
+
   positions = design.shown.positions
   furthest = record.visits_and_misses().filter_map(row => positions.get(row.stage)).max() else 0
   List.filled_by(positions.size, at => {
@@ -73,6 +77,13 @@ pub spec fn under(missed: Map<Place, Reasons>, place: Place, rank: Size?) -> Int
 
 pub spec fn in_all(missed: Map<Place, Reasons>, place: Place) -> Int {
   if missed.get(place) is some(counts) { counts.values().sum() } else { 0 }
+}
+
+// No two reasons that are counted have the same words.
+pub spec fn are_told_apart(missed: Map<Place, Reasons>, ranking: [Text]) -> Bool {
+  every _, counts in missed {
+    every rank, _ in counts { reasons.has_own_words(rank, ranking) }
+  }
 }
 
 // Each box counts just the possible households that missed it, once each, under their
@@ -107,11 +118,13 @@ pub spec fn counts_who_missed(
 // The design and the flow have to come from these histories.
 pub fn tally(histories: [History], design: Design, counted: Flow) -> Map<Place, Reasons> {
   claim counts_who_missed(result, histories, design, counted)
+  claim are_told_apart(result, design.ranking)
 
   var missed = Map<Place, Reasons>()
   if not histories.any(record => counts_with_misses(record, design)) { return missed }
   boxes = counted.boxes()
   for done, record in histories {
+    invariant are_told_apart(missed, design.ranking)
     invariant every place: Place {
       in_all(missed, place) == histories[..done].count(each => {
         boxes.has(place)
@@ -144,6 +157,7 @@ fn add_household(
   design: Design,
   boxes: Set<Place>,
 ) {
+  claim if are_told_apart(old missed, design.ranking) { are_told_apart(missed, design.ranking) }
   claim every place: Place {
     in_all(missed, place)
       == in_all(old missed, place)
@@ -159,6 +173,10 @@ fn add_household(
   }
 
   for stage, each in attendance(record, design, boxes) {
+    invariant if are_told_apart(old missed, design.ranking) {
+      are_told_apart(missed, design.ranking)
+    }
+
     invariant every place: Place {
       in_all(missed, place)
         == in_all(old missed, place) + Int(
@@ -190,6 +208,12 @@ fn add_one(edit missed: Map<Place, Reasons>, place: Place, rank: Size?) {
     every its: Size? {
       under(missed, other, its)
         == under(old missed, other, its) + Int(other == place and its == rank)
+    }
+  }
+
+  claim every other, counts in missed {
+    every its, _ in counts {
+      its == rank or ((old missed).get(other) is some(had) and had.has(its))
     }
   }
 

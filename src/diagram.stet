@@ -4,6 +4,7 @@ part proofs/diagram
 import ./absences { Reasons }
 import ./flow { Ending, Place, Point, Route }
 import ./history { Stage }
+import ./reasons
 import ./study { Study }
 
 pub data Line { text: Text, count: Int? = none }
@@ -225,6 +226,7 @@ pub fn Diagram.of(found: Study) -> Diagram {
     invariant every node in nodes { shows_its_counts(node, found) }
     invariant every node in nodes { has_true_words(node, found) }
     invariant every node in nodes { shows_who_missed(node, found) }
+    invariant every node in nodes { has_distinct_reasons(node.card.missed) }
     invariant every node in nodes {
       if node.point is :box(its) {
         node.row == first_row + rows.partition_point(stage => stage < its.stage)
@@ -397,7 +399,7 @@ fn stage_card(found: Study, place: Place, tally: Tally) -> Card {
     == tally.arrived + max(tally.finished, 0) + max(tally.did_not_return, 0)
   claim not_returning(result) == max(tally.did_not_return, 0)
   claim is_worded_for(result, place, found)
-  claim says_who_missed(result, place, found)
+  claim says_who_missed(result, place, found) and has_distinct_reasons(result.missed)
 
   stage = found.stages[place.stage]
   (heading, verb): (Text, Str) = match stage.kind {
@@ -429,12 +431,13 @@ fn stage_card(found: Study, place: Place, tally: Tally) -> Card {
 }
 
 fn missed_lines(ranking: [Text], counts: Reasons) -> List<Line> {
-  claim lists_reasons(result, ranking, counts)
+  proved require every rank, _ in counts { reasons.has_own_words(rank, ranking) }
+  claim lists_reasons(result, ranking, counts) and has_distinct_reasons(result)
 
   by_rank = counts.entry_list().sorted_by(entry => entry.key else ranking.size)
   total: List<Line> = [Line { text: "Missed this round", count: counts.values().sum() }]
   total + by_rank.map(entry => Line {
-    text: if entry.key is some(rank) { ranking[rank] } else { "No reason recorded" },
+    text: if entry.key is some(rank) { ranking[rank] } else { history.no_reason_recorded },
     count: entry.value,
   })
 }

@@ -40,8 +40,12 @@ pub fn Visit.name(self) -> Str {
 
 pub data Departure { reason: Text, date: time.Date, line: Int }
 
+// What a frame says of those that gave no reason. A `missed` row that says so has none either.
+pub const no_reason_recorded = "No reason recorded"
+
 // A `missed` row. Its visit is the interview that didn't take place.
-pub data Miss { visit: Visit, reason: Text? } where visit.stage.kind == :interviewed
+pub data Miss { visit: Visit, reason: Text? }
+  where visit.stage.kind == :interviewed and reason != no_reason_recorded
 
 pub type Flaw =
   | bad_date(Text)
@@ -223,7 +227,7 @@ fn History.add(edit self, date_text: Str, event: Str, detail: Str, reason: Str, 
         date,
         line,
       },
-      reason: if reason.is_empty() { none } else { reason },
+      reason: if reason.is_empty() or reason == no_reason_recorded { none } else { reason },
     })
 
     return

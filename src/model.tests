@@ -32,6 +32,7 @@ table Group | title: Str {
 // These are in the order of their rank.
 table Reason | words: Str {
   withdrew   | "Withdrew"
+  unrecorded | "No reason recorded"
   died       | "Died"
   moved      | "Moved out of the study area with no new address"
 }
@@ -143,7 +144,9 @@ fn Household.fate(self, household: Str, steps: [Step], omitted: [Step]) -> Fate 
   remaining = @visits(steps).filter(visit => not omitted.has(visit.step))
   missed = remaining.filter(visit => not visit.excuses.is_empty()).map(visit => Absence {
     stop: @stop(steps, visit),
-    reason: highest(visit.excuses.filter_map(reason => reason)),
+    reason: highest(
+      visit.excuses.filter_map(reason => reason).filter(reason => reason != :unrecorded)
+    ),
   })
 
   Fate {

@@ -39,6 +39,8 @@ pub fn highest_for(round: Stage, ranking: [Text], misses: [Miss]) -> Size? {
     (result == rank) == is_highest_for(round, rank, ranking, misses)
   }
 
+  claim has_own_words(result, ranking)
+
   ranking.find_where(
     reason => misses.any(miss => miss.visit.stage == round and miss.reason == reason)
   )
@@ -51,6 +53,14 @@ pub spec fn is_highest_for(round: Stage, rank: Size?, ranking: [Text], misses: [
     and every at, reason in ranking {
       if at < (rank else ranking.size) { not gave(round, reason, misses) }
     }
+}
+
+// The reason of this rank can't be taken for a higher one, or for the lack of one.
+pub spec fn has_own_words(rank: Size?, ranking: [Text]) -> Bool {
+  at = rank else return true
+  at < ranking.size
+    and ranking[at] != history.no_reason_recorded
+    and every higher in 0..at { ranking[higher] != ranking[at] }
 }
 
 spec fn gave(round: Stage, reason: Text, misses: [Miss]) -> Bool {

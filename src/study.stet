@@ -89,6 +89,8 @@ pub type Study {
   claim every route, _ in @flow.counts { leads_onward(route) }
   claim @flow.counts.is_empty() or flow.out_of(@flow.counts, :start) > 0
 
+  claim absences.are_told_apart(@missed, @ranking)
+
   // No two stages of one kind have the same heading.
   claim @stages.all_distinct(stage => (stage.kind, stage.title))
 
