@@ -38,6 +38,14 @@ test "$(grep -c '>Round [0-9]<' figure.svg)" = 6
 test "$(grep -c 'class="bypass"' figure.svg)" = 3
 test "$(grep -c 'class="missed"' figure.svg)" = 0
 
+# Two stray quotes that swallow nearly all of them are noticed.
+sed -e '2s/,$/,"/' -e '$s/$/"/' missed > quoted
+code=0
+"$PROGRAM" quoted -r reasons > figure.svg 2> err || code=$?
+test $code = 1
+test ! -s figure.svg
+grep -q 'line 2 .* stray quote' err
+
 # One exit interview among them is still noticed.
 printf 'X,2026-01-01,screened,\nX,2026-01-01,interviewed,Exit\n' >> in
 code=0
