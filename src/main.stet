@@ -288,7 +288,7 @@ fn write(text: Str, path: Path?) {
   }
 }
 
-// A message may quote the files, and print_error would keep their color codes.
+// A message may quote the options, and print_error would keep their color codes.
 fn tell(message: Str) {
   lines: List<Text> = message.lines().map(line => "{system.unquoted_line(line)}")
   io.print_error("surveyflow: {lines.join("\n")}")
