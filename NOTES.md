@@ -1,9 +1,5 @@
 # Notes
 
-## Open questions
-- Should a household that missed a round both before and after another stage be set aside, if nobody was interviewed at that round? It's set aside, even if the round is omitted, since no place for that round would suit it. Counting it would let it change what's said of the others, against rule 15.
-- Should such a household be listed as not screened, or never assigned, if it's that too? It's listed for its dates. Otherwise it would count toward rule 8, and could stop the command, against rule 15.
-
 ## Rules that always hold
 1. Every household is either in the figure or on the list of impossible histories, once.
 2. At every box, the households arriving equal those continuing, leaving or finishing there.
@@ -30,7 +26,7 @@
 - A `missed` row that only a guessed order makes impossible doesn't stop the command. So if every baseline interview is on the day of the assignment, a household that missed its baseline the day before its assignment is set aside as out of order. It's listed, and `--stages` settles it.
 - A `missed` row can be to blame for a missing group, but it never shows that a round comes after the assignment.
 - A `missed` row's reason has to be ranked even if its household is set aside, or its round is omitted. Two `reason` columns only stop the command if a `missed` row needs one.
-- A counted household's `missed` row for a round with no box, shared or in its group, stops the command, unless that round is omitted. The message has the first such row for each round and group. A doubtful guess is reported instead, if there is one.
+- A counted household's `missed` row for a round with no box, shared or in its group, stops the command, unless that round is omitted. For each round and group, the message names the first such household in the file, which may not have the first such row. A doubtful guess is reported instead, if there is one.
 - A counted household missed a screening or round that has a box, shared or in its group, if it wasn't there, but has a visit or a `missed` row at that stage or a later one. The assignment is a visit. It counts once there, under its highest-ranked reason for that round, and a blank reason ranks below all others.
 - The figure only says who missed a round if a counted household has a `missed` row for a remaining round, and never says who missed a screening. The table always says both.
 - Last boxes, endings and who missed a round go by the remaining stages alone. So a household that missed Round 2, and came back only for an omitted Round 3, "Did not return".
@@ -45,15 +41,16 @@
 - Where the dates don't order two stages, screening comes before assignment, that comes before interviews, and stages of one kind go by their median date. So a baseline that's always on the day of the assignment goes after it, unless `--stages` says otherwise. If a household has it and no group, the command stops and asks, unless that household has another round that the dates put after the assignment.
 - If equally many households have two stages each way round, that same order of kinds decides. If they're of one kind, or the majorities form a circle, the command stops and asks for `--stages`.
 - A history that's impossible in every order has no say in whether the study screens, and `--stages` needn't list its stages. Its reasons still have to be ranked.
-- With `--stages`, a household needs a screening for just the stages that are listed after the first one. Without it, a study screens before all else if any history that doesn't contradict itself has a screening, whatever the dates say. One of several screenings can be missed, like a round.
+- With `--stages`, a household needs a screening for every round or assignment that isn't listed before the first one, if any is listed. Without it, a study screens before all else if any history that doesn't contradict itself has a screening, whatever the dates say. One of several screenings can be missed, like a round.
 - A stop for a doubtful guess gives every doubt that applies. The line that it names is the first screening or assignment among the histories that led to the guess.
 - The stages to blame for a missing group are all that the household has after the assignment in the discovered order, including any later screening.
 - A message spells a stage as the histories do. `--stages` can't list one stage in both its spellings.
 - A repeated visit is a fault even if the two rows are identical. A repeated reason isn't.
 - Only a history's first fault is listed. One that's both without a group and out of order is listed as never assigned, whatever the order of its rows, unless it's out of order in every order. Households are listed in the order of the file.
 - A row with no household, a second row of column names, broken CSV or a file with no households stops the command.
-- Households, groups, rounds and reasons are matched with their case, and events and column names without it. Spaces around a cell never count, even no-break ones, though one of those outside its quotes is broken CSV. Nor do the kind or number of spaces between words, zero-width spaces, soft hyphens, direction characters of any kind, control characters, U+FFFE and U+FFFF, or how an accent is stored. That goes for the other files, `--omit` and `--title` too. Tabs and line breaks count as spaces, and the joiners U+200C and U+200D count as themselves. Cells may be separated by commas, semicolons, tabs or bars.
-- `--stages` has to list every stage that an otherwise possible history has a visit at.
+- Households, groups, rounds and reasons are matched with their case, and events and column names without it. Spaces around a cell never count, even no-break ones, though one of those outside its quotes is broken CSV. Nor do the kind or number of spaces between words, zero-width spaces, soft hyphens, direction characters of any kind, control characters, U+FFFE and U+FFFF, or how an accent is stored. That goes for the other files, `--omit` and `--title` too. Tabs and line breaks count as spaces, and the joiners U+200C and U+200D count as themselves. The histories' cells may be separated by commas, semicolons, tabs or bars, but `--stages` has to use commas.
+- `--stages` has to list every stage that an otherwise possible history has a visit at, so it needn't list a round that only unscreened households have.
+- A household that missed a round both before and after another stage is set aside, even if nobody was interviewed at that round, or it's omitted. It's listed for its dates, even if it also lacks a screening or a group.
 - A group has no box for a round that none of its households attended, so passing that round isn't a bypass. A stage that no counted household reached has no row.
 - Groups go from left to right in the order of their names' character codes.
 - A right-to-left label is set flush right, short of any count. Digits and punctuation before its first letter have no say in its direction. In the footnote, an omitted round's name runs its own way, and the sentence around it runs left to right.

@@ -103,7 +103,7 @@ If no `interviewed` or `missed` row has the name, and `--stages` doesn't list it
 - `reason` is the one that it's counted under for leaving.
 - Each screening and round that has a box has a column, with `yes`, `missed`, `missed: ` and the reason, or nothing.
 
-As in the list, a cell that a spreadsheet would run as a formula gets a `'` in front.
+As in the list, a `'` goes before anything that a spreadsheet might run as a formula, even inside a cell, and before a cell that starts with `'`.
 
 ## Impossible histories
 

@@ -233,7 +233,7 @@ pub fn Boxless.message(self) -> Text {
   "{@missed.stage.title}{within}, missed by {@household} (line {@missed.line})"
 }
 
-// It has the first row for each round and group.
+// For each round and group, it has a row of the first such household in the file.
 pub data NoBox { rows: List<Boxless> }
 
 spec fn has_box(round: Stage, record: History, order: Order, counted: Flow) -> Bool {
