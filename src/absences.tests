@@ -1,7 +1,7 @@
 import ./samples
 
 // A reason is named, or else is "?".
-fn who_missed(households: [Str], omit: [Str] = []) -> List<Text> {
+fn who_missed(households: [Text], omit: [Str] = []) -> List<Text> {
   found = samples.study_of(households, omit)
   var lines = List<Text>()
   for place, counts in found.missed {

@@ -4,14 +4,14 @@ fn words(lines: [Line]) -> Text {
   lines.map(line => if line.count is some(n) { "{line.text} {n}" } else { line.text }).join(", ")
 }
 
-fn boxes(households: [Str]) -> List<Text> {
+fn boxes(households: [Text]) -> List<Text> {
   Diagram.of(samples.study_of(households)).nodes.map(node => {
     beside = if node.side is some(side) { " -{side.count}-> {words(side.card.lines)}" } else { "" }
     "{node.row} {node.column} {words(node.card.lines)}{beside}"
   })
 }
 
-fn bypasses(households: [Str], omit: [Str] = []) -> List<Text> {
+fn bypasses(households: [Text], omit: [Str] = []) -> List<Text> {
   Diagram { nodes, links, .. } = Diagram.of(samples.study_of(households, omit))
   links.filter(link => link.is_bypass).map(link => {
     "{nodes[link.from].card.lines[0].text} -{link.count}-> {nodes[link.to].card.lines[0].text}"
@@ -43,7 +43,7 @@ test "only missing a round of one's own group is a bypass" {
 }
 
 test "passing only omitted rounds isn't a bypass" {
-  households: List<Str> = [
+  households: List<Text> = [
     "interviewed 1; interviewed 2; interviewed 3",
     "interviewed 1; interviewed 3",
     "interviewed 2; interviewed 3",

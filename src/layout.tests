@@ -2,7 +2,7 @@ import ./legible
 import ./samples
 import ./study
 
-fn drawn(households: [Str]) -> Drawing { drawn_study(samples.study_of(households)) }
+fn drawn(households: [Text]) -> Drawing { drawn_study(samples.study_of(households)) }
 
 fn drawn_study(found: study.Study) -> Drawing {
   style =
@@ -57,7 +57,7 @@ fn every_pattern(groups: [Str], shared_rounds: Int, rounds: Int) -> List<Text> {
 test "every way of missing rounds has a clear route" {
   groups: List<Str> = ["A", "B", "C"]
   households = every_pattern(groups[..each(1..=3)], each(0..=5), 5)
-  expect drawn(households.map(events => events[..])).arrows.any(arrow => arrow.is_bypass)
+  expect drawn(households).arrows.any(arrow => arrow.is_bypass)
 }
 
 test "counts in the thousands have room" {
@@ -77,7 +77,7 @@ test "counts in the thousands have room" {
 test "a box grows to take the heads of many bypasses" {
   households = List.filled_by(12, round => "interviewed {round}; interviewed Last")
     + [List.filled_by(12, round => "interviewed {round}").join("; ")]
-  figure = drawn(households.map(events => events[..]))
+  figure = drawn(households)
   last = figure.panels[figure.panels.size - 1].area
   expect figure.arrows.count(arrow => legible.holds(last, legible.head(arrow))) == 12
 }
@@ -96,7 +96,7 @@ test "bypasses that don't overlap share a lane, inside a longer one" {
 test "boxes that say who missed them stay level, with room for every bypass" {
   households =
     every_pattern(["A", "B"], each(0..=3), 4) + ["screened; assigned B; missed 3:Refused"]
-  figure = drawn(households.map(events => events[..]))
+  figure = drawn(households)
   last = figure.panels.filter(panel => panel.labels[0].text == "Round 3")
   expect last.map(panel => (panel.area.y, panel.inset is not none))
     == [(last[0].area.y, false), (last[0].area.y, true)]

@@ -1,7 +1,7 @@
 import ./legible
 import ./samples
 
-fn page_of(households: [Str], title: Str = "") -> Page {
+fn page_of(households: [Text], title: Str = "") -> Page {
   Page.of(Diagram.of(samples.study_of(households)), title, Paper.a4.sheet(false))
 }
 
@@ -30,14 +30,14 @@ test "the key explains just what's drawn" {
 }
 
 test "the key ends with the omitted rounds, in the order given" {
-  households: List<Str> = ["interviewed 1; interviewed 2; interviewed Exit; left Died"]
+  households: List<Text> = ["interviewed 1; interviewed 2; interviewed Exit; left Died"]
   expect key(Diagram.of(samples.study_of(households, omit: ["Exit", "2"])))
     .ends_with("highest-ranked. Rounds not shown, and ignored for endings: Exit, Round 2.")
 }
 
 fn leavers(groups: [Str]) -> Page {
   households = groups.map(group => "assigned {group}; left Moved")
-  page_of(households.map(events => events[..]))
+  page_of(households)
 }
 
 test "many groups get a narrower style, so that the text stays readable" {

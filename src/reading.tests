@@ -141,6 +141,10 @@ pub fn shown(figure: Drawing) -> List<Text> {
   statements.sorted()
 }
 
+pub fn footnote(figure: Drawing) -> Text {
+  figure.captions.filter(label => label.font != :title).map(label => label.text).join(" ")
+}
+
 pub fn heading(panel: Panel) -> Text {
   panel.labels.filter(label => label.font == :strong).map(label => label.text).join(" ")
 }

@@ -5,7 +5,7 @@ import ./study { Design, Study }
 // Each item is one household's events, a day apart, as in "screened; assigned Control; left Moved".
 // An event that begins with + is on the same day as the one before. Households are H1, H2 and so
 // on. A colon fills the `reason` column, as in "missed 2:Moved", and without one there's no column.
-pub fn records(households: [Str]) -> Text {
+pub fn records(households: [Text]) -> Text {
   has_reasons = households.any(events => events.has(':'))
   var text = "household,date,event,detail{if has_reasons { ",reason" } else { "" }}\n"
   for index, events in households {
@@ -22,9 +22,9 @@ pub fn records(households: [Str]) -> Text {
   text
 }
 
-pub fn histories(households: [Str]) -> List<History> { history.parse(records(households)) }
+pub fn histories(households: [Text]) -> List<History> { history.parse(records(households)) }
 
-pub fn study_of(households: [Str], omit: [Str] = []) -> Study {
+pub fn study_of(households: [Text], omit: [Str] = []) -> Study {
   all = histories(households)
   omitted = Set.of(omit.map(name => Stage(:interviewed, name)))
   Study.of(all, Design.of(all, ["Died", "Moved", "Refused"], none, omitted))

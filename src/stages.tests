@@ -2,7 +2,7 @@ import ./samples
 
 fn titles(stages: [Stage]) -> Text { stages.map(stage => stage.title).join(" ") }
 
-fn discovered(households: [Str]) -> Text {
+fn discovered(households: [Text]) -> Text {
   order = discover(samples.histories(households)) catch Unsettled(e) {
     return "unsettled: {titles(e.stages)}"
   }
@@ -78,12 +78,12 @@ const five_stages: List<Stage> = [
 type Day = Int where 1 <= it <= 4
 
 // The day on which a household was at each of the five stages.
-type Diary = [Day?; 5]
+type VisitDays = [Day?; 5]
 
-fn history_of(diary: Diary) -> History {
+fn history_of(household: VisitDays) -> History {
   var visits = List<history.Visit>()
   for at, stage in five_stages {
-    day = diary[at] else continue
+    day = household[at] else continue
     date = time.Date.of(2026, 1, day) else panic("that's a date")
     visits.push(history.Visit { stage, group: none, date, line: 0 })
   }
@@ -100,14 +100,16 @@ fn every_order(items: [Int]) -> List<List<Int>> {
 }
 
 // Tries every order, from the most usual, and takes the first that no majority objects to.
-fn plain_discovery(diaries: [Diary]) -> List<Stage>? {
-  seen = List.filled_by(5, at => Int(at)).filter(at => diaries.any(diary => diary[at] is not none))
+fn plain_discovery(households: [VisitDays]) -> List<Stage>? {
+  seen = List
+    .filled_by(5, at => Int(at))
+    .filter(at => households.any(household => household[at] is not none))
   var has_to_precede = Set<(Int, Int)>()
   for a in seen {
     for b in seen {
-      both = diaries.filter(diary => diary[a] is not none and diary[b] is not none)
-      earlier = both.count(diary => (diary[a] else 0) < (diary[b] else 0))
-      later = both.count(diary => (diary[a] else 0) > (diary[b] else 0))
+      both = households.filter(household => household[a] is not none and household[b] is not none)
+      earlier = both.count(household => (household[a] else 0) < (household[b] else 0))
+      later = both.count(household => (household[a] else 0) > (household[b] else 0))
       is_tie = earlier == later and earlier > 0
       if is_tie and five_stages[a].kind == five_stages[b].kind { return none }
       if earlier > later or (is_tie and a < b) { has_to_precede.add((a, b)) }
@@ -115,7 +117,7 @@ fn plain_discovery(diaries: [Diary]) -> List<Stage>? {
   }
 
   usual = seen.sorted_by(at => {
-    days = diaries.filter_map(diary => diary[at]).sorted()
+    days = households.filter_map(household => household[at]).sorted()
     (Int(five_stages[at].kind), days[days.size / 2])
   })
 
@@ -126,11 +128,11 @@ fn plain_discovery(diaries: [Diary]) -> List<Stage>? {
   List.filled(1, history.approach) + chosen.map(at => five_stages[at])
 }
 
-type Diaries = List<Diary> where it.size <= 6
+type Households = List<VisitDays> where it.size <= 6
 
-test "the order is the most usual one that every majority agrees with" (diaries: Diaries) {
-  histories = diaries.map(history_of)
-  match plain_discovery(diaries) {
+test "the order is the most usual one that every majority agrees with" (households: Households) {
+  histories = households.map(history_of)
+  match plain_discovery(households) {
     some(stages) => expect discover(histories).stages() == stages
     none => expect discover(histories) fails Unsettled { .. }
   }
@@ -143,12 +145,12 @@ test "a missed round isn't a stage to list" {
   }
 }
 
-fn named(names: [Text], households: [Str], listed: Order? = none) -> List<Text> {
+fn named(names: [Text], households: [Text], listed: Order? = none) -> List<Text> {
   rounds_named(names, samples.histories(households), listed).map(round => copy round.title)
 }
 
 test "a round is named as in the histories, and kept once, in the order given" {
-  households: List<Str> = ["interviewed Round 2; missed 3; interviewed Caf\u{e9} talk"]
+  households: List<Text> = ["interviewed Round 2; missed 3; interviewed Caf\u{e9} talk"]
   expect named(["Round 3", " Cafe\u{301}  talk\u{200b}", "2", "3", "Round 2"], households)
     == ["Round 3", "Caf\u{e9} talk", "Round 2"]
 }
@@ -167,7 +169,7 @@ test "a row with a bad date names a round, if it's an interview or a missed one"
 }
 
 test "nothing but a round can be named" {
-  households: List<Str> = ["screened; screened 2; assigned X; interviewed Round; interviewed 1"]
+  households: List<Text> = ["screened; screened 2; assigned X; interviewed Round; interviewed 1"]
   order = parse("screened\nscreened,2\nscreened,Home\nassigned\ninterviewed,Round\ninterviewed,1")
   name =
     each("Screening", "2", "Screening 2", "Home", "Assignment", "X", "Approach", "round 1", "", " ")

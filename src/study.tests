@@ -1,6 +1,6 @@
 import ./samples
 
-fn routes(households: [Str], omit: [Str] = []) -> List<Text> {
+fn routes(households: [Text], omit: [Str] = []) -> List<Text> {
   found = samples.study_of(households, omit)
   found.flow.counts.map(
     (route, count) => "{name(found, route.from)} > {name(found, route.to)}: {count}"
@@ -78,7 +78,7 @@ fn written(events: [Event]) -> Text { events.map(event => event.words).join("; "
 
 // This is none if the order isn't settled.
 fn counted(households: [Text]) -> List<Text>? {
-  routes(households.map(events => events[..])) catch stages.Unsettled(_) { return none }
+  routes(households) catch stages.Unsettled(_) { return none }
 }
 
 test "a history that contradicts itself changes nothing for the others" (

@@ -1,7 +1,7 @@
 import ./published
 import ./samples
 
-fn rendered(households: [Str], title: Str = "") -> Text {
+fn rendered(households: [Text], title: Str = "") -> Text {
   render(
     Page.of(diagram.Diagram.of(samples.study_of(households)), title, page.Paper.a4.sheet(false))
   )
