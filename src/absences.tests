@@ -1,4 +1,4 @@
-import ./samples
+import ./test_helpers/samples
 
 // A reason is named, or else is "?".
 fn who_missed(households: [Text], omit: [Str] = []) -> List<Text> {

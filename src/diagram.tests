@@ -1,4 +1,4 @@
-import ./samples
+import ./test_helpers/samples
 
 fn words(lines: [Line]) -> Text {
   lines.map(line => if line.count is some(n) { "{line.text} {n}" } else { line.text }).join(", ")

@@ -1,5 +1,5 @@
-import ./diaries { Diary }
-import ./samples
+import ./test_helpers/diaries { Diary }
+import ./test_helpers/samples
 import ./study
 
 // Judges one history in a study that screens, interviews at A, assigns, and interviews at B and C.

@@ -1,6 +1,6 @@
 import markup
 import random
-import ./samples
+import ./test_helpers/samples
 
 const header = "household,date,event,detail\n"
 

@@ -1,5 +1,5 @@
-import ./legible
-import ./samples
+import ./test_helpers/legible
+import ./test_helpers/samples
 import ./study
 
 fn drawn(households: [Text]) -> Drawing { drawn_study(samples.study_of(households)) }

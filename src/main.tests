@@ -2,12 +2,12 @@
 import random
 import tasks
 import server/scenarios { CommandResult, read_file, run_command, start_command, write_file }
-import ./diaries { Diary }
-import ./legible
-import ./model { Guess, Household, Mishap, Omits, Plan, Survey }
-import ./published
-import ./reading
-import ./samples { records }
+import ./test_helpers/diaries { Diary }
+import ./test_helpers/legible
+import ./test_helpers/model { Guess, Household, Mishap, Omits, Plan, Survey }
+import ./test_helpers/published
+import ./test_helpers/reading
+import ./test_helpers/samples { records }
 
 // The machine starts with the histories in `in`, the ranking in `reasons` and the stages in
 // `order`.

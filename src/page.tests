@@ -1,5 +1,5 @@
-import ./legible
-import ./samples
+import ./test_helpers/legible
+import ./test_helpers/samples
 
 fn page_of(households: [Text], title: Str = "") -> Page {
   Page.of(Diagram.of(samples.study_of(households)), title, Paper.a4.sheet(false))

@@ -1,4 +1,4 @@
-import ./samples
+import ./test_helpers/samples
 
 const ranking: List<Text> = ["Died", "Moved", "Refused"]
 

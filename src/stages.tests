@@ -1,4 +1,4 @@
-import ./samples
+import ./test_helpers/samples
 
 fn titles(stages: [Stage]) -> Text { stages.map(stage => stage.title).join(" ") }
 

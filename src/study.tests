@@ -1,4 +1,4 @@
-import ./samples
+import ./test_helpers/samples
 
 fn routes(households: [Text], omit: [Str] = []) -> List<Text> {
   found = samples.study_of(households, omit)

@@ -1,5 +1,5 @@
-import ./published
-import ./samples
+import ./test_helpers/published
+import ./test_helpers/samples
 
 fn rendered(households: [Text], title: Str = "") -> Text {
   render(

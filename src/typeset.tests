@@ -1,4 +1,4 @@
-import ./font_widths
+import ./test_helpers/font_widths
 
 expect Font.body.width("1,000") == 31
 expect Font.body.width("Décès") == Font.body.width("Deces")

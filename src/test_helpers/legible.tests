@@ -1,5 +1,5 @@
 // Checks a drawing as a reader would see it, from its shapes and printed numbers alone.
-import ./drawing { Arrow, Drawing, Label, Point, Rect }
+import ../drawing { Arrow, Drawing, Label, Point, Rect }
 
 pub fn number(label: Label) -> Int {
   label.text.replace(",", "").to_int() else panic("not a count")

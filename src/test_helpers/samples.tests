@@ -1,6 +1,6 @@
 // Helpers that write histories briefly.
-import ./history { History, Stage }
-import ./study { Design, Study }
+import ../history { History, Stage }
+import ../study { Design, Study }
 
 // Each item is one household's events, a day apart, as in "screened; assigned Control; left Moved".
 // An event that begins with + is on the same day as the one before. Households are H1, H2 and so

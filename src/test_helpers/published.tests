@@ -1,9 +1,9 @@
 // Reads a figure back from the SVG text that a team publishes. It goes by how each shape is painted
 // and placed, and refuses any shape that it doesn't expect, since that could cover something.
 import html
-import ./diagram { Role }
-import ./drawing { Anchor, Arrow, Drawing, Inset, Label, Panel, Point, Rect }
-import ./typeset { Font }
+import ../diagram { Role }
+import ../drawing { Anchor, Arrow, Drawing, Inset, Label, Panel, Point, Rect }
+import ../typeset { Font }
 
 // The sheet is in points, and `origin` and `scale` put the figure on it.
 pub data Picture { width: F64, height: F64, origin: (F64, F64), scale: F64, figure: Drawing }

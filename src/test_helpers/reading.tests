@@ -1,7 +1,7 @@
 // Lists what a figure says, and what it should say, as statements such as "Screening: Screened 5",
 // and what a table should say.
 // Nothing here uses the code that counts households or words the boxes.
-import ./drawing { Drawing, Label, Panel, Point }
+import ../drawing { Drawing, Label, Panel, Point }
 import ./legible
 
 // A box that a household passed through. `step` is its place in the study, counted from 1.
