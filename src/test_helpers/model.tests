@@ -1,5 +1,5 @@
 // Invents studies and households, and writes down both their records and what really became of
-// them. main.tests compares that with what the command makes of the records.
+// them. invented_studies.tests compares that with what the command makes of the records.
 import random
 import time
 import ./reading { Absence, Fate, Stop }
