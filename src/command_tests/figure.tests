@@ -98,3 +98,39 @@ test "a label runs from right to left just if its first letter does, and hides n
     },
   )
 }
+
+const every_part: Str = embed "every_part.svg"
+
+test "a figure with every kind of box, route and label is drawn exactly" with scenarios {
+  last_round = "סבב T3 אחרון"
+  histories = """
+    household,date,event,detail,reason
+    A,2025-01-02,screened,,
+    A,2025-01-09,assigned,Visits,
+    A,2025-02-01,interviewed,1,
+    A,2025-05-01,interviewed,2,
+    A,2025-08-01,interviewed,{last_round},
+    B,2025-01-02,screened,,
+    B,2025-01-09,assigned,Visits,
+    B,2025-02-01,missed,1,Away
+    B,2025-05-01,interviewed,2,
+    C,2025-01-02,screened,,
+    C,2025-01-09,assigned,Usual care,
+    C,2025-02-01,interviewed,1,
+    C,2025-05-01,missed,2,
+    D,2025-01-02,screened,,
+    D,2025-01-09,assigned,Usual care,
+    D,2025-02-01,interviewed,1,
+    D,2025-05-01,interviewed,2,
+    E,2025-01-03,left,{severe_covid},
+    F,2025-01-02,screened,,
+    X,soon,screened,,
+
+    """
+  with_files(histories, reasons: "{severe_covid}\nAway\n", () => {
+    page = "--title 'Flow of households' --paper letter --landscape"
+    drawn = run_command("in -r reasons --omit '{last_round}' {page}")
+    expect (drawn.exit_code, drawn.stdout) == (0, every_part)
+    expect drawn.stderr.contains("X, line 21")
+  })
+}

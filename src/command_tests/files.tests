@@ -79,3 +79,11 @@ test "a reader that goes away ends the tool with 141" with scenarios {
     expect process.wait_for_exit(1m) == 141
   })
 }
+
+test "an empty list of impossible histories doesn't overwrite the histories" with scenarios {
+  histories = "household,date,event,detail\nA,2025-01-02,screened,\n"
+  with_files(histories, () => {
+    expect run_command("in --impossible ./in") == refusal(2, "saving ./in would overwrite in")
+    expect read_file("in") == histories
+  })
+}

@@ -153,3 +153,18 @@ test "no cell of the table runs as a formula" with scenarios {
     expect (rows[0][5][..], rows[1][1][..], rows[1][2][..]) == ("'@B", "'=A1", "'@B")
   })
 }
+
+test "an apostrophe also goes inside a cell, or before one that starts with one" with scenarios {
+  export = "\u{feff}Event;Note;Household;Detail;Date\r\nInterviewed;x;A;Round 1;2025-01-10\r\n"
+    + "LEFT;;A;Moved,-ve;2025-02-01\r\nleft;;A;=Died;2025-02-09\r\n;;;;\r\n"
+    + "left;;'007;Moved,-ve;2025-01-11\r\n"
+  with_files("", reasons: "=Died\nMoved,-ve\n", () => {
+    stdout = """
+      household,group,last stage,ending,reason,Round 1
+      "A","","Round 1","left","'=Died","yes"
+      "''007","","Approach","left","Moved,'-ve",""
+
+      """
+    expect run_command("- -r reasons --table", input: export) == CommandResult { stdout }
+  })
+}

@@ -98,3 +98,41 @@ test "histories that are impossible in every order change no more than unreadabl
     expect (made.exit_code, made.stdout) == (due.exit_code, due.stdout)
   })
 }
+
+test "an overlap is listed for its dates, even at an omitted round or without a group"
+    with scenarios {
+  histories = """
+    household,date,event,detail
+    A,2025-01-02,assigned,Visits
+    A,2025-01-10,interviewed,1
+    X,2025-01-02,assigned,Visits
+    X,2025-01-05,missed,2
+    X,2025-01-10,interviewed,1
+    X,2025-04-10,missed,2
+    Y,2025-01-05,missed,2
+    Y,2025-01-10,interviewed,1
+    Y,2025-04-10,missed,2
+    Z,2025-01-05,missed,2
+    Z,2025-01-10,interviewed,1
+    Z,2025-04-10,missed,2
+
+    """
+  with_files(histories, () => {
+    stdout = """
+      household,group,last stage,ending,reason,Round 1
+      A,Visits,Round 1,finished here,,yes
+      X,,,set aside,,
+      Y,,,set aside,,
+      Z,,,set aside,,
+
+      """
+    stderr = """
+      surveyflow: 3 impossible histories set aside:
+      X, line 5: missed at "2" on 2025-01-05, and again on 2025-04-10 (line 7), but interviewed at "1" on 2025-01-10 in between (line 6)
+      Y, line 8: missed at "2" on 2025-01-05, and again on 2025-04-10 (line 10), but interviewed at "1" on 2025-01-10 in between (line 9)
+      Z, line 11: missed at "2" on 2025-01-05, and again on 2025-04-10 (line 13), but interviewed at "1" on 2025-01-10 in between (line 12)
+
+      """
+    expect run_command("in --omit 2 --table") == CommandResult { stdout, stderr }
+  })
+}

@@ -163,3 +163,18 @@ test "a household that's set aside needs no box for what it missed" with scenari
     },
   )
 }
+
+test "the stop for a round with no box names the first household, and not the first row"
+    with scenarios {
+  histories = """
+    household,date,event,detail
+    A,2025-01-10,interviewed,1
+    B,2025-01-10,interviewed,1
+    B,2025-04-10,missed,2
+    A,2025-04-11,missed,2
+
+    """
+  with_files(histories, () => {
+    expect run_command("in") == refusal(1, "{no_box}:\nRound 2, missed by A (line 5)")
+  })
+}
