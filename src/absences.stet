@@ -230,7 +230,7 @@ pub data Boxless { household: Text, group: Text?, missed: Visit }
 
 pub fn Boxless.message(self) -> Text {
   within = if @group is some(group) { " in \"{group}\"" } else { "" }
-  "{@missed.stage.title}{within}, missed by {@household} (line {@missed.line})"
+  "{@missed.stage.heading}{within}, missed by {@household} (line {@missed.line})"
 }
 
 // For each round and group, it has a row of the first such household in the file.

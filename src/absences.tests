@@ -7,7 +7,7 @@ fn who_missed(households: [Text], omit: [Str] = []) -> List<Text> {
   for place, counts in found.missed {
     for rank, count in counts {
       reason = if rank is some(at) { found.ranking[at][..] } else { "?" }
-      lines.push("{place.group else ""}/{found.stages[place.stage].title}: {reason} {count}")
+      lines.push("{place.group else ""}/{found.stages[place.stage].heading}: {reason} {count}")
     }
   }
 

@@ -42,11 +42,11 @@ pub fn Lanes.of(plan: Diagram) -> Lanes {
 }
 
 // The room between a box and its first lane, for an arrow's head.
-const inset = 6
+const arrowhead_room = 6
 
 // The width to keep free on the left of a column.
 pub fn Lanes.width(self, column: Int) -> Int {
-  if @widths[column].is_empty() { 0 } else { inset + @widths[column].sum() }
+  if @widths[column].is_empty() { 0 } else { arrowhead_room + @widths[column].sum() }
 }
 
 // The height that a box needs for the bypasses on its left edge.
@@ -72,7 +72,7 @@ pub fn Lanes.arrows(self, boxes: Map<Int, Panel>, crossing: Crossing) -> List<Ar
     // Lanes that pass the fork stay to the left of the first group, whose boxes start at 0.
     edge = if bypass.column == trunk and not crossers.is_empty() { 0 } else { source.x }
     widths = @widths[bypass.column]
-    x = edge - inset - widths[..bypass.lane].sum() - widths[bypass.lane] / 2
+    x = edge - arrowhead_room - widths[..bypass.lane].sum() - widths[bypass.lane] / 2
 
     exit_y = source.y + share(boxes[from].port_height(), @ports(from), bypass)
     var points: List<Point> = [Point { x: source.x, y: exit_y }, Point { x, y: exit_y }]

@@ -2,7 +2,7 @@
 part proofs/diagram
 
 import ./absences { Reasons }
-import ./flow { Ending, Place, Point, Route }
+import ./flow { Ending, Place, Waypoint, Route }
 import ./history { Stage }
 import ./reasons
 import ./study { Study }
@@ -17,11 +17,11 @@ pub data Card { role: Role, lines: List<Line>, missed: List<Line> = [] }
 // The column of the stages that all groups share. The groups have the columns from 1 up.
 pub const trunk = 0
 
-pub data Side { card: Card, count: Int }
+pub data SideBox { card: Card, count: Int }
 
-// `point` is the part of the flow that a node stands for. The top box is the start, if there are
+// `waypoint` is the part of the flow that a node stands for. The top box is the start, if there are
 // impossible histories to set aside there.
-pub data Node { point: Point, row: Int, column: Int, card: Card, side: Side? }
+pub data Node { waypoint: Waypoint, row: Int, column: Int, card: Card, side: SideBox? }
 
 // `from` and `to` are positions in the list of nodes.
 pub data Link { from: Int, to: Int, count: Int, is_bypass: Bool }
@@ -86,7 +86,7 @@ spec fn ending_at(found: Study, place: Place, ending: Ending) -> Int {
 // A stage's box has the numbers that arrived, finished and didn't return there, and beside it is
 // each reason for leaving from there, with its own number.
 spec fn shows_its_counts(node: Node, found: Study) -> Bool {
-  :box(place) = node.point else return node.side?.count == found.impossible.size
+  :box(place) = node.waypoint else return node.side?.count == found.impossible.size
   households(node) == flow.into(found.flow.counts, :box(place))
     and printed(node.card.lines) - households(node)
       == ending_at(found, place, :finished) + ending_at(found, place, :did_not_return)
@@ -106,21 +106,21 @@ spec fn not_returning(card: Card) -> Int {
   }
 }
 
-spec fn gives_reason(side: Side?, ranking: [Text], rank: Int, count: Int) -> Bool {
+spec fn gives_reason(side: SideBox?, ranking: [Text], rank: Int, count: Int) -> Bool {
   side is some(shown) and any line in shown.card.lines {
     ranking.get(rank) == line.text and line.count is some(number) and number == count
   }
 }
 
-// A screening or a round is headed by its title, and households only finish at the last stage.
+// A screening or a round has its own heading, and households only finish at the last stage.
 spec fn has_true_words(node: Node, found: Study) -> Bool {
-  :box(place) = node.point else return true
+  :box(place) = node.waypoint else return true
   is_worded_for(node.card, place, found)
 }
 
 spec fn is_worded_for(card: Card, place: Place, found: Study) -> Bool {
   stage = found.stages.get(place.stage) else return false
-  (if stage.kind is :screened | :interviewed { card.lines.first()?.text == stage.title })
+  (if stage.kind is :screened | :interviewed { card.lines.first()?.text == stage.heading })
     and every at, line in card.lines {
       if at > 2 or (at == 2 and not_returning(card) == 0) {
         line.text
@@ -131,7 +131,7 @@ spec fn is_worded_for(card: Card, place: Place, found: Study) -> Bool {
 
 // A round's box, and no other, says how many missed it and why.
 spec fn shows_who_missed(node: Node, found: Study) -> Bool {
-  :box(place) = node.point else return node.card.missed.is_empty()
+  :box(place) = node.waypoint else return node.card.missed.is_empty()
   says_who_missed(node.card, place, found)
 }
 
@@ -163,7 +163,7 @@ spec fn names_reason(line: Line, ranking: [Text], rank: Size?) -> Bool {
 spec fn carries_its_count(link: Link, nodes: [Node], counts: Map<Route, Int>) -> Bool {
   nodes.get(link.from) is some(from)
     and nodes.get(link.to) is some(to)
-    and counts.get(Route { from: from.point, to: to.point }) == link.count
+    and counts.get(Route { from: from.waypoint, to: to.waypoint }) == link.count
 }
 
 pub fn Diagram.of(found: Study) -> Diagram {
@@ -172,10 +172,10 @@ pub fn Diagram.of(found: Study) -> Diagram {
     == if result.nodes.first() is some(top) { households(top) } else { 0 }
 
   // Each box that a household reached is there once, and each number is the flow's own.
-  claim result.nodes.all_distinct(node => node.point)
+  claim result.nodes.all_distinct(node => node.waypoint)
   claim every place: Place {
     if flow.into(found.flow.counts, :box(place)) > 0 {
-      result.nodes.any(node => node.point == :box(place))
+      result.nodes.any(node => node.waypoint == :box(place))
     }
   }
 
@@ -187,7 +187,7 @@ pub fn Diagram.of(found: Study) -> Diagram {
   // An omitted round has no box, and is passed on for the footnote.
   claim identical(result.omitted, found.omitted)
   claim every node in result.nodes {
-    if node.point is :box(place) {
+    if node.waypoint is :box(place) {
       found.stages.get(place.stage) is some(stage) and not found.omitted.has(stage)
     }
   }
@@ -195,7 +195,7 @@ pub fn Diagram.of(found: Study) -> Diagram {
   // A stage has one row, whatever the group.
   claim every a in result.nodes {
     every b in result.nodes {
-      if a.point is :box(one) and b.point is :box(other) and one.stage == other.stage {
+      if a.waypoint is :box(one) and b.waypoint is :box(other) and one.stage == other.stage {
         a.row == b.row
       }
     }
@@ -216,10 +216,10 @@ pub fn Diagram.of(found: Study) -> Diagram {
   first_row = nodes.size
   for at, place in places {
     invariant nodes.size == first_row + at
-    invariant if first_row > 0 { nodes[0].point == :start }
-    invariant every index in 0..at { nodes[first_row + index].point == :box(places[index]) }
+    invariant if first_row > 0 { nodes[0].waypoint == :start }
+    invariant every index in 0..at { nodes[first_row + index].waypoint == :box(places[index]) }
     invariant every index in first_row..nodes.size {
-      nodes[index].point == :box(places[index - first_row])
+      nodes[index].waypoint == :box(places[index - first_row])
     }
 
     invariant every node in nodes { stands_for(node, found) }
@@ -228,13 +228,13 @@ pub fn Diagram.of(found: Study) -> Diagram {
     invariant every node in nodes { shows_who_missed(node, found) }
     invariant every node in nodes { has_distinct_reasons(node.card.missed) }
     invariant every node in nodes {
-      if node.point is :box(its) {
+      if node.waypoint is :box(its) {
         node.row == first_row + rows.partition_point(stage => stage < its.stage)
       }
     }
 
     nodes.push(Node {
-      point: :box(place),
+      waypoint: :box(place),
       row: first_row + rows.partition_point(stage => stage < place.stage),
       column: if place.group is some(name) {
         1 + groups.partition_point(each => each < name)
@@ -247,7 +247,7 @@ pub fn Diagram.of(found: Study) -> Diagram {
   }
 
   links = links_between(nodes, found.flow.counts)
-  prove nodes.all_distinct(node => node.point)
+  prove nodes.all_distinct(node => node.waypoint)
   prove every place in places { has_node(nodes, :box(place)) }
   prove covers(nodes, found)
   prove every at, node in nodes {
@@ -276,19 +276,21 @@ fn in_drawing_order(tallies: Map<Place, Tally>) -> List<Place> {
 }
 
 fn links_between(nodes: [Node], counts: Map<Route, Int>) -> List<Link> {
-  proved require nodes.all_distinct(node => node.point)
+  proved require nodes.all_distinct(node => node.waypoint)
   claim every link in result { carries_its_count(link, nodes, counts) }
   claim every at, node in nodes {
-    arriving(result, at) == drawn_into(counts.entry_list(), nodes, node.point)
-      and continuing(result, at) == drawn_out_of(counts.entry_list(), nodes, node.point)
+    arriving(result, at) == drawn_into(counts.entry_list(), nodes, node.waypoint)
+      and continuing(result, at) == drawn_out_of(counts.entry_list(), nodes, node.waypoint)
   }
 
-  var node_at = Map<Point, Int>(), links = List<Link>()
+  var node_at = Map<Waypoint, Int>(), links = List<Link>()
   for at, node in nodes {
-    invariant every index in 0..at { node_at.get(nodes[index].point) == index }
-    invariant every point, index in node_at { 0 <= index < at and nodes[index].point == point }
+    invariant every index in 0..at { node_at.get(nodes[index].waypoint) == index }
+    invariant every waypoint, index in node_at {
+      0 <= index < at and nodes[index].waypoint == waypoint
+    }
 
-    node_at[node.point] = at
+    node_at[node.waypoint] = at
   }
 
   last_shared = nodes.count(node => node.column == trunk) - 1
@@ -296,8 +298,8 @@ fn links_between(nodes: [Node], counts: Map<Route, Int>) -> List<Link> {
   for done, entry in entries {
     invariant every link in links { carries_its_count(link, nodes, counts) }
     invariant every at, node in nodes {
-      arriving(links, at) == drawn_into(entries[..done], nodes, node.point)
-        and continuing(links, at) == drawn_out_of(entries[..done], nodes, node.point)
+      arriving(links, at) == drawn_into(entries[..done], nodes, node.waypoint)
+        and continuing(links, at) == drawn_out_of(entries[..done], nodes, node.waypoint)
     }
 
     (route, count) = (entry.key, entry.value)
@@ -385,11 +387,11 @@ fn set_aside_node(possible: Int, impossible: Int) -> Node {
     Line { text: "Impossible history, listed separately", count: impossible },
   ]
   Node {
-    point: :start,
+    waypoint: :start,
     row: 0,
     column: trunk,
     card: Card { role: :stage, lines },
-    side: Side { card: Card { role: :set_aside, lines: side_lines }, count: impossible },
+    side: SideBox { card: Card { role: :set_aside, lines: side_lines }, count: impossible },
   }
 }
 
@@ -406,7 +408,7 @@ fn stage_card(found: Study, place: Place, tally: Tally) -> Card {
     :approached if found.impossible.is_empty() => ("All households", stage.kind.verb)
     :approached => ("Usable histories", "Households")
     :assigned => (place.group else panic("an assignment has a group"), stage.kind.verb)
-    :screened | :interviewed => (stage.title, stage.kind.verb)
+    :screened | :interviewed => (stage.heading, stage.kind.verb)
   }
 
   var lines: List<Line> = [Line { text: heading }, Line { text: verb, count: tally.arrived }]
@@ -442,7 +444,7 @@ fn missed_lines(ranking: [Text], counts: Reasons) -> List<Line> {
   })
 }
 
-fn departures(ranking: [Text], tally: Tally) -> Side? {
+fn departures(ranking: [Text], tally: Tally) -> SideBox? {
   claim (result?.count else 0) == tally.left.values().sum()
   claim if result is some(side) { side.count == printed(side.card.lines) }
   claim every rank, count in tally.left { gives_reason(result, ranking, rank, count) }
@@ -461,5 +463,5 @@ fn departures(ranking: [Text], tally: Tally) -> Side? {
     lines.push(Line { text: ranking[entry.key], count: entry.value })
   }
 
-  Side { card: Card { role: :departures, lines }, count: tally.left.values().sum() }
+  SideBox { card: Card { role: :departures, lines }, count: tally.left.values().sum() }
 }

@@ -53,19 +53,19 @@ pub data Panel {
   area: Rect,
   labels: List<Label>,
   splits_a_word: Bool,
-  inset: Inset? = none,
+  frame: Frame? = none,
 }
 
 // A frame inside a box, below its own lines, for those who missed it.
-pub data Inset { area: Rect, labels: List<Label> }
+pub data Frame { area: Rect, labels: List<Label> }
 
 const padding = 7
 const line_gap = 3
 const count_gap = 8
-const inset_margin = 3
+const frame_margin = 3
 const reason_indent = 8
 
-// The part of the box above any inset is at least `min_height` tall.
+// The part of the box above any frame is at least `min_height` tall.
 pub fn Panel.new(card: Card, at: Point, width: Int, min_height: Int = 0) -> Panel {
   own = Block(card.lines, at, width)
   var area = Rect { x: at.x, y: at.y, width, height: max(own.bottom - at.y, min_height) }
@@ -75,23 +75,23 @@ pub fn Panel.new(card: Card, at: Point, width: Int, min_height: Int = 0) -> Pane
   top = area.bottom()
   missed = Block(card.missed, Point { ..at, y: top }, width, reason_indent)
   frame = Rect {
-    x: at.x + inset_margin,
+    x: at.x + frame_margin,
     y: top,
-    width: width - 2 * inset_margin,
+    width: width - 2 * frame_margin,
     height: missed.bottom - top,
   }
 
-  area.height += frame.height + inset_margin
+  area.height += frame.height + frame_margin
   Panel {
     ..panel,
     area,
     splits_a_word: own.splits_a_word or missed.splits_a_word,
-    inset: Inset { area: frame, labels: missed.labels },
+    frame: Frame { area: frame, labels: missed.labels },
   }
 }
 
-// Bypasses meet a box above its inset, so that none seems to carry those who missed it.
-pub fn Panel.port_height(self) -> Int { (@inset?.area.y else @area.bottom()) - @area.y }
+// Bypasses meet a box above its frame, so that none seems to carry those who missed it.
+pub fn Panel.port_height(self) -> Int { (@frame?.area.y else @area.bottom()) - @area.y }
 
 // Some lines of a card, of which the first is in bold and the others may be indented.
 data Block { labels: List<Label>, bottom: Int, splits_a_word: Bool }

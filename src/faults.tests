@@ -85,7 +85,7 @@ test "a missed round is judged as an interview would be" {
 }
 
 test "a history contradicts itself just if it fits no order" (diary: Diary) {
-  record = history.parse(diaries.heading + diary.records("A"))[0]
+  record = history.parse(diaries.column_names + diary.records("A"))[0]
   expect (contradiction(record, :not_needed) is none) == diary.fits_some_order()
 }
 

@@ -13,8 +13,8 @@ pub type Ending = finished | did_not_return | left(Size)
 // One household's way through the study.
 pub data Journey { places: List<Place>, ending: Ending }
 
-pub type Point = start | box(Place) | end(Ending)
-pub data Route { from: Point, to: Point }
+pub type Waypoint = start | box(Place) | end(Ending)
+pub data Route { from: Waypoint, to: Waypoint }
 
 pub type Flow { pub readonly counts: Map<Route, Int> }
   // At every box, the households arriving equal those continuing, leaving or finishing there.
@@ -25,17 +25,17 @@ pub spec fn are_positive(counts: Map<Route, Int>) -> Bool {
   every _, count in counts { count > 0 }
 }
 
-pub spec fn into(counts: Map<Route, Int>, point: Point) -> Int {
-  counts.entry_list().sum(entry => if entry.key.to == point { entry.value } else { 0 })
+pub spec fn into(counts: Map<Route, Int>, waypoint: Waypoint) -> Int {
+  counts.entry_list().sum(entry => if entry.key.to == waypoint { entry.value } else { 0 })
 }
 
-pub spec fn out_of(counts: Map<Route, Int>, point: Point) -> Int {
-  counts.entry_list().sum(entry => if entry.key.from == point { entry.value } else { 0 })
+pub spec fn out_of(counts: Map<Route, Int>, waypoint: Waypoint) -> Int {
+  counts.entry_list().sum(entry => if entry.key.from == waypoint { entry.value } else { 0 })
 }
 
 pub spec fn along(counts: Map<Route, Int>, route: Route) -> Int { counts.get(route) else 0 }
 
-pub spec fn point_after(journey: Journey, steps: Int) -> Point {
+pub spec fn waypoint_after(journey: Journey, steps: Int) -> Waypoint {
   if steps <= 0 { return :start }
   if steps <= journey.places.size { :box(journey.places[steps - 1]) } else { :end(journey.ending) }
 }
@@ -43,7 +43,7 @@ pub spec fn point_after(journey: Journey, steps: Int) -> Point {
 // How many of a journey's first steps take this route.
 pub spec fn times_taken(journey: Journey, steps: Int, route: Route) -> Int {
   range_list(0, steps).count(step => {
-    point_after(journey, step) == route.from and point_after(journey, step + 1) == route.to
+    waypoint_after(journey, step) == route.from and waypoint_after(journey, step + 1) == route.to
   })
 }
 
@@ -118,9 +118,9 @@ fn add_journey(edit counts: Map<Route, Int>, journey: Journey) {
       and out_of(counts, :box(place)) == out_of(old counts, :box(place)) + visits
   }
 
-  var from = Point.start
+  var from = Waypoint.start
   for done, next in journey.places {
-    invariant from == point_after(journey, done)
+    invariant from == waypoint_after(journey, done)
     invariant every route: Route {
       along(counts, route) == along(old counts, route) + times_taken(journey, done, route)
     }
@@ -146,9 +146,9 @@ fn add_one(edit counts: Map<Route, Int>, route: Route) {
     along(counts, other) == along(old counts, other) + Int(other == route)
   }
 
-  claim every point: Point {
-    into(counts, point) == into(old counts, point) + Int(route.to == point)
-      and out_of(counts, point) == out_of(old counts, point) + Int(route.from == point)
+  claim every waypoint: Waypoint {
+    into(counts, waypoint) == into(old counts, waypoint) + Int(route.to == waypoint)
+      and out_of(counts, waypoint) == out_of(old counts, waypoint) + Int(route.from == waypoint)
   }
 
   counts.get_or_insert(route, 0) += 1

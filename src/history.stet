@@ -4,7 +4,7 @@ import time
 import unicode
 
 // The kinds of visit, in their usual order. A case's name is its word in the `event` column.
-pub table Kind | verb: Str     | title: Str {
+pub table Kind | verb: Str     | heading: Str {
   approached   | "Approached"  | "Approach"
   screened     | "Screened"    | "Screening"
   assigned     | "Assigned"    | "Assignment"
@@ -12,16 +12,16 @@ pub table Kind | verb: Str     | title: Str {
 }
 
 // A stage is known by its heading, so "2" and "Round 2" are one round.
-pub data Stage { kind: Kind, title: Text }
+pub data Stage { kind: Kind, heading: Text }
 
 pub fn Stage.new(kind: Kind, name: Str = "") -> Stage {
-  if name.is_empty() { return Stage { kind, title: kind.title } }
+  if name.is_empty() { return Stage { kind, heading: kind.heading } }
   is_number = name.bytes.all(byte => byte.is_digit())
-  Stage { kind, title: if is_number { "{kind.title} {name}" } else { name } }
+  Stage { kind, heading: if is_number { "{kind.heading} {name}" } else { name } }
 }
 
-pub const approach = Stage { kind: :approached, title: Kind.approached.title }
-pub const assignment = Stage { kind: :assigned, title: Kind.assigned.title }
+pub const approach = Stage { kind: :approached, heading: Kind.approached.heading }
+pub const assignment = Stage { kind: :assigned, heading: Kind.assigned.heading }
 
 // Only an assignment has a group. `is_spelled_out` says whether the row has the whole heading.
 pub data Visit {
@@ -35,7 +35,11 @@ pub data Visit {
 
 // The stage's name as the row has it. Only a screening or a round has one.
 pub fn Visit.name(self) -> Str {
-  if @is_spelled_out { @stage.title } else { @stage.title.trim_prefix(@stage.kind.title).trim() }
+  if @is_spelled_out {
+    @stage.heading
+  } else {
+    @stage.heading.trim_prefix(@stage.kind.heading).trim()
+  }
 }
 
 pub data Departure { reason: Text, date: time.Date, line: Int }
@@ -96,7 +100,7 @@ pub fn History.rounds(self) -> List<Stage> {
 // A mistake that can't be put down to one household, so that no count could be trusted.
 pub type FileError =
   | missing_column(Text)
-  | second_heading(line: Int)
+  | repeated_column_names(line: Int)
   | no_household(line: Int)
   | swallowed_rows(line: Int)
   | empty
@@ -104,7 +108,7 @@ pub type FileError =
 pub fn FileError.message(self) -> Text {
   match self {
     :missing_column(name) => "the first row has no \"{name}\" column"
-    :second_heading(line) => "line {line} repeats the names of the columns"
+    :repeated_column_names(line) => "line {line} repeats the names of the columns"
     :no_household(line) => "line {line} names no household"
     :swallowed_rows(line) => "line {line} has a cell that holds a line break, a date and an event, so a stray quote may have swallowed rows"
     :empty => "there are no households"
@@ -120,16 +124,16 @@ pub fn parse(text: Str) -> List<History> {
   var reader = csv.reader(strict, separator)
   if not next_filled_row(edit reader) { fail FileError.empty }
   refuse_swallowed_rows(reader, separator)
-  heading = Heading { names: reader.row.map(cell => tidy(cell)), line: reader.line }
+  first_row = ColumnNames { names: reader.row.map(cell => tidy(cell)), line: reader.line }
   [household_at, date_at, event_at, detail_at] = columns.map(
-    name => heading.find(name) else fail FileError.missing_column(name)
+    name => first_row.find(name) else fail FileError.missing_column(name)
   ) else panic("there are four columns")
 
   var histories = List<History>(), positions = Map<Text, Size>()
   while next_filled_row(edit reader) {
     refuse_swallowed_rows(reader, separator)
     row = reader.row
-    if row.size != heading.names.size {
+    if row.size != first_row.names.size {
       fail csv.ParseError { line: reader.line, kind: :wrong_cell_count }
     }
 
@@ -142,9 +146,14 @@ pub fn parse(text: Str) -> List<History> {
     (event, detail) = (tidy(row[event_at]), tidy(row[detail_at]))
 
     // To any other event, `reason` is one more column to ignore.
-    reason = if is_miss(event) and heading.find("reason") is some(at) { tidy(row[at]) } else { "" }
+    reason = if is_miss(event) and first_row.find("reason") is some(at) {
+      tidy(row[at])
+    } else {
+      ""
+    }
+
     history.add(tidy(row[date_at]), event, detail, reason, reader.line) catch flaw {
-      if is_heading(row) { fail FileError.second_heading(reader.line) }
+      if has_column_names(row) { fail FileError.repeated_column_names(reader.line) }
       history.bad_rows.push(BadRow { flaw, line: reader.line, round: round_in(event, detail) })
     }
   }
@@ -180,10 +189,10 @@ fn refuse_swallowed_rows(reader: csv.Reader, separator: csv.Separator) {
   }
 }
 
-data Heading { names: List<Text>, line: Int }
+data ColumnNames { names: List<Text>, line: Int }
 
 // Only the columns that are used need names of their own, which is less than csv.named_reader asks.
-fn Heading.find(self, name: Str) -> Int? {
+fn ColumnNames.find(self, name: Str) -> Int? {
   if @names.count(each => each.equals_no_case_ascii(name)) > 1 {
     fail csv.ParseError { line: @line, kind: :duplicate_column }
   }
@@ -191,7 +200,7 @@ fn Heading.find(self, name: Str) -> Int? {
   @names.find_where(each => each.equals_no_case_ascii(name))
 }
 
-fn is_heading(row: [Text]) -> Bool {
+fn has_column_names(row: [Text]) -> Bool {
   columns.all(name => row.any(cell => tidy(cell).equals_no_case_ascii(name)))
 }
 
@@ -222,7 +231,7 @@ fn History.add(edit self, date_text: Str, event: Str, detail: Str, reason: Str, 
       visit: Visit {
         stage: round,
         is_missed: true,
-        is_spelled_out: detail == round.title,
+        is_spelled_out: detail == round.heading,
         group: none,
         date,
         line,
@@ -235,7 +244,7 @@ fn History.add(edit self, date_text: Str, event: Str, detail: Str, reason: Str, 
 
   stage = parse_stage(event, detail)
   if stage == assignment and detail.is_empty() { fail Flaw.no_group }
-  is_spelled_out = stage.kind is :screened | :interviewed and detail == stage.title
+  is_spelled_out = stage.kind is :screened | :interviewed and detail == stage.heading
   group: Text? = if stage == assignment { detail } else { none }
   @visits.push(Visit { stage, is_spelled_out, group, date, line })
 }

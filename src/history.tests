@@ -47,9 +47,9 @@ test "a file is refused if its households can't be counted" {
   expect parse(header + "A,2026-01-01,left,Ill, at home\n") fails csv.ParseError { line: 2, .. }
 }
 
-expect Stage(:interviewed, "2").title == "Round 2"
-expect Stage(:interviewed, "2 years").title == "2 years"
-expect Stage(:screened).title == "Screening"
+expect Stage(:interviewed, "2").heading == "Round 2"
+expect Stage(:interviewed, "2 years").heading == "2 years"
+expect Stage(:screened).heading == "Screening"
 expect tidy(" De\u{301}ce\u{300}s\u{a0} 2") == "Décès 2"
 
 table Word  | written: Str {
@@ -71,7 +71,7 @@ test "stages of one kind are the same just if their headings are" (one: Name, ot
   longer = List.filled(1, each(Word.all)) + one.first_items(2)
   (some(a), some(b)) =
     (stage_named(event, one), stage_named(event, each(other, longer))) else return
-  expect (a == b) == (a.title == b.title)
+  expect (a == b) == (a.heading == b.heading)
 }
 
 test "spaces around a cell never count, whatever their kind" {

@@ -1,6 +1,6 @@
 // Gives each box its position, and joins the boxes with arrows.
 import ./bypasses { Crossing, Lanes }
-import ./diagram { Diagram, Side, trunk }
+import ./diagram { Diagram, SideBox, trunk }
 import ./drawing { Arrow, Drawing, Label, Panel, Point, Rect }
 import ./typeset { Font }
 
@@ -128,7 +128,7 @@ fn arrange_columns(plan: Diagram, style: Style, lanes: Lanes) -> List<Column> {
   columns
 }
 
-fn Column.side_box(self, side: Side, source: Rect) -> (Panel, Arrow) {
+fn Column.side_box(self, side: SideBox, source: Rect) -> (Panel, Arrow) {
   x = source.x + @side_offset
   if @is_tucked {
     from = Point { x: x + @side_width / 2, y: source.bottom() }

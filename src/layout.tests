@@ -98,6 +98,6 @@ test "boxes that say who missed them stay level, with room for every bypass" {
     every_pattern(["A", "B"], each(0..=3), 4) + ["screened; assigned B; missed 3:Refused"]
   figure = drawn(households)
   last = figure.panels.filter(panel => panel.labels[0].text == "Round 3")
-  expect last.map(panel => (panel.area.y, panel.inset is not none))
+  expect last.map(panel => (panel.area.y, panel.frame is not none))
     == [(last[0].area.y, false), (last[0].area.y, true)]
 }

@@ -9,7 +9,7 @@ import ./doubts { Doubts }
 import ./history { History, Stage }
 import ./page { Page, Paper }
 import ./reasons
-import ./roster
+import ./household_table
 import ./stages
 import ./study { Design, Impossible, Study }
 import ./svg
@@ -47,7 +47,7 @@ table Trouble | exit_code: u8 {
 
 data Stop { trouble: Trouble, message: Text }
 
-type Product = figure(Page) | roster(Text)
+type Product = figure(Page) | household_table(Text)
 
 fn main() -> u8 {
   options = cli.read<Options>("surveyflow") catch e { return cli.report(e) }
@@ -74,7 +74,7 @@ fn run(options: Options) {
   design = read_design(histories, options)
   found = checked_study(histories, design)
   product: Product = if options.is_table {
-    :roster(roster.render(histories, design, found))
+    :household_table(household_table.render(histories, design, found))
   } else {
     :figure(lay_out(Diagram.of(found), options))
   }
@@ -97,8 +97,8 @@ fn read_design(histories: [History], options: Options) -> Design {
 
   Design.of(histories, ranking, listed, omitted) catch e {
     message = match e {
-      study.Omission(:unranked(names)) => ask_to_rank(names, histories)
-      study.Omission(:unlisted(missing)) =>
+      study.IncompleteList(:unranked(names)) => ask_to_rank(names, histories)
+      study.IncompleteList(:unlisted(missing)) =>
         "add these to the --stages file:\n{as_lines(missing, histories)}"
       stages.Unsettled(unsettled) => "the histories disagree on the order of these stages, so list all the stages in a --stages file:\n{as_lines(unsettled.stages, histories)}"
     }
@@ -272,7 +272,7 @@ fn report(heading: Str, lines: [Text]) {
 
 fn write_product(product: Product, file: cli.File?) {
   match product {
-    :roster(text) => write(text, file?.path())
+    :household_table(text) => write(text, file?.path())
     :figure(finished) => {
       write(svg.render(finished), file?.path())
       if not finished.is_readable() {

@@ -105,7 +105,7 @@ pub fn Page.of(plan: Diagram, title: Str, sheet: Sheet) -> Page {
   var pages = List<Page>()
   for style in styles {
     var figure = layout.draw(plan, lanes, style)
-    add_captions(edit figure, title, key(plan))
+    add_captions(edit figure, title, footnote(plan))
     placement = place(figure.bounds(), sheet) else continue
     pages.push(Page { sheet, title, placement, figure })
   }
@@ -123,8 +123,8 @@ fn Page.drawbacks(self) -> (Int, Int, Int) {
 pub fn Page.is_readable(self) -> Bool { @placement.scale >= readable_scale }
 
 // Explains the conventions that this figure uses.
-fn key(plan: Diagram) -> Text {
-  omitted = plan.omitted.map(round => direction.isolated(round.title)).join(", ")
+fn footnote(plan: Diagram) -> Text {
+  omitted = plan.omitted.map(round => direction.isolated(round.heading)).join(", ")
   sentences: List<(Bool, Text)> = [
     (true, "Numbers are households."),
     (

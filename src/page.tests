@@ -22,16 +22,18 @@ test "a long title wraps above the boxes" {
   legible.expect_nothing_hidden(figure)
 }
 
-test "the key explains just what's drawn" {
-  expect key(Diagram.of(samples.study_of(["screened"]))) == "Numbers are households."
-  busy =
-    key(Diagram.of(samples.study_of(["interviewed 1; interviewed 2", "interviewed 2; left Died"])))
+test "the footnote explains just what's drawn" {
+  expect footnote(Diagram.of(samples.study_of(["screened"]))) == "Numbers are households."
+  busy = footnote(Diagram.of(samples.study_of([
+    "interviewed 1; interviewed 2",
+    "interviewed 2; left Died",
+  ])))
   expect busy.contains("dashed route") and busy.contains("counted once")
 }
 
-test "the key ends with the omitted rounds, in the order given" {
+test "the footnote ends with the omitted rounds, in the order given" {
   households: List<Text> = ["interviewed 1; interviewed 2; interviewed Exit; left Died"]
-  expect key(Diagram.of(samples.study_of(households, omit: ["Exit", "2"])))
+  expect footnote(Diagram.of(samples.study_of(households, omit: ["Exit", "2"])))
     .ends_with("highest-ranked. Rounds not shown, and ignored for endings: Exit, Round 2.")
 }
 

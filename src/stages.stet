@@ -153,7 +153,7 @@ pub fn parse(text: Str) -> Order {
     }
 
     if stages.has(stage) {
-      fail BadList { line, message: "\"{stage.title}\" is listed twice" }
+      fail BadList { line, message: "\"{stage.heading}\" is listed twice" }
     }
 
     if stage == history.approach and not stages.is_empty() {

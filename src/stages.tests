@@ -1,13 +1,13 @@
 import ./test_helpers/samples
 
-fn titles(stages: [Stage]) -> Text { stages.map(stage => stage.title).join(" ") }
+fn headings(stages: [Stage]) -> Text { stages.map(stage => stage.heading).join(" ") }
 
 fn discovered(households: [Text]) -> Text {
   order = discover(samples.histories(households)) catch Unsettled(e) {
-    return "unsettled: {titles(e.stages)}"
+    return "unsettled: {headings(e.stages)}"
   }
 
-  titles(order.stages())
+  headings(order.stages())
 }
 
 test "the order is pieced together from households that each saw a part of it" {
@@ -54,11 +54,11 @@ test "a tie between rounds, or a circle, isn't guessed at" {
 
 test "the team can list the stages" {
   order = parse("screened\ninterviewed, Baseline\n\nassigned,\ninterviewed,2\n")
-  expect titles(order.stages()) == "Approach Screening Baseline Assignment Round 2"
-  expect titles(unlisted(order, samples.histories(["approached; interviewed 3"]))) == "Round 3"
+  expect headings(order.stages()) == "Approach Screening Baseline Assignment Round 2"
+  expect headings(unlisted(order, samples.histories(["approached; interviewed 3"]))) == "Round 3"
 }
 
-expect titles(parse(`interviewed, "Spring, 2026"`).stages()) == "Approach Spring, 2026"
+expect headings(parse(`interviewed, "Spring, 2026"`).stages()) == "Approach Spring, 2026"
 
 test "a mistake in the list is refused" {
   second = each("screened", "approached", "interviewed", "6 months", "interviewed,a,b")
@@ -146,7 +146,7 @@ test "a missed round isn't a stage to list" {
 }
 
 fn named(names: [Text], households: [Text], listed: Order? = none) -> List<Text> {
-  rounds_named(names, samples.histories(households), listed).map(round => copy round.title)
+  rounds_named(names, samples.histories(households), listed).map(round => copy round.heading)
 }
 
 test "a round is named as in the histories, and kept once, in the order given" {

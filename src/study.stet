@@ -20,7 +20,7 @@ pub type Design {
   claim every stage in @omitted { stage.kind == :interviewed }
   claim @shown.is_without(@order, @omitted)
 
-pub type Omission = unranked(List<Text>) | unlisted(List<Stage>)
+pub type IncompleteList = unranked(List<Text>) | unlisted(List<Stage>)
 
 // A history that contradicts itself has no say in the design.
 pub fn Design.of(
@@ -49,7 +49,7 @@ pub fn Design.of(
   }
 
   unranked = reasons.unranked(ranking, histories)
-  if not unranked.is_empty() { fail Omission.unranked(unranked) }
+  if not unranked.is_empty() { fail IncompleteList.unranked(unranked) }
 
   screening: Screening = match listed {
     some(given) => Screening.of(given)
@@ -61,7 +61,7 @@ pub fn Design.of(
   is_listed = listed is not none
   order = listed else stages.discover(consistent)
   unlisted = stages.unlisted(order, consistent)
-  if not unlisted.is_empty() { fail Omission.unlisted(unlisted) }
+  if not unlisted.is_empty() { fail IncompleteList.unlisted(unlisted) }
 
   Design { shown: order.without(omitted), order, is_listed, screening, ranking, omitted }
 }
@@ -92,7 +92,7 @@ pub type Study {
   claim absences.are_told_apart(@missed, @ranking)
 
   // No two stages of one kind have the same heading.
-  claim @stages.all_distinct(stage => (stage.kind, stage.title))
+  claim @stages.all_distinct(stage => (stage.kind, stage.heading))
 
   // Boxes and columns are only for these stages.
   claim every stage in @stages { not @omitted.has(stage) }

@@ -7,10 +7,10 @@ fn routes(households: [Text], omit: [Str] = []) -> List<Text> {
   )
 }
 
-fn name(found: Study, point: flow.Point) -> Text {
-  match point {
+fn name(found: Study, waypoint: flow.Waypoint) -> Text {
+  match waypoint {
     :start => "start"
-    :box(place) => "{place.group else ""}/{found.stages[place.stage].title}"
+    :box(place) => "{place.group else ""}/{found.stages[place.stage].heading}"
     :end(:finished) => "finished"
     :end(:did_not_return) => "did not return"
     :end(:left(rank)) => found.ranking[rank]
@@ -52,8 +52,8 @@ test "histories that contradict themselves can't outvote a sound one" {
 
 test "the team's lists have to be complete" {
   histories = samples.histories(["screened; left Ill"])
-  expect Design.of(histories, ["Died"], none) fails Omission.unranked(["Ill"])
-  expect Design.of(histories, ["Ill"], stages.parse("assigned")) fails Omission.unlisted([_])
+  expect Design.of(histories, ["Died"], none) fails IncompleteList.unranked(["Ill"])
+  expect Design.of(histories, ["Ill"], stages.parse("assigned")) fails IncompleteList.unlisted([_])
 }
 
 test "a screening in an impossible history doesn't make the study one that screens" {
@@ -144,5 +144,5 @@ test "an omitted round still puts the others in order" {
     ],
     omit: ["B"],
   )
-  expect found.stages.map(stage => stage.title) == ["Approach", "A", "C"]
+  expect found.stages.map(stage => stage.heading) == ["Approach", "A", "C"]
 }

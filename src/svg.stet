@@ -2,7 +2,7 @@
 // tools drop.
 import markup
 import ./diagram { Role }
-import ./drawing { Arrow, Inset, Label, Panel, Point }
+import ./drawing { Arrow, Frame, Label, Panel, Point }
 import ./page { Page }
 
 const ink = "#1c2733"
@@ -42,20 +42,20 @@ fn thousandths(amount: Int) -> Text { (F64(amount) / 1000.0).to_fixed(3) }
 fn box(panel: Panel) -> Html {
   drawing.Rect { x, y, width, height } = panel.area
   colors = paint(panel.role)
-  inset: Html = if panel.inset is some(missed) { frame(missed) } else { "" }
+  frame: Html = if panel.frame is some(missed) { missed_frame(missed) } else { "" }
   """
     <g class="{panel.role.name}">
     <rect x="{x}" y="{y}" width="{width}" height="{height}" rx="3" fill="{colors.fill}" stroke="{colors.stroke}" stroke-dasharray="{colors.dashes}"/>
-    {panel.labels.map(label => words(label, ink))}{inset}</g>
+    {panel.labels.map(label => words(label, ink))}{frame}</g>
 
     """
 }
 
-fn frame(inset: Inset) -> Html {
-  drawing.Rect { x, y, width, height } = inset.area
+fn missed_frame(frame: Frame) -> Html {
+  drawing.Rect { x, y, width, height } = frame.area
   """
     <rect class="missed" x="{x}" y="{y}" width="{width}" height="{height}" rx="2" fill="white" stroke="{missed_color}" stroke-width="0.8"/>
-    {inset.labels.map(label => words(label, missed_color))}
+    {frame.labels.map(label => words(label, missed_color))}
     """
 }
 

@@ -80,7 +80,7 @@ test "histories that are impossible in every order change no more than unreadabl
   others: FewDiaries,
   suspects: [Diary; 3],
 ) with scenarios {
-  var kept: Text = diaries.heading, impossible = "", unreadable = ""
+  var kept: Text = diaries.column_names, impossible = "", unreadable = ""
   for id, diary in others { kept.add(diary.records("H{id}")) }
   for id, diary in suspects {
     if diary.fits_some_order() { continue }

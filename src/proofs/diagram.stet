@@ -25,20 +25,20 @@ spec fn ended_in(tallies: Map<Place, Tally>, place: Place) -> Int {
   }
 }
 
-spec fn has_node(nodes: [Node], point: Point) -> Bool {
-  any node in nodes { node.point == point }
+spec fn has_node(nodes: [Node], waypoint: Waypoint) -> Bool {
+  any node in nodes { node.waypoint == waypoint }
 }
 
-spec fn drawn_into(entries: [MapEntry<Route, Int>], nodes: [Node], point: Point) -> Int {
-  entries.sum(entry => if entry.key.to == point and has_node(nodes, entry.key.from) {
+spec fn drawn_into(entries: [MapEntry<Route, Int>], nodes: [Node], waypoint: Waypoint) -> Int {
+  entries.sum(entry => if entry.key.to == waypoint and has_node(nodes, entry.key.from) {
     entry.value
   } else {
     0
   })
 }
 
-spec fn drawn_out_of(entries: [MapEntry<Route, Int>], nodes: [Node], point: Point) -> Int {
-  entries.sum(entry => if entry.key.from == point and has_node(nodes, entry.key.to) {
+spec fn drawn_out_of(entries: [MapEntry<Route, Int>], nodes: [Node], waypoint: Waypoint) -> Int {
+  entries.sum(entry => if entry.key.from == waypoint and has_node(nodes, entry.key.to) {
     entry.value
   } else {
     0
@@ -47,7 +47,7 @@ spec fn drawn_out_of(entries: [MapEntry<Route, Int>], nodes: [Node], point: Poin
 
 spec fn stands_for(node: Node, found: Study) -> Bool {
   counts = found.flow.counts
-  side_adds_up(node) and match node.point {
+  side_adds_up(node) and match node.waypoint {
     :start => households(node) == flow.out_of(counts, :start) + found.impossible.size
       and stopping(node) == found.impossible.size
     :box(place) => households(node) == flow.into(counts, :box(place))
@@ -57,15 +57,15 @@ spec fn stands_for(node: Node, found: Study) -> Bool {
 }
 
 spec fn covers(nodes: [Node], found: Study) -> Bool {
-  nodes.all_distinct(node => node.point)
+  nodes.all_distinct(node => node.waypoint)
     and (every node in nodes { stands_for(node, found) })
     and (every place: Place {
       if flow.into(found.flow.counts, :box(place)) > 0 { has_node(nodes, :box(place)) }
     })
     and every at, node in nodes {
       (at == 0)
-        == (node.point == :start
-          or (node.point == :box(flow.doorstep) and not has_node(nodes, :start)))
+        == (node.waypoint == :start
+          or (node.waypoint == :box(flow.doorstep) and not has_node(nodes, :start)))
     }
 }
 
@@ -85,9 +85,10 @@ proof fn node_balances(nodes: [Node], found: Study, at: Int) {
   require covers(nodes, found), 0 <= at < nodes.size
 
   spec entries = found.flow.counts.entry_list()
-  claim drawn_into(entries, nodes, nodes[at].point)
+  claim drawn_into(entries, nodes, nodes[at].waypoint)
     == if at == 0 { 0 } else { households(nodes[at]) }
-  claim households(nodes[at]) == drawn_out_of(entries, nodes, nodes[at].point) + stopping(nodes[at])
+  claim households(nodes[at])
+    == drawn_out_of(entries, nodes, nodes[at].waypoint) + stopping(nodes[at])
 
   prove every index, entry in entries {
     (if entry.key.to is :box(_) { has_node(nodes, entry.key.to) })
@@ -98,7 +99,7 @@ proof fn node_balances(nodes: [Node], found: Study, at: Int) {
 
   prove every entry in entries { study.leads_onward(entry.key) }
   prove every entry in entries { has_node(nodes, entry.key.to) == (entry.key.to is :box(_)) }
-  if nodes[at].point is :box(place) {
+  if nodes[at].waypoint is :box(place) {
     prove flow.out_of(found.flow.counts, :box(place))
       == drawn_out_of(entries, nodes, :box(place)) + ended_at(entries, place)
   }

@@ -18,7 +18,8 @@ spec fn is_journey_of(journey: Journey, record: History, design: Design) -> Bool
 }
 
 spec fn is_step(journey: Journey, step: Int, route: Route) -> Bool {
-  flow.point_after(journey, step) == route.from and flow.point_after(journey, step + 1) == route.to
+  flow.waypoint_after(journey, step) == route.from
+    and flow.waypoint_after(journey, step + 1) == route.to
 }
 
 proof fn no_step_is_missing(journey: Journey, record: History, design: Design, route: Route) {

@@ -34,7 +34,7 @@ fn Diary.rows(self) -> List<Row> {
   rows
 }
 
-pub const heading = "household,date,event,detail\n"
+pub const column_names = "household,date,event,detail\n"
 
 pub fn Diary.records(self, household: Str) -> Text {
   "{household},2026-01-01,approached,\n"

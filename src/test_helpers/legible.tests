@@ -39,8 +39,8 @@ pub fn expect_balanced(figure: Drawing) {
       .filter(arrow => holds(panel.area, arrow.points[0]))
       .sum(arrow => number(arrow.count))
     printed = counts(panel.labels)
-    if panel.inset is some(inset) {
-      missed = counts(inset.labels)
+    if panel.frame is some(frame) {
+      missed = counts(frame.labels)
       expect missed[0] == missed[1..].sum()
     }
 
@@ -56,12 +56,12 @@ pub fn expect_balanced(figure: Drawing) {
 pub fn expect_nothing_hidden(figure: Drawing) {
   for panel in figure.panels {
     var contents = panel.labels.map(label => label.area)
-    if panel.inset is some(inset) {
-      expect_apart_in(inset.area, inset.labels.map(label => label.area))
-      contents.push(inset.area)
+    if panel.frame is some(frame) {
+      expect_apart_in(frame.area, frame.labels.map(label => label.area))
+      contents.push(frame.area)
 
       // No bypass seems to start or end with those who missed the round.
-      beside = Rect { ..inset.area, x: panel.area.x }
+      beside = Rect { ..frame.area, x: panel.area.x }
       for arrow in figure.arrows.filter(each => each.is_bypass) {
         expect not holds(beside, arrow.points[0]) and not holds(beside, head(arrow))
       }
@@ -99,11 +99,11 @@ pub fn expect_nothing_hidden(figure: Drawing) {
   }
 }
 
-fn expect_apart_in(frame: Rect, areas: [Rect]) {
+fn expect_apart_in(outline: Rect, areas: [Rect]) {
   expect_apart(areas)
   for area in areas {
-    expect holds(frame, Point { x: area.x, y: area.y })
-    expect holds(frame, Point { x: area.right(), y: area.bottom() })
+    expect holds(outline, Point { x: area.x, y: area.y })
+    expect holds(outline, Point { x: area.right(), y: area.bottom() })
   }
 }
 

@@ -2,7 +2,7 @@
 // and placed, and refuses any shape that it doesn't expect, since that could cover something.
 import html
 import ../diagram { Role }
-import ../drawing { Anchor, Arrow, Drawing, Inset, Label, Panel, Point, Rect }
+import ../drawing { Anchor, Arrow, Drawing, Frame, Label, Panel, Point, Rect }
 import ../typeset { Font }
 
 // The sheet is in points, and `origin` and `scale` put the figure on it.
@@ -105,20 +105,20 @@ pub fn right_to_left_text(source: Str) -> Text {
   found
 }
 
-// A second frame has to stand out from the box, and the words after it are its own.
-fn panel_of(role: Role, frame: Shape, contents: [Shape]) -> Panel {
-  expect frame.tag.name == "rect"
+// A frame has to stand out from the box, and the words after it are its own.
+fn panel_of(role: Role, outline: Shape, contents: [Shape]) -> Panel {
+  expect outline.tag.name == "rect"
   end = contents.find_where(shape => shape.tag.name == "rect") else contents.size
-  labels = contents[..end].map(text => label_of(text, frame.get("fill")))
-  inset = contents.get(end).map(inner => {
-    expect inner.get("fill") != frame.get("fill") and inner.get("stroke") != frame.get("fill")
-    Inset {
+  labels = contents[..end].map(text => label_of(text, outline.get("fill")))
+  frame = contents.get(end).map(inner => {
+    expect inner.get("fill") != outline.get("fill") and inner.get("stroke") != outline.get("fill")
+    Frame {
       area: inner.area(),
       labels: contents[end + 1..].map(text => label_of(text, inner.get("fill"))),
     }
   })
 
-  Panel { role, area: frame.area(), labels, splits_a_word: false, inset }
+  Panel { role, area: outline.area(), labels, splits_a_word: false, frame }
 }
 
 // An arrow counts as a bypass if its line is dashed, whatever its class.

@@ -126,8 +126,8 @@ pub fn shown(figure: Drawing) -> List<Text> {
       statements.push("{name}: {line}")
     }
 
-    inset = panel.inset else continue
-    for line in lines_of(inset.labels) { statements.push("{name}, framed: {line}") }
+    frame = panel.frame else continue
+    for line in lines_of(frame.labels) { statements.push("{name}, framed: {line}") }
   }
 
   for arrow in figure.arrows {

@@ -12,7 +12,7 @@ pub fn render(histories: [History], design: Design, found: Study) -> Text {
 
   var writer = csv.Writer.for_people(',', line_ending: :lf)
   names: List<Text> = ["household", "group", "last stage", "ending", "reason"]
-  writer.write_row(names + columns.map(stage => copy found.stages[stage].title))
+  writer.write_row(names + columns.map(stage => copy found.stages[stage].heading))
   for record in histories {
     writer.write_row(row_of(record, design, found, boxes, columns))
   }
@@ -72,7 +72,7 @@ fn row_of(
   cells: List<Text> = [
     record.household,
     last.group else "",
-    found.stages[last.stage].title,
+    found.stages[last.stage].heading,
     ending,
     reason,
   ]
