@@ -1,17 +1,18 @@
 // Says who missed each screening and round, and why.
 import ./faults
 import ./flow { Flow, Place }
-import ./history { History, Stage, Visit }
+import ./history { History, Visit }
+import ./ordering { Order }
 import ./reasons
-import ./stages { Order }
+import ./stages { Stage }
 import ./study { Design }
 
 // The box that a household would be in at this stage.
 pub fn place_at(record: History, order: Order, stage: Size) -> Place {
   claim result.stage == stage and result.group == study.group_at(record.visits, order, stage)
 
-  assigned = record.visits.first_where(visit => visit.stage == history.assignment)
-  is_in_group = order.positions.get(history.assignment) is some(split) and split <= stage
+  assigned = record.visits.first_where(visit => visit.stage == stages.assignment)
+  is_in_group = order.positions.get(stages.assignment) is some(split) and split <= stage
   Place { stage, group: if is_in_group { assigned?.group } else { none } }
 }
 

@@ -2,9 +2,10 @@
 part proofs/diagram
 
 import ./absences { Reasons }
-import ./flow { Ending, Place, Waypoint, Route }
-import ./history { Stage }
+import ./flow { Ending, Place, Route, Waypoint }
+import ./history
 import ./reasons
+import ./stages { Stage }
 import ./study { Study }
 
 pub data Line { text: Text, count: Int? = none }

@@ -1,6 +1,8 @@
 // Says when the design that was guessed from the histories is too doubtful to draw.
+import ./diagram { Line }
 import ./faults { Screening }
-import ./history { History, Kind, Stage, assignment }
+import ./history { History }
+import ./stages { Kind, Stage }
 import ./study { Design, Impossible }
 
 // One history is enough to give a study a screening, or an assignment.
@@ -76,7 +78,7 @@ fn source_line(guess: Guess, histories: [History], design: Design) -> Int {
 // A household needs a group if the dates put any one of its stages after the assignment.
 fn undated_stages(histories: [History], design: Design) -> List<Stage> {
   ordered = design.order.stages()
-  grouped = Set.of(ordered[design.order.positions[assignment] + 1..])
+  grouped = Set.of(ordered[design.order.positions[stages.assignment] + 1..])
   dated = seen_after_assignment(histories, design.screening)
   var undated = Set<Stage>()
   for record in histories {

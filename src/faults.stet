@@ -1,6 +1,7 @@
 // Says what makes a history impossible. Nothing here changes one.
-import ./history { BadRow, Departure, History, Stage, Visit, approach, assignment }
-import ./stages { Order }
+import ./history { BadRow, Departure, History, Visit }
+import ./ordering { Order }
+import ./stages { Stage }
 
 pub type Fault =
   | unreadable(BadRow)
@@ -162,7 +163,7 @@ fn visit_after_leaving(visits: [Visit], departures: [Departure]) -> Fault? {
 
 spec fn begins_with_approach(visits: [Visit]) -> Bool {
   every first in visits {
-    if first.stage == approach {
+    if first.stage == stages.approach {
       every visit in visits { first.date <= visit.date }
     }
   }
@@ -172,7 +173,7 @@ fn visit_before_approach(visits: [Visit]) -> Fault? {
   claim (result is none) == begins_with_approach(visits)
 
   for first in visits {
-    if first.stage == approach
+    if first.stage == stages.approach
         and visits.first_where(each => each.date < first.date) is some(visit) {
       return :too_early(visit, first)
     }
@@ -324,15 +325,15 @@ fn misplaced_among(visits: [Visit], order: Order) -> Fault? {
 }
 
 spec fn lacks_group(visits: [Visit], order: Order) -> Bool {
-  (any visit in visits { precedes(order, assignment, visit.stage) })
-    and every visit in visits { visit.stage != assignment }
+  (any visit in visits { precedes(order, stages.assignment, visit.stage) })
+    and every visit in visits { visit.stage != stages.assignment }
 }
 
 fn visit_without_group(visits: [Visit], order: Order) -> Fault? {
   claim if lacks_group(visits, order) { result is some(:unassigned(_)) } else { result is none }
 
-  if visits.any(visit => visit.stage == assignment) { return none }
-  split = try order.positions.get(assignment)
+  if visits.any(visit => visit.stage == stages.assignment) { return none }
+  split = try order.positions.get(stages.assignment)
   :unassigned(try visits.first_where(visit => order.positions[visit.stage] > split))
 }
 

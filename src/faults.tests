@@ -1,10 +1,11 @@
+import ./history_file
+import ./study
 import ./test_helpers/diaries { Diary }
 import ./test_helpers/samples
-import ./study
 
 // Judges one history in a study that screens, interviews at A, assigns, and interviews at B and C.
 fn verdict(events: Str) -> Text {
-  order = stages.parse("screened\ninterviewed,A\nassigned\ninterviewed,B\ninterviewed,C")
+  order = ordering.parse("screened\ninterviewed,A\nassigned\ninterviewed,B\ninterviewed,C")
   fault = study.first_fault(samples.histories([events])[0], study.Design.of([], [], order))
     else return "possible"
   "{fault.line()}: {fault.message()}"
@@ -46,7 +47,7 @@ test "a study needn't screen" {
 }
 
 test "a household without a group is listed for that, even if it's out of order too" {
-  order = stages.parse("interviewed,A\ninterviewed,B\nassigned\ninterviewed,C")
+  order = ordering.parse("interviewed,A\ninterviewed,B\nassigned\ninterviewed,C")
   last = each("interviewed", "missed")
   var record = copy samples.histories(["interviewed B; interviewed A; {last} C"])[0]
   record.visits.swap(record.visits.size - 1, each(0..2))
@@ -85,7 +86,7 @@ test "a missed round is judged as an interview would be" {
 }
 
 test "a history contradicts itself just if it fits no order" (diary: Diary) {
-  record = history.parse(diaries.column_names + diary.records("A"))[0]
+  record = history_file.parse(diaries.column_names + diary.records("A"))[0]
   expect (contradiction(record, :not_needed) is none) == diary.fits_some_order()
 }
 

@@ -1,6 +1,6 @@
+import ./study
 import ./test_helpers/legible
 import ./test_helpers/samples
-import ./study
 
 fn drawn(households: [Text]) -> Drawing { drawn_study(samples.study_of(households)) }
 

@@ -4,13 +4,15 @@ import csv
 import io
 import system
 import ./absences
+import ./cleaning
 import ./diagram { Diagram }
 import ./doubts { Doubts }
-import ./history { History, Stage }
+import ./history { History }
+import ./history_file
+import ./household_table
+import ./ordering
 import ./page { Page, Paper }
 import ./reasons
-import ./household_table
-import ./stages
 import ./study { Design, Impossible, Study }
 import ./svg
 
@@ -86,8 +88,8 @@ fn run(options: Options) {
 
 fn read_design(histories: [History], options: Options) -> Design {
   ranking = if options.reasons is some(file) { read_ranking(file) } else { List<Text>() }
-  listed: stages.Order? = if options.stages is some(file) { read_order(file) } else { none }
-  omitted = stages.rounds_named(options.omit, histories, listed) catch e {
+  listed: ordering.Order? = if options.stages is some(file) { read_order(file) } else { none }
+  omitted = ordering.rounds_named(options.omit, histories, listed) catch e {
     names = e.names.map(name => "\"{name}\"").join(", ")
     fail Stop {
       trouble: :bad_request,
@@ -99,8 +101,8 @@ fn read_design(histories: [History], options: Options) -> Design {
     message = match e {
       study.IncompleteList(:unranked(names)) => ask_to_rank(names, histories)
       study.IncompleteList(:unlisted(missing)) =>
-        "add these to the --stages file:\n{as_lines(missing, histories)}"
-      stages.Unsettled(unsettled) => "the histories disagree on the order of these stages, so list all the stages in a --stages file:\n{as_lines(unsettled.stages, histories)}"
+        "add these to the --stages file:\n{ordering.as_lines(missing, histories)}"
+      ordering.Unsettled(unsettled) => "the histories disagree on the order of these stages, so list all the stages in a --stages file:\n{ordering.as_lines(unsettled.stages, histories)}"
     }
 
     fail Stop { trouble: :bad_data, message }
@@ -137,7 +139,7 @@ fn explain(found: Doubts, histories: [History]) -> Text {
   var messages = found.costs.map(cost => cost.message())
   if not found.undated.is_empty() {
     messages.push(
-      "households without a group have these stages, and no dates put them after the assignment, so list all the stages in a --stages file:\n{as_lines(found.undated, histories)}"
+      "households without a group have these stages, and no dates put them after the assignment, so list all the stages in a --stages file:\n{ordering.as_lines(found.undated, histories)}"
     )
   }
 
@@ -146,24 +148,17 @@ fn explain(found: Doubts, histories: [History]) -> Text {
 
 fn lay_out(plan: Diagram, options: Options) -> Page {
   sheet = options.paper.sheet(options.landscape)
-  Page.of(plan, history.tidy(options.title), sheet) catch page.TooLarge(_) {
+  Page.of(plan, cleaning.tidy(options.title), sheet) catch page.TooLarge(_) {
     size = "{plan.row_count.with_noun("row")} and {plan.group_count.with_noun("group")}"
     fail Stop { trouble: :bad_data, message: "the figure is too large for a page, with {size}" }
   }
 }
 
-fn as_lines(list: [Stage], histories: [History]) -> Text {
-  names = history.stage_names(histories)
-  var writer = csv.Writer.for_programs(',', line_ending: :lf)
-  for stage in list { writer.write_row([stage.kind.name, names[stage][..]]) }
-  writer.take_text().trim_end()
-}
-
 fn read_histories(file: cli.FileOrDash) -> List<History> {
   text = read_text(file.path(), file.text())
-  history.parse(text) catch e {
+  history_file.parse(text) catch e {
     fail mistake_in(file.text(), match e {
-      history.FileError(mistake) => mistake.message()
+      history_file.FileError(mistake) => mistake.message()
       csv.ParseError(mistake) => "{mistake}"
     })
   }
@@ -176,11 +171,11 @@ fn read_ranking(file: cli.File) -> List<Text> {
   }
 }
 
-fn read_order(file: cli.File) -> stages.Order {
+fn read_order(file: cli.File) -> ordering.Order {
   text = read_text(file.path(), file.text())
-  stages.parse(text) catch e {
+  ordering.parse(text) catch e {
     fail mistake_in(file.text(), match e {
-      stages.BadList(mistake) => "line {mistake.line}: {mistake.message}"
+      ordering.BadList(mistake) => "line {mistake.line}: {mistake.message}"
       csv.ParseError(mistake) => "{mistake}"
     })
   }

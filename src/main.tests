@@ -38,7 +38,7 @@ test "damaged input is drawn or refused, with no panic or hang" (position: u16, 
   if new_byte is some(byte) { input[index] = byte } else { input.truncate(index) }
   text = input.into_text() else panic("it's still ASCII")
   _ = tasks.isolated(limits: tasks.Limits { cpu: :total(1s), memory: 1 << 28 }, () => {
-    histories = history.parse(text) catch _ { return 0 }
+    histories = history_file.parse(text) catch _ { return 0 }
     design = Design.of(histories, ["Died"], none) catch _ { return 0 }
     found = Study.of(histories, design)
     absences.check(histories, design, found.flow) catch _ { return 0 }

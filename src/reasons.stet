@@ -1,5 +1,7 @@
 // The team's ranking of the reasons for leaving or missing a round. Rank 0 is the highest.
-import ./history { Departure, History, Miss, Stage }
+import ./cleaning
+import ./history { Departure, History, Miss }
+import ./stages { Stage }
 
 pub data RankedTwice { reason: Text }
 
@@ -7,7 +9,7 @@ pub data RankedTwice { reason: Text }
 pub fn parse(text: Str) -> List<Text> {
   var ranking = List<Text>()
   for line in text.lines() {
-    reason = history.tidy(line)
+    reason = cleaning.tidy(line)
     if reason.is_empty() { continue }
     if ranking.has(reason) { fail RankedTwice { reason } }
     ranking.push(reason)

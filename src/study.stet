@@ -4,9 +4,10 @@ part proofs/study
 import ./absences { Reasons }
 import ./faults { Fault, Screening }
 import ./flow { Ending, Flow, Journey, Place, Route }
-import ./history { History, Stage, Visit }
+import ./history { History, Visit }
+import ./ordering { Order }
 import ./reasons
-import ./stages { Order }
+import ./stages { Stage }
 
 // A history is judged against the whole order, and then counted at the stages that are shown.
 pub type Design {
@@ -59,8 +60,8 @@ pub fn Design.of(
 
   consistent = histories.filter(record => faults.contradiction(record, screening) is none)
   is_listed = listed is not none
-  order = listed else stages.discover(consistent)
-  unlisted = stages.unlisted(order, consistent)
+  order = listed else ordering.discover(consistent)
+  unlisted = ordering.unlisted(order, consistent)
   if not unlisted.is_empty() { fail IncompleteList.unlisted(unlisted) }
 
   Design { shown: order.without(omitted), order, is_listed, screening, ranking, omitted }
@@ -211,8 +212,8 @@ pub spec fn has_reached(visits: [Visit], order: Order, stage: Int) -> Bool {
 
 // A household is in its group from its assignment on, and in none before that.
 pub spec fn group_at(visits: [Visit], order: Order, stage: Int) -> Text? {
-  assigned = visits.first_where(visit => visit.stage == history.assignment) else return none
-  split = order.positions.get(history.assignment) else return none
+  assigned = visits.first_where(visit => visit.stage == stages.assignment) else return none
+  split = order.positions.get(stages.assignment) else return none
   if split <= stage { assigned.group } else { none }
 }
 
@@ -319,7 +320,7 @@ fn places_of(visits: [Visit], order: Order) -> List<Place> {
       any place in places { order.positions.get(each.stage) == place.stage }
     }
 
-    if visit.stage == history.assignment { group = visit.group }
+    if visit.stage == stages.assignment { group = visit.group }
     stage = order.positions[visit.stage]
     prove group == group_at(visits, order, stage)
     if stage > 0 { places.push(Place { stage, group }) }

@@ -53,7 +53,9 @@ test "histories that contradict themselves can't outvote a sound one" {
 test "the team's lists have to be complete" {
   histories = samples.histories(["screened; left Ill"])
   expect Design.of(histories, ["Died"], none) fails IncompleteList.unranked(["Ill"])
-  expect Design.of(histories, ["Ill"], stages.parse("assigned")) fails IncompleteList.unlisted([_])
+  expect Design.of(histories, ["Ill"], ordering.parse("assigned")) fails IncompleteList.unlisted([
+    _,
+  ])
 }
 
 test "a screening in an impossible history doesn't make the study one that screens" {
@@ -78,7 +80,7 @@ fn written(events: [Event]) -> Text { events.map(event => event.words).join("; "
 
 // This is none if the order isn't settled.
 fn counted(households: [Text]) -> List<Text>? {
-  routes(households) catch stages.Unsettled(_) { return none }
+  routes(households) catch ordering.Unsettled(_) { return none }
 }
 
 test "a history that contradicts itself changes nothing for the others" (

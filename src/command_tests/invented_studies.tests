@@ -4,7 +4,7 @@ import random
 import server/scenarios { read_file, run_command, write_file }
 import ../main { refusal, with_files }
 import ../page { Paper }
-import ../stages
+import ../ordering
 import ../test_helpers/legible
 import ../test_helpers/model { Guess, Household, Mishap, Omits, Plan, Survey }
 import ../test_helpers/published
@@ -159,7 +159,7 @@ test "a sound history is never set aside, however little the dates tell" (
     (before, _) = survey.order.cut_text("assigned")
     expect (ended.exit_code, ended.stdout) == (1, "") and read_file("list") is none
     expect not named.is_blank()
-    expect stages.parse(named).stages().all(stage => stages.parse(before).stages().has(stage))
+    expect ordering.parse(named).stages().all(stage => ordering.parse(before).stages().has(stage))
     picture = published.read_svg(run_command("in -r reasons --stages order").stdout)
     expect_figure(picture, survey, is_listed: true)
   })

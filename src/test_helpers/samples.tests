@@ -1,6 +1,8 @@
 // Helpers that write histories briefly.
-import ../history { History, Stage }
+import ../history { History }
 import ../study { Design, Study }
+import ../stages { Stage }
+import ../history_file
 
 // Each item is one household's events, a day apart, as in "screened; assigned Control; left Moved".
 // An event that begins with + is on the same day as the one before. Households are H1, H2 and so
@@ -22,7 +24,7 @@ pub fn records(households: [Text]) -> Text {
   text
 }
 
-pub fn histories(households: [Text]) -> List<History> { history.parse(records(households)) }
+pub fn histories(households: [Text]) -> List<History> { history_file.parse(records(households)) }
 
 pub fn study_of(households: [Text], omit: [Str] = []) -> Study {
   all = histories(households)

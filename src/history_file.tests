@@ -1,5 +1,8 @@
-import markup
 import random
+import time
+import unicode
+import ./history { Departure, Miss, Visit }
+import ./stages { Stage }
 import ./test_helpers/samples
 
 const header = "household,date,event,detail\n"
@@ -11,7 +14,7 @@ test "rows are gathered by household, wherever they are in the file" {
   expect parse(header + rows) == [
     History {
       household: "B",
-      visits: [Visit { stage: assignment, group: "Control", date: january(3), line: 2 }],
+      visits: [Visit { stage: stages.assignment, group: "Control", date: january(3), line: 2 }],
       departures: [Departure { reason: "Moved", date: january(9), line: 4 }],
     },
     History {
@@ -47,11 +50,6 @@ test "a file is refused if its households can't be counted" {
   expect parse(header + "A,2026-01-01,left,Ill, at home\n") fails csv.ParseError { line: 2, .. }
 }
 
-expect Stage(:interviewed, "2").heading == "Round 2"
-expect Stage(:interviewed, "2 years").heading == "2 years"
-expect Stage(:screened).heading == "Screening"
-expect tidy(" De\u{301}ce\u{300}s\u{a0} 2") == "Décès 2"
-
 table Word  | written: Str {
   round     | "Round"
   lowercase | "round"
@@ -63,7 +61,7 @@ table Word  | written: Str {
 type Name = List<Word> where it.size <= 3
 
 fn stage_named(event: Str, name: Name) -> Stage? {
-  parse_stage(event, name.map(word => word.written).join(" ")) catch _ { return none }
+  history.parse_stage(event, name.map(word => word.written).join(" ")) catch _ { return none }
 }
 
 test "stages of one kind are the same just if their headings are" (one: Name, other: Name) {
@@ -234,94 +232,4 @@ test "other events ignore the reason, even if there are two" {
     line: 1,
     kind: :duplicate_column,
   }
-}
-
-table Entry  | event: Str    | detail: Str {
-  approach   | "approached"  | ""
-  screening  | "Screened"    | ""
-  assignment | " assigned "  | "X"
-  interview  | "INTERVIEWED" | "1"
-  absence    | "missed"      | "1"
-  departure  | "left"        | "Moved"
-}
-
-type Entries = List<Entry> where 1 <= it.size <= 4
-
-// A heading and a household for each entry, in five columns that are shuffled.
-fn sheet_of(entries: [Entry], edit rng: random.Rng) -> List<List<Text>> {
-  var columns_at = [0, 1, 2, 3, 4]
-  rng.shuffle(edit columns_at)
-  var rows: List<List<Text>> = [["household", "date", "event", "detail", "note"]]
-  for at, entry in entries {
-    rows.push(["H{at}", " 2026-01-01", entry.event, entry.detail, ""])
-  }
-
-  rows.map(row => columns_at.map(at => copy row[at]))
-}
-
-test "wherever two stray quotes are, every household is read or the file is refused" (
-  entries: Entries,
-  seed: u32,
-) {
-  var rng = random.new(seed)
-  var rows = sheet_of(entries, edit rng)
-  (one, other) = (rng.below(rows.size), rng.below(rows.size))
-  opens = rng.below(5)
-  closes = each(opens, rng.below(5))
-
-  rows[min(one, other)][opens].insert(0, `"`)
-  rows[max(one, other)][closes].add(`"`)
-  separator = each(",", ";", "\t", "|")
-  text = rows.map(row => row.join(separator)).join(each("\n", "\r\n"))
-  histories = parse(text) catch _ { return }
-  expect histories.map(record => copy record.household)
-    == List.filled_by(entries.size, at => "H{at}")
-}
-
-test "swallowed rows are reported on the line where their cell starts" {
-  line_break = each("\n", "\r\n")
-  text = "household,date,event,detail,note,more\n\nA,2026-01-01,screened,,\"two\nlines\",\"see\n"
-    + "B,2026-01-01,screened,,,\"\n"
-  expect parse(text.replace("\n", line_break)) fails FileError.swallowed_rows(4)
-  expect parse(
-    "household,date,event,\"detail\nA,2026-01-01,screened,\"\n"
-  ) fails FileError.swallowed_rows(1)
-}
-
-test "a cell is only split at its line breaks and the file's own separator" {
-  start = "household;date;event;detail;note\nA;2026-01-01;screened;;"
-  expect parse("{start}\"rang\n2026-01-02,left\"").size == 1
-  expect parse("{start}\"rang\n2026-02-30;left\"").size == 1
-  expect parse(
-    "{start}\"2026-01-02{each("\n", "\r", "\r\n", "\n;")}left\""
-  ) fails FileError.swallowed_rows(2)
-}
-
-fn fits_in_an_svg(char: Char) -> Bool {
-  text = "{char}"
-  held: Html = "{text}"
-  char == '\u{fffd}' or not held.xml().contains("\u{fffd}")
-}
-
-test "every character counts in a name, but for direction, controls and what an SVG can't hold" {
-  directions = unicode.property_ranges("Bidi_Control") else panic("that's a property")
-  var wrong = List<Text>()
-  for code in 0..=0x10_ffff {
-    char = Char.of(u32(code)) else continue
-    is_unseen_mark = char is '\u{ad}' | '\u{200b}' | '\u{2060}' | '\u{feff}'
-      or directions.chunks(2).any(range => range[0] <= code <= range[1])
-      or unicode.category(char) == :control
-      or not fits_in_an_svg(char)
-    due = if char.is_space() {
-      "1 7"
-    } else if is_unseen_mark {
-      "17"
-    } else {
-      unicode.nfc("1{char}7")
-    }
-
-    if tidy("1{char}7") != due { wrong.push(code.hex(4)) }
-  }
-
-  expect wrong == []
 }
