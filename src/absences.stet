@@ -22,7 +22,7 @@ pub type Attendance = present | missed(Size?) | not_due
 // The household wasn't at this screening or round, but has a row at that stage or a later one.
 pub spec fn has_missed(record: History, order: Order, place: Place) -> Bool {
   stage = order.positions.keys().get(place.stage) else return false
-  stage.kind is :screened | :interviewed
+  stage.kind is :screening | :round
     and place.group == study.group_at(record.visits, order, place.stage)
     and not study.has_reached(record.visits, order, place.stage)
     and any row in faults.judged(record) {
@@ -58,7 +58,7 @@ pub fn attendance(record: History, design: Design, boxes: Set<Place>) -> List<At
   List.filled_by(positions.size, at => {
     stage = positions.key_at(at)
     if at == 0 or record.visits.any(visit => visit.stage == stage) { return :present }
-    is_due = stage.kind is :screened | :interviewed
+    is_due = stage.kind is :screening | :round
       and at <= furthest
       and boxes.has(place_at(record, design.shown, at))
     if is_due {

@@ -121,7 +121,7 @@ spec fn has_true_words(node: Node, found: Study) -> Bool {
 
 spec fn is_worded_for(card: Card, place: Place, found: Study) -> Bool {
   stage = found.stages.get(place.stage) else return false
-  (if stage.kind is :screened | :interviewed { card.lines.first()?.text == stage.heading })
+  (if stage.kind is :screening | :round { card.lines.first()?.text == stage.heading })
     and every at, line in card.lines {
       if at > 2 or (at == 2 and not_returning(card) == 0) {
         line.text
@@ -137,8 +137,7 @@ spec fn shows_who_missed(node: Node, found: Study) -> Bool {
 }
 
 spec fn says_who_missed(card: Card, place: Place, found: Study) -> Bool {
-  if found.stages.get(place.stage)?.kind == :interviewed
-      and found.missed.get(place) is some(counts) {
+  if found.stages.get(place.stage)?.kind == :round and found.missed.get(place) is some(counts) {
     lists_reasons(card.missed, found.ranking, counts)
   } else {
     card.missed.is_empty()
@@ -406,10 +405,10 @@ fn stage_card(found: Study, place: Place, tally: Tally) -> Card {
 
   stage = found.stages[place.stage]
   (heading, verb): (Text, Str) = match stage.kind {
-    :approached if found.impossible.is_empty() => ("All households", stage.kind.verb)
-    :approached => ("Usable histories", "Households")
-    :assigned => (place.group else panic("an assignment has a group"), stage.kind.verb)
-    :screened | :interviewed => (stage.heading, stage.kind.verb)
+    :approach if found.impossible.is_empty() => ("All households", stage.kind.verb)
+    :approach => ("Usable histories", "Households")
+    :assignment => (place.group else panic("an assignment has a group"), stage.kind.verb)
+    :screening | :round => (stage.heading, stage.kind.verb)
   }
 
   var lines: List<Line> = [Line { text: heading }, Line { text: verb, count: tally.arrived }]
@@ -424,7 +423,7 @@ fn stage_card(found: Study, place: Place, tally: Tally) -> Card {
     })
   }
 
-  missed = if stage.kind == :interviewed and found.missed.get(place) is some(counts) {
+  missed = if stage.kind == :round and found.missed.get(place) is some(counts) {
     missed_lines(found.ranking, counts)
   } else {
     List<Line>()

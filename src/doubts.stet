@@ -6,9 +6,9 @@ import ./stages { Kind, Stage }
 import ./study { Design, Impossible }
 
 // One history is enough to give a study a screening, or an assignment.
-pub table Guess | kind: Kind | lack: Str                  | gain: Str     | row: Str {
-  screening     | :screened  | "not having been screened" | "a screening" | "a screening"
-  assignment    | :assigned  | "never assigned"           | "a group"     | "an assignment"
+pub table Guess | kind: Kind  | lack: Str                  | gain: Str     | row: Str {
+  screening     | :screening  | "not having been screened" | "a screening" | "a screening"
+  assignment    | :assignment | "never assigned"           | "a group"     | "an assignment"
 }
 
 // `line` has one of the rows that the guess came from.
@@ -27,9 +27,9 @@ pub data Doubts { costs: List<Cost>, undated: List<Stage> }
 // The design and the impossible histories have to come from these histories.
 pub fn check(histories: [History], design: Design, impossible: [Impossible]) {
   spec is_costly = impossible.count(each => each.fault is :unscreened(_))
-      > counted_at(:screened, histories, design)
+      > counted_at(:screening, histories, design)
     or impossible.count(each => each.fault is :unassigned(_))
-      > counted_at(:assigned, histories, design)
+      > counted_at(:assignment, histories, design)
   claim if design.is_listed { succeeds } else if is_costly { fails }
   claim if fails and not is_costly { impossible.any(each => each.fault is :unassigned(_)) }
 
@@ -82,7 +82,7 @@ fn undated_stages(histories: [History], design: Design) -> List<Stage> {
   dated = seen_after_assignment(histories, design.screening)
   var undated = Set<Stage>()
   for record in histories {
-    if record.visit_of(:assigned) is not none { continue }  // This is quicker than judging it.
+    if record.visit_of(:assignment) is not none { continue }  // This is quicker than judging it.
     if study.first_fault(record, design) is not some(:unassigned(_)) { continue }
     to_blame =
       record.visits_and_misses().map(visit => copy visit.stage).filter(stage => grouped.has(stage))
@@ -97,7 +97,7 @@ fn undated_stages(histories: [History], design: Design) -> List<Stage> {
 fn seen_after_assignment(histories: [History], screening: Screening) -> Set<Stage> {
   var seen = Set<Stage>()
   for record in histories {
-    assigned = record.visit_of(:assigned) else continue
+    assigned = record.visit_of(:assignment) else continue
     if faults.contradiction(record, screening) is not none { continue }
     for visit in record.visits {
       if visit.date > assigned.date { seen.add(visit.stage) }

@@ -36,7 +36,7 @@ pub fn Fault.message(self) -> Text {
 }
 
 fn describe(visit: Visit) -> Text {
-  var text: Text = if visit.is_missed { "missed" } else { visit.stage.kind.name }
+  var text: Text = if visit.is_missed { "missed" } else { visit.stage.kind.event.name }
   if visit.group is some(group) { text.add(" to \"{group}\"") }
   if not visit.name().is_empty() { text.add(" at \"{visit.name()}\"") }
   "{text} on {visit.date}"
@@ -46,23 +46,23 @@ fn describe(visit: Visit) -> Text {
 pub type Screening = not_needed | needed(except: List<Stage>)
 
 pub fn Screening.is_needed_for(self, stage: Stage) -> Bool {
-  stage.kind is :assigned | :interviewed and self is :needed(except) and not except.has(stage)
+  stage.kind is :assignment | :round and self is :needed(except) and not except.has(stage)
 }
 
 pub fn Screening.of(order: Order) -> Screening {
   claim result.agrees_with(order)
 
   listed = order.positions.keys()
-  first = listed.find_where(stage => stage.kind == :screened) else return :not_needed
+  first = listed.find_where(stage => stage.kind == :screening) else return :not_needed
   :needed(listed[..first])
 }
 
 // An assignment or a round needs a screening just if the order has one before it.
 pub spec fn Screening.agrees_with(self, order: Order) -> Bool {
   every stage, _ in order.positions {
-    if stage.kind is :assigned | :interviewed {
+    if stage.kind is :assignment | :round {
       @is_needed_for(stage) == any earlier, _ in order.positions {
-        earlier.kind == :screened and precedes(order, earlier, stage)
+        earlier.kind == :screening and precedes(order, earlier, stage)
       }
     }
   }
@@ -242,8 +242,8 @@ fn latest_visits(visits: [Visit]) -> Map<Stage, Visit> {
 spec fn is_screened_first(visits: [Visit], screening: Screening) -> Bool {
   :needed(except) = screening else return true
   every visit in visits {
-    if visit.stage.kind is :assigned | :interviewed and not except.has(visit.stage) {
-      any other in visits { other.stage.kind == :screened and other.date <= visit.date }
+    if visit.stage.kind is :assignment | :round and not except.has(visit.stage) {
+      any other in visits { other.stage.kind == :screening and other.date <= visit.date }
     }
   }
 }
@@ -253,7 +253,7 @@ fn visit_before_screening(visits: [Visit], screening: Screening) -> Fault? {
 
   for visit in visits {
     if not screening.is_needed_for(visit.stage) { continue }
-    if not visits.any(each => each.stage.kind == :screened and each.date <= visit.date) {
+    if not visits.any(each => each.stage.kind == :screening and each.date <= visit.date) {
       return :unscreened(visit)
     }
   }

@@ -28,7 +28,7 @@ pub const no_reason_recorded = "No reason recorded"
 
 // A `missed` row. Its visit is the interview that didn't take place.
 pub data Miss { visit: Visit, reason: Text? }
-  where visit.stage.kind == :interviewed and reason != no_reason_recorded
+  where visit.stage.kind == :round and reason != no_reason_recorded
 
 pub type Flaw =
   | bad_date(Text)
@@ -72,60 +72,6 @@ pub fn History.visits_and_misses(self) -> List<Visit> {
 
 // The rounds that its `interviewed` and `missed` rows name.
 pub fn History.rounds(self) -> List<Stage> {
-  @visits_and_misses().map(visit => copy visit.stage).filter(stage => stage.kind == :interviewed)
+  @visits_and_misses().map(visit => copy visit.stage).filter(stage => stage.kind == :round)
     + @bad_rows.filter_map(row => copy row.round)
-}
-
-pub fn is_miss(event: Str) -> Bool { event.equals_no_case_ascii("missed") }
-fn is_departure(event: Str) -> Bool { event.equals_no_case_ascii("left") }
-
-pub fn is_event(name: Str) -> Bool {
-  is_miss(name) or is_departure(name) or Kind.from_name(name.lower_ascii()) is not none
-}
-
-pub fn round_in(event: Str, detail: Str) -> Stage? {
-  is_round = is_miss(event) or event.equals_no_case_ascii(Kind.interviewed.name)
-  if is_round and not detail.is_empty() { Stage(:interviewed, detail) } else { none }
-}
-
-pub fn History.add(edit self, date_text: Str, event: Str, detail: Str, reason: Str, line: Int) {
-  date = time.Date.read(date_text) else fail Flaw.bad_date(date_text)
-  if is_departure(event) {
-    if detail.is_empty() { fail Flaw.no_reason }
-    @departures.push(Departure { reason: detail, date, line })
-    return
-  }
-
-  if is_miss(event) {
-    if detail.is_empty() { fail Flaw.no_missed_round }
-    round = Stage(:interviewed, detail)
-    @misses.push(Miss {
-      visit: Visit {
-        stage: round,
-        is_missed: true,
-        is_spelled_out: detail == round.heading,
-        group: none,
-        date,
-        line,
-      },
-      reason: if reason.is_empty() or reason == no_reason_recorded { none } else { reason },
-    })
-
-    return
-  }
-
-  stage = parse_stage(event, detail)
-  if stage == stages.assignment and detail.is_empty() { fail Flaw.no_group }
-  is_spelled_out = stage.kind is :screened | :interviewed and detail == stage.heading
-  group: Text? = if stage == stages.assignment { detail } else { none }
-  @visits.push(Visit { stage, is_spelled_out, group, date, line })
-}
-
-pub fn parse_stage(event: Str, detail: Str) -> Stage {
-  kind = Kind.from_name(event.lower_ascii()) else fail Flaw.unknown_event(event)
-  match kind {
-    :approached | :assigned => Stage(kind)
-    :interviewed if detail.is_empty() => fail Flaw.no_round
-    :screened | :interviewed => Stage(kind, detail)
-  }
 }

@@ -1,7 +1,9 @@
 // Reads the team's records, and gathers them into a history for each household.
 import csv
+import time
 import ./cleaning { tidy }
-import ./history { BadRow, History }
+import ./history { BadRow, Departure, Flaw, History, Miss, Visit }
+import ./stages { Event, Stage }
 import ./stray_quotes
 
 // A mistake that can't be put down to one household, so that no count could be trusted.
@@ -39,33 +41,32 @@ pub fn parse(text: Str) -> List<History> {
   var histories = List<History>(), positions = Map<Text, Size>()
   while cleaning.next_filled_row(edit reader) {
     refuse_swallowed_rows(reader, separator)
-    row = reader.row
-    if row.size != first_row.names.size {
-      fail csv.ParseError { line: reader.line, kind: :wrong_cell_count }
+    cells = reader.row
+    line = reader.line
+    if cells.size != first_row.names.size { fail csv.ParseError { line, kind: :wrong_cell_count } }
+
+    household = tidy(cells[household_at])
+    if household.is_empty() { fail FileError.no_household(line) }
+
+    word = tidy(cells[event_at])
+    var row = Row {
+      date: tidy(cells[date_at]),
+      event: Event.read(word),
+      word,
+      detail: tidy(cells[detail_at]),
+      line,
     }
 
-    household = tidy(row[household_at])
-    if household.is_empty() { fail FileError.no_household(reader.line) }
+    // To any other event, `reason` is one more column to ignore.
+    if row.event == :missed and first_row.find("reason") is some(at) {
+      row.reason = tidy(cells[at])
+    }
 
     position = positions.get_or_insert(household, histories.size)
     if position == histories.size { histories.push(History { household }) }
-    edit record = histories[position]
-    (event, detail) = (tidy(row[event_at]), tidy(row[detail_at]))
-
-    // To any other event, `reason` is one more column to ignore.
-    reason = if history.is_miss(event) and first_row.find("reason") is some(at) {
-      tidy(row[at])
-    } else {
-      ""
-    }
-
-    record.add(tidy(row[date_at]), event, detail, reason, reader.line) catch flaw {
-      if has_column_names(row) { fail FileError.repeated_column_names(reader.line) }
-      record.bad_rows.push(BadRow {
-        flaw,
-        line: reader.line,
-        round: history.round_in(event, detail),
-      })
+    add_row(edit histories[position], row) catch flaw {
+      if has_column_names(cells) { fail FileError.repeated_column_names(line) }
+      histories[position].bad_rows.push(BadRow { flaw, line, round: row.round() })
     }
   }
 
@@ -90,6 +91,50 @@ fn ColumnNames.find(self, name: Str) -> Int? {
   @names.find_where(each => each.equals_no_case_ascii(name))
 }
 
-fn has_column_names(row: [Text]) -> Bool {
-  columns.all(name => row.any(cell => tidy(cell).equals_no_case_ascii(name)))
+fn has_column_names(cells: [Text]) -> Bool {
+  columns.all(name => cells.any(cell => tidy(cell).equals_no_case_ascii(name)))
+}
+
+// A row's cells, once they're tidied. `word` is its event as written, which may be no event at all.
+data Row { date: Text, event: Event?, word: Text, detail: Text, reason: Text = "", line: Int }
+
+fn Row.round(self) -> Stage? {
+  stage = try @event?.stage(@detail)
+  if stage.kind == :round { stage } else { none }
+}
+
+table flaw_if_no_detail(event: Event) -> Flaw? {
+  :approached or :screened => none
+  :assigned                => :no_group
+  :interviewed             => :no_round
+  :missed                  => :no_missed_round
+  :left                    => :no_reason
+}
+
+fn add_row(edit record: History, row: Row) {
+  Row { detail, reason, line, .. } = row
+  date = time.Date.read(row.date) else fail Flaw.bad_date(row.date)
+  event = row.event else fail Flaw.unknown_event(row.word)
+  if detail.is_empty() and flaw_if_no_detail(event) is some(flaw) { fail flaw }
+  if event == :left {
+    record.departures.push(Departure { reason: detail, date, line })
+    return
+  }
+
+  stage = event.stage(detail) else panic("every other event has a stage")
+  visit = Visit {
+    is_missed: event == :missed,
+    is_spelled_out: stage.kind is :screening | :round and detail == stage.heading,
+    group: if event == :assigned { detail } else { none },
+    stage,
+    date,
+    line,
+  }
+
+  if event == :missed {
+    is_blank = reason.is_empty() or reason == history.no_reason_recorded
+    record.misses.push(Miss { visit, reason: if is_blank { none } else { reason } })
+  } else {
+    record.visits.push(visit)
+  }
 }

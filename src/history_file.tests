@@ -1,8 +1,5 @@
 import random
-import time
 import unicode
-import ./history { Departure, Miss, Visit }
-import ./stages { Stage }
 import ./test_helpers/samples
 
 const header = "household,date,event,detail\n"
@@ -19,14 +16,14 @@ test "rows are gathered by household, wherever they are in the file" {
     },
     History {
       household: "A",
-      visits: [Visit { stage: Stage(:screened), group: none, date: january(1), line: 3 }],
+      visits: [Visit { stage: Stage(:screening), group: none, date: january(1), line: 3 }],
     },
   ]
 }
 
 test "a spreadsheet's export is read" {
   text = "\u{feff}Event;Notes; Household ;Detail;Date\r\nInterviewed ;x; A ;\"6\n  months\";2026-01-02\r\n;;;;\r\n"
-  stage = Stage(:interviewed, "6 months")
+  stage = Stage(:round, "6 months")
   visit = Visit { stage, is_spelled_out: true, group: none, date: january(2), line: 2 }
   expect parse(text) == [History { household: "A", visits: [visit] }]
 }
@@ -48,28 +45,6 @@ test "a file is refused if its households can't be counted" {
   expect parse(header + "A,2026-01-01,screened\n") fails csv.ParseError { line: 2, .. }
   expect parse(header + " ,2026-01-01,screened,\n") fails FileError.no_household(2)
   expect parse(header + "A,2026-01-01,left,Ill, at home\n") fails csv.ParseError { line: 2, .. }
-}
-
-table Word  | written: Str {
-  round     | "Round"
-  lowercase | "round"
-  screening | "Screening"
-  two       | "2"
-  padded    | "02"
-}
-
-type Name = List<Word> where it.size <= 3
-
-fn stage_named(event: Str, name: Name) -> Stage? {
-  history.parse_stage(event, name.map(word => word.written).join(" ")) catch _ { return none }
-}
-
-test "stages of one kind are the same just if their headings are" (one: Name, other: Name) {
-  event = each("screened", "interviewed")
-  longer = List.filled(1, each(Word.all)) + one.first_items(2)
-  (some(a), some(b)) =
-    (stage_named(event, one), stage_named(event, each(other, longer))) else return
-  expect (a == b) == (a.heading == b.heading)
 }
 
 test "spaces around a cell never count, whatever their kind" {
@@ -203,7 +178,7 @@ expect refusal(header + "household,2026-01-01,left,detail\n") is none
 test "a missed round is no visit, and needn't have a reason" {
   rows = "A,2026-01-02, Away ,MISSED,2\nA,2026-01-03,,missed,Round 2\n"
   visit = Visit {
-    stage: Stage(:interviewed, "2"),
+    stage: Stage(:round, "2"),
     is_missed: true,
     group: none,
     date: january(2),

@@ -29,7 +29,7 @@ fn columns_of(found: Study, boxes: Set<Place>) -> List<Size> {
 
   Set.of(boxes.keys().map(place => place.stage))
     .keys()
-    .filter(stage => found.stages[stage].kind is :screened | :interviewed)
+    .filter(stage => found.stages[stage].kind is :screening | :round)
     .sorted()
 }
 

@@ -3,8 +3,8 @@ import csv
 import graph
 import time
 import ./cleaning
-import ./history { History }
-import ./stages { Stage }
+import ./history { Flaw, History }
+import ./stages { Event, Stage }
 
 // Each stage's position, counted from the approach at 0.
 pub type Order { pub readonly positions: Map<Stage, Size> }
@@ -143,15 +143,14 @@ pub fn parse(text: Str) -> Order {
       fail BadList { line, message: "expected only an event and a detail" }
     }
 
-    stage = history.parse_stage(cells[0], cells.get(1) else "") catch flaw {
-      // `missed` and `left` are events, but not stages.
-      message = if flaw is :unknown_event(event) {
-        "\"{event}\" isn't approached, screened, assigned or interviewed"
-      } else {
-        flaw.message()
+    (word, detail) = (cells[0], cells.get(1) else "")
+    stage = match Event.read(word) {
+      none | some(:missed) | some(:left) => fail BadList {
+        line,
+        message: "\"{word}\" isn't approached, screened, assigned or interviewed",
       }
-
-      fail BadList { line, message }
+      some(event) => event.stage(detail)
+        else fail BadList { line, message: Flaw.no_round.message() }
     }
 
     if listed.has(stage) {
@@ -185,7 +184,7 @@ pub data UnknownRounds { names: List<Text> }
 // Each name has to be a round's, in the histories or in the team's list.
 pub fn rounds_named(names: [Text], histories: [History], listed: Order?) -> Set<Stage> {
   claim if succeeds {
-    every round in result { round.kind == :interviewed }
+    every round in result { round.kind == :round }
   }
 
   var rounds = Set<Stage>(), unknown = List<Text>()
@@ -196,7 +195,7 @@ pub fn rounds_named(names: [Text], histories: [History], listed: Order?) -> Set<
   for record in histories { known.extend(record.rounds()) }
   for name in names {
     tidied = cleaning.tidy(name)
-    round = Stage(:interviewed, tidied)
+    round = Stage(:round, tidied)
     if not tidied.is_empty() and known.has(round) {
       rounds.add(round)
     } else {
@@ -225,6 +224,6 @@ fn stage_names(histories: [History]) -> Map<Stage, Text> {
 pub fn as_lines(list: [Stage], histories: [History]) -> Text {
   names = stage_names(histories)
   var writer = csv.Writer.for_programs(',', line_ending: :lf)
-  for stage in list { writer.write_row([stage.kind.name, names[stage][..]]) }
+  for stage in list { writer.write_row([stage.kind.event.name, names[stage][..]]) }
   writer.take_text().trim_end()
 }

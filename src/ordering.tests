@@ -68,11 +68,11 @@ test "a mistake in the list is refused" {
 
 // These are in the order of their kinds, and then of their names.
 const five_stages: List<Stage> = [
-  Stage(:screened),
-  Stage(:assigned),
-  Stage(:interviewed, "A"),
-  Stage(:interviewed, "B"),
-  Stage(:interviewed, "C"),
+  Stage(:screening),
+  Stage(:assignment),
+  Stage(:round, "A"),
+  Stage(:round, "B"),
+  Stage(:round, "C"),
 ]
 
 // With so few days, ties and circles are common.

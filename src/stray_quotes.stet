@@ -2,7 +2,7 @@
 import csv
 import time
 import ./cleaning { tidy }
-import ./history
+import ./stages { Event }
 
 // Returns the line on which a cell of the reader's row starts, if that cell seems to hold rows.
 pub fn suspect_line(reader: csv.Reader, separator: csv.Separator) -> Int? {
@@ -11,7 +11,7 @@ pub fn suspect_line(reader: csv.Reader, separator: csv.Separator) -> Int? {
     if not cell.has('\n') and not cell.has('\r') { continue }
     pieces = cell.split_in(ascii_set(['\n', '\r', separator])).map(piece => tidy(piece))
     if pieces.any(piece => time.Date.read(piece) is not none)
-        and pieces.any(piece => history.is_event(piece)) {
+        and pieces.any(piece => Event.read(piece) is not none) {
       return line
     }
 

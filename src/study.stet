@@ -18,7 +18,7 @@ pub type Design {
   pub readonly omitted: Set<Stage>,
   pub readonly shown: Order,
 }
-  claim every stage in @omitted { stage.kind == :interviewed }
+  claim every stage in @omitted { stage.kind == :round }
   claim @shown.is_without(@order, @omitted)
 
 pub type IncompleteList = unranked(List<Text>) | unlisted(List<Stage>)
@@ -30,7 +30,7 @@ pub fn Design.of(
   take listed: Order?,
   take omitted: Set<Stage> = Set(),
 ) -> Design {
-  proved require every stage in omitted { stage.kind == :interviewed }
+  proved require every stage in omitted { stage.kind == :round }
   claim if succeeds { identical(result.omitted, old omitted) }
   claim if succeeds {
     result.ranking == old ranking
@@ -70,9 +70,9 @@ pub fn Design.of(
 fn shows_screening(record: History) -> Bool {
   claim result
     == (faults.is_consistent(record, :not_needed)
-      and any visit in record.visits { visit.stage.kind == :screened })
+      and any visit in record.visits { visit.stage.kind == :screening })
 
-  record.visits.any(visit => visit.stage.kind == :screened)
+  record.visits.any(visit => visit.stage.kind == :screening)
     and faults.contradiction(record, :not_needed) is none
 }
 

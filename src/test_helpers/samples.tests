@@ -28,6 +28,6 @@ pub fn histories(households: [Text]) -> List<History> { history_file.parse(recor
 
 pub fn study_of(households: [Text], omit: [Str] = []) -> Study {
   all = histories(households)
-  omitted = Set.of(omit.map(name => Stage(:interviewed, name)))
+  omitted = Set.of(omit.map(name => Stage(:round, name)))
   Study.of(all, Design.of(all, ["Died", "Moved", "Refused"], none, omitted))
 }
