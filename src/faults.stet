@@ -21,24 +21,26 @@ pub fn Fault.line(self) -> Int {
   }
 }
 
-pub fn Fault.message(self) -> Text {
+// The fault has to be this history's.
+pub fn Fault.message(self, record: History) -> Text {
   match self {
     :unreadable(row) => row.flaw.message()
-    :repeated(visit, first) => "{describe(visit)}, but also {describe(first)} (line {first.line})"
+    :repeated(visit, first) =>
+      "{describe(visit, record)}, but also {describe(first, record)} (line {first.line})"
     :after_leaving(visit, departure) =>
-      "{describe(visit)}, after leaving on {departure.date} (line {departure.line})"
+      "{describe(visit, record)}, after leaving on {departure.date} (line {departure.line})"
     :too_early(visit, other) =>
-      "{describe(visit)}, before being {describe(other)} (line {other.line})"
-    :overlapping(visit, again, between) => "{describe(visit)}, and again on {again.date} (line {again.line}), but {describe(between)} in between (line {between.line})"
-    :unscreened(visit) => "{describe(visit)}, without having been screened"
-    :unassigned(visit) => "{describe(visit)}, but never assigned to a group"
+      "{describe(visit, record)}, before being {describe(other, record)} (line {other.line})"
+    :overlapping(visit, again, between) => "{describe(visit, record)}, and again on {again.date} (line {again.line}), but {describe(between, record)} in between (line {between.line})"
+    :unscreened(visit) => "{describe(visit, record)}, without having been screened"
+    :unassigned(visit) => "{describe(visit, record)}, but never assigned to a group"
   }
 }
 
-fn describe(visit: Visit) -> Text {
-  var text: Text = if visit.is_missed { "missed" } else { visit.stage.kind.event.name }
+fn describe(visit: Visit, record: History) -> Text {
+  var text: Text = record.event_of(visit).name
   if visit.group is some(group) { text.add(" to \"{group}\"") }
-  if not visit.name().is_empty() { text.add(" at \"{visit.name()}\"") }
+  if not visit.name.is_empty() { text.add(" at \"{visit.name}\"") }
   "{text} on {visit.date}"
 }
 

@@ -6,9 +6,9 @@ import ./test_helpers/samples
 // Judges one history in a study that screens, interviews at A, assigns, and interviews at B and C.
 fn verdict(events: Str) -> Text {
   order = ordering.parse("screened\ninterviewed,A\nassigned\ninterviewed,B\ninterviewed,C")
-  fault = study.first_fault(samples.histories([events])[0], study.Design.of([], [], order))
-    else return "possible"
-  "{fault.line()}: {fault.message()}"
+  record = samples.histories([events])[0]
+  fault = study.first_fault(record, study.Design.of([], [], order)) else return "possible"
+  "{fault.line()}: {fault.message(record)}"
 }
 
 test "skipping rounds, leaving and stopping early are all possible" {
@@ -52,7 +52,7 @@ test "a household without a group is listed for that, even if it's out of order 
   var record = copy samples.histories(["interviewed B; interviewed A; {last} C"])[0]
   record.visits.swap(record.visits.size - 1, each(0..2))
   record.visits.swap(1, each(0..2))
-  expect misplaced_visit(record, order)?.message()
+  expect misplaced_visit(record, order)?.message(record)
     == "{last} at \"C\" on 2026-01-03, but never assigned to a group"
   expect misplaced_visit(samples.histories(["interviewed B; interviewed A"])[0], order)
     is some(:too_early(_, _))

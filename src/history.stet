@@ -1,25 +1,10 @@
 // What the team's records say of one household.
 import time
-import ./stages { Kind, Stage }
+import ./stages { Event, Kind, Stage }
 
-// Only an assignment has a group. `is_spelled_out` says whether the row has the whole heading.
-pub data Visit {
-  stage: Stage,
-  is_missed: Bool = false,
-  is_spelled_out: Bool = false,
-  group: Text?,
-  date: time.Date,
-  line: Int,
-}
-
-// The stage's name as the row has it. Only a screening or a round has one.
-pub fn Visit.name(self) -> Str {
-  if @is_spelled_out {
-    @stage.heading
-  } else {
-    @stage.heading.trim_prefix(@stage.kind.heading).trim()
-  }
-}
+// A screening or a round has a `name`, which is spelled as in its row, so that a message can quote
+// it. Only an assignment has a group.
+pub data Visit { stage: Stage, name: Text = "", group: Text? = none, date: time.Date, line: Int }
 
 pub data Departure { reason: Text, date: time.Date, line: Int }
 
@@ -68,6 +53,11 @@ pub fn History.visit_of(self, kind: Kind) -> read Visit? {
 // A missed round is judged as an interview on that date would be.
 pub fn History.visits_and_misses(self) -> List<Visit> {
   @visits + @misses.map(miss => copy miss.visit)
+}
+
+// The event in the row of one of those. No two rows are equal, since each has its own line.
+pub fn History.event_of(self, visit: Visit) -> Event {
+  if @misses.any(miss => miss.visit == visit) { :missed } else { visit.stage.kind.event }
 }
 
 // The rounds that its `interviewed` and `missed` rows name.

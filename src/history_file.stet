@@ -123,8 +123,7 @@ fn add_row(edit record: History, row: Row) {
 
   stage = event.stage(detail) else panic("every other event has a stage")
   visit = Visit {
-    is_missed: event == :missed,
-    is_spelled_out: stage.kind is :screening | :round and detail == stage.heading,
+    name: if stage.kind is :screening | :round { detail[..] } else { "" },
     group: if event == :assigned { detail } else { none },
     stage,
     date,

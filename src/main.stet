@@ -244,14 +244,13 @@ fn list_impossible(impossible: [Impossible], file: cli.File?) {
     var writer = csv.Writer.for_people(',', line_ending: :lf)
     writer.write_row(["household", "line", "problem"])
     for each in impossible {
-      writer.write_row([each.household[..], "{each.fault.line()}", each.fault.message()])
+      writer.write_row([each.household[..], "{each.fault.line()}", each.problem[..]])
     }
 
     write(writer.take_text(), named.path())
     if not impossible.is_empty() { tell("{summary}, and listed in {named.text()}") }
   } else if not impossible.is_empty() {
-    lines =
-      impossible.map(each => "{each.household}, line {each.fault.line()}: {each.fault.message()}")
+    lines = impossible.map(each => "{each.household}, line {each.fault.line()}: {each.problem}")
     report("{summary}:", lines)
   }
 }

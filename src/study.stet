@@ -76,7 +76,8 @@ fn shows_screening(record: History) -> Bool {
     and faults.contradiction(record, :not_needed) is none
 }
 
-pub data Impossible { household: Text, fault: Fault }
+// `problem` is the fault in words.
+pub data Impossible { household: Text, fault: Fault, problem: Text }
 
 pub type Study {
   pub readonly stages: List<Stage>,  // Just those that are shown.
@@ -164,7 +165,11 @@ pub fn Study.of(histories: [History], design: Design) -> Study {
     }
 
     match first_fault(record, design) {
-      some(fault) => impossible.push(Impossible { household: record.household, fault })
+      some(fault) => impossible.push(Impossible {
+        household: record.household,
+        fault,
+        problem: fault.message(record),
+      })
       none => journeys.push(journey_of(record, design))
     }
   }
