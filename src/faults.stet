@@ -1,4 +1,4 @@
-// Says what makes a history impossible. Nothing here changes one.
+// Says what makes a history impossible, and which fault it's listed for. Nothing here changes one.
 import ./history { BadRow, Departure, History, Visit }
 import ./ordering { Order }
 import ./stages { Stage }
@@ -85,28 +85,39 @@ pub spec fn is_consistent(record: History, screening: Screening) -> Bool {
     and is_screened_first(judged(record), screening)
 }
 
-// Finds a fault that can be told without the order of the stages.
-pub fn contradiction(record: History, screening: Screening) -> Fault? {
+// Returns the one fault that a household is listed for.
+pub fn first_fault(record: History, screening: Screening, order: Order) -> Fault? {
+  claim (result is none)
+    == (is_consistent(record, screening) and follows_order(judged(record), order))
+  claim if result is none { are_listed(record.visits, order) }
+
+  contradiction(record, screening, order) else misplaced_visit(record, order)
+}
+
+// Finds a fault that no order of the stages would mend. If an order is given, it only helps to say
+// which row is to blame.
+pub fn contradiction(
+  record: History,
+  screening: Screening,
+  order: Order = ordering.approach_only,
+) -> Fault? {
   claim (result is none) == is_consistent(record, screening)
 
   if record.bad_rows.first() is some(row) { return :unreadable(row) }
-  if repeat(record.visits) is some(fault) { return fault }
-
-  // Most histories miss nothing, and needn't be copied.
-  if record.misses.is_empty() {
-    return untimely_visit(record.visits, record.departures)
-      else visit_before_screening(record.visits, screening)
-  }
-
-  visits = record.visits_and_misses()
-  missed_visit(record)
-    else untimely_visit(visits, record.departures)
-    else overlap(visits)
-    else visit_before_screening(visits, screening)
+  judge(record, visits => {
+    repeat(record.visits)
+      else missed_visit(record)
+      else visit_after_leaving(visits, record.departures)
+      else visit_before_approach(visits)
+      else (if record.misses.is_empty() { none } else { overlap(visits, order) })
+      else visit_before_screening(visits, screening)
+  })
 }
 
-fn untimely_visit(visits: [Visit], departures: [Departure]) -> Fault? {
-  visit_after_leaving(visits, departures) else visit_before_approach(visits)
+// Passes `check` the visits and the missed rounds. Most histories miss nothing, and needn't be
+// copied.
+fn judge(record: History, check: fn([Visit]) -> Fault?) -> Fault? {
+  if record.misses.is_empty() { check(record.visits) } else { check(record.visits_and_misses()) }
 }
 
 pub spec fn has_no_repeat(visits: [Visit]) -> Bool {
@@ -199,7 +210,8 @@ spec fn has_no_overlap(visits: [Visit]) -> Bool {
   }
 }
 
-fn overlap(visits: [Visit]) -> Fault? {
+// Where it can, the order says which of the rows is out of place.
+fn overlap(visits: [Visit], order: Order) -> Fault? {
   claim (result is none) == has_no_overlap(visits)
 
   latest = latest_visits(visits)
@@ -211,7 +223,7 @@ fn overlap(visits: [Visit]) -> Fault? {
     again = latest[first.stage]
     if again.date == first.date { continue }
     if visits.first_where(other => is_between(other, first, again, latest)) is some(other) {
-      return :overlapping(first, again, other)
+      return visit_out_of_order(visits, order) else :overlapping(first, again, other)
     }
   }
 
@@ -293,37 +305,18 @@ pub proof fn overlap_fits_no_order(visits: [Visit], order: Order) {
 }
 
 // The order has to have each visit's stage. A missed round that it lacks can't be out of place.
-pub fn misplaced_visit(record: History, order: Order) -> Fault? {
+fn misplaced_visit(record: History, order: Order) -> Fault? {
   claim (result is none) == follows_order(judged(record), order)
   claim if result is none { are_listed(record.visits, order) }
 
   // The lack of a group comes first, whatever the order of the rows.
   claim (result is some(:unassigned(_))) == lacks_group(judged(record), order)
 
-  if record.misses.is_empty() { return misplaced_among(record.visits, order) }
-  var visits = copy record.visits
-  for miss in record.misses {
-    invariant every visit in visits { judged(record).has(visit) }
-
-    if order.positions.has(miss.visit.stage) { visits.push(miss.visit) }
+  if not record.visits.all(visit => order.positions.has(visit.stage)) {
+    panic("an order has every stage of a consistent history")
   }
 
-  proof only_listed_stages_matter(visits, judged(record), order)
-  misplaced_among(visits, order)
-}
-
-proof fn only_listed_stages_matter(kept: [Visit], all: [Visit], order: Order) {
-  require every visit in kept { all.has(visit) }
-  require every visit in all {
-    if order.positions.has(visit.stage) { kept.has(visit) }
-  }
-
-  claim lacks_group(kept, order) == lacks_group(all, order)
-  claim keeps_order(kept, order) == keeps_order(all, order)
-}
-
-fn misplaced_among(visits: [Visit], order: Order) -> Fault? {
-  visit_without_group(visits, order) else visit_out_of_order(visits, order)
+  judge(record, visits => visit_without_group(visits, order) else visit_out_of_order(visits, order))
 }
 
 spec fn lacks_group(visits: [Visit], order: Order) -> Bool {
@@ -336,18 +329,20 @@ fn visit_without_group(visits: [Visit], order: Order) -> Fault? {
 
   if visits.any(visit => visit.stage == stages.assignment) { return none }
   split = try order.positions.get(stages.assignment)
-  :unassigned(try visits.first_where(visit => order.positions[visit.stage] > split))
+  :unassigned(
+    try visits.first_where(visit => order.positions.get(visit.stage) is some(at) and at > split)
+  )
 }
 
-pub fn visit_out_of_order(visits: [Visit], order: Order) -> Fault? {
+fn visit_out_of_order(visits: [Visit], order: Order) -> Fault? {
   claim if keeps_order(visits, order) { result is none } else { result is some(:too_early(_, _)) }
-  claim if result is none { are_listed(visits, order) }
 
   for visit in visits {
-    position = order.positions[visit.stage]
-    skipped = visits.first_where(
-      other => other.date > visit.date and order.positions[other.stage] < position
-    )
+    position = order.positions.get(visit.stage) else continue
+    skipped = visits.first_where(other => {
+      other.date > visit.date and order.positions.get(other.stage) is some(at) and at < position
+    })
+
     if skipped is some(other) { return :too_early(visit, other) }
   }
 

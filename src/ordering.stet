@@ -13,6 +13,9 @@ pub type Order { pub readonly positions: Map<Stage, Size> }
   // No two stages share a position, and none is skipped.
   claim every at, entry in @positions.entry_list() { entry.value == at }
 
+// All that's known before the order is worked out: the approach comes first.
+pub const approach_only = order_of([])
+
 pub fn Order.stages(self) -> List<Stage> {
   claim every stage, position in @positions { result.get(position) == stage }
 

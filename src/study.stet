@@ -201,13 +201,7 @@ pub fn first_fault(record: History, design: Design) -> Fault? {
   claim (result is none) == is_possible(record, design)
   claim if result is none { faults.are_listed(record.visits, design.order) }
 
-  fault = faults.contradiction(record, design.screening)
-    else return faults.misplaced_visit(record, design.order)
-  if fault is not :overlapping(_, _, _) { return fault }
-
-  // Where it can, the order says which of the rows is out of place.
-  listed = record.visits_and_misses().filter(visit => design.order.positions.has(visit.stage))
-  faults.visit_out_of_order(listed, design.order) else fault
+  faults.first_fault(record, design.screening, design.order)
 }
 
 // Every household was approached, whether or not that has a row.
