@@ -13,7 +13,7 @@ pub fn place_at(record: History, order: Order, stage: Size) -> Place {
 
   assigned = record.visits.first_where(visit => visit.stage == stages.assignment)
   is_in_group = order.positions.get(stages.assignment) is some(split) and split <= stage
-  Place { stage, group: if is_in_group { assigned?.group } else { none } }
+  Place { stage, group: if is_in_group { assigned?.group() } else { none } }
 }
 
 // `missed` holds the rank of the reason that the household is counted under, if it gave any.

@@ -16,6 +16,9 @@ pub fn next_filled_row(edit reader: csv.Reader) -> Bool {
 
 // Gives one spelling to texts that differ only in spacing, unseen marks or how accents are stored.
 pub fn tidy(text: Str) -> Text {
+  // Most cells are one word of ASCII, which has nothing to tidy.
+  if text.bytes.all(byte => byte is '!'..='~') { return text }
+
   seen = unicode.split_where(text, is_unseen).join("")
   unicode.nfc(unicode.words(seen).join(" "))
 }

@@ -39,8 +39,8 @@ pub fn Fault.message(self, record: History) -> Text {
 
 fn describe(visit: Visit, record: History) -> Text {
   var text: Text = record.event_of(visit).name
-  if visit.group is some(group) { text.add(" to \"{group}\"") }
-  if not visit.name.is_empty() { text.add(" at \"{visit.name}\"") }
+  if visit.group() is some(group) { text.add(" to \"{group}\"") }
+  if not visit.name().is_empty() { text.add(" at \"{visit.name()}\"") }
   "{text} on {visit.date}"
 }
 

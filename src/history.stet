@@ -2,9 +2,18 @@
 import time
 import ./stages { Event, Kind, Stage }
 
-// A screening or a round has a `name`, which is spelled as in its row, so that a message can quote
-// it. Only an assignment has a group.
-pub data Visit { stage: Stage, name: Text = "", group: Text? = none, date: time.Date, line: Int }
+// `detail` is that cell of the visit's row.
+pub data Visit { stage: Stage, detail: Text = "", date: time.Date, line: Int }
+
+// The stage's name as the row spells it, for a message to quote. Only a screening or a round has
+// one.
+pub fn Visit.name(self) -> Str {
+  if @stage.kind is :screening | :round { @detail } else { "" }
+}
+
+pub fn Visit.group(self) -> Text? {
+  if @stage.kind == :assignment { @detail } else { none }
+}
 
 pub data Departure { reason: Text, date: time.Date, line: Int }
 

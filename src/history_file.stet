@@ -64,10 +64,13 @@ pub fn parse(text: Str) -> List<History> {
 
     position = positions.get_or_insert(household, histories.size)
     if position == histories.size { histories.push(History { household }) }
-    add_row(edit histories[position], row) catch flaw {
+    (date, event) = row.check() catch flaw {
       if has_column_names(cells) { fail FileError.repeated_column_names(line) }
       histories[position].bad_rows.push(BadRow { flaw, line, round: row.round() })
+      continue
     }
+
+    add_row(edit histories[position], date, event, row)
   }
 
   if histories.is_empty() { fail FileError.empty }
@@ -111,25 +114,23 @@ table flaw_if_no_detail(event: Event) -> Flaw? {
   :left                    => :no_reason
 }
 
-fn add_row(edit record: History, row: Row) {
-  Row { detail, reason, line, .. } = row
-  date = time.Date.read(row.date) else fail Flaw.bad_date(row.date)
-  event = row.event else fail Flaw.unknown_event(row.word)
-  if detail.is_empty() and flaw_if_no_detail(event) is some(flaw) { fail flaw }
+// Returns the date and the event of a row that has no flaw.
+fn Row.check(self) -> (time.Date, Event) {
+  date = time.Date.read(@date) else fail Flaw.bad_date(@date)
+  event = @event else fail Flaw.unknown_event(@word)
+  if @detail.is_empty() and flaw_if_no_detail(event) is some(flaw) { fail flaw }
+  (date, event)
+}
+
+fn add_row(edit record: History, date: time.Date, event: Event, take row: Row) {
+  Row { detail, reason, line, .. } = take row
   if event == :left {
     record.departures.push(Departure { reason: detail, date, line })
     return
   }
 
   stage = event.stage(detail) else panic("every other event has a stage")
-  visit = Visit {
-    name: if stage.kind is :screening | :round { detail[..] } else { "" },
-    group: if event == :assigned { detail } else { none },
-    stage,
-    date,
-    line,
-  }
-
+  visit = Visit { stage, detail, date, line }
   if event == :missed {
     is_blank = reason.is_empty() or reason == history.no_reason_recorded
     record.misses.push(Miss { visit, reason: if is_blank { none } else { reason } })

@@ -11,7 +11,7 @@ test "rows are gathered by household, wherever they are in the file" {
   expect parse(header + rows) == [
     History {
       household: "B",
-      visits: [Visit { stage: stages.assignment, group: "Control", date: january(3), line: 2 }],
+      visits: [Visit { stage: stages.assignment, detail: "Control", date: january(3), line: 2 }],
       departures: [Departure { reason: "Moved", date: january(9), line: 4 }],
     },
     History {
@@ -24,7 +24,7 @@ test "rows are gathered by household, wherever they are in the file" {
 test "a spreadsheet's export is read" {
   text = "\u{feff}Event;Notes; Household ;Detail;Date\r\nInterviewed ;x; A ;\"6\n  months\";2026-01-02\r\n;;;;\r\n"
   stage = Stage(:round, "6 months")
-  visit = Visit { stage, name: "6 months", date: january(2), line: 2 }
+  visit = Visit { stage, detail: "6 months", date: january(2), line: 2 }
   expect parse(text) == [History { household: "A", visits: [visit] }]
 }
 
@@ -177,9 +177,9 @@ expect refusal(header + "household,2026-01-01,left,detail\n") is none
 
 test "a missed round is no visit, and needn't have a reason" {
   rows = "A,2026-01-02, Away ,MISSED,2\nA,2026-01-03,,missed,Round 2\n"
-  visit = Visit { stage: Stage(:round, "2"), name: "2", date: january(2), line: 2 }
+  visit = Visit { stage: Stage(:round, "2"), detail: "2", date: january(2), line: 2 }
 
-  again = Visit { ..visit, name: "Round 2", date: january(3), line: 3 }
+  again = Visit { ..visit, detail: "Round 2", date: january(3), line: 3 }
   expect parse("household,date,Reason,event,detail\n{rows}") == [
     History {
       household: "A",

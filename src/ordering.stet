@@ -215,8 +215,8 @@ fn stage_names(histories: [History]) -> Map<Stage, Text> {
   var names = Map<Stage, Text>()
   for each in histories {
     for visit in each.visits {
-      edit name = names.get_or_insert(visit.stage, visit.name)
-      if visit.name < name { name = visit.name }
+      edit name = names.get_or_insert(visit.stage, visit.name())
+      if visit.name() < name { name = visit.name() }
     }
   }
 

@@ -86,7 +86,7 @@ fn history_of(household: VisitDays) -> History {
   for at, stage in five_stages {
     day = household[at] else continue
     date = time.Date.of(2026, 1, day) else panic("that's a date")
-    visits.push(history.Visit { stage, name: stage.heading, date, line: 0 })
+    visits.push(history.Visit { stage, detail: stage.heading, date, line: 0 })
   }
 
   History { household: "", visits }

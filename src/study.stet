@@ -213,7 +213,7 @@ pub spec fn has_reached(visits: [Visit], order: Order, stage: Int) -> Bool {
 pub spec fn group_at(visits: [Visit], order: Order, stage: Int) -> Text? {
   assigned = visits.first_where(visit => visit.stage == stages.assignment) else return none
   split = order.positions.get(stages.assignment) else return none
-  if split <= stage { assigned.group } else { none }
+  if split <= stage { assigned.group() } else { none }
 }
 
 pub spec fn was_at(visits: [Visit], order: Order, place: Place) -> Bool {
@@ -319,7 +319,7 @@ fn places_of(visits: [Visit], order: Order) -> List<Place> {
       any place in places { order.positions.get(each.stage) == place.stage }
     }
 
-    if visit.stage == stages.assignment { group = visit.group }
+    if visit.stage == stages.assignment { group = visit.group() }
     stage = order.positions[visit.stage]
     prove group == group_at(visits, order, stage)
     if stage > 0 { places.push(Place { stage, group }) }
