@@ -1,7 +1,7 @@
 // Turns the counts into the figure's boxes, words and links, on a grid of rows and columns.
 part proofs/diagram
 
-import ./absences { Reasons }
+import ./absences { CountsByRank }
 import ./flow { Ending, Place, Route, Waypoint }
 import ./history
 import ./reasons
@@ -145,7 +145,7 @@ spec fn says_who_missed(card: Card, place: Place, found: Study) -> Bool {
 }
 
 // Each reason has a line with its own number, and those add up to the total above them.
-spec fn lists_reasons(lines: [Line], ranking: [Text], counts: Reasons) -> Bool {
+spec fn lists_reasons(lines: [Line], ranking: [Text], counts: CountsByRank) -> Bool {
   lines.size == counts.size + 1
     and lines[0].text == "Missed this round"
     and lines[0].count is some(total)
@@ -432,7 +432,7 @@ fn stage_card(found: Study, place: Place, tally: Tally) -> Card {
   Card { role: :stage, lines, missed }
 }
 
-fn missed_lines(ranking: [Text], counts: Reasons) -> List<Line> {
+fn missed_lines(ranking: [Text], counts: CountsByRank) -> List<Line> {
   proved require every rank, _ in counts { reasons.has_own_words(rank, ranking) }
   claim lists_reasons(result, ranking, counts) and has_distinct_reasons(result)
 

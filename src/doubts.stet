@@ -1,9 +1,10 @@
 // Says when the design that was guessed from the histories is too doubtful to draw.
+import ./designs { Design, is_possible }
 import ./diagram { Line }
 import ./faults { Screening }
 import ./history { History }
 import ./stages { Kind, Stage }
-import ./study { Design, Impossible }
+import ./study { Impossible }
 
 // One history is enough to give a study a screening, or an assignment.
 pub table Guess | kind: Kind  | lack: Str                  | gain: Str     | row: Str {
@@ -45,7 +46,7 @@ pub fn check(histories: [History], design: Design, impossible: [Impossible]) {
 
 spec fn counted_at(kind: Kind, histories: [History], design: Design) -> Int {
   histories.count(record => {
-    study.is_possible(record, design) and any visit in record.visits { visit.stage.kind == kind }
+    is_possible(record, design) and any visit in record.visits { visit.stage.kind == kind }
   })
 }
 
@@ -55,7 +56,7 @@ fn excess(guess: Guess, set_aside: Size, histories: [History], design: Design) -
   var counted = 0
   for record in histories {
     if counted >= set_aside { break }
-    if record.visit_of(guess.kind) is not none and study.first_fault(record, design) is none {
+    if record.visit_of(guess.kind) is not none and designs.first_fault(record, design) is none {
       counted += 1
     }
   }
@@ -83,7 +84,7 @@ fn undated_stages(histories: [History], design: Design) -> List<Stage> {
   var undated = Set<Stage>()
   for record in histories {
     if record.visit_of(:assignment) is not none { continue }  // This is quicker than judging it.
-    if study.first_fault(record, design) is not some(:unassigned(_)) { continue }
+    if designs.first_fault(record, design) is not some(:unassigned(_)) { continue }
     to_blame =
       record.visits_and_misses().map(visit => copy visit.stage).filter(stage => grouped.has(stage))
     if not to_blame.any(stage => dated.has(stage)) { undated.extend(to_blame) }

@@ -1,5 +1,5 @@
+import ./designs { Design }
 import ./history_file
-import ./study
 import ./test_helpers/diaries { Diary }
 import ./test_helpers/samples
 
@@ -7,7 +7,7 @@ import ./test_helpers/samples
 fn verdict(events: Str) -> Text {
   order = ordering.parse("screened\ninterviewed,A\nassigned\ninterviewed,B\ninterviewed,C")
   record = samples.histories([events])[0]
-  fault = study.first_fault(record, study.Design.of([], [], order)) else return "possible"
+  fault = designs.first_fault(record, Design.of([], [], order)) else return "possible"
   "{fault.line()}: {fault.message(record)}"
 }
 

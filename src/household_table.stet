@@ -1,9 +1,11 @@
 // Writes the table of households, whose rows are what the figure counts.
 import csv
-import ./absences { Attendance }
+import ./attendance { Attendance, has_missed }
+import ./designs { Design, is_possible }
 import ./flow { Place }
 import ./history { History }
-import ./study { Design, Study }
+import ./journeys { group_at, journey_of, was_at }
+import ./study { Study }
 
 // The design and the study have to come from these histories.
 pub fn render(histories: [History], design: Design, found: Study) -> Text {
@@ -41,25 +43,25 @@ fn row_of(
   columns: [Size],
 ) -> List<Text> {
   claim result.size == 5 + columns.size and result[0] == record.household
-  claim (result[3] == "set aside") == not study.is_possible(record, design)
+  claim (result[3] == "set aside") == not is_possible(record, design)
 
   // "yes" is for just the boxes that the household is counted in, and a cell is otherwise empty
   // unless it missed that box.
   claim every at, stage in columns {
-    place = Place { stage, group: study.group_at(record.visits, design.shown, stage) }
-    is_counted = study.is_possible(record, design)
-    was_there = is_counted and study.was_at(record.visits, design.shown, place)
-    was_away = is_counted and boxes.has(place) and absences.has_missed(record, design.shown, place)
+    place = Place { stage, group: group_at(record.visits, design.shown, stage) }
+    is_counted = is_possible(record, design)
+    was_there = is_counted and was_at(record.visits, design.shown, place)
+    was_away = is_counted and boxes.has(place) and has_missed(record, design.shown, place)
     (result[5 + at] == "yes") == was_there
       and result[5 + at].is_empty() == not (was_there or was_away)
   }
 
-  if study.first_fault(record, design) is not none {
+  if designs.first_fault(record, design) is not none {
     cells: List<Text> = [record.household, "", "", "set aside", ""]
     return cells + List.filled(columns.size, "")
   }
 
-  journey = study.journey_of(record, design)
+  journey = journey_of(record, design)
   last = journey.places[journey.places.size - 1]
   (ending, reason): (Str, Str) = match journey.ending {
     :left(rank) => ("left", found.ranking[rank])
@@ -68,7 +70,7 @@ fn row_of(
     :finished => ("no later record", "")
   }
 
-  attended = absences.attendance(record, design, boxes)
+  attended = attendance.by_stage(record, design, boxes)
   cells: List<Text> = [
     record.household,
     last.group else "",

@@ -1,3 +1,4 @@
+import ./designs { Design }
 import ./study
 import ./test_helpers/legible
 import ./test_helpers/samples
@@ -69,7 +70,7 @@ test "counts in the thousands have room" {
     "interviewed 1",
   ])
 
-  design = study.Design.of(kinds, ["Moved to an address that we don't know"], none)
+  design = Design.of(kinds, ["Moved to an address that we don't know"], none)
   figure = drawn_study(study.Study.of(kinds.flat_map(kind => List.filled(1000, kind)), design))
   expect figure.arrows.all(arrow => arrow.count.text.ends_with(",000"))
 }

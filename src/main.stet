@@ -3,8 +3,9 @@ import cli
 import csv
 import io
 import system
-import ./absences
+import ./boxless
 import ./cleaning
+import ./designs { Design }
 import ./diagram { Diagram }
 import ./doubts { Doubts }
 import ./history { History }
@@ -13,7 +14,7 @@ import ./household_table
 import ./ordering
 import ./page { Page, Paper }
 import ./reasons
-import ./study { Design, Impossible, Study }
+import ./study { Impossible, Study }
 import ./svg
 
 // Draws a survey's participant flow figure as SVG. HISTORIES is a CSV file, or - for standard
@@ -65,7 +66,7 @@ fn run(options: Options) {
   // Nothing comes out of a doubtful guess or a missed round with no box, and no figure or table
   // without its list of impossible histories.
   claim before list_impossible(_, _) { doubts.check returned _ }
-  claim before list_impossible(_, _) { absences.check returned _ }
+  claim before list_impossible(_, _) { boxless.check returned _ }
   claim before write_product(_, _) { list_impossible returned _ }
   claim never uses Stdout except [list_impossible, write_product]
   claim never uses files except [files.read, list_impossible, write_product]
@@ -99,8 +100,8 @@ fn read_design(histories: [History], options: Options) -> Design {
 
   Design.of(histories, ranking, listed, omitted) catch e {
     message = match e {
-      study.IncompleteList(:unranked(names)) => ask_to_rank(names, histories)
-      study.IncompleteList(:unlisted(missing)) =>
+      designs.IncompleteList(:unranked(names)) => ask_to_rank(names, histories)
+      designs.IncompleteList(:unlisted(missing)) =>
         "add these to the --stages file:\n{ordering.as_lines(missing, histories)}"
       ordering.Unsettled(unsettled) => "the histories disagree on the order of these stages, so list all the stages in a --stages file:\n{ordering.as_lines(unsettled.stages, histories)}"
     }
@@ -115,7 +116,7 @@ fn checked_study(histories: [History], design: Design) -> Study {
     fail Stop { trouble: :bad_data, message: explain(e, histories) }
   }
 
-  absences.check(histories, design, found.flow) catch e {
+  boxless.check(histories, design, found.flow) catch e {
     rounds = e.rows.map(row => row.message()).join("\n")
     fail Stop {
       trouble: :bad_data,

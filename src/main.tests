@@ -41,7 +41,7 @@ test "damaged input is drawn or refused, with no panic or hang" (position: u16, 
     histories = history_file.parse(text) catch _ { return 0 }
     design = Design.of(histories, ["Died"], none) catch _ { return 0 }
     found = Study.of(histories, design)
-    absences.check(histories, design, found.flow) catch _ { return 0 }
+    boxless.check(histories, design, found.flow) catch _ { return 0 }
     household_table.render(histories, design, found).size
       + svg.render(Page.of(Diagram.of(found), "", Paper.a4.sheet(false))).size
   })

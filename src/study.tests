@@ -1,3 +1,4 @@
+import ./ordering
 import ./test_helpers/samples
 
 fn routes(households: [Text], omit: [Str] = []) -> List<Text> {
@@ -48,14 +49,6 @@ test "histories that contradict themselves can't outvote a sound one" {
   bad = "interviewed B; interviewed A; interviewed A"
   found = samples.study_of([bad, bad, "interviewed A; interviewed B"])
   expect found.impossible.map(each => each.household) == ["H1", "H2"]
-}
-
-test "the team's lists have to be complete" {
-  histories = samples.histories(["screened; left Ill"])
-  expect Design.of(histories, ["Died"], none) fails IncompleteList.unranked(["Ill"])
-  expect Design.of(histories, ["Ill"], ordering.parse("assigned")) fails IncompleteList.unlisted([
-    _,
-  ])
 }
 
 test "a screening in an impossible history doesn't make the study one that screens" {

@@ -1,6 +1,7 @@
 // Helpers that write histories briefly.
 import ../history { History }
-import ../study { Design, Study }
+import ../designs { Design }
+import ../study { Study }
 import ../stages { Stage }
 import ../history_file
 

@@ -1,5 +1,5 @@
 // Why a list of a household's boxes takes just the routes that its history does.
-part of study
+part of journeys
 
 spec fn lists_boxes(places: [Place], visits: [Visit], order: Order) -> Bool {
   places.first() == flow.doorstep
