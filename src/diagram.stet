@@ -76,6 +76,7 @@ spec fn has_distinct_reasons(missed: [Line]) -> Bool {
 data Tally {
   arrived: Int = 0,
   finished: Int = 0,
+  no_later_record: Int = 0,
   did_not_return: Int = 0,
   left: Map<Size, Int> = Map(),
 }
@@ -90,7 +91,9 @@ spec fn shows_its_counts(node: Node, found: Study) -> Bool {
   :box(place) = node.waypoint else return node.side?.count == found.impossible.size
   households(node) == flow.into(found.flow.counts, :box(place))
     and printed(node.card.lines) - households(node)
-      == ending_at(found, place, :finished) + ending_at(found, place, :did_not_return)
+      == ending_at(found, place, :finished)
+        + ending_at(found, place, :no_later_record)
+        + ending_at(found, place, :did_not_return)
     and not_returning(node.card) == ending_at(found, place, :did_not_return)
     and every rank: Size {
       count = ending_at(found, place, :left(rank))
@@ -233,6 +236,7 @@ pub fn Diagram.of(found: Study) -> Diagram {
       }
     }
 
+    proof only_the_last_stage_finishes(found, place)
     nodes.push(Node {
       waypoint: :box(place),
       row: first_row + rows.partition_point(stage => stage < place.stage),
@@ -327,6 +331,7 @@ fn tally_boxes(found: Study) -> Map<Place, Tally> {
 
   claim every place, tally in result {
     tally.finished >= 0
+      and tally.no_later_record >= 0
       and tally.did_not_return >= 0
       and (place.stage > 0 or place == flow.doorstep)
   }
@@ -350,6 +355,7 @@ fn tally_boxes(found: Study) -> Map<Place, Tally> {
 
     invariant every place, tally in tallies {
       tally.finished >= 0
+        and tally.no_later_record >= 0
         and tally.did_not_return >= 0
         and (place.stage > 0 or place == flow.doorstep)
     }
@@ -358,6 +364,8 @@ fn tally_boxes(found: Study) -> Map<Place, Tally> {
     match (route.from, route.to) {
       (_, :box(place)) => tallies.get_or_insert(place, Tally {}).arrived += count
       (:box(place), :end(:finished)) => tallies.get_or_insert(place, Tally {}).finished += count
+      (:box(place), :end(:no_later_record)) =>
+        tallies.get_or_insert(place, Tally {}).no_later_record += count
       (:box(place), :end(:did_not_return)) =>
         tallies.get_or_insert(place, Tally {}).did_not_return += count
       (:box(place), :end(:left(rank))) =>
@@ -396,9 +404,18 @@ fn set_aside_node(possible: Int, impossible: Int) -> Node {
 }
 
 fn stage_card(found: Study, place: Place, tally: Tally) -> Card {
+  proved require (if place.stage == found.last_stage {
+    tally.no_later_record
+  } else {
+    tally.finished
+  }) == 0
+
   claim result.lines.get(1)?.count == tally.arrived
   claim printed(result.lines)
-    == tally.arrived + max(tally.finished, 0) + max(tally.did_not_return, 0)
+    == tally.arrived
+      + max(tally.finished, 0)
+      + max(tally.no_later_record, 0)
+      + max(tally.did_not_return, 0)
   claim not_returning(result) == max(tally.did_not_return, 0)
   claim is_worded_for(result, place, found)
   claim says_who_missed(result, place, found) and has_distinct_reasons(result.missed)
@@ -417,10 +434,11 @@ fn stage_card(found: Study, place: Place, tally: Tally) -> Card {
   }
 
   if tally.finished > 0 {
-    lines.push(Line {
-      text: if place.stage == found.last_stage { "Finished here" } else { "No later record" },
-      count: tally.finished,
-    })
+    lines.push(Line { text: "Finished here", count: tally.finished })
+  }
+
+  if tally.no_later_record > 0 {
+    lines.push(Line { text: "No later record", count: tally.no_later_record })
   }
 
   missed = if stage.kind == :round and found.missed.get(place) is some(counts) {

@@ -8,7 +8,7 @@ pub data Place { stage: Size, group: Text? }
 pub const doorstep = Place { stage: 0, group: none }
 
 // `left` holds the rank of the reason that the household is counted under.
-pub type Ending = finished | did_not_return | left(Size)
+pub type Ending = finished | no_later_record | did_not_return | left(Size)
 
 // One household's way through the study.
 pub data Journey { places: List<Place>, ending: Ending }
@@ -87,17 +87,6 @@ pub spec fn is_furthest(stage: Int, counts: Map<Route, Int>) -> Bool {
   (every route, _ in counts {
     if route.to is :box(place) { place.stage <= stage }
   }) and (stage == 0 or any route, _ in counts { route.to is :box(place) and place.stage == stage })
-}
-
-pub fn Flow.furthest_stage(self) -> Size {
-  claim is_furthest(result, @counts)
-
-  var furthest: Size = 0
-  for route, _ in @counts {
-    if route.to is :box(place) { furthest = max(furthest, place.stage) }
-  }
-
-  furthest
 }
 
 fn add_journey(edit counts: Map<Route, Int>, journey: Journey) {

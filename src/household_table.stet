@@ -61,13 +61,13 @@ fn row_of(
     return cells + List.filled(columns.size, "")
   }
 
-  journey = journey_of(record, design)
+  journey = journey_of(record, design, found.last_stage)
   last = journey.places[journey.places.size - 1]
   (ending, reason): (Str, Str) = match journey.ending {
     :left(rank) => ("left", found.ranking[rank])
     :did_not_return => ("did not return", "")
-    :finished if last.stage == found.last_stage => ("finished here", "")
-    :finished => ("no later record", "")
+    :finished => ("finished here", "")
+    :no_later_record => ("no later record", "")
   }
 
   attended = attendance.by_stage(record, design, boxes)

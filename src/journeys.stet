@@ -26,21 +26,28 @@ pub spec fn was_at(visits: [Visit], order: Order, place: Place) -> Bool {
 }
 
 // It either gave no reason for leaving, or is counted under the highest-ranked one that it gave.
-// `last` is the stage of its last box.
-spec fn ends_with(record: History, design: Design, last: Int, ending: Ending) -> Bool {
+// `reached` is the stage of its last box, and `last_stage` is the study's.
+spec fn ends_with(
+  record: History,
+  design: Design,
+  reached: Int,
+  last_stage: Int,
+  ending: Ending,
+) -> Bool {
   missed_later = any miss in record.misses {
-    design.shown.positions.get(miss.visit.stage) is some(at) and last < at
+    design.shown.positions.get(miss.visit.stage) is some(at) and reached < at
   }
 
   match ending {
-    :finished => record.departures.size == 0 and not missed_later
+    :finished => record.departures.size == 0 and not missed_later and reached == last_stage
+    :no_later_record => record.departures.size == 0 and not missed_later and reached != last_stage
     :did_not_return => record.departures.size == 0 and missed_later
     :left(rank) => reasons.is_highest(rank, design.ranking, record.departures)
   }
 }
 
 // A household goes from each box to the next that it visited, and ends at its last.
-pub spec fn takes(record: History, design: Design, route: Route) -> Bool {
+pub spec fn takes(record: History, design: Design, last_stage: Int, route: Route) -> Bool {
   (visits, order) = (record.visits, design.shown)
   match (route.from, route.to) {
     (:start, :box(to)) => to == flow.doorstep
@@ -51,7 +58,7 @@ pub spec fn takes(record: History, design: Design, route: Route) -> Bool {
         not (order.positions.get(visit.stage) is some(at) and from.stage < at < to.stage)
       }
     (:box(from), :end(ending)) => was_at(visits, order, from)
-      and ends_with(record, design, from.stage, ending)
+      and ends_with(record, design, from.stage, last_stage, ending)
       and every visit in visits {
         not (order.positions.get(visit.stage) is some(at) and from.stage < at)
       }
@@ -59,12 +66,13 @@ pub spec fn takes(record: History, design: Design, route: Route) -> Bool {
   }
 }
 
-pub fn journey_of(record: History, design: Design) -> Journey {
+pub fn journey_of(record: History, design: Design, last_stage: Int) -> Journey {
   proved require faults.has_no_repeat(record.visits)
   claim every route: Route {
-    flow.times_taken(result, result.places.size + 1, route) == Int(takes(record, design, route))
+    flow.times_taken(result, result.places.size + 1, route)
+      == Int(takes(record, design, last_stage, route))
   } by {
-    takes_its_routes(result, record, design, route)
+    takes_its_routes(result, record, design, last_stage, route)
   }
 
   claim every place: Place {
@@ -72,7 +80,7 @@ pub fn journey_of(record: History, design: Design) -> Journey {
   }
 
   places = places_of(record.visits, design.shown)
-  ending = ending_of(record, design, places[places.size - 1].stage)
+  ending = ending_of(record, design, places[places.size - 1].stage, last_stage)
   Journey { places, ending }
 }
 
@@ -133,8 +141,8 @@ fn places_of(visits: [Visit], order: Order) -> List<Place> {
   places
 }
 
-fn ending_of(record: History, design: Design, last: Size) -> Ending {
-  claim ends_with(record, design, last, result)
+fn ending_of(record: History, design: Design, reached: Size, last_stage: Int) -> Ending {
+  claim ends_with(record, design, reached, last_stage, result)
 
   if not record.departures.is_empty() {
     rank = reasons.highest(design.ranking, record.departures)
@@ -142,5 +150,6 @@ fn ending_of(record: History, design: Design, last: Size) -> Ending {
   }
 
   rounds = record.misses.filter_map(miss => design.shown.positions.get(miss.visit.stage))
-  if rounds.any(at => at > last) { :did_not_return } else { :finished }
+  if rounds.any(at => at > reached) { return :did_not_return }
+  if reached == last_stage { :finished } else { :no_later_record }
 }

@@ -4,7 +4,7 @@ import ./designs { Design, is_possible }
 import ./faults { Fault }
 import ./flow { Flow, Journey, Place, Route }
 import ./history { History }
-import ./journeys { journey_of, takes, was_at }
+import ./journeys { group_at, has_reached, journey_of, takes, was_at }
 import ./stages { Stage }
 
 // `problem` is the fault in words.
@@ -20,6 +20,7 @@ pub type Study {
   pub readonly impossible: List<Impossible>,
 }
   claim every route, _ in @flow.counts { leads_onward(route) }
+  claim every route, _ in @flow.counts { ends_rightly(route, @last_stage) }
   claim @flow.counts.is_empty() or flow.out_of(@flow.counts, :start) > 0
 
   claim absences.are_told_apart(@missed, @ranking)
@@ -41,6 +42,15 @@ pub spec fn leads_onward(route: Route) -> Bool {
   }
 }
 
+// Households only finish at the study's last stage, and only have no later record at another.
+pub spec fn ends_rightly(route: Route, last_stage: Int) -> Bool {
+  match (route.from, route.to) {
+    (:box(from), :end(:finished)) => from.stage == last_stage
+    (:box(from), :end(:no_later_record)) => from.stage != last_stage
+    else => true
+  }
+}
+
 // The design has to come from these histories.
 pub fn Study.of(histories: [History], design: Design) -> Study {
   // No household is lost or counted twice.
@@ -50,8 +60,9 @@ pub fn Study.of(histories: [History], design: Design) -> Study {
 
   // Each route and each box counts just the possible households whose own histories lead there.
   claim every route: Route {
-    flow.along(result.flow.counts, route)
-      == histories.count(record => is_possible(record, design) and takes(record, design, route))
+    flow.along(result.flow.counts, route) == histories.count(
+      record => is_possible(record, design) and takes(record, design, result.last_stage, route)
+    )
   }
 
   claim every place: Place {
@@ -73,14 +84,21 @@ pub fn Study.of(histories: [History], design: Design) -> Study {
     flow.is_furthest(result.last_stage, result.flow.counts)
   }
 
+  last_stage = if design.is_listed {
+    design.shown.positions.size - 1
+  } else {
+    furthest_stage(histories, design)
+  }
+
   var journeys = List<Journey>(), impossible = List<Impossible>()
   for done, record in histories {
     invariant journeys.size + impossible.size == done
     invariant impossible.map(each => each.household)
       == histories[..done].filter(each => not is_possible(each, design)).map(each => each.household)
     invariant every route: Route {
-      flow.travelers(journeys, route)
-        == histories[..done].count(each => is_possible(each, design) and takes(each, design, route))
+      flow.travelers(journeys, route) == histories[..done].count(
+        each => is_possible(each, design) and takes(each, design, last_stage, route)
+      )
     }
 
     invariant every place: Place {
@@ -96,20 +114,24 @@ pub fn Study.of(histories: [History], design: Design) -> Study {
         fault,
         problem: fault.message(record),
       })
-      none => journeys.push(journey_of(record, design))
+      none => journeys.push(journey_of(record, design, last_stage))
     }
   }
 
   counted = Flow.of(journeys)
-  prove every route, _ in counted.counts { leads_onward(route) } by {
+  prove every route, _ in counted.counts {
+    leads_onward(route) and ends_rightly(route, last_stage)
+  } by {
     prove flow.along(counted.counts, route) > 0
-    prove any record in histories { takes(record, design, route) }
+    prove any record in histories { takes(record, design, last_stage, route) }
   }
 
-  last_stage = if design.is_listed {
-    design.shown.positions.size - 1
-  } else {
-    counted.furthest_stage()
+  // A household that reached the last stage gives it a box.
+  prove every record in histories {
+    if is_possible(record, design) and has_reached(record.visits, design.shown, last_stage) {
+      group = group_at(record.visits, design.shown, last_stage)
+      flow.into(counted.counts, :box(Place { stage: last_stage, group })) > 0
+    }
   }
 
   Study {
@@ -121,4 +143,26 @@ pub fn Study.of(histories: [History], design: Design) -> Study {
     flow: counted,
     impossible,
   }
+}
+
+// The last of the stages that are shown at which a counted household has a visit.
+fn furthest_stage(histories: [History], design: Design) -> Size {
+  claim every record in histories {
+    if is_possible(record, design) {
+      every visit in record.visits { (design.shown.positions.get(visit.stage) else 0) <= result }
+    }
+  }
+
+  claim result == 0 or any record in histories {
+    is_possible(record, design) and has_reached(record.visits, design.shown, result)
+  }
+
+  var furthest: Size = 0
+  for record in histories {
+    reached =
+      record.visits.filter_map(visit => design.shown.positions.get(visit.stage)).max() else 0
+    if reached > furthest and designs.first_fault(record, design) is none { furthest = reached }
+  }
+
+  furthest
 }

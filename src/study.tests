@@ -13,6 +13,7 @@ fn name(found: Study, waypoint: flow.Waypoint) -> Text {
     :start => "start"
     :box(place) => "{place.group else ""}/{found.stages[place.stage].heading}"
     :end(:finished) => "finished"
+    :end(:no_later_record) => "no later record"
     :end(:did_not_return) => "did not return"
     :end(:left(rank)) => found.ranking[rank]
   }
@@ -107,7 +108,7 @@ test "routes and endings go by the remaining stages alone" {
       "/Round 1 > /Round 3: 1",
       "/Round 3 > finished: 1",
       "/Round 1 > Moved: 1",
-      "/Round 1 > finished: 1",
+      "/Round 1 > no later record: 1",
       "/Approach > did not return: 1",
     ]
 }

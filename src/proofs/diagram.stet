@@ -19,7 +19,7 @@ spec fn arrived_in(tallies: Map<Place, Tally>, place: Place) -> Int {
 
 spec fn ended_in(tallies: Map<Place, Tally>, place: Place) -> Int {
   if tallies.get(place) is some(tally) {
-    tally.finished + tally.did_not_return + tally.left.values().sum()
+    tally.finished + tally.no_later_record + tally.did_not_return + tally.left.values().sum()
   } else {
     0
   }
@@ -81,6 +81,14 @@ proof fn all_start_at_the_doorstep(found: Study) {
   claim flow.out_of(found.flow.counts, :start) == flow.into(found.flow.counts, :box(flow.doorstep))
 }
 
+proof fn only_the_last_stage_finishes(found: Study, place: Place) {
+  claim if place.stage == found.last_stage {
+    ending_at(found, place, :no_later_record) == 0
+  } else {
+    ending_at(found, place, :finished) == 0
+  }
+}
+
 proof fn node_balances(nodes: [Node], found: Study, at: Int) {
   require covers(nodes, found), 0 <= at < nodes.size
 
@@ -116,6 +124,7 @@ proof fn adds_up_to_its_count(counts: Map<Route, Int>, route: Route) {
 spec fn tallied(tally: Tally, ending: Ending) -> Int {
   match ending {
     :finished => tally.finished
+    :no_later_record => tally.no_later_record
     :did_not_return => tally.did_not_return
     :left(rank) => tally.left.get(rank) else 0
   }
