@@ -1,24 +1,13 @@
-// Turns the counts into the figure's boxes, words and links, on a grid of rows and columns.
+// Turns the counts into the figure's boxes and links, on a grid of rows and columns.
 part proofs/diagram
 
-import ./absences { CountsByRank }
+import ./cards { Card, SideBox, Tally }
 import ./flow { Ending, Place, Route, Waypoint }
-import ./history
-import ./reasons
 import ./stages { Stage }
 import ./study { Study }
 
-pub data Line { text: Text, count: Int? = none }
-pub type Role = stage | departures | set_aside
-
-// The first line is the heading. `missed` is a total and then its reasons, which are no part of the
-// box's balance.
-pub data Card { role: Role, lines: List<Line>, missed: List<Line> = [] }
-
 // The column of the stages that all groups share. The groups have the columns from 1 up.
 pub const trunk = 0
-
-pub data SideBox { card: Card, count: Int }
 
 // `waypoint` is the part of the flow that a node stands for. The top box is the start, if there are
 // impossible histories to set aside there.
@@ -43,7 +32,7 @@ pub type Diagram {
   }
 
   // No frame gives the same reason twice.
-  claim every node in @nodes { has_distinct_reasons(node.card.missed) }
+  claim every node in @nodes { cards.has_distinct_reasons(node.card.frame) }
 
 spec fn arriving(links: [Link], at: Int) -> Int {
   links.sum(link => if link.to == at { link.count } else { 0 })
@@ -53,114 +42,50 @@ spec fn continuing(links: [Link], at: Int) -> Int {
   links.sum(link => if link.from == at { link.count } else { 0 })
 }
 
-spec fn printed(lines: [Line]) -> Int { lines.sum(line => line.count else 0) }
+spec fn households(node: Node) -> Int { node.card.arrived.count }
 
-// A box's first number, under its heading.
-spec fn households(node: Node) -> Int { node.card.lines.get(1)?.count else 0 }
-
-// Those that a box's other lines say finished there, and those that go to its side box.
+// Those that end in a box, and those that go to its side box.
 spec fn stopping(node: Node) -> Int {
-  printed(node.card.lines) - households(node) + (node.side?.count else 0)
+  Card { finished, no_later_record, did_not_return, .. } = node.card
+  finished + no_later_record + did_not_return + (node.side?.count else 0)
 }
 
 spec fn side_adds_up(node: Node) -> Bool {
-  if node.side is some(side) { side.count == printed(side.card.lines) } else { true }
-}
-
-// A frame's first line is its total.
-spec fn has_distinct_reasons(missed: [Line]) -> Bool {
-  missed.is_empty() or missed[1..].all_distinct(line => line.text)
-}
-
-// What became of the households at one box. `left` is by the reason's rank.
-data Tally {
-  arrived: Int = 0,
-  finished: Int = 0,
-  no_later_record: Int = 0,
-  did_not_return: Int = 0,
-  left: Map<Size, Int> = Map(),
+  if node.side is some(side) { side.count == cards.printed(side.lines) } else { true }
 }
 
 spec fn ending_at(found: Study, place: Place, ending: Ending) -> Int {
   flow.along(found.flow.counts, Route { from: :box(place), to: :end(ending) })
 }
 
-// A stage's box has the numbers that arrived, finished and didn't return there, and beside it is
+// A stage's box has the number that arrived and the number for each ending, and beside it is
 // each reason for leaving from there, with its own number.
 spec fn shows_its_counts(node: Node, found: Study) -> Bool {
   :box(place) = node.waypoint else return node.side?.count == found.impossible.size
   households(node) == flow.into(found.flow.counts, :box(place))
-    and printed(node.card.lines) - households(node)
-      == ending_at(found, place, :finished)
-        + ending_at(found, place, :no_later_record)
-        + ending_at(found, place, :did_not_return)
-    and not_returning(node.card) == ending_at(found, place, :did_not_return)
+    and node.card.finished == ending_at(found, place, :finished)
+    and node.card.no_later_record == ending_at(found, place, :no_later_record)
+    and node.card.did_not_return == ending_at(found, place, :did_not_return)
     and every rank: Size {
       count = ending_at(found, place, :left(rank))
-      if count > 0 { gives_reason(node.side, found.ranking, rank, count) }
+      if count > 0 { cards.gives_reason(node.side, found.ranking, rank, count) }
     }
-}
-
-// That line is the first below a box's own number.
-spec fn not_returning(card: Card) -> Int {
-  if card.lines.get(2) is some(line) and line.text == "Did not return" {
-    line.count else 0
-  } else {
-    0
-  }
-}
-
-spec fn gives_reason(side: SideBox?, ranking: [Text], rank: Int, count: Int) -> Bool {
-  side is some(shown) and any line in shown.card.lines {
-    ranking.get(rank) == line.text and line.count is some(number) and number == count
-  }
 }
 
 // A screening or a round has its own heading, and households only finish at the last stage.
 spec fn has_true_words(node: Node, found: Study) -> Bool {
   :box(place) = node.waypoint else return true
-  is_worded_for(node.card, place, found)
-}
-
-spec fn is_worded_for(card: Card, place: Place, found: Study) -> Bool {
-  stage = found.stages.get(place.stage) else return false
-  (if stage.kind is :screening | :round { card.lines.first()?.text == stage.heading })
-    and every at, line in card.lines {
-      if at > 2 or (at == 2 and not_returning(card) == 0) {
-        line.text
-          == if place.stage == found.last_stage { "Finished here" } else { "No later record" }
-      }
+  cards.has_its_heading(node.card, place, found)
+    and if place.stage == found.last_stage {
+      node.card.no_later_record == 0
+    } else {
+      node.card.finished == 0
     }
 }
 
-// A round's box, and no other, says how many missed it and why.
 spec fn shows_who_missed(node: Node, found: Study) -> Bool {
-  :box(place) = node.waypoint else return node.card.missed.is_empty()
-  says_who_missed(node.card, place, found)
-}
-
-spec fn says_who_missed(card: Card, place: Place, found: Study) -> Bool {
-  if found.stages.get(place.stage)?.kind == :round and found.missed.get(place) is some(counts) {
-    lists_reasons(card.missed, found.ranking, counts)
-  } else {
-    card.missed.is_empty()
-  }
-}
-
-// Each reason has a line with its own number, and those add up to the total above them.
-spec fn lists_reasons(lines: [Line], ranking: [Text], counts: CountsByRank) -> Bool {
-  lines.size == counts.size + 1
-    and lines[0].text == "Missed this round"
-    and lines[0].count is some(total)
-    and total == counts.values().sum()
-    and total == printed(lines[1..])
-    and every rank, count in counts {
-      any line in lines[1..] { names_reason(line, ranking, rank) and line.count == count }
-    }
-}
-
-spec fn names_reason(line: Line, ranking: [Text], rank: Size?) -> Bool {
-  if rank is some(at) { ranking.get(at) == line.text } else { line.text == "No reason recorded" }
+  :box(place) = node.waypoint else return node.card.frame is none
+  cards.says_who_missed(node.card, place, found)
 }
 
 spec fn carries_its_count(link: Link, nodes: [Node], counts: Map<Route, Int>) -> Bool {
@@ -229,7 +154,7 @@ pub fn Diagram.of(found: Study) -> Diagram {
     invariant every node in nodes { shows_its_counts(node, found) }
     invariant every node in nodes { has_true_words(node, found) }
     invariant every node in nodes { shows_who_missed(node, found) }
-    invariant every node in nodes { has_distinct_reasons(node.card.missed) }
+    invariant every node in nodes { cards.has_distinct_reasons(node.card.frame) }
     invariant every node in nodes {
       if node.waypoint is :box(its) {
         node.row == first_row + rows.partition_point(stage => stage < its.stage)
@@ -245,8 +170,8 @@ pub fn Diagram.of(found: Study) -> Diagram {
       } else {
         trunk
       },
-      card: stage_card(found, place, tallies[place]),
-      side: departures(found.ranking, tallies[place]),
+      card: Card.of(found, place, tallies[place]),
+      side: cards.departures(found.ranking, tallies[place]),
     })
   }
 
@@ -329,12 +254,7 @@ fn tally_boxes(found: Study) -> Map<Place, Tally> {
       and ended_in(result, place) == ended_at(found.flow.counts.entry_list(), place)
   }
 
-  claim every place, tally in result {
-    tally.finished >= 0
-      and tally.no_later_record >= 0
-      and tally.did_not_return >= 0
-      and (place.stage > 0 or place == flow.doorstep)
-  }
+  claim every place, _ in result { place.stage > 0 or place == flow.doorstep }
 
   var tallies = Map<Place, Tally>()
   proof all_start_at_the_doorstep(found)
@@ -353,12 +273,7 @@ fn tally_boxes(found: Study) -> Map<Place, Tally> {
         and ended_in(tallies, place) == ended_at(entries[..done], place)
     }
 
-    invariant every place, tally in tallies {
-      tally.finished >= 0
-        and tally.no_later_record >= 0
-        and tally.did_not_return >= 0
-        and (place.stage > 0 or place == flow.doorstep)
-    }
+    invariant every place, _ in tallies { place.stage > 0 or place == flow.doorstep }
 
     (route, count) = (entry.key, entry.value)
     match (route.from, route.to) {
@@ -386,100 +301,11 @@ fn tally_boxes(found: Study) -> Map<Place, Tally> {
 
 // Households with impossible histories were approached too, so the figure accounts for them first.
 fn set_aside_node(possible: Int, impossible: Int) -> Node {
-  lines: List<Line> = [
-    Line { text: "All households" },
-    Line { text: "Approached", count: possible + impossible },
-  ]
-  side_lines: List<Line> = [
-    Line { text: "Set aside" },
-    Line { text: "Impossible history, listed separately", count: impossible },
-  ]
   Node {
     waypoint: :start,
     row: 0,
     column: trunk,
-    card: Card { role: :stage, lines },
-    side: SideBox { card: Card { role: :set_aside, lines: side_lines }, count: impossible },
+    card: cards.all_households(possible + impossible),
+    side: cards.set_aside(impossible),
   }
-}
-
-fn stage_card(found: Study, place: Place, tally: Tally) -> Card {
-  proved require (if place.stage == found.last_stage {
-    tally.no_later_record
-  } else {
-    tally.finished
-  }) == 0
-
-  claim result.lines.get(1)?.count == tally.arrived
-  claim printed(result.lines)
-    == tally.arrived
-      + max(tally.finished, 0)
-      + max(tally.no_later_record, 0)
-      + max(tally.did_not_return, 0)
-  claim not_returning(result) == max(tally.did_not_return, 0)
-  claim is_worded_for(result, place, found)
-  claim says_who_missed(result, place, found) and has_distinct_reasons(result.missed)
-
-  stage = found.stages[place.stage]
-  (heading, verb): (Text, Str) = match stage.kind {
-    :approach if found.impossible.is_empty() => ("All households", stage.kind.verb)
-    :approach => ("Usable histories", "Households")
-    :assignment => (place.group else panic("an assignment has a group"), stage.kind.verb)
-    :screening | :round => (stage.heading, stage.kind.verb)
-  }
-
-  var lines: List<Line> = [Line { text: heading }, Line { text: verb, count: tally.arrived }]
-  if tally.did_not_return > 0 {
-    lines.push(Line { text: "Did not return", count: tally.did_not_return })
-  }
-
-  if tally.finished > 0 {
-    lines.push(Line { text: "Finished here", count: tally.finished })
-  }
-
-  if tally.no_later_record > 0 {
-    lines.push(Line { text: "No later record", count: tally.no_later_record })
-  }
-
-  missed = if stage.kind == :round and found.missed.get(place) is some(counts) {
-    missed_lines(found.ranking, counts)
-  } else {
-    List<Line>()
-  }
-
-  Card { role: :stage, lines, missed }
-}
-
-fn missed_lines(ranking: [Text], counts: CountsByRank) -> List<Line> {
-  proved require every rank, _ in counts { reasons.has_own_words(rank, ranking) }
-  claim lists_reasons(result, ranking, counts) and has_distinct_reasons(result)
-
-  by_rank = counts.entry_list().sorted_by(entry => entry.key else ranking.size)
-  total: List<Line> = [Line { text: "Missed this round", count: counts.values().sum() }]
-  total + by_rank.map(entry => Line {
-    text: if entry.key is some(rank) { ranking[rank] } else { history.no_reason_recorded },
-    count: entry.value,
-  })
-}
-
-fn departures(ranking: [Text], tally: Tally) -> SideBox? {
-  claim (result?.count else 0) == tally.left.values().sum()
-  claim if result is some(side) { side.count == printed(side.card.lines) }
-  claim every rank, count in tally.left { gives_reason(result, ranking, rank, count) }
-
-  if tally.left.is_empty() { return none }
-  var lines: List<Line> = [Line { text: "Left the study" }]
-  by_rank = tally.left.entry_list().sorted_by(entry => entry.key)
-  for done, entry in by_rank {
-    invariant printed(lines) == by_rank[..done].sum(each => each.value)
-    invariant lines.size == done + 1
-    invariant every at in 0..done {
-      ranking.get(by_rank[at].key) == lines[at + 1].text
-        and lines[at + 1].count == by_rank[at].value
-    }
-
-    lines.push(Line { text: ranking[entry.key], count: entry.value })
-  }
-
-  SideBox { card: Card { role: :departures, lines }, count: tally.left.values().sum() }
 }

@@ -1,20 +1,24 @@
+import ./cards { Line }
 import ./test_helpers/samples
 
-fn words(lines: [Line]) -> Text {
-  lines.map(line => if line.count is some(n) { "{line.text} {n}" } else { line.text }).join(", ")
-}
+fn words(lines: [Line]) -> Text { lines.map(line => "{line.text} {line.count}").join(", ") }
 
 fn boxes(households: [Text]) -> List<Text> {
   Diagram.of(samples.study_of(households)).nodes.map(node => {
-    beside = if node.side is some(side) { " -{side.count}-> {words(side.card.lines)}" } else { "" }
-    "{node.row} {node.column} {words(node.card.lines)}{beside}"
+    beside = if node.side is some(side) {
+      " -{side.count}-> {side.heading}, {words(side.lines)}"
+    } else {
+      ""
+    }
+
+    "{node.row} {node.column} {node.card.heading}, {words(node.card.lines())}{beside}"
   })
 }
 
 fn bypasses(households: [Text], omit: [Str] = []) -> List<Text> {
   Diagram { nodes, links, .. } = Diagram.of(samples.study_of(households, omit))
   links.filter(link => link.is_bypass).map(link => {
-    "{nodes[link.from].card.lines[0].text} -{link.count}-> {nodes[link.to].card.lines[0].text}"
+    "{nodes[link.from].card.heading} -{link.count}-> {nodes[link.to].card.heading}"
   })
 }
 
@@ -90,6 +94,9 @@ test "a round lists its reasons by rank and then the rest, and a screening lists
     "screened; missed 1:Moved",
   ])
 
-  expect Diagram.of(found).nodes.map(node => words(node.card.missed))
-    == ["", "", "", "Missed this round 4, Moved 1, Refused 1, No reason recorded 2", ""]
+  frames = Diagram.of(found).nodes.map(node => {
+    node.card.frame.map(frame => words([frame.total] + frame.reasons)) else ""
+  })
+
+  expect frames == ["", "", "", "Missed this round 4, Moved 1, Refused 1, No reason recorded 2", ""]
 }

@@ -1,6 +1,6 @@
 // Says when the design that was guessed from the histories is too doubtful to draw.
+import ./cards { Line }
 import ./designs { Design, is_possible }
-import ./diagram { Line }
 import ./faults { Screening }
 import ./history { History }
 import ./stages { Kind, Stage }

@@ -1,6 +1,6 @@
 // The shapes that a figure is made of. Lengths are in the same units as a font's size, and y runs
 // down the page.
-import ./diagram { Card, Line, Role }
+import ./cards { Card, FrameLines, Line, Role, SideBox }
 import ./direction
 import ./typeset { Font }
 
@@ -66,14 +66,14 @@ const frame_margin = 3
 const reason_indent = 8
 
 // The part of the box above any frame is at least `min_height` tall.
-pub fn Panel.new(card: Card, at: Point, width: Int, min_height: Int = 0) -> Panel {
-  own = Block(card.lines, at, width)
+pub fn Panel.of_card(card: Card, at: Point, width: Int, min_height: Int) -> Panel {
+  own = Block(card.heading, card.lines(), at, width)
   var area = Rect { x: at.x, y: at.y, width, height: max(own.bottom - at.y, min_height) }
-  panel = Panel { role: card.role, area, labels: own.labels, splits_a_word: own.splits_a_word }
-  if card.missed.is_empty() { return panel }
+  panel = Panel { role: :stage, area, labels: own.labels, splits_a_word: own.splits_a_word }
+  FrameLines { total, reasons } = card.frame else return panel
 
   top = area.bottom()
-  missed = Block(card.missed, Point { ..at, y: top }, width, reason_indent)
+  missed = Block(total.text, reasons, Point { ..at, y: top }, width, total.count, reason_indent)
   frame = Rect {
     x: at.x + frame_margin,
     y: top,
@@ -90,36 +90,59 @@ pub fn Panel.new(card: Card, at: Point, width: Int, min_height: Int = 0) -> Pane
   }
 }
 
+pub fn Panel.of_side_box(side: SideBox, at: Point, width: Int) -> Panel {
+  block = Block(side.heading, side.lines, at, width)
+  area = Rect { x: at.x, y: at.y, width, height: block.bottom - at.y }
+  Panel { role: side.role, area, labels: block.labels, splits_a_word: block.splits_a_word }
+}
+
 // Bypasses meet a box above its frame, so that none seems to carry those who missed it.
 pub fn Panel.port_height(self) -> Int { (@frame?.area.y else @area.bottom()) - @area.y }
 
-// Some lines of a card, of which the first is in bold and the others may be indented.
-data Block { labels: List<Label>, bottom: Int, splits_a_word: Bool }
-
-fn Block.new(lines: [Line], at: Point, width: Int, indent: Int = 0) -> Block {
-  var labels = List<Label>(), y = at.y + 2 * line_gap, splits_a_word = false
-  for index, line in lines {
-    (font, offset): (Font, Int) = if index == 0 { (:strong, 0) } else { (:body, indent) }
-    room = width - offset - reserved(lines, line)
-    if font.widest_word(line.text) > room { splits_a_word = true }
-    text = paragraph(line.text, font, Point { x: at.x + padding + offset, y }, room)
-    labels.extend(text)
-    if line.count is some(count) {
-      labels.push(Label(count.with_commas(), font, Point { x: at.x + width - padding, y }, :end))
-    }
-
-    y += text.size * font.line_height + line_gap
-  }
-
-  Block { labels, bottom: y + line_gap, splits_a_word }
+// A heading in bold, which may have a total, and the lines under it, which may be indented. The
+// counts have a column to themselves, which ends at `right`.
+data Block {
+  labels: List<Label> = [],
+  right: Int,
+  counts_width: Int,
+  bottom: Int,
+  splits_a_word: Bool = false,
 }
 
-// The width that a line's words can't use. The counts have a column to themselves, and are as wide
-// in bold.
-fn reserved(lines: [Line], line: Line) -> Int {
-  if line.count is none { return 2 * padding }
-  largest = lines.filter_map(each => each.count).max() else panic("this line has a count")
-  2 * padding + count_gap + Font.body.width(largest.with_commas())
+fn Block.new(
+  heading: Str,
+  lines: [Line],
+  at: Point,
+  width: Int,
+  total: Int? = none,
+  indent: Int = 0,
+) -> Block {
+  largest = total else lines.map(line => line.count).max() else panic("a block has a count")
+  var block = Block {
+    right: at.x + width - padding,
+    counts_width: count_gap + Font.body.width(largest.with_commas()),  // Bold digits are as wide.
+    bottom: at.y + 2 * line_gap,
+  }
+
+  block.add_line(heading, total, :strong, at.x + padding)
+  for line in lines {
+    block.add_line(line.text, line.count, :body, at.x + padding + indent)
+  }
+
+  block.bottom += line_gap
+  block
+}
+
+fn Block.add_line(edit self, words: Str, count: Int?, font: Font, left: Int) {
+  room = @right - left - if count is none { 0 } else { @counts_width }
+  if font.widest_word(words) > room { @splits_a_word = true }
+  wrapped = paragraph(words, font, Point { x: left, y: @bottom }, room)
+  @labels.extend(wrapped)
+  if count is some(number) {
+    @labels.push(Label(number.with_commas(), font, Point { x: @right, y: @bottom }, :end))
+  }
+
+  @bottom += wrapped.size * font.line_height + line_gap
 }
 
 // Each stretch between two points is level or upright, and the head is at the last point.

@@ -1,6 +1,7 @@
 // Gives each box its position, and joins the boxes with arrows.
 import ./bypasses { Crossing, Lanes }
-import ./diagram { Diagram, SideBox, trunk }
+import ./cards { SideBox }
+import ./diagram { Diagram, trunk }
 import ./drawing { Arrow, Drawing, Label, Panel, Point, Rect }
 import ./typeset { Font }
 
@@ -28,7 +29,7 @@ pub fn draw(plan: Diagram, lanes: Lanes, style: Style) -> Drawing {
     for index in indexes {
       node = plan.nodes[index]
       corner = Point { x: columns[node.column].x, y }
-      panel = Panel(node.card, corner, style.box_width, lanes.edge_height(index))
+      panel = Panel.of_card(node.card, corner, style.box_width, lanes.edge_height(index))
       height = max(height, panel.area.height)
       panels.push(panel)
     }
@@ -134,7 +135,7 @@ fn Column.side_box(self, side: SideBox, source: Rect) -> (Panel, Arrow) {
     from = Point { x: x + @side_width / 2, y: source.bottom() }
     to = Point { ..from, y: from.y + drop - 4 }
     arrow = Arrow { points: [from, to], count: count_below(from, side.count) }
-    return (Panel(side.card, Point { x, y: to.y }, @side_width), arrow)
+    return (Panel.of_side_box(side, Point { x, y: to.y }, @side_width), arrow)
   }
 
   y = source.y + 24
@@ -145,7 +146,7 @@ fn Column.side_box(self, side: SideBox, source: Rect) -> (Panel, Arrow) {
     :middle,
   )
   arrow = Arrow { points: [Point { x: source.right(), y }, Point { x, y }], count }
-  (Panel(side.card, Point { x, y: source.y }, @side_width), arrow)
+  (Panel.of_side_box(side, Point { x, y: source.y }, @side_width), arrow)
 }
 
 // An arrow to the next box down. One that leads into a group runs along the fork first.

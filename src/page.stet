@@ -132,15 +132,15 @@ fn footnote(plan: Diagram) -> Text {
       "A dashed route carries those that missed the boxes it passes, and returned later.",
     ),
     (
-      plan.nodes.any(node => node.side?.card.role == :departures),
+      plan.nodes.any(node => node.side?.role == :departures),
       "A household with several reasons for leaving is counted once, under the highest-ranked.",
     ),
     (
-      plan.nodes.any(node => not node.card.missed.is_empty()),
+      plan.nodes.any(node => node.card.frame is not none),
       "The frame “Missed this round” counts those that weren't interviewed then, each under its highest-ranked reason. They don't pass through that box, so don't add them to its other numbers.",
     ),
     (
-      plan.nodes.any(node => node.card.lines[1..].any(line => line.text == "Did not return")),
+      plan.nodes.any(node => node.card.did_not_return > 0),
       "Those that “Did not return” missed a later round, and have no record of leaving.",
     ),
     (not plan.omitted.is_empty(), "Rounds not shown, and ignored for endings: {omitted}."),

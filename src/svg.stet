@@ -1,7 +1,7 @@
 // Writes a page as SVG. It uses plain attributes and no markers or styles, which some publishers'
 // tools drop.
 import markup
-import ./diagram { Role }
+import ./cards { Role }
 import ./drawing { Arrow, Frame, Label, Panel, Point }
 import ./page { Page }
 

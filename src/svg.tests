@@ -1,3 +1,4 @@
+import ./diagram
 import ./test_helpers/published
 import ./test_helpers/samples
 

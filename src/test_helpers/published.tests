@@ -1,7 +1,7 @@
 // Reads a figure back from the SVG text that a team publishes. It goes by how each shape is painted
 // and placed, and refuses any shape that it doesn't expect, since that could cover something.
 import html
-import ../diagram { Role }
+import ../cards { Role }
 import ../drawing { Anchor, Arrow, Drawing, Frame, Label, Panel, Point, Rect }
 import ../typeset { Font }
 
