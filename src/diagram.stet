@@ -16,10 +16,12 @@ pub data Node { waypoint: Waypoint, row: Int, column: Int, card: Card, side: Sid
 // `from` and `to` are positions in the list of nodes.
 pub data Link { from: Int, to: Int, count: Int, is_bypass: Bool }
 
-// The nodes are sorted by column, and then by row.
+// The nodes are sorted by column, and then by row. `last_shared` is the position of the trunk's
+// last node, and also its row, since the trunk skips none.
 pub type Diagram {
   pub readonly nodes: List<Node>,
   pub readonly links: List<Link>,
+  pub readonly last_shared: Int,
   pub readonly row_count: Size,
   pub readonly group_count: Size,
   pub readonly omitted: Set<Stage>,
@@ -175,7 +177,8 @@ pub fn Diagram.of(found: Study) -> Diagram {
     })
   }
 
-  links = links_between(nodes, found.flow.counts)
+  last_shared = nodes.count(node => node.column == trunk) - 1
+  links = links_between(nodes, last_shared, found.flow.counts)
   prove nodes.all_distinct(node => node.waypoint)
   prove every place in places { has_node(nodes, :box(place)) }
   prove covers(nodes, found)
@@ -189,6 +192,7 @@ pub fn Diagram.of(found: Study) -> Diagram {
   Diagram {
     nodes,
     links,
+    last_shared,
     row_count: first_row + rows.size,
     group_count: groups.size,
     omitted: found.omitted,
@@ -204,7 +208,7 @@ fn in_drawing_order(tallies: Map<Place, Tally>) -> List<Place> {
   tallies.keys().sorted_by(place => (place.group else "", place.stage))
 }
 
-fn links_between(nodes: [Node], counts: Map<Route, Int>) -> List<Link> {
+fn links_between(nodes: [Node], last_shared: Int, counts: Map<Route, Int>) -> List<Link> {
   proved require nodes.all_distinct(node => node.waypoint)
   claim every link in result { carries_its_count(link, nodes, counts) }
   claim every at, node in nodes {
@@ -222,7 +226,6 @@ fn links_between(nodes: [Node], counts: Map<Route, Int>) -> List<Link> {
     node_at[node.waypoint] = at
   }
 
-  last_shared = nodes.count(node => node.column == trunk) - 1
   entries = counts.entry_list()
   for done, entry in entries {
     invariant every link in links { carries_its_count(link, nodes, counts) }

@@ -23,7 +23,6 @@ pub fn draw(plan: Diagram, lanes: Lanes, style: Style) -> Drawing {
   for index, node in plan.nodes { members[node.row].push(index) }
 
   var figure = Drawing { panels: [], arrows: [] }, boxes = Map<Int, Panel>(), y = 0, fork_y = 0
-  last_shared = plan.nodes.count(node => node.column == trunk) - 1
   for row, indexes in members {
     var panels = List<Panel>(), height = 0
     for index in indexes {
@@ -48,7 +47,7 @@ pub fn draw(plan: Diagram, lanes: Lanes, style: Style) -> Drawing {
       }
     }
 
-    if row == last_shared and (plan.group_count > 1 or lanes.channels_height() > 0) {
+    if row == plan.last_shared and (plan.group_count > 1 or lanes.channels_height() > 0) {
       fork_y = y
       y += drop + lanes.channels_height()
     }
