@@ -104,12 +104,13 @@ pub fn contradiction(
   claim (result is none) == is_consistent(record, screening)
 
   if record.bad_rows.first() is some(row) { return :unreadable(row) }
+  can_overlap = not record.misses.is_empty()  // Only a missed round may have several rows.
   judge(record, visits => {
     repeat(record.visits)
       else missed_visit(record)
       else visit_after_leaving(visits, record.departures)
       else visit_before_approach(visits)
-      else (if record.misses.is_empty() { none } else { overlap(visits, order) })
+      else (if can_overlap { overlap(visits, order) } else { none })
       else visit_before_screening(visits, screening)
   })
 }
@@ -337,13 +338,19 @@ fn visit_without_group(visits: [Visit], order: Order) -> Fault? {
 fn visit_out_of_order(visits: [Visit], order: Order) -> Fault? {
   claim if keeps_order(visits, order) { result is none } else { result is some(:too_early(_, _)) }
 
-  for visit in visits {
-    position = order.positions.get(visit.stage) else continue
-    skipped = visits.first_where(other => {
-      other.date > visit.date and order.positions.get(other.stage) is some(at) and at < position
-    })
+  // Every pair of visits is compared, so each one's stage is only looked up once.
+  placed = visits.map(visit => (order.positions.get(visit.stage), visit.date))
+  for done, visit in visits {
+    invariant every each in visits[..done] {
+      every other in visits {
+        if precedes(order, other.stage, each.stage) { other.date <= each.date }
+      }
+    }
 
-    if skipped is some(other) { return :too_early(visit, other) }
+    position = placed[done].0 else continue
+    skipped =
+      placed.find_where(((its, date)) => date > visit.date and its is some(at) and at < position)
+    if skipped is some(other) { return :too_early(visit, visits[other]) }
   }
 
   none
