@@ -1,23 +1,34 @@
 # surveyflow
 
-Draws a survey's participant flow figure from its households' visit histories. It discovers the stages and groups, keeps matching rounds level, puts departures in side boxes, and sends households that miss a round along a bypass. The result is one page of SVG, with a count on every route, or a table of the households behind those counts.
+Before it publishes, a survey team has to show what became of every household that it approached. surveyflow draws that participant flow figure from the households' visit histories. It discovers the stages and groups, keeps matching rounds level, puts departures in side boxes, and sends households that miss a round along a bypass. The result is one page of SVG with a count on every route, or a table of the households behind those counts. Histories that can't have happened are listed, and never repaired.
 
 ![The flow of 160 invented households through a study with two groups](example/figure.svg)
 
 ## Running it
 
+Run this from the project's folder to build the program and draw the figure above:
+
     stet build
     tmp/main example/histories.csv --reasons example/reasons.txt \
       --title "Healthy Homes Survey: flow of households" \
-      --out example/figure.svg --impossible example/impossible.csv
+      --out tmp/figure.svg --impossible tmp/impossible.csv
+
+It saves the figure as tmp/figure.svg, which a browser can open, and says:
+
+    surveyflow: 3 impossible histories set aside, and listed in tmp/impossible.csv
 
 Without `--out` the figure is printed, and without `--impossible` the impossible histories go to standard error. The page is upright A4, unless you add `--paper letter` or `--landscape`.
 
-It exits with 0 once it has made the figure or the table, even if some histories were set aside. It exits with 1 for a mistake in a file, a doubtful guess, a missed round with no box or a figure that would shrink to nothing, 2 for a wrong option, an unknown round in `--omit`, a file that it can't read or one that it mustn't overwrite, and 3 if it can't save the figure or the table, or can't save or report the impossible histories.
+| Exit code | Meaning |
+|-|-|
+| 0 | It made the figure or the table, even if some histories were set aside. |
+| 1 | A file has a mistake, a guess is doubtful, a missed round has no box, or the figure would shrink to nothing. |
+| 2 | An option is wrong, `--omit` names no round, or a file can't be read or mustn't be overwritten. |
+| 3 | The figure, the table or the list of impossible histories couldn't be written. |
 
 ## What you supply
 
-**The histories** are a CSV file with a row for each event, in any order. A `reason` column is optional, and only `missed` rows use it. Other columns are ignored.
+**The histories** are a CSV file with a row for each event, in any order. A `reason` column is optional, and only `missed` rows use it. Other columns are ignored. Cells may be separated by commas, semicolons, tabs or bars.
 
     household,date,event,detail
     H1,2025-01-06,screened,
@@ -38,13 +49,6 @@ It exits with 0 once it has made the figure or the table, even if some histories
 
 A bare number is headed "Round 2" or "Screening 2", and an unnamed screening "Screening". Names that get the same heading are one stage, here and in `--stages`, so "2" and "Round 2" are one round. Case counts, so "round 2" is another.
 
-A title, group, stage or reason whose first letter is of a right-to-left script, such as Hebrew or Arabic, is drawn right to left on all its lines.
-
-**Stray quotes** can join several rows into one cell, and the file is still valid CSV. So each cell that has a line break, in any column, is split at its line breaks and at the file's separator. If one piece is a date and another is an event's name, as those columns would read them, the command gives the line on which the cell starts, writes nothing and exits with 1. This rule has limits:
-- It also stops for a real note with such pieces, like one that has `2025-04-10` on one line and `left` on the next. Reword the note, or put it on one line.
-- It doesn't notice swallowed rows if the cell has no valid date, or no known event. Those rows are then neither counted nor listed.
-- It doesn't look at a cell with no line break, or at the `--reasons` and `--stages` files.
-
 **The ranking** (`--reasons`) has one reason on each line, highest first, for both leaving and missing a round. If it leaves out any reason that a household gave, the command stops and lists those.
 
 **The order of the stages** comes from the dates, and where households disagree, the majority decides. To state it yourself, give `--stages` a file like this one, for a study whose baseline comes before its assignment:
@@ -54,7 +58,9 @@ A title, group, stage or reason whose first letter is of a right-to-left script,
     assigned
     interviewed,6 months
 
-All groups share one order. So a crossover trial names its rounds by period, such as "Period 1" and "Period 2", and not by treatment.
+That file has to use commas. It has to list every stage at which an otherwise possible history has a visit, so it needn't list a round that only unscreened households have.
+
+All groups share one order, so a crossover trial names its rounds by period, such as "Period 1" and "Period 2", and not by treatment.
 
 **A record that stops with no reason** is counted in its last box. That says "Finished here" at the study's last stage, and "No later record" anywhere else, or "Did not return" if the household has a `missed` row beyond that box. The last stage is the last in `--stages`, or else the last that a counted household reached.
 
@@ -72,9 +78,9 @@ If any counted household has a `missed` row, each round that anyone missed has a
 
 On a `missed` row, the reason "No reason recorded" is the same as a blank one: it needs no ranking, it ranks below all others, and the table says `missed`. On a `left` row it's an ordinary reason.
 
-A `missed` row has no say in the order of the stages. If it shows that the guessed order is wrong, its household is set aside, so give `--stages`.
+A `missed` row has no say in the order of the stages. If it goes against a guessed order, its household is set aside and the command carries on, so give `--stages` if the guess is wrong.
 
-**A round needs a box to be missed.** It only has one if a counted household was interviewed at it, and after the assignment each group needs its own. If a household that would be counted has a `missed` row for a round with no box, the command names the round, writes nothing and exits with 1. So a round that a whole group missed has to be omitted.
+**A round needs a box to be missed.** It only has one if a counted household was interviewed at it, and after the assignment each group needs its own. If a household that would be counted has a `missed` row for a round with no box, the command writes nothing and exits with 1. For each round and group it names the first such household in the file, which may not have the first such row. A round that a whole group missed has to be omitted.
 
 ## Leaving rounds out
 
@@ -132,52 +138,59 @@ Without `--stages`, one history with a screening or an assignment is enough to g
 
 Correct the rows, or give `--stages`, which turns these stops off.
 
-## What's proved, and what's tested
+## Limits to know about
 
-**Proved, from the histories as they were read and a given order of the stages:**
-- The households counted and those set aside add up to all the histories. Those set aside are exactly the ones with a fault from the list above, even at an omitted round. But a round that has only `missed` rows isn't in the order unless `--stages` lists it, so until then those rows can't be in the wrong order, and need no group. They still can't be both before and after another stage.
-- No order of its stages suits a history that missed a round both before and after another stage.
-- Only rounds can be omitted, and the other stages all remain, in the same order.
+- **A `missed` row dated after leaving sets the household aside.** If a death in March is also recorded as a missed round in April, the household is listed as impossible, and is in no count of deaths.
+- **A misspelled last round can take "Finished here".** One `round 2` or `02` among the `2`s is a round of its own. If it comes last, all who completed the study read "No later record", with no warning.
+- **A group with a shorter schedule never finishes.** The study has one last stage, so that group reads "No later record". Omitting the extra rounds avoids this.
+- **One date can decide a guessed order.** If baselines are on the day of the assignment, one that's typed a day early puts the baseline above the groups for everyone. There's no warning, so check the order or give `--stages`.
+- **A column headed `reasons` is ignored,** and every missed round then has no reason. A `left` row's `reason` cell is ignored too, since its reason goes in `detail`.
+- **Omitting a round can mislead.** A household that came back only for an omitted round "Did not return", and one whose omitted round is out of order is still set aside.
+- **Stray quotes can join several rows into one cell.** So the command splits each cell of the histories that has a line break, at its line breaks and the file's separator. If one piece is a valid date and another is an event, it gives the line on which the cell starts and exits with 1. A real note with such pieces has to be reworded or put on one line, and swallowed rows without them are lost unnoticed.
+- **A file that's cut off inside its last cell is still read,** so Round 12 can become Round 1.
+- **Your names can pass for the program's own words.** A round called "Assignment" looks like the assignment in the table, and an omitted round with a comma looks like two in the footnote.
+- **Tens of thousands of different bypasses take minutes to draw.** The table is still quick.
+- **An input that comes through a pipe can be overwritten.** The command otherwise refuses to save over an input, but `cat in | tmp/main - -o in` replaces the histories.
 
-**Proved, of the counts from those histories.** From here on, visits and `missed` rows at omitted rounds don't count, and the last stage is the last that remains.
-- Each box counts just the households that were at that stage, once each, in their own group from their assignment on.
-- Each route counts just the households that went from the one box to the other with no visit in between. So a household that missed a round isn't counted in it.
-- A household leaves or finishes once, at the last box that it reached. If it gave several reasons, it's counted under the highest-ranked. It "Did not return" just if it never left and has a `missed` row beyond that box.
-- If a counted household has a `missed` row, each box counts just the households that missed it, once each, under their highest-ranked reason for that round. Otherwise none is counted as missing anything.
-- No household is both at a round and counted as missing it, and each `missed` row of a counted household makes it miss that round.
-- The check for missed rounds fails just if a counted household has a `missed` row for a round with no box, and nothing is written until it has passed.
-- A household's row in the table has its name, and says "set aside" just if it's impossible. Its cell for a screening or a round says `yes` just if it's counted in that box, and is empty just if it neither attended nor missed it. No omitted round is chosen as a column.
+## What's proved, and what's only tested
 
-**Proved, of the boxes and routes that go to be laid out:**
-- Each box that a household reached is there once. The numbers in it, on its routes and beside its reasons for leaving are those counts.
-- The top box has every household, and "Set aside" has as many as there are impossible histories.
-- At every box, the number arriving equals those continuing, leaving or finishing there, and a side box's lines add up to the number on its arrow.
-- An omitted round has no box.
-- A stage has the same row in every group.
-- No two rounds, and no two screenings, have the same heading.
-- Only a box at the study's last stage says that households "Finished here", and any other says "No later record". "Did not return" has just the number that didn't.
-- If any are counted as missing a round, its box says how many. No other kind of box does. Each reason has its own number, and those add up to that total.
-- No frame gives the same reason twice.
+The proofs start from the histories as they were read and a given order of the stages. They cover the runs that finish, and don't rule out a crash. These things are **proved**:
 
-**Also proved:**
-- As laid out and measured, every box, route, route's count and caption is on the sheet, at a scale above zero. A figure isn't refused if a layout that was tried fits at any scale.
-- With a listed order, an assignment or a round needs a screening just if one is listed before it.
-- The figure or the table is only written after the list of impossible histories has been saved or reported, with no error.
+- Every household is either counted or set aside, once, and just the impossible histories are set aside.
+- Each box and each route counts just the households whose histories lead there. At every box, those arriving equal those continuing, leaving or ending there.
+- A counted household ends once, at its last box, with the ending described above. If it left, it's counted under its highest-ranked reason.
+- A frame counts just the households that missed its round, once each, under their highest-ranked reason. It counts nobody who was there, and gives no reason twice.
+- An omitted round has no box and no column, and the other stages keep their order.
+- A row of the table says `set aside` just if the history is impossible, and `yes` just where the household is counted.
+- As the program measures them, all the boxes, routes, routes' counts and captions are on the page.
+- No figure or table is written if a counted household has a `missed` row for a remaining round with no box, or before the impossible histories have been listed.
 
-**Checked on every run without `--stages`:** no more households are set aside for lack of a screening, or of a group, than are counted with one. It's proved that the check refuses any larger number, and that nothing is written until it has passed. Which fault a household is listed for is only tested, except that the lack of a group is proved to come before the wrong order.
+One rule is **checked on every run** without `--stages`: a guess sets aside no more households for lack of a screening or a group than it counts with one.
 
-The proofs cover the runs that finish. They don't rule out a crash, and indexes and sums that aren't proved safe are checked as it runs.
+The rest is **only tested**:
 
-**Only tested:**
-- Reading the files and the options, passing them on, the stop for stray quotes, and never saving over an input. An input that comes through a pipe can't be recognized, so `cat in | surveyflow - -o in` replaces the histories. So does `surveyflow - -o in <> in` on a system without `/dev/stdin`.
-- Which heading a name gets, which round an `--omit` names, and the stop for an unknown one.
-- Discovering the order of the stages, and which histories have a say in it. The order is compared with a search of every order. So is which histories are impossible in every order, and those are tested to change no more of the figure and the table than a history with a bad date does.
-- The stop for rounds that no dates put after the assignment, and the wording of every stop.
-- What the list of impossible histories says: its entries, their lines and their wording.
-- That the table has every household once, that every screening and round with a box has a column, the columns' headings, and each row's group, last stage, other endings and reasons.
-- The boxes' other headings and words, the order of their reasons, the footnote and its list of omitted rounds, the boxes' order down the page, which column a box is in, and which routes are dashed.
-- The layout and the SVG: that they keep the proved numbers, that rounds are level, that words stay inside their boxes, which way they run, that text too small to read comes with a warning, and that nothing hides a label or a count.
+- Reading the files and the options, matching names, noticing stray quotes, and never saving over an input.
+- Discovering the order, which histories have a say in it, and the stop for rounds that no dates put after the assignment.
+- Which fault a household is listed for, and the wording of the list, the messages and the footnote.
+- That the table has every household and every column, and what its other cells say.
+- The layout and the SVG: that they keep the proved numbers, that rounds are level, which routes are dashed, and that nothing hides a label or a count.
 
-One test invents studies, with several screenings or none, staggered and same-day visits, stages in both their spellings, missed rounds with and without reasons, nine kinds of impossible history, and an order that's discovered or given by `--stages`. It runs the command, reads the figure back from the SVG text, and compares that, the table and the list with what became of each household. Another does the same with some rounds omitted. Two others use such studies to check when a guess stops the command, and that a sound history with no `missed` rows is never set aside.
+The broadest tests invent studies, run the command, read the figure back from the SVG, and compare that, the table and the list with what became of each household. The widths of Latin, Greek and Cyrillic letters are tested against Liberation Sans. Those of other scripts are estimates that nothing checks.
 
-The tests measure text with the program's own widths, which one of them compares with those of the Latin, Greek and Cyrillic characters in Liberation Sans. The estimates for other scripts aren't checked.
+## Working on it
+
+A change has to pass `stet prove --thorough` and `stet test --thorough --scripts`. NOTES.md has the rules that must always hold, and the finer ones that this page leaves out.
+
+src/main.stet is the command, and takes the data through these modules:
+
+| Step | Modules in src/ |
+|-|-|
+| Read the histories | `history_file`, with `cleaning` and `stray_quotes`, into the types in `history` and `stages` |
+| Work out the study's design | `designs`, with `ordering` and `reasons` |
+| Count or set aside each household | `study`, with `faults`, `journeys`, `flow`, `attendance` and `absences` |
+| Stop if the result can't be trusted | `doubts` and `boxless` |
+| Write the table | `household_table` |
+| Or decide what the figure says | `diagram` and `cards` |
+| Lay it out and write it | `page`, with `layout`, `bypasses`, `drawing`, `typeset` and `direction`, and then `svg` |
+
+A module's tests are beside it. src/command_tests/ tests the whole command by subject, src/test_helpers/ has the samples and models, and the scripts in test/ run the built program.

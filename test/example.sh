@@ -1,5 +1,5 @@
 #!/bin/sh
-# The example in README.md makes the files that are shown there.
+# The example in README.md makes the figure and the list that are kept in example/.
 set -eu
 example=$(dirname "$0")/../example
 

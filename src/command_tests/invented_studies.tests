@@ -144,7 +144,7 @@ test "a sound history is never set aside, however little the dates tell" (
 ) with scenarios {
   var rng = random.new(seed)
 
-  // A `missed` row has no say in the order, so a guess can go against it. See NOTES.md.
+  // A `missed` row has no say in the order, so a guess can go against it. See README.md.
   unlisted = Plan { ..plan, has_groups: true, is_listed: false, has_misses: false }
   survey = model.invent(unlisted, households, [], edit rng, dates_tell_order: false)
   with_files(survey.records(), reasons: survey.ranking, order: survey.order, () => {
