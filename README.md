@@ -149,7 +149,7 @@ Correct the rows, or give `--stages`, which turns these stops off.
 - **Stray quotes can join several rows into one cell.** So the command splits each cell of the histories that has a line break, at its line breaks and the file's separator. If one piece is a valid date and another is an event, it gives the line on which the cell starts and exits with 1. A real note with such pieces has to be reworded or put on one line, and swallowed rows without them are lost unnoticed.
 - **A file that's cut off inside its last cell is still read,** so Round 12 can become Round 1.
 - **Your names can pass for the program's own words.** A round called "Assignment" looks like the assignment in the table, and an omitted round with a comma looks like two in the footnote.
-- **Tens of thousands of different bypasses take minutes to draw.** The table is still quick.
+- **Tens of thousands of different bypasses can take minutes to draw.** The table is still quick.
 - **An input that comes through a pipe can be overwritten.** The command otherwise refuses to save over an input, but `cat in | tmp/main - -o in` replaces the histories.
 
 ## What's proved, and what's only tested

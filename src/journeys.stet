@@ -18,7 +18,7 @@ pub spec fn has_reached(visits: [Visit], order: Order, stage: Int) -> Bool {
 pub spec fn group_at(visits: [Visit], order: Order, stage: Int) -> Text? {
   assigned = visits.first_where(visit => visit.stage == stages.assignment) else return none
   split = order.positions.get(stages.assignment) else return none
-  if split <= stage { assigned.group() } else { none }
+  if split <= stage { assigned.detail } else { none }
 }
 
 pub spec fn was_at(visits: [Visit], order: Order, place: Place) -> Bool {
