@@ -47,7 +47,7 @@
 
 ### The figure and the table
 - A household leaves from the last box that it reached, whatever the date of its reason.
-- Passing a round that has no box in the household's group isn't a bypass. A stage that no counted household reached has no row.
+- A group has no box for a round that none of its households attended, so passing that round isn't a bypass. A stage that no counted household reached has no row.
 - The figure never says who missed a screening. The table says who missed a screening or a round, even if there are no `missed` rows. The assignment counts as a later visit in deciding who missed one.
 - The table has no footnote, and ignores the title and the paper. A screening and a round with the same heading each have a column.
 - Groups go from left to right in the order of their names' character codes.
